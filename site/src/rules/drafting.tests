@@ -1,0 +1,64 @@
+import sim
+
+const motion = "Buy a (small) shed, for $200."
+
+fn amended(first: Size, last: Size, placement: Placement, typed: Str) -> Text {
+  draft(motion, Selection { first, last }, placement, typed).outcome()
+}
+
+test "punctuation is tapped apart from its word" {
+  expect tokens(motion).map(token => motion[token.from..token.to]).join("|")
+    == "Buy|a|(|small|)|shed|,|for|$200|."
+  expect tokens("").is_empty()
+  expect tokens("“café” 1,000.50").size == 4
+}
+
+test "replacing words keeps the spaces and punctuation around them" {
+  expect amended(8, 8, :instead, " $350\n") == "Buy a (small) shed, for $350."
+  expect amended(3, 3, :instead, "very  large") == "Buy a (very large) shed, for $200."
+  expect amended(6, 6, :instead, "and rake") == "Buy a (small) shed and rake for $200."
+  expect amended(1, 5, :instead, ", today") == "Buy, today, for $200."
+  expect amended(8, 8, :instead, ".5 acres") == "Buy a (small) shed, for .5 acres."
+  expect amended(0, 9, :instead, "Rent one.") == "Rent one."
+}
+
+test "striking words leaves no stray space" {
+  expect amended(2, 4, :instead, "") == "Buy a shed, for $200."
+  expect amended(0, 0, :instead, "") == "a (small) shed, for $200."
+  expect amended(6, 6, :instead, "") == "Buy a (small) shed for $200."
+  expect amended(5, 5, :instead, "") == "Buy a (small), for $200."
+  expect amended(2, 2, :instead, "") == "Buy a small) shed, for $200."
+  expect amended(7, 9, :instead, "") == "Buy a (small) shed,"
+}
+
+test "inserted words get the spaces that they need" {
+  expect amended(0, 0, :before, "Please") == "Please Buy a (small) shed, for $200."
+  expect amended(3, 3, :before, "very") == "Buy a (very small) shed, for $200."
+  expect amended(5, 5, :before, "red") == "Buy a (small) red shed, for $200."
+  expect amended(7, 8, :after, ", at most") == "Buy a (small) shed, for $200, at most."
+}
+
+test "with nothing selected, words are added at the end" {
+  expect draft("Buy a shed.", none, :instead, "and a rake").outcome() == "Buy a shed and a rake."
+  expect draft("Buy a shed.", none, :instead, "and a rake.").outcome() == "Buy a shed and a rake."
+  expect draft("Buy a shed.", none, :instead, "Paint it.").outcome() == "Buy a shed. Paint it."
+  expect draft("Buy a shed", none, :instead, "today").outcome() == "Buy a shed today"
+}
+
+test "taps pick a word, stretch the pick in either direction, and start again" {
+  expect after_tap(after_tap(none, 4), 1) == Selection { first: 1, last: 4 }
+  expect after_tap(after_tap(none, 4), 4) is none
+  expect after_tap(Selection { first: 1, last: 4 }, 2) == Selection { first: 2, last: 2 }
+}
+
+test "a draft always fits its wording, and leaves it tidy" (typed: Text, placement: Placement) {
+  text = tidy("{motion} {typed} “né” !")
+  count = tokens(text).size
+  first = Sim.below(count)
+  last = first + Sim.below(count - first)
+  for words in [typed[..], "", ", and", "("] {
+    change = draft(text, Selection { first, last }, placement, words)
+    expect change.passage.whole() == text
+    expect change.outcome() == tidy(change.outcome())
+  }
+}
