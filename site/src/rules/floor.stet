@@ -1,0 +1,160 @@
+// Every question that has been moved at a meeting. Those that are pending make a stack, and only
+// the top one can be seconded, voted on or dropped. The rules here hold whatever a club's own say.
+import ./question { Delay, Ending, Proposal, Question, Status }
+import ./vote { Vote }
+
+pub data OutOfOrder {}
+
+// Questions are kept in the order that they were moved, and are never removed.
+pub type Floor { pub readonly questions: List<Question> }
+  claim every at, question in @questions { question.root <= question.parent <= at }
+  // Nothing has been voted on while an amendment to it was unsettled.
+  claim every question in @questions {
+    if question.is_open_amendment() { @questions[question.parent].status is not :voted(_) }
+  }
+  // An unsettled amendment goes wherever its motion goes, and always fits that motion's wording.
+  claim every at, question in @questions {
+    if question.is_open_amendment() {
+      question.parent < at and is_attached(question, @questions[question.parent])
+    }
+  }
+  // A question has one unsettled amendment at a time.
+  claim every i, first in @questions {
+    every j, second in @questions {
+      if i < j and first.is_open_amendment() and second.is_open_amendment() {
+        first.parent != second.parent
+      }
+    }
+  }
+
+spec fn is_attached(amendment: Question, motion: Question) -> Bool {
+  amendment.status == motion.status
+    and amendment.root == motion.root
+    and amendment.moved.passage is some(passage)
+    and passage.before + passage.struck + passage.after == motion.wording
+}
+
+spec fn keeps_wordings(before: Floor, after: Floor) -> Bool {
+  before.questions.size <= after.questions.size
+    and every at, question in before.questions { after.questions[at].wording == question.wording }
+}
+
+pub fn Floor.new() -> Floor { Floor { questions: [] } }
+
+// The position of the question that's now before the meeting.
+pub fn Floor.top(self) -> Size? {
+  @questions.find_last_where(question => question.is_pending())
+}
+
+pub fn Floor.current(self) -> read Question? { @questions[try @top()] }
+
+// The positions of the pending questions, from the bottom of the stack to its top.
+pub fn Floor.stack(self) -> List<Size> { @positions_where(question => question.is_pending()) }
+
+pub fn Floor.positions_where(self, is_wanted: fn(Question) -> Bool) -> List<Size> {
+  var found = List<Size>()
+  for at, question in @questions {
+    if is_wanted(question) { found.push(at) }
+  }
+
+  found
+}
+
+pub fn Floor.propose(edit self, proposal: Proposal, mover: Str) {
+  claim keeps_wordings(old self, self)
+  claim if fails {
+    identical(self, old self)
+  } else {
+    @top() == old @questions.size and @questions[old @questions.size].wording == proposal.words
+  }
+
+  at = @questions.size
+  var question = Question { moved: proposal, mover, wording: proposal.words, parent: at, root: at }
+  if proposal.kind == :main and @top() is not none { fail OutOfOrder {} }
+  if not proposal.kind.stands_alone {
+    question.parent = @top() else fail OutOfOrder {}
+    beneath = @questions[question.parent]
+    question.root = beneath.root
+    if proposal.passage is some(passage) and passage.whole() != beneath.wording {
+      fail OutOfOrder {}
+    }
+  }
+
+  @questions.push(question)
+}
+
+pub fn Floor.second(edit self, seconder: Str) {
+  claim keeps_wordings(old self, self)
+
+  top = @top() else fail OutOfOrder {}
+  @questions[top].seconder = seconder
+}
+
+pub fn Floor.dismiss(edit self, ending: Ending) {
+  claim keeps_wordings(old self, self)
+  claim if old @top() is some(top) { @questions[top].status == :dropped(ending) }
+
+  top = @top() else fail OutOfOrder {}
+  @questions[top].status = :dropped(ending)
+}
+
+// Settles the top question, and does what it proposed if the vote carries it.
+pub fn Floor.decide(edit self, vote: Vote) {
+  claim fails == (old @top() is none)
+  claim if old @top() is some(top) { @questions[top].status == :voted(vote) }
+
+  // A defeat leaves every wording as it was, character for character.
+  claim if not vote.is_carried() { keeps_wordings(old self, self) }
+
+  // A carried amendment is folded into the question that it amends, and no other wording changes.
+  claim if vote.is_carried() and (old self).current() is some(carried) {
+    every at, question in old @questions {
+      if carried.moved.passage is some(passage) and at == carried.parent {
+        @questions[at].wording == passage.replaced_by(carried.wording)
+      } else {
+        @questions[at].wording == question.wording
+      }
+    }
+  }
+
+  top = @top() else fail OutOfOrder {}
+  decided = copy @questions[top]
+  @questions[top].status = :voted(vote)
+  if not vote.is_carried() { return }
+  if decided.moved.passage is some(passage) {
+    @questions[decided.parent].wording = passage.replaced_by(decided.wording)
+  }
+
+  match decided.kind() {
+    :refer => @set_aside(decided.root, :referred(decided.wording))
+    :postpone => @set_aside(decided.root, :postponed(decided.wording))
+    :lay_on_table => @set_aside(decided.root, :tabled)
+    :close_debate => @questions[decided.parent].is_debate_closed = true
+    :main | :amendment | :recess | :adjourn => {}
+  }
+}
+
+// Takes an item of business off the stack, along with all that's pending on it.
+pub fn Floor.set_aside(edit self, root: Size, delay: Delay) {
+  claim keeps_wordings(old self, self)
+
+  @questions = @questions.map(question => with_status(question, root, :waiting(delay)))
+}
+
+// Puts an item of business back on the stack, just as it was left.
+pub fn Floor.take_up(edit self, root: Size) {
+  claim keeps_wordings(old self, self)
+
+  motion = @questions.get(root) else fail OutOfOrder {}
+  is_waiting = motion.root == root and motion.status is :waiting(_)
+  if not is_waiting or @top() is not none { fail OutOfOrder {} }
+  @questions = @questions.map(question => with_status(question, root, :pending))
+}
+
+fn with_status(question: Question, root: Size, status: Status) -> Question {
+  if question.root == root and question.is_unfinished() {
+    Question { ..question, status }
+  } else {
+    question
+  }
+}
