@@ -1,0 +1,110 @@
+// A meeting is how it opened and the events since. All else follows from those, so they're all
+// that's saved, and Undo is the same meeting without its last event.
+import json { Json }
+import ./business { Business, bring_forward }
+import ./event { Event, Point }
+import ./floor { Floor, OutOfOrder }
+import ./vote { Vote }
+
+pub data Opening {
+  club: Text,
+  at: Moment,
+  // The time zone where the meeting was held, so that its minutes read the same anywhere.
+  zone: Text = "",
+  chair: Text = "",
+  secretary: Text = "",
+  present: List<Text> = [],
+  brought_forward: List<Business> = [],
+}
+
+Opening is Json
+
+pub type Phase = in_session | point_of_order(Point) | in_recess | adjourned
+
+pub data Entry {
+  at: Moment,
+  event: Event,
+  // The top of the stack, and how many questions there were, just before the event.
+  top: Size?,
+  question_count: Size,
+}
+
+pub type Meeting {
+  pub readonly opening: Opening,
+  pub readonly floor: Floor,
+  pub readonly present: List<Text>,
+  pub readonly entries: List<Entry> = [],
+  pub readonly phase: Phase = :in_session,
+}
+
+pub fn Meeting.new(opening: Opening) -> Meeting {
+  Meeting { opening, floor: bring_forward(opening.brought_forward), present: opening.present }
+}
+
+pub fn Meeting.is_adjourned(self) -> Bool { @phase is :adjourned }
+
+// This doesn't ask the club's rules, since a meeting has to replay after those have changed.
+pub fn Meeting.record(edit self, at: Moment, event: Event) {
+  // A vote that carries is the only event that can change any wording.
+  claim if not (event is :voted(vote) and vote.is_carried()) {
+    every i, question in old @floor.questions { @floor.questions[i].wording == question.wording }
+  }
+
+  claim if (old self).is_adjourned() { fails and identical(self, old self) }
+
+  if @is_adjourned() { fail OutOfOrder {} }
+  entry = Entry { at, event, top: @floor.top(), question_count: @floor.questions.size }
+  match event {
+    :moved(proposal, mover) => @floor.propose(proposal, mover)
+    :seconded(seconder) => @floor.second(seconder)
+    :voted(vote) => @decide(vote)
+    :dropped(ending) => @floor.dismiss(ending)
+    :taken_up(root) => @floor.take_up(root)
+    :point_raised(point) => @phase = :point_of_order(point)
+    :ruled(ruling) => {
+      if ruling == :out_of_order { @floor.dismiss(:ruled_out) }
+      @phase = :in_session
+    }
+    :recessed => @phase = :in_recess
+    :resumed => @phase = :in_session
+    :noted(_) => {}
+    :attendance(arrived, left) => @present = @present.filter(name => not left.has(name)) + arrived
+    :adjourned => @phase = :adjourned
+  }
+
+  @entries.push(entry)
+}
+
+fn Meeting.decide(edit self, vote: Vote) {
+  kind = @floor.current()?.moved.kind else fail OutOfOrder {}
+  @floor.decide(vote)
+  if vote.is_carried() and kind == :recess { @phase = :in_recess }
+  if vote.is_carried() and kind == :adjourn { @phase = :adjourned }
+}
+
+// Takes back the last event, and returns its entry.
+pub fn Meeting.undo(edit self) -> Entry? {
+  last = copy (try @entries.last())
+  var log = @stand_in()
+  log.events.pop()
+  self = Meeting.from_stand_in(log) else panic("a meeting's own events didn't replay")
+  last
+}
+
+pub data MeetingLog { opening: Opening, events: List<(Moment, Event)> }
+MeetingLog is Json
+
+pub Meeting is StandIn {
+  fn stand_in(self) -> MeetingLog {
+    MeetingLog { opening: @opening, events: @entries.map(entry => (entry.at, entry.event)) }
+  }
+
+  fn from_stand_in(take log: MeetingLog) -> Meeting? {
+    var meeting = Meeting(log.opening) catch _ { return none }
+    for (at, event) in log.events {
+      meeting.record(at, event) catch _ { return none }
+    }
+
+    meeting
+  }
+}
