@@ -1,0 +1,58 @@
+// A club's minute book: its members, its rules and all of its meetings.
+import json { Json }
+import ./business { Business, carried_over }
+import ./bylaws { Bylaws }
+import ./event { Event }
+import ./meeting { Entry, Meeting, Opening }
+import ./procedure { Refusal, Step, step_for }
+
+pub data Club { name: Text = "", chair: Text = "", secretary: Text = "", members: List<Text> = [] }
+
+// The meetings are in the order that they were held, and only the latest is ever changed.
+pub data Book { club: Club = Club {}, bylaws: Bylaws, meetings: List<Meeting> = [] }
+Book is Json
+
+pub fn Book.new() -> Book { Book { bylaws: Bylaws.standard() } }
+
+pub fn Book.open_meeting(self) -> read Meeting? {
+  latest = try @meetings.last()
+  if latest.is_adjourned() { return none }
+  latest
+}
+
+pub fn Book.carried_over(self) -> List<Business> {
+  carried_over((@meetings.last() else return []).floor)
+}
+
+// This does nothing if a meeting is already open.
+pub fn Book.call_to_order(edit self, at: Moment, zone: Str, present: [Text]) {
+  if @open_meeting() is not none { return }
+  opening = Opening {
+    club: @club.name.trim(),
+    at,
+    zone,
+    chair: @club.chair.trim(),
+    secretary: @club.secretary.trim(),
+    present,
+    brought_forward: @carried_over(),
+  }
+
+  @meetings.push(Meeting(opening) catch _ { panic("business that was carried over didn't fit") })
+}
+
+pub fn Book.refusal(self, step: Step) -> Refusal? {
+  procedure.refusal(@bylaws, @meetings.last() else return :no_meeting, step)
+}
+
+// Records an event in the open meeting, if the club's rules allow it.
+pub fn Book.record(edit self, at: Moment, event: Event) {
+  claim if (old self).refusal(step_for(event)) is not none { fails and identical(self, old self) }
+
+  if @refusal(step_for(event)) is some(refusal) { fail refusal }
+  @meetings[@meetings.size - 1].record(at, event) catch _ { fail Refusal.does_not_fit }
+}
+
+pub fn Book.undo(edit self) -> Entry? {
+  if @meetings.is_empty() { return none }
+  @meetings[@meetings.size - 1].undo()
+}
