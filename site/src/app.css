@@ -1,0 +1,39 @@
+.page { --gutter: max(0.75rem, 2.5vw, (100vw - 76rem) / 2) }
+
+.masthead {
+  display: flex;
+  flex-wrap: wrap;
+  align-items: center;
+  justify-content: space-between;
+  gap: 0 1.5rem;
+  padding: 0 var(--gutter);
+  border-bottom: 1px solid var(--paper-edge);
+  background: var(--paper);
+}
+
+h1 {
+  display: flex;
+  align-items: center;
+  gap: 0.5rem;
+  padding-block: 0.7rem;
+  color: var(--green-ink);
+  font-size: 1.35rem;
+}
+
+.practice {
+  display: flex;
+  align-items: center;
+  justify-content: center;
+  gap: 0.75rem;
+  padding: 0.3rem var(--gutter);
+  background: color-mix(in srgb, var(--brass) 25%, var(--paper));
+  font-size: 0.875rem;
+}
+
+@media screen {
+  main { padding: clamp(0.75rem, 2vw, 1.5rem) var(--gutter) }
+}
+
+@media print {
+  .masthead, .practice { display: none }
+}
