@@ -48,3 +48,13 @@
 del, ins { border-radius: 0.15em; background: color-mix(in srgb, currentColor 12%, transparent) }
 del { color: var(--red-ink) }
 ins { color: var(--green-ink); text-underline-offset: 0.18em }
+
+/* A row of members' names to tap. */
+.names { display: flex; flex-wrap: wrap; gap: 0.35rem }
+.names button { max-width: 100%; border-radius: 2rem; white-space: normal }
+
+.names button[aria-pressed="true"] {
+  border-color: var(--primary);
+  background: var(--primary);
+  color: var(--primary-foreground);
+}

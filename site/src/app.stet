@@ -1,4 +1,5 @@
 import icons { Icon }
+import widgets/toasts
 import ./desk
 import ./views/lobby { Lobby }
 import ./views/session { Session }
@@ -16,6 +17,7 @@ view Page() {
         <Lobby/>
       }
     </main>
+    <toasts.ToastList/>
   </div>
 }
 

@@ -3,6 +3,7 @@ import json { Json }
 import locale
 import storage
 import ./rules/book { Book, Club }
+import ./rules/event { Event }
 import ./rules/sample { practice_book }
 
 // While there's a practice book, the page shows and changes that one in place of the club's own.
@@ -26,6 +27,12 @@ pub fn set_club(club: Club) { change(it => it.club = copy club) }
 pub fn call_to_order(present: [Text]) {
   (now, zone) = (Clock.now(), locale.zone_name() else "")
   change(it => it.call_to_order(now, zone, present))
+}
+
+// Fails with a Refusal if the event is out of order.
+pub fn record(event: Event) {
+  now = Clock.now()
+  change(it => it.record(now, event))
 }
 
 pub fn start_practice() {

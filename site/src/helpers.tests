@@ -15,3 +15,18 @@ pub fn open_practice() -> BrowserTab {
 
 // The pending questions as they're shown, from the top of the stack down.
 pub fn stack(tab: BrowserTab) -> List<Text> { tab.texts(css(".pile .question")) }
+
+pub fn lit_keys(tab: BrowserTab) -> Text {
+  tab.texts(css(".key:not([aria-disabled=true])")).join(", ")
+}
+
+pub fn move(tab: BrowserTab, words: Str) {
+  tab.click("Moved")
+  tab.type("Exact words", words)
+  tab.click("Record the motion")
+}
+
+pub fn second(tab: BrowserTab) {
+  tab.click("Seconded")
+  tab.click("Record the second")
+}

@@ -1,8 +1,14 @@
 // The screen for a meeting that's under way.
 import ../desk
 import ../rules/meeting { Meeting }
+import ./keypad { Keypad }
 import ./stack { Stack }
 
 pub view Session(meeting: Meeting) {
-  <Stack meeting={meeting} bylaws={desk.book.bylaws}/>
+  <div class="session">
+    <div class="floor">
+      <Stack meeting={meeting} bylaws={desk.book.bylaws}/>
+    </div>
+    <div class="controls"><Keypad meeting={meeting}/></div>
+  </div>
 }

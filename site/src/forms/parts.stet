@@ -1,0 +1,96 @@
+// What the keypad's forms have in common.
+import icons { Icon }
+import text_search
+import widgets/combobox
+import ../keys { PadKey }
+import ../pad
+import ../rules/meeting { Meeting }
+import ../rules/wording { tidy }
+
+// A form takes the place of the keys, so it never hides the question.
+pub view Form(title: Str, on.submit, children: view()) {
+  <form
+    class="pad-form"
+    aria-label={title}
+    on.submit={on.submit()}
+    on.keydown.escape={pad.close_form()}
+  >
+    <header>
+      <h2>{title}</h2>
+      <button
+        type="button"
+        class="ghost icon"
+        aria-label="Back to the keys"
+        on.click={pad.close_form()}
+      >
+        <Icon name={icons.x}/>
+      </button>
+    </header>
+    children()
+  </form>
+}
+
+pub fn words_for(pressed: PadKey) -> Text { tidy(pad.drafts.get(pressed) else "") }
+
+pub view WordsField(pressed: PadKey, label: Str, example: Str, on.enter) {
+  <label>
+    {label}
+    <textarea
+      class="wording"
+      autofocus
+      placeholder={example}
+      value={pad.drafts.get(pressed) else ""}
+      on.input={pad.set_draft(pressed, value)}
+      on.keydown.enter.prevent={on.enter()}
+    ></textarea>
+  </label>
+}
+
+// In a large meeting, the other names are found by typing.
+const max_name_buttons = 15
+
+pub view NamePicker(label: Str, meeting: Meeting, edit name: Text, on.pick) {
+  live names = known_names(meeting)
+  live matches = @names.filter(
+    known => not @name.is_blank() and known != @name and text_search.contains(known, @name)
+  )
+
+  fn pick(picked: Str) {
+    @name = picked
+    on.pick()
+  }
+
+  <div class="picker">
+    <label for="member-name">{label}</label>
+    if not @names.is_empty() {
+      <div class="names">
+        for index, known in @names[..min(@names.size, max_name_buttons)] key known {
+          <button type="button" aria-pressed={known == @name} on.click={pick(known)}>
+            {known}
+          </button>
+        }
+      </div>
+    }
+    <combobox.Combobox
+      id="member-name"
+      placeholder="Type a name, or leave it blank"
+      text={@name}
+      options={@matches}
+      no_options=""
+      on.input={@name = value}
+      on.pick={pick(value)}
+    >
+      view row(known) { {known} }
+    </combobox.Combobox>
+  </div>
+}
+
+// Those who are present or, if no attendance was taken, those who have been named so far.
+fn known_names(meeting: Meeting) -> List<Text> {
+  var names = Set.of(meeting.present)
+  if names.is_empty() {
+    names = Set.of(meeting.floor.questions.flat_map(it => [it.mover, it.seconder else ""]))
+  }
+
+  names.keys().filter(name => not name.is_empty())
+}

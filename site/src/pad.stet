@@ -1,0 +1,50 @@
+// The keypad's state: which form is open, and what has been typed in it.
+import widgets/toasts
+import ./desk
+import ./keys { PadKey }
+import ./rules/event { Event }
+
+pub var open_form: PadKey? = none
+
+// The key that was just pressed in vain, so that the display can say why.
+var refused: PadKey? = none
+
+pub live complaint = complaint_about(@refused)
+
+// Words outlast their form, so that an interruption doesn't cost a half-typed motion.
+pub var drafts = Map<PadKey, Text>()
+
+fn complaint_about(pressed: PadKey?) -> Text? {
+  key = try pressed
+  "{key.label}: {(try desk.book.refusal(key.step)).reason}"
+}
+
+pub fn press(key: PadKey) {
+  @refused = none
+  if desk.book.refusal(key.step) is not none {
+    @refused = key
+  } else if key == :no_second {
+    record(:dropped(:unseconded))
+  } else {
+    @open_form = key
+  }
+}
+
+pub fn set_draft(key: PadKey, words: Str) { @drafts[key] = words }
+
+pub fn record(event: Event) {
+  desk.record(event) catch refusal { return toasts.show(refusal.reason, kind: :error) }
+  if @open_form is some(key) { @drafts.swap_remove(key) }
+  close_form()
+}
+
+pub fn close_form() {
+  if replace(edit @open_form, none) is some(key) { Window.focus("key-{key.name}") }
+}
+
+// If another tab moves the meeting on, an open form would be about the wrong question.
+task follow_the_meeting {
+  restart on desk.book.meetings.last()
+
+  (@open_form, @refused) = (none, none)
+}

@@ -1,0 +1,62 @@
+// The keypad. Its keys never move, and light up when the club's rules allow them.
+import icons { Icon }
+import ../desk
+import ../forms/motion { MotionForm, SecondForm, WithdrawForm }
+import ../keys { PadKey }
+import ../pad
+import ../rules/bylaws { Bylaws }
+import ../rules/meeting { Meeting }
+import ../rules/procedure { awaits_second, has_quorum }
+
+pub view Keypad(meeting: Meeting) {
+  <section class="keypad" aria-label="Keypad">
+    if pad.open_form is some(key) {
+      <FormFor key={key} pressed={key} meeting={meeting}/>
+    } else {
+      <p class="display" class.complaint={pad.complaint is not none} role="status">
+        {pad.complaint else prompt(meeting, desk.book.bylaws)}
+      </p>
+      <div class="keys">
+        for key in PadKey.all { <KeyButton pad_key={key}/> }
+      </div>
+    }
+  </section>
+}
+
+// A key that's out of order can still be pressed, to learn why.
+view KeyButton(pad_key: PadKey) {
+  <button
+    id="key-{pad_key.name}"
+    class="plain key"
+    aria-disabled={desk.book.refusal(pad_key.step) is not none}
+    on.click={pad.press(pad_key)}
+  >
+    <Icon name={pad_key.icon}/>
+    {pad_key.label}
+  </button>
+}
+
+view FormFor(pressed: PadKey, meeting: Meeting) {
+  match pressed.step {
+    :propose(:amendment) => {}
+    :propose(kind) => <MotionForm pressed={pressed} kind={kind} meeting={meeting}/>
+    :second => <SecondForm meeting={meeting}/>
+    :withdraw => <WithdrawForm floor={meeting.floor}/>
+    else => {}
+  }
+}
+
+// What the chair would say now.
+fn prompt(meeting: Meeting, bylaws: Bylaws) -> Text {
+  if not has_quorum(bylaws, meeting) {
+    return "“We have no quorum: {meeting.present.size} present, and {bylaws.quorum} needed.”"
+  }
+
+  question = meeting.floor.current() else return "“Is there any business?”"
+  if awaits_second(bylaws, question) { return "“Is there a second?”" }
+  if question.is_debate_closed {
+    "“Debate is closed. All in favor?”"
+  } else {
+    "“Are you ready for the question?”"
+  }
+}
