@@ -30,3 +30,8 @@ pub fn second(tab: BrowserTab) {
   tab.click("Seconded")
   tab.click("Record the second")
 }
+
+pub fn decide(tab: BrowserTab, outcome: Str) {
+  tab.click("Voted")
+  tab.click(outcome)
+}

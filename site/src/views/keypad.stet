@@ -2,6 +2,7 @@
 import icons { Icon }
 import ../desk
 import ../forms/motion { MotionForm, SecondForm, WithdrawForm }
+import ../forms/voting { VoteForm }
 import ../keys { PadKey }
 import ../pad
 import ../rules/bylaws { Bylaws }
@@ -41,6 +42,7 @@ view FormFor(pressed: PadKey, meeting: Meeting) {
     :propose(:amendment) => {}
     :propose(kind) => <MotionForm pressed={pressed} kind={kind} meeting={meeting}/>
     :second => <SecondForm meeting={meeting}/>
+    :vote => <VoteForm meeting={meeting} bylaws={desk.book.bylaws}/>
     :withdraw => <WithdrawForm floor={meeting.floor}/>
     else => {}
   }
