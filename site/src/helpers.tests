@@ -35,3 +35,14 @@ pub fn decide(tab: BrowserTab, outcome: Str) {
   tab.click("Voted")
   tab.click(outcome)
 }
+
+pub fn tap_word(tab: BrowserTab, word: Str) { tab.click(css(".words button", text: word)) }
+
+// Moves and seconds an amendment that replaces one word.
+pub fn amend(tab: BrowserTab, struck: Str, words: Str) {
+  tab.click("Amended")
+  tap_word(tab, struck)
+  tab.type("New words", words)
+  tab.click("Record the amendment")
+  second(tab)
+}

@@ -1,6 +1,7 @@
 // The keypad. Its keys never move, and light up when the club's rules allow them.
 import icons { Icon }
 import ../desk
+import ../forms/amending { AmendForm }
 import ../forms/motion { MotionForm, SecondForm, WithdrawForm }
 import ../forms/voting { VoteForm }
 import ../keys { PadKey }
@@ -39,7 +40,7 @@ view KeyButton(pad_key: PadKey) {
 
 view FormFor(pressed: PadKey, meeting: Meeting) {
   match pressed.step {
-    :propose(:amendment) => {}
+    :propose(:amendment) => <AmendForm meeting={meeting}/>
     :propose(kind) => <MotionForm pressed={pressed} kind={kind} meeting={meeting}/>
     :second => <SecondForm meeting={meeting}/>
     :vote => <VoteForm meeting={meeting} bylaws={desk.book.bylaws}/>

@@ -1,0 +1,86 @@
+// The form for an amendment. The secretary taps the words to change, and types only the new ones.
+import ../pad
+import ../rules/drafting { Change, Placement, Selection, after_tap, draft, tokens }
+import ../rules/meeting { Meeting }
+import ../rules/question { Proposal }
+import ../rules/wording { tidy }
+import ../views/redline { Redline }
+import ./parts { Form, NamePicker, WordsField, words_for }
+
+pub view AmendForm(meeting: Meeting) {
+  var selection: Selection? = none
+  var placement = Placement.instead
+  var mover = ""
+  live wording: Text = meeting.floor.current()?.wording else ""
+  live change = draft(@wording, @selection, @placement, words_for(:amended))
+
+  fn submit() {
+    if objection(@change) is not none { return }
+    proposal = Proposal { kind: :amendment, words: @change.words, passage: @change.passage }
+    pad.record(:moved(proposal, tidy(@mover)))
+  }
+
+  <Form title="Amendment" on.submit={submit()}>
+    <WordPicker text={@wording} selection={edit @selection} is_striking={@placement == :instead}/>
+    <div class="segmented" role="group" aria-label="Where the new words go">
+      for choice in Placement.all {
+        <button
+          type="button"
+          disabled={@selection is none}
+          aria-pressed={@selection is not none and choice == @placement}
+          on.mousedown={event.prevent_default()}
+          on.click={@placement = choice}
+        >
+          {choice.label}
+        </button>
+      }
+    </div>
+    <WordsField
+      pressed={:amended}
+      label="New words"
+      example={hint(@selection, @placement)}
+      on.enter={submit()}
+    />
+    if objection(@change) is some(reason) {
+      <p class="preview muted">{reason}</p>
+    } else {
+      <p class="preview wording"><Redline passage={@change.passage} words={@change.words}/></p>
+    }
+    <NamePicker label="Moved by" meeting={meeting} name={edit @mover}/>
+    <button class="primary" disabled={objection(@change) is not none}>
+      "Record the amendment"
+    </button>
+  </Form>
+}
+
+// A press on a word leaves the focus in the field, so that she can tap and go on typing.
+view WordPicker(text: Str, edit selection: Selection?, is_striking: Bool) {
+  <div class="words wording" class.striking={is_striking} role="group" aria-label="Words to change">
+    for index, token in tokens(text) key index {
+      <button
+        type="button"
+        class="plain"
+        aria-pressed={@selection?.has(index) else false}
+        on.mousedown={event.prevent_default()}
+        on.click={@selection = after_tap(@selection, index)}
+      >
+        {text[token.from..token.to]}
+      </button>
+    }
+  </div>
+}
+
+fn hint(selection: Selection?, placement: Placement) -> Str {
+  if selection is none { return "To add at the end" }
+  if placement == :instead { "Leave blank to just strike" } else { "To insert" }
+}
+
+// Why a change can't be moved yet.
+fn objection(change: Change) -> Str? {
+  if change.words.is_empty() and change.passage.struck.is_empty() {
+    return "Tap a word, or the first and last of several. Then type only what’s new."
+  }
+
+  if change.outcome() == change.passage.whole() { return "That would change nothing." }
+  if change.outcome() is "" | "." { "That would leave no words to vote on." } else { none }
+}

@@ -1,0 +1,61 @@
+import test_tabs { BrowserTab, css }
+import ../helpers { amend, decide, lit_keys, move, open_meeting, second, stack, tap_word }
+
+with test_tabs
+
+fn with_motion() -> BrowserTab {
+  tab = open_meeting()
+  move(tab, "Buy a small red kettle.")
+  second(tab)
+  tab
+}
+
+test "two taps pick a run of words, and the new ones go where she says" {
+  (placement, expected) = each(
+    ("Replace", "Buy a new kettle."),
+    ("Insert before", "Buy a new small red kettle."),
+    ("Insert after", "Buy a small red new kettle."),
+  )
+  tab = with_motion()
+  tab.click("Amended")
+  tap_word(tab, "red")
+  tap_word(tab, "small")
+  tab.click(placement)
+  expect tab.is_focused("New words")
+  tab.type("New words", "new")
+  tab.press("enter")
+  second(tab)
+  decide(tab, "Carried")
+  expect stack(tab) == [expected]
+}
+
+test "an amendment is itself amended, and each is folded into the one beneath" {
+  tab = with_motion()
+  amend(tab, "red", "pale blue")
+  amend(tab, "blue", "green")
+  expect stack(tab) == [
+    "To strike “blue” and insert “green”.",
+    "To strike “red” and insert “pale blue”.",
+    "Buy a small red kettle.",
+  ]
+  expect lit_keys(tab).starts_with("Voted")
+  decide(tab, "Carried")
+  expect stack(tab) == ["To strike “red” and insert “pale green”.", "Buy a small red kettle."]
+  expect tab.texts(css(".top ins")) == ["pale green"]
+  decide(tab, "Carried without objection")
+  expect stack(tab) == ["Buy a small pale green kettle."]
+}
+
+test "an amendment has to change something, and leave something" {
+  tab = with_motion()
+  tab.click("Amended")
+  expect tab.is_disabled("Record the amendment")
+  tap_word(tab, "Buy")
+  tab.type("New words", "Buy")
+  tab.press("enter")
+  expect tab.is_visible("That would change nothing.")
+  tab.type("New words", "")
+  tap_word(tab, "kettle")
+  tab.press("enter")
+  expect tab.is_visible("That would leave no words to vote on.") and stack(tab).size == 1
+}
