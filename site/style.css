@@ -5,7 +5,7 @@
 /* The page is a committee table: paper cards, green baize and a little brass. */
 :root {
   --font-serif: "Iowan Old Style", Charter, "Palatino Linotype", Georgia, "Liberation Serif", serif;
-  --font-heading: var(--font-serif);
+  --font-size: 0.9375rem;
   --desk: light-dark(#f3eee2, #151816);
   --paper: light-dark(#fffdf8, #222623);
   --paper-edge: light-dark(#ddd4bf, #394039);
@@ -20,8 +20,12 @@
 }
 
 @media screen {
-  body { background: var(--desk) }
+  html, body { background: var(--desk) }
 }
+
+/* The layouts space their own contents. */
+h1, h2, h3, p { margin: 0 }
+h1, h2, h3 { font-family: var(--font-serif) }
 
 .paper {
   padding: clamp(1rem, 2.5vw, 1.75rem);
@@ -47,6 +51,7 @@
 
 del, ins { border-radius: 0.15em; background: color-mix(in srgb, currentColor 12%, transparent) }
 del { color: var(--red-ink) }
+del + ins { margin-inline-start: 0.2em }
 ins { color: var(--green-ink); text-underline-offset: 0.18em }
 
 /* A row of members' names to tap. */

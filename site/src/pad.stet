@@ -25,6 +25,8 @@ pub fn press(key: PadKey) {
     @refused = key
   } else if key == :no_second {
     record(:dropped(:unseconded))
+  } else if key == :resumed {
+    record(:resumed)
   } else {
     @open_form = key
   }

@@ -12,7 +12,7 @@ header button { margin-inline-end: -0.5rem }
 h2 { font-size: 1.3rem }
 
 .pad-form :global(textarea) { min-height: 2.75rem; font-size: 1.15rem }
-.pad-form :global(button.primary) { width: 100%; min-height: 2.75rem }
+.pad-form > :global(button) { width: 100%; min-height: 2.75rem }
 
 .picker { display: grid; gap: 0.4rem }
 .picker :global(input) { width: 100% }

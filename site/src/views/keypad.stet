@@ -2,9 +2,10 @@
 import icons { Icon }
 import ../desk
 import ../forms/amending { AmendForm }
+import ../forms/interrupting { AdjournForm, NoteForm, PointForm, RecessForm, RulingForm }
 import ../forms/motion { MotionForm, SecondForm, WithdrawForm }
 import ../forms/voting { VoteForm }
-import ../keys { PadKey }
+import ../keys { PadKey, keys_during }
 import ../pad
 import ../rules/bylaws { Bylaws }
 import ../rules/meeting { Meeting }
@@ -19,7 +20,7 @@ pub view Keypad(meeting: Meeting) {
         {pad.complaint else prompt(meeting, desk.book.bylaws)}
       </p>
       <div class="keys">
-        for key in PadKey.all { <KeyButton pad_key={key}/> }
+        for key in keys_during(meeting.phase) { <KeyButton pad_key={key}/> }
       </div>
     }
   </section>
@@ -45,12 +46,19 @@ view FormFor(pressed: PadKey, meeting: Meeting) {
     :second => <SecondForm meeting={meeting}/>
     :vote => <VoteForm meeting={meeting} bylaws={desk.book.bylaws}/>
     :withdraw => <WithdrawForm floor={meeting.floor}/>
+    :raise_point => <PointForm meeting={meeting}/>
+    :give_ruling => <RulingForm floor={meeting.floor}/>
+    :declare_recess => <RecessForm meeting={meeting}/>
+    :note => <NoteForm/>
+    :declare_adjourned => <AdjournForm meeting={meeting}/>
     else => {}
   }
 }
 
 // What the chair would say now.
 fn prompt(meeting: Meeting, bylaws: Bylaws) -> Text {
+  if meeting.phase is :point_of_order(_) { return "“The chair will rule.”" }
+  if meeting.phase is :in_recess { return "“The meeting stands in recess.”" }
   if not has_quorum(bylaws, meeting) {
     return "“We have no quorum: {meeting.present.size} present, and {bylaws.quorum} needed.”"
   }

@@ -18,6 +18,7 @@
 .pile > li:nth-child(5) { --depth: 4 }
 .pile > li.kind-main { --ink: var(--green-ink) }
 .pile > li.kind-amendment { --ink: var(--blue-ink) }
+.pile > li.interruption { --ink: var(--red-ink) }
 
 .pile > li.top {
   --depth: 0;

@@ -1,21 +1,31 @@
 // The unfinished questions as a pile of cards, with the one that's up for a vote on top.
 import ../rules/bylaws { Bylaws }
 import ../rules/floor { Floor }
-import ../rules/meeting { Meeting }
+import ../rules/meeting { Meeting, Phase }
+import ../rules/minutes { person }
 import ../rules/phrases
-import ../rules/procedure { awaits_second }
+import ../rules/procedure { Refusal, refusal }
 import ../rules/question { Question }
 import ./redline { Redline }
 
 pub view Stack(meeting: Meeting, bylaws: Bylaws) {
   floor = meeting.floor
+  is_interrupted = meeting.phase != :in_session
 
-  if floor.top() is none { <OpenFloor/> }
+  if floor.top() is none and not is_interrupted {
+    <OpenFloor/>
+    return
+  }
+
   <ol class="pile" aria-label="Pending questions">
+    if is_interrupted {
+      <li class="paper top interruption"><Interruption phase={meeting.phase}/></li>
+    }
     for at in floor.stack().reversed() key at {
-      <li class="paper kind-{floor.questions[at].kind().name}" class.top={floor.top() == at}>
-        if floor.top() == at {
-          <TopCard floor={floor} at={at} bylaws={bylaws}/>
+      is_on_top = floor.top() == at and not is_interrupted
+      <li class="paper kind-{floor.questions[at].kind().name}" class.top={is_on_top}>
+        if is_on_top {
+          <TopCard meeting={meeting} at={at} bylaws={bylaws}/>
         } else {
           <LowerCard floor={floor} at={at}/>
         }
@@ -24,12 +34,23 @@ pub view Stack(meeting: Meeting, bylaws: Bylaws) {
   </ol>
 }
 
-view TopCard(floor: Floor, at: Size, bylaws: Bylaws) {
+view Interruption(phase: Phase) {
+  if phase is :point_of_order(point) {
+    <h2 class="eyebrow">"{person(point.raised_by)} raises a point of order"</h2>
+    <p class="wording question">{point.words}</p>
+  } else {
+    <h2 class="eyebrow">"Recess"</h2>
+    <p class="wording question">"Business will resume where it left off."</p>
+  }
+}
+
+view TopCard(meeting: Meeting, at: Size, bylaws: Bylaws) {
+  floor = meeting.floor
   question = floor.questions.get(at) else return
 
   <header>
     <h2 class="eyebrow">"The question is on {phrases.name(floor, at)}"</h2>
-    <Stage question={question} bylaws={bylaws}/>
+    <Stage question={question} obstacle={refusal(bylaws, meeting, :vote)}/>
   </header>
   <p class="wording question" class.long={question.wording.size > 200}>
     {phrases.statement(question)}
@@ -48,13 +69,12 @@ view TopCard(floor: Floor, at: Size, bylaws: Bylaws) {
   </footer>
 }
 
-view Stage(question: Question, bylaws: Bylaws) {
-  if awaits_second(bylaws, question) {
-    <span class="badge warning">"Awaiting a second"</span>
-  } else if question.is_debate_closed {
-    <span class="badge">"Debate closed"</span>
-  } else {
-    <span class="badge success">"Up for a vote"</span>
+view Stage(question: Question, obstacle: Refusal?) {
+  match obstacle {
+    some(:no_quorum) => <span class="badge danger">"No quorum"</span>
+    some(:awaits_second) => <span class="badge warning">"Awaiting a second"</span>
+    _ if question.is_debate_closed => <span class="badge">"Debate closed"</span>
+    else => <span class="badge success">"Up for a vote"</span>
   }
 }
 

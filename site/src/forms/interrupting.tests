@@ -1,0 +1,44 @@
+import test_tabs
+import ../helpers { amend, decide, lit_keys, open_practice, second, stack }
+
+with test_tabs
+
+test "a point of order holds up business until the chair rules" {
+  (ruling, left) =
+    each(("Well taken", 2), ("Not well taken", 2), ("Amendment 3.1 is out of order", 1))
+  tab = open_practice()
+  tab.click("Point of order")
+  tab.type("The point", "That is over budget.")
+  tab.click("Hugo")
+  tab.click("Record the point")
+  expect tab.is_visible("Hugo raises a point of order") and stack(tab)[0] == "That is over budget."
+  expect lit_keys(tab).starts_with("Ruled, Note") and not tab.is_visible("Up for a vote")
+  tab.click("Ruled")
+  tab.click(ruling)
+  expect stack(tab).size == left and tab.is_visible("Up for a vote")
+}
+
+test "a recess is moved, amended and taken, and the stack is as it was afterward" {
+  tab = open_practice()
+  before = stack(tab)
+  tab.click("Recess")
+  tab.click("A member moves it")
+  tab.type("Recess for", "ten minutes")
+  tab.press("enter")
+  second(tab)
+  amend(tab, "ten", "five")
+  decide(tab, "Carried")
+  expect stack(tab)[0] == "To recess for five minutes."
+  decide(tab, "Carried")
+  expect lit_keys(tab).starts_with("Resumed, Note")
+  tab.click("Resumed")
+  expect stack(tab) == before
+}
+
+test "adjourning says first how much is unfinished" {
+  tab = open_practice()
+  tab.click("Adjourn")
+  expect tab.is_visible("2 motions will be carried over.")
+  tab.click("Adjourn, and write the minutes")
+  expect stack(tab).is_empty()
+}
