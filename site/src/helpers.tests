@@ -46,3 +46,11 @@ pub fn amend(tab: BrowserTab, struck: Str, words: Str) {
   tab.click("Record the amendment")
   second(tab)
 }
+
+pub fn postpone(tab: BrowserTab, until: Str) {
+  tab.click("Postponed")
+  tab.type("Postpone until", until)
+  tab.click("Record the motion")
+  second(tab)
+  decide(tab, "Carried")
+}

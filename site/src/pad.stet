@@ -36,8 +36,13 @@ pub fn set_draft(key: PadKey, words: Str) { @drafts[key] = words }
 
 pub fn record(event: Event) {
   desk.record(event) catch refusal { return toasts.show(refusal.reason, kind: :error) }
-  if @open_form is some(key) { @drafts.swap_remove(key) }
-  close_form()
+  if replace(edit @open_form, none) is some(key) { @drafts.swap_remove(key) }
+}
+
+// This doesn't come from a form, so one that's open keeps its words.
+pub fn take_up(root: Size) {
+  @open_form = none
+  record(:taken_up(root))
 }
 
 pub fn close_form() {

@@ -1,4 +1,5 @@
 // Questions and their outcomes in plain English, for the screen and for the minutes.
+import ./business { Business }
 import ./floor { Floor }
 import ./question { Delay, Proposal, Question }
 import ./vote { Vote }
@@ -96,6 +97,13 @@ pub fn delay_text(delay: Delay) -> Text {
     :tabled => "Laid on the table"
     :left_pending => "Left pending at adjournment"
   }
+}
+
+pub fn open_amendments(business: Business) -> List<Text> {
+  List.filled_by(business.amendments.size, depth => {
+    title = if depth == 0 { "With an amendment pending" } else { "And an amendment to that" }
+    "{title}: {proposal_text(business.amendments[depth].proposal)}"
+  })
 }
 
 // Ends text with a period, unless what was typed has its own.

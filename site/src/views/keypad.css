@@ -3,6 +3,7 @@
   gap: 0.75rem;
   padding: 0.85rem;
   border-radius: 1.1rem;
+  outline: none;
   background: var(--baize);
   box-shadow: inset 0 1px 0 #ffffff22, var(--paper-shadow);
 }

@@ -12,7 +12,7 @@ import ../rules/meeting { Meeting }
 import ../rules/procedure { awaits_second, has_quorum }
 
 pub view Keypad(meeting: Meeting) {
-  <section class="keypad" aria-label="Keypad">
+  <section class="keypad" aria-label="Keypad" tabindex="-1">
     if pad.open_form is some(key) {
       <FormFor key={key} pressed={key} meeting={meeting}/>
     } else {
