@@ -4,16 +4,25 @@ import locale
 import storage
 import ./rules/book { Book, Club }
 import ./rules/event { Event }
+import ./rules/meeting { Entry }
 import ./rules/sample { practice_book }
 
 // While there's a practice book, the page shows and changes that one in place of the club's own.
 data Saved { own: Book, practice: Book? = none }
 Saved is Json
 
-live store = storage.slot("minute-book", Saved { own: Book() }, area: :unsent)
+live store = storage.slot(
+  "minute-book",
+  Saved { own: Book() },
+  area: :unsent,
+  on.outside_change: @undone.clear(),
+)
 
 pub live book = @store.value.practice else @store.value.own
 pub live is_practice = @store.value.practice is not none
+
+// What Undo has taken back and Redo can restore, with the next one last.
+pub var undone: List<Entry> = []
 
 fn change<R: Owned, E>(make_change: pure fn(edit Book) -> R fails E) -> R fails E {
   @store.change(saved => {
@@ -27,17 +36,34 @@ pub fn set_club(club: Club) { change(it => it.club = copy club) }
 pub fn call_to_order(present: [Text]) {
   (now, zone) = (Clock.now(), locale.zone_name() else "")
   change(it => it.call_to_order(now, zone, present))
+  @undone.clear()
 }
 
 // Fails with a Refusal if the event is out of order.
 pub fn record(event: Event) {
   now = Clock.now()
   change(it => it.record(now, event))
+  @undone.clear()
+}
+
+pub fn undo() {
+  if change(it => it.undo()) is some(entry) { @undone.push(entry) }
+}
+
+// Fails with a Refusal if the club's rules no longer allow the event.
+pub fn redo() {
+  entry = copy (@undone.last() else return)
+  change(it => it.record(entry.at, entry.event))
+  @undone.pop()
 }
 
 pub fn start_practice() {
   practice = practice_book(Clock.now(), locale.zone_name() else "")
   @store.change(saved => saved.practice = copy practice)
+  @undone.clear()
 }
 
-pub fn leave_practice() { @store.change(saved => saved.practice = none) }
+pub fn leave_practice() {
+  @store.change(saved => saved.practice = none)
+  @undone.clear()
+}

@@ -3,6 +3,7 @@ import widgets/toasts
 import ./desk
 import ./keys { PadKey }
 import ./rules/event { Event }
+import ./rules/procedure { step_for }
 
 pub var open_form: PadKey? = none
 
@@ -12,7 +13,7 @@ var refused: PadKey? = none
 pub live complaint = complaint_about(@refused)
 
 // Words outlast their form, so that an interruption doesn't cost a half-typed motion.
-pub var drafts = Map<PadKey, Text>()
+var drafts = Map<PadKey, Text>()
 
 fn complaint_about(pressed: PadKey?) -> Text? {
   key = try pressed
@@ -32,6 +33,20 @@ pub fn press(key: PadKey) {
   }
 }
 
+pub fn draft(key: PadKey) -> Text { @drafts.get(key) else undone_words(key) else "" }
+
+// After an Undo, its words are offered again, so that a slip can be mended without retyping.
+fn undone_words(key: PadKey) -> Text? {
+  event = (try desk.undone.last()).event
+  if step_for(event) != key.step { return none }
+  match event {
+    :moved(proposal, _) => proposal.words
+    :point_raised(point) => point.words
+    :noted(words) => words
+    else => none
+  }
+}
+
 pub fn set_draft(key: PadKey, words: Str) { @drafts[key] = words }
 
 pub fn record(event: Event) {
@@ -43,6 +58,10 @@ pub fn record(event: Event) {
 pub fn take_up(root: Size) {
   @open_form = none
   record(:taken_up(root))
+}
+
+pub fn redo() {
+  desk.redo() catch refusal { toasts.show(refusal.reason, kind: :error) }
 }
 
 pub fn close_form() {

@@ -11,7 +11,8 @@ test "a motion is moved and seconded, and the keys follow" {
   tab.type("Moved by", "Ana")
   tab.click("Record the motion")
   expect stack(tab) == ["That we buy a kettle."]
-  expect lit_keys(tab) == "Seconded, Withdrawn, No second, Point of order, Recess, Note, Adjourn"
+  expect lit_keys(tab)
+    == "Seconded, Withdrawn, No second, Point of order, Recess, Note, Adjourn, Undo"
   tab.click("Seconded")
   expect tab.texts(css(".names button")) == ["Ana"]
   tab.type("Seconded by", "Ben")

@@ -30,7 +30,7 @@ pub view Form(title: Str, on.submit, children: view()) {
   </form>
 }
 
-pub fn words_for(pressed: PadKey) -> Text { tidy(pad.drafts.get(pressed) else "") }
+pub fn words_for(pressed: PadKey) -> Text { tidy(pad.draft(pressed)) }
 
 pub view WordsField(pressed: PadKey, label: Str, example: Str, on.enter) {
   <label>
@@ -39,7 +39,7 @@ pub view WordsField(pressed: PadKey, label: Str, example: Str, on.enter) {
       class="wording"
       autofocus
       placeholder={example}
-      value={pad.drafts.get(pressed) else ""}
+      value={pad.draft(pressed)}
       on.input={pad.set_draft(pressed, value)}
       on.keydown.enter.prevent={on.enter()}
     ></textarea>

@@ -52,6 +52,7 @@
 /* The first row has the four keys that most of a meeting is made of. */
 .key:nth-child(-n + 4) { --face: var(--brass); min-height: 5rem; font-size: 0.95rem }
 #key-ruled, #key-resumed { --face: var(--brass) }
+.undo { --face: #b9d2c5 }
 .key:active { translate: 0 2px; box-shadow: none }
 
 .key[aria-disabled="true"] {

@@ -21,6 +21,13 @@ pub view Keypad(meeting: Meeting) {
       </p>
       <div class="keys">
         for key in keys_during(meeting.phase) { <KeyButton pad_key={key}/> }
+        <button
+          class="plain key undo"
+          aria-disabled={meeting.entries.is_empty()}
+          on.click={desk.undo()}
+        >
+          <Icon name={icons.undo_2}/>"Undo"
+        </button>
       </div>
     }
   </section>

@@ -1,6 +1,7 @@
 // The screen for a meeting that's under way.
 import ../desk
 import ../rules/meeting { Meeting }
+import ./journal { Journal }
 import ./keypad { Keypad }
 import ./shelf { Shelf }
 import ./stack { Stack }
@@ -10,6 +11,7 @@ pub view Session(meeting: Meeting) {
     <div class="floor">
       <Stack meeting={meeting} bylaws={desk.book.bylaws}/>
       <Shelf meeting={meeting}/>
+      <Journal meeting={meeting}/>
     </div>
     <div class="controls"><Keypad meeting={meeting}/></div>
   </div>
