@@ -54,3 +54,8 @@ pub fn postpone(tab: BrowserTab, until: Str) {
   second(tab)
   decide(tab, "Carried")
 }
+
+pub fn adjourn(tab: BrowserTab) {
+  tab.click("Adjourn")
+  tab.click("Adjourn, and write the minutes")
+}

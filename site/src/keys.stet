@@ -19,6 +19,7 @@ pub table PadKey | label: Str       | icon: icons.Drawing      | step: Step {
   recess         | "Recess"         | icons.coffee             | :declare_recess
   resumed        | "Resumed"        | icons.play               | :resume
   note           | "Note"           | icons.sticky_note        | :note
+  attendance     | "Attendance"     | icons.clipboard_list     | :take_attendance
   adjourn        | "Adjourn"        | icons.gavel              | :declare_adjourned
 }
 

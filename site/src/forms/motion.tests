@@ -5,14 +5,14 @@ with test_tabs
 
 test "a motion is moved and seconded, and the keys follow" {
   tab = open_meeting()
-  expect lit_keys(tab) == "Moved, Point of order, Recess, Note, Adjourn"
+  expect lit_keys(tab) == "Moved, Point of order, Recess, Note, Attendance, Adjourn"
   tab.click("Moved")
   tab.type("Exact words", "  That we buy   a kettle. ")
   tab.type("Moved by", "Ana")
   tab.click("Record the motion")
   expect stack(tab) == ["That we buy a kettle."]
   expect lit_keys(tab)
-    == "Seconded, Withdrawn, No second, Point of order, Recess, Note, Adjourn, Undo"
+    == "Seconded, Withdrawn, No second, Point of order, Recess, Note, Attendance, Adjourn, Undo"
   tab.click("Seconded")
   expect tab.texts(css(".names button")) == ["Ana"]
   tab.type("Seconded by", "Ben")

@@ -1,4 +1,4 @@
-// A club's minute book: its members, its rules and all of its meetings.
+// A club's minute book: its officers, its rules and all of its meetings.
 import json { Json }
 import ./business { Business, carried_over }
 import ./bylaws { Bylaws }
@@ -6,7 +6,9 @@ import ./event { Event }
 import ./meeting { Entry, Meeting, Opening }
 import ./procedure { Refusal, Step, step_for }
 
-pub data Club { name: Text = "", chair: Text = "", secretary: Text = "", members: List<Text> = [] }
+const meetings_remembered = 6
+
+pub data Club { name: Text = "", chair: Text = "", secretary: Text = "" }
 
 // The meetings are in the order that they were held, and only the latest is ever changed.
 pub data Book { club: Club = Club {}, bylaws: Bylaws, meetings: List<Meeting> = [] }
@@ -22,6 +24,12 @@ pub fn Book.open_meeting(self) -> read Meeting? {
 
 pub fn Book.carried_over(self) -> List<Business> {
   carried_over((@meetings.last() else return []).floor)
+}
+
+// Those who were at any recent meeting, so there's no list of members to keep up.
+pub fn Book.regulars(self) -> List<Text> {
+  recent = @meetings[max(0, @meetings.size - meetings_remembered)..]
+  Set.of(recent.flat_map(meeting => meeting.opening.present + meeting.present)).keys()
 }
 
 // This does nothing if a meeting is already open.

@@ -11,7 +11,7 @@ pub fn practice_book(now: Moment, zone: Str) -> Book {
   members: List<Text> = [
     "Ada", "Bruno", "Carmen", "Dev", "Edith", "Farid", "Grace", "Hugo", "Imani",
   ]
-  club = Club { name: "Larkspur Garden Club", chair: "Edith", secretary: "Imani", members }
+  club = Club { name: "Larkspur Garden Club", chair: "Edith", secretary: "Imani" }
   var book = Book { ..Book(), club }
   book.call_to_order(now - 30m, zone, members)
   for step, event in events() {

@@ -2,6 +2,7 @@
 import icons { Icon }
 import ../desk
 import ../forms/amending { AmendForm }
+import ../forms/attendance { AttendanceForm }
 import ../forms/interrupting { AdjournForm, NoteForm, PointForm, RecessForm, RulingForm }
 import ../forms/motion { MotionForm, SecondForm, WithdrawForm }
 import ../forms/voting { VoteForm }
@@ -57,8 +58,9 @@ view FormFor(pressed: PadKey, meeting: Meeting) {
     :give_ruling => <RulingForm floor={meeting.floor}/>
     :declare_recess => <RecessForm meeting={meeting}/>
     :note => <NoteForm/>
+    :take_attendance => <AttendanceForm meeting={meeting}/>
     :declare_adjourned => <AdjournForm meeting={meeting}/>
-    else => {}
+    :lapse | :resume | :take_up => {}
   }
 }
 

@@ -1,9 +1,72 @@
 // What shows between meetings.
+import icons { Icon }
+import locale
 import ../desk
+import ../rules/book { Club }
+import ../rules/meeting { Meeting }
+import ./roll { Roll }
+import ./shelf { BusinessSummary }
+import ./welcome { Welcome }
 
 pub view Lobby() {
-  <div class="row">
-    <button class="primary" on.click={desk.call_to_order([])}>"Call to order"</button>
-    <button on.click={desk.start_practice()}>"Try a practice meeting"</button>
+  <div class="lobby">
+    if desk.book.meetings.last() is some(last) { <SinceLastTime last={last}/> } else { <Welcome/> }
+    <div class="stack">
+      <CallToOrder club={desk.book.club}/>
+      if not desk.is_practice {
+        <button class="large" on.click={desk.start_practice()}>"Try a practice meeting"</button>
+      }
+      <p class="muted fine-print">"Everything stays in this browser. Nothing is sent anywhere."</p>
+    </div>
   </div>
+}
+
+view CallToOrder(club: Club) {
+  var present: List<Text> = []
+
+  <section class="paper stack">
+    <h2>"Open a meeting"</h2>
+    <label>
+      "Club" <input value={club.name} on.input={desk.set_club(Club { ..club, name: value })}/>
+    </label>
+    <div class="officers">
+      <label>
+        "Chair" <input value={club.chair} on.input={desk.set_club(Club { ..club, chair: value })}/>
+      </label>
+      <label>
+        "Secretary"
+        <input value={club.secretary} on.input={desk.set_club(Club { ..club, secretary: value })}/>
+      </label>
+    </div>
+    <Roll present={edit @present} regulars={desk.book.regulars()}/>
+    quorum = desk.book.bylaws.quorum
+    <small class="muted">
+      if quorum == 0 {
+        "Any of these can be left blank."
+      } else {
+        "{@present.size} present. A quorum is {quorum}."
+      }
+    </small>
+    <button class="primary large" on.click={desk.call_to_order(@present)}>
+      <Icon name={icons.gavel}/>"Call to order"
+    </button>
+  </section>
+}
+
+view SinceLastTime(last: Meeting) {
+  waiting = desk.book.carried_over()
+
+  <section class="stack">
+    <h2>"Carried over from {locale.moment_date(last.opening.at, :long, last.opening.zone)}"</h2>
+    if waiting.is_empty() {
+      <p class="paper muted">"Nothing. The next meeting starts with a clean slate."</p>
+    }
+    for index, business in waiting key index {
+      <div class="paper"><BusinessSummary business={business}/></div>
+    }
+    <p class="muted">
+      "Adjourned too soon? "
+      <button class="link" on.click={desk.undo()}>"Reopen that meeting"</button>
+    </p>
+  </section>
 }
