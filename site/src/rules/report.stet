@@ -1,0 +1,121 @@
+// The minutes in words. The page and the plain text are both made from one Report.
+import locale
+import ./business { Business, carried_over }
+import ./meeting { Meeting, Opening }
+import ./minutes { Outcome, is_brought_forward, items }
+import ./phrases { sentence }
+import ./question { Status }
+
+pub data Report {
+  title: Text,
+  date: Text,
+  opening: List<Text>,
+  paragraphs: List<Paragraph>,
+  closing: Text,
+  carried_over: List<Business>,
+  signature: Text?,
+}
+
+// One that's part of an item of business is set in under it.
+pub data Paragraph { content: Content, is_part: Bool }
+pub type Content = motion(Account) | remark(Text)
+
+pub data Account { name: Text, wording: Text, history: Text, outcome: Outcome, result: Text }
+
+pub fn write(meeting: Meeting) -> Report {
+  opening = meeting.opening
+  noun = if meeting.is_adjourned() { "Minutes" } else { "Draft minutes" }
+  Report {
+    title: if opening.club.is_empty() { noun } else { "{opening.club}: {noun}" },
+    date: locale.moment_date(opening.at, :full, opening.zone),
+    opening: opening_sentences(opening),
+    paragraphs: items(meeting).map(item => paragraph(meeting, item)),
+    closing: closing_sentence(meeting),
+    carried_over: carried_over(meeting.floor),
+    signature: if opening.secretary.is_empty() { none } else { "{opening.secretary}, Secretary" },
+  }
+}
+
+fn time_of(opening: Opening, at: Moment) -> Text { locale.moment_time(at, zone: opening.zone) }
+
+fn opening_sentences(opening: Opening) -> List<Text> {
+  chair = if opening.chair.is_empty() { "" } else { ", with {opening.chair} in the chair" }
+  call = sentence("The meeting was called to order at {time_of(opening, opening.at)}{chair}")
+  if opening.present.is_empty() { return [call] }
+  [call, sentence("Present ({opening.present.size}): {opening.present.join(", ")}")]
+}
+
+fn closing_sentence(meeting: Meeting) -> Text {
+  if meeting.is_adjourned() and meeting.entries.last() is some(last) {
+    return sentence("The meeting adjourned at {time_of(meeting.opening, last.at)}")
+  }
+
+  "The meeting has not yet adjourned."
+}
+
+fn paragraph(meeting: Meeting, item: minutes.Item) -> Paragraph {
+  match item {
+    :motion(at, outcome) => Paragraph {
+      content: :motion(account(meeting, at, outcome)),
+      is_part: meeting.floor.questions[at].root != at,
+    }
+    :remark(at, text, is_part) => Paragraph {
+      content: :remark("{text} ({time_of(meeting.opening, at)})"),
+      is_part,
+    }
+  }
+}
+
+fn account(meeting: Meeting, at: Size, outcome: Outcome) -> Account {
+  question = meeting.floor.questions[at]
+  is_old = is_brought_forward(meeting, at)
+  var name = phrases.name(meeting.floor, at), history = phrases.credit(question)
+  if is_old {
+    history = "Brought forward from the last meeting. {history}".trim()
+  }
+
+  if question.wording != question.moved.words {
+    name.add(", as amended")
+    history.add(if is_old { " As brought forward: " } else { " As first moved: " })
+    history.add(phrases.proposal_text(question.moved))
+  }
+
+  result = sentence("{outcome.label}{detail(question.status)}")
+  Account { name, wording: phrases.statement(question), history: history.trim(), outcome, result }
+}
+
+fn detail(status: Status) -> Text {
+  match status {
+    :voted(vote) => " {phrases.vote_text(vote)}"
+    :waiting(delay) => ". {phrases.delay_text(delay)}"
+    :pending | :dropped(_) => ""
+  }
+}
+
+pub fn Report.plain_text(self) -> Text {
+  var blocks: List<Text> = ["{@title}\n{@date}"]
+  blocks.extend(@opening)
+  blocks.extend(@paragraphs.map(paragraph_text))
+  blocks.push(@closing)
+  blocks.push(
+    if @carried_over.is_empty() { "Business carried over: none." } else { "Business carried over:" }
+  )
+  blocks.extend(@carried_over.map(business_text))
+  if @signature is some(signature) { blocks.push(signature) }
+  blocks.join("\n\n") + "\n"
+}
+
+fn paragraph_text(paragraph: Paragraph) -> Text {
+  lines: List<Text> = match paragraph.content {
+    :motion(motion) => ["{motion.name}: {motion.wording}", motion.history, motion.result]
+    :remark(text) => [text]
+  }
+
+  indent = if paragraph.is_part { "    " } else { "" }
+  lines.filter(line => not line.is_empty()).map(line => "{indent}{line}").join("\n")
+}
+
+fn business_text(business: Business) -> Text {
+  lines = ["- {business.motion.proposal.words}", sentence(phrases.delay_text(business.delay))]
+  (lines + phrases.open_amendments(business)).join("\n  ")
+}

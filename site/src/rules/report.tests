@@ -1,0 +1,80 @@
+import messages
+import ./book { Book }
+import ./event { Event, Point }
+import ./sample { practice_book }
+
+with Intl = messages.English {}
+
+const evening = Moment.epoch() + 20h
+
+test "the minutes of a whole meeting" {
+  var book = practice_book(evening, "UTC")
+  for event in [
+    Event.voted(:consent),
+    :point_raised(Point { raised_by: "Dev", words: "Hugo has spoken twice" }),
+    :ruled(:well_taken),
+    :voted(:voice(false)),
+    :attendance([], ["Hugo"]),
+  ] {
+    book.record(evening, event)
+  }
+
+  book.record(evening + 5m, :adjourned)
+  expect write(book.meetings[0]).plain_text() == """
+    Larkspur Garden Club: Minutes
+    Thursday, January 1, 1970
+
+    The meeting was called to order at 7:30 PM, with Edith in the chair.
+
+    Present (9): Ada, Bruno, Carmen, Dev, Edith, Farid, Grace, Hugo, Imani.
+
+    The treasurer reported a balance of $1,840. (7:32 PM)
+
+    Motion 1: That the plant sale be held on the first Saturday in May.
+    Moved by Grace, seconded by Dev.
+    Carried with 7 for and 1 against.
+
+    Motion 2: That the club keep two hives of bees.
+    Moved by Hugo, seconded by Ada.
+    Unfinished. Postponed until the next meeting.
+
+        Motion 2.1: To postpone the motion until the next meeting.
+        Moved by Farid, seconded by Carmen.
+        Carried by voice vote.
+
+    Motion 3, as amended: That the club spend up to $650 on a tool shed for the north plots.
+    Moved by Ada, seconded by Bruno. As first moved: That the club spend up to $400 on a tool shed for the north plots.
+    Defeated by voice vote.
+
+        Amendment 3.1: To strike “$400” and insert “$650”.
+        Moved by Carmen, seconded by Farid.
+        Carried without objection.
+
+        Dev raised a point of order: Hugo has spoken twice. (8:00 PM)
+
+        The chair ruled the point well taken. (8:00 PM)
+
+    Hugo left. (8:00 PM)
+
+    The meeting adjourned at 8:05 PM.
+
+    Business carried over:
+
+    - That the club keep two hives of bees.
+      Postponed until the next meeting.
+
+    Imani, Secretary
+
+    """
+}
+
+test "a meeting with no names and no business has a short draft" {
+  var book = Book()
+  book.call_to_order(evening, "UTC", [])
+  expect write(book.meetings[0]).plain_text().split_text("\n\n") == [
+    "Draft minutes\nThursday, January 1, 1970",
+    "The meeting was called to order at 8:00 PM.",
+    "The meeting has not yet adjourned.",
+    "Business carried over: none.\n",
+  ]
+}
