@@ -63,3 +63,7 @@ ins { color: var(--green-ink); text-underline-offset: 0.18em }
   background: var(--primary);
   color: var(--primary-foreground);
 }
+
+.outcome-carried { color: var(--green-ink) }
+.outcome-defeated { color: var(--red-ink) }
+.outcome-unfinished { color: var(--amber-ink) }

@@ -1,6 +1,9 @@
 import icons { Icon }
+import widgets/tabs
 import widgets/toasts
 import ./desk
+import ./screens { Screen }
+import ./views/document { MinutesScreen }
 import ./views/lobby { Lobby }
 import ./views/session { Session }
 
@@ -8,17 +11,35 @@ view Page() {
   <div class="page">
     <header class="masthead">
       <h1><Icon name={icons.gavel}/>"Motions and Minutes"</h1>
+      <tabs.Tabs
+        id="screens"
+        aria-label="Screens"
+        items={Screen.all}
+        selected={screens.current}
+        on.select={screens.show(value)}
+      >
+        view label(screen) { {screen.label} }
+      </tabs.Tabs>
     </header>
     if desk.is_practice { <PracticeBanner/> }
-    <main>
-      if desk.book.open_meeting() is some(meeting) {
-        <Session meeting={meeting}/>
-      } else {
-        <Lobby/>
-      }
-    </main>
+    <main><tabs.Panel id="screens"><CurrentScreen/></tabs.Panel></main>
     <toasts.ToastList/>
   </div>
+}
+
+view CurrentScreen() {
+  // The meeting is only hidden, so that a half-filled form outlasts a look at another screen.
+  <div hidden={screens.current != :meeting}>
+    if desk.book.open_meeting() is some(meeting) {
+      <Session meeting={meeting}/>
+    } else {
+      <Lobby key={desk.is_practice}/>
+    }
+  </div>
+  match screens.current {
+    :meeting => {}
+    :minutes => <MinutesScreen meetings={desk.book.meetings}/>
+  }
 }
 
 view PracticeBanner() {

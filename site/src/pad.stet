@@ -4,6 +4,7 @@ import ./desk
 import ./keys { PadKey }
 import ./rules/event { Event }
 import ./rules/procedure { step_for }
+import ./screens
 
 pub var open_form: PadKey? = none
 
@@ -52,6 +53,7 @@ pub fn set_draft(key: PadKey, words: Str) { @drafts[key] = words }
 pub fn record(event: Event) {
   desk.record(event) catch refusal { return toasts.show(refusal.reason, kind: :error) }
   if replace(edit @open_form, none) is some(key) { @drafts.swap_remove(key) }
+  if desk.book.open_meeting() is none { screens.show(:minutes) }
 }
 
 // This doesn't come from a form, so one that's open keeps its words.

@@ -64,7 +64,7 @@ pub view NamePicker(label: Str, meeting: Meeting, edit name: Text, on.pick) {
     <label for="member-name">{label}</label>
     if not @names.is_empty() {
       <div class="names">
-        for index, known in @names[..min(@names.size, max_name_buttons)] key known {
+        for known in @names[..min(@names.size, max_name_buttons)] key known {
           <button type="button" aria-pressed={known == @name} on.click={pick(known)}>
             {known}
           </button>

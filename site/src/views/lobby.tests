@@ -29,6 +29,7 @@ test "the next meeting picks up a motion in the middle of its amendment" {
   tab = open_practice()
   before = stack(tab)
   adjourn(tab)
+  tab.click("Meeting")
   expect tab.texts(css(".business p")) == ["That the club keep two hives of bees.", before[1]]
   tab.click("+ Dev")
   tab.click("Call to order")
@@ -45,6 +46,7 @@ test "a meeting that was adjourned by mistake can be reopened" {
   tab = open_practice()
   before = stack(tab)
   adjourn(tab)
+  tab.click("Meeting")
   tab.click("Reopen that meeting")
   expect stack(tab) == before
 }

@@ -1,0 +1,92 @@
+// The minutes as a document, to read, copy, download or print.
+import browser
+import icons { Icon }
+import locale
+import widgets/toasts
+import ../rules/meeting { Meeting }
+import ../rules/report { Account, Report, write }
+import ../screens
+import ./shelf { BusinessSummary }
+
+pub view MinutesScreen(meetings: [Meeting]) {
+  if meetings.is_empty() {
+    <p class="empty">
+      "There are no minutes yet. Call a meeting to order, and they’ll be written as you go."
+    </p>
+    return
+  }
+
+  shown = min(screens.chosen_meeting else meetings.size, meetings.size - 1)
+  report = write(meetings[shown])
+
+  <div class="minutes">
+    <div class="row tools">
+      <select aria-label="Which meeting" value={shown} on.change={screens.show_minutes(value)}>
+        for index, meeting in reverse meetings key index {
+          <option value={index}>
+            {locale.date_time(meeting.opening.at, zone: meeting.opening.zone)}
+          </option>
+        }
+      </select>
+      <button class="ghost" on.click={copy_text(report.plain_text())}>
+        <Icon name={icons.copy_icon}/>"Copy"
+      </button>
+      <button class="ghost" on.click={download(meetings[shown], report)}>
+        <Icon name={icons.download}/>"Download"
+      </button>
+      <button class="primary" on.click={Window.print()}><Icon name={icons.printer}/>"Print"</button>
+    </div>
+    <Document report={report}/>
+  </div>
+}
+
+action copy_text(text: Text) {
+  skip if running
+
+  if await Clipboard.write(text) {
+    toasts.show("The minutes are copied.", kind: :success)
+  } else {
+    toasts.show("This browser wouldn’t copy them. Try Download.", kind: :error)
+  }
+}
+
+fn download(meeting: Meeting, report: Report) {
+  day = locale.local_date(meeting.opening.at, meeting.opening.zone)
+  name = day.map(it => "minutes-{it}.txt") else "minutes.txt"
+  Files.download(File([report.plain_text()], name))
+}
+
+view Document(report: Report) {
+  <article class="paper">
+    <header>
+      <h2>{report.title}</h2>
+      <p class="eyebrow">{report.date}</p>
+    </header>
+    for index, sentence in report.opening key index { <p>{sentence}</p> }
+    for index, paragraph in report.paragraphs key index {
+      <div class="paragraph" class.part={paragraph.is_part}>
+        match paragraph.content {
+          :motion(account) => <MotionAccount account={account}/>
+          :remark(text) => <p class="remark">{text}</p>
+        }
+      </div>
+    }
+    <p>{report.closing}</p>
+    <section>
+      <h3>"Business carried over"</h3>
+      if report.carried_over.is_empty() { <p>"None."</p> }
+      for index, business in report.carried_over key index {
+        <BusinessSummary business={business}/>
+      }
+    </section>
+    if report.signature is some(signature) { <footer>{signature}</footer> }
+  </article>
+}
+
+view MotionAccount(account: Account) {
+  <p>
+    <strong class="name">"{account.name}:"</strong>" "<span class="stated">{account.wording}</span>
+  </p>
+  if not account.history.is_empty() { <p class="history muted">{account.history}</p> }
+  <p class="result outcome-{account.outcome.name}">{account.result}</p>
+}
