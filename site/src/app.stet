@@ -5,6 +5,7 @@ import ./desk
 import ./screens { Screen }
 import ./views/document { MinutesScreen }
 import ./views/lobby { Lobby }
+import ./views/rulebook { Rulebook }
 import ./views/session { Session }
 
 view Page() {
@@ -39,6 +40,7 @@ view CurrentScreen() {
   match screens.current {
     :meeting => {}
     :minutes => <MinutesScreen meetings={desk.book.meetings}/>
+    :rules => <Rulebook bylaws={desk.book.bylaws}/>
   }
 }
 

@@ -3,8 +3,10 @@ import json { Json }
 import locale
 import storage
 import ./rules/book { Book, Club }
+import ./rules/bylaws { Bylaws, MotionRule }
 import ./rules/event { Event }
 import ./rules/meeting { Entry }
+import ./rules/question { Kind }
 import ./rules/sample { practice_book }
 
 // While there's a practice book, the page shows and changes that one in place of the club's own.
@@ -32,6 +34,10 @@ fn change<R: Owned, E>(make_change: pure fn(edit Book) -> R fails E) -> R fails 
 }
 
 pub fn set_club(club: Club) { change(it => it.club = copy club) }
+
+pub fn set_bylaws(bylaws: Bylaws) { change(it => it.bylaws = copy bylaws) }
+
+pub fn set_rule(kind: Kind, rule: MotionRule) { change(it => it.bylaws.motions[kind] = rule) }
 
 pub fn call_to_order(present: [Text]) {
   (now, zone) = (Clock.now(), locale.zone_name() else "")
