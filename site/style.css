@@ -28,6 +28,7 @@ h1, h2, h3, p { margin: 0 }
 h1, h2, h3 { font-family: var(--font-serif) }
 
 .paper {
+  --background: var(--paper);
   padding: clamp(1rem, 2.5vw, 1.75rem);
   border: 1px solid var(--paper-edge);
   border-radius: 0.75rem;

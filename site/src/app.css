@@ -20,6 +20,12 @@ h1 {
   font-size: 1.35rem;
 }
 
+.masthead :global([role="tablist"]) { align-self: stretch; border: 0; box-shadow: none }
+.masthead :global([role="tab"]) { height: auto; min-height: 2.5rem }
+
+/* The panel gets the focus when a whole screen goes, and a ring around the page would startle. */
+main :global([role="tabpanel"]) { outline: none }
+
 .practice {
   display: flex;
   align-items: center;

@@ -39,11 +39,16 @@ test "an amendment is itself amended, and each is folded into the one beneath" {
     "Buy a small red kettle.",
   ]
   expect lit_keys(tab).starts_with("Voted")
+  expect tab.texts(css(".top del, .top ins")) == ["blue", "green", "red", "pale green"]
   decide(tab, "Carried")
   expect stack(tab) == ["To strike “red” and insert “pale green”.", "Buy a small red kettle."]
   expect tab.texts(css(".top ins")) == ["pale green"]
   decide(tab, "Carried without objection")
   expect stack(tab) == ["Buy a small pale green kettle."]
+  decide(tab, "Defeated")
+  expect tab.texts(css(".open-floor p")) == ["Motion 1: Buy a small pale green kettle.", "Defeated"]
+  tab.click("Minutes")
+  expect tab.is_visible("On Amendment 1.1. Moved and seconded.")
 }
 
 test "an amendment has to change something, and leave something" {

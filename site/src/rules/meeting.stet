@@ -43,6 +43,12 @@ pub fn Meeting.new(opening: Opening) -> Meeting {
 
 pub fn Meeting.is_adjourned(self) -> Bool { @phase is :adjourned }
 
+// The position of the question that the latest event settled, if it settled one.
+pub fn Meeting.just_settled(self) -> Size? {
+  last = try @entries.last()
+  if last.event is :voted(_) | :dropped(_) | :ruled(:out_of_order) { last.top } else { none }
+}
+
 // This doesn't ask the club's rules, since a meeting has to replay after those have changed.
 pub fn Meeting.record(edit self, at: Moment, event: Event) {
   // A vote that carries is the only event that can change any wording.

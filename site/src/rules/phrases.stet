@@ -40,7 +40,10 @@ pub fn proposal_text(proposal: Proposal) -> Text {
 fn amendment_text(passage: Passage, words: Str) -> Text {
   struck = passage.struck.trim()
   if struck.is_empty() { return "To insert “{words}” {place(passage)}." }
-  if passage.before.is_empty() and passage.after.is_empty() { return "To substitute “{words}”." }
+  if passage.before.is_empty() and passage.after.is_empty() {
+    return "To substitute “{words}” for “{struck}”."
+  }
+
   which = if occurs_once(struck, passage.whole()) { "" } else { " {place(passage)}" }
   insertion = if words.is_empty() { "" } else { " and insert “{words}”" }
   "To strike “{struck}”{which}{insertion}."

@@ -10,7 +10,7 @@ test "an amendment is stated as a strike, an insertion, both or a substitute" {
   expect described("We buy a", "", " shed.", "red") == "To insert “red” after “buy a”."
   expect described("Buy a shed", "", ".", "today") == "To insert “today” at the end."
   expect described("", "", "buy it.", "We") == "To insert “We” at the start."
-  expect described("", "Buy it", "", "Rent it") == "To substitute “Rent it”."
+  expect described("", "Buy it", "", "Rent it") == "To substitute “Rent it” for “Buy it”."
 }
 
 test "where words are repeated, the statement says which are meant" {

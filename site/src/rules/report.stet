@@ -70,6 +70,10 @@ fn account(meeting: Meeting, at: Size, outcome: Outcome) -> Account {
   question = meeting.floor.questions[at]
   is_old = is_brought_forward(meeting, at)
   var name = phrases.name(meeting.floor, at), history = phrases.credit(question)
+  if question.kind() is :amendment | :close_debate and question.parent != question.root {
+    history = "On {phrases.name(meeting.floor, question.parent)}. {history}".trim()
+  }
+
   if is_old {
     history = "Brought forward from the last meeting. {history}".trim()
   }

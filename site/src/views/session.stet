@@ -11,8 +11,8 @@ pub view Session(meeting: Meeting) {
     <div class="floor">
       <Stack meeting={meeting} bylaws={desk.book.bylaws}/>
       <Shelf meeting={meeting}/>
-      <Journal meeting={meeting}/>
     </div>
     <div class="controls"><Keypad meeting={meeting}/></div>
+    <Journal meeting={meeting}/>
   </div>
 }

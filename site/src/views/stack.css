@@ -61,10 +61,28 @@ figure {
 
 .open-floor h2 { font-size: var(--question-size, 2rem); font-weight: 400 }
 
+.stamp {
+  justify-self: center;
+  margin-top: 0.5rem;
+  padding: 0.1em 0.6em;
+  border: 0.2em double;
+  border-radius: 0.3em;
+  font-size: calc(var(--question-size, 2rem) * 0.7);
+  font-weight: 800;
+  letter-spacing: 0.12em;
+  text-transform: uppercase;
+  rotate: -3deg;
+}
+
 @media (prefers-reduced-motion: no-preference) {
   .pile > li { animation: deal 220ms ease-out; transition: margin 220ms }
+  .stamp { animation: stamp 200ms ease-in }
 }
 
 @keyframes deal {
   from { opacity: 0; transform: translateY(-1rem) rotate(-1deg) }
+}
+
+@keyframes stamp {
+  from { opacity: 0; scale: 1.8 }
 }

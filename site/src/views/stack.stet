@@ -2,7 +2,7 @@
 import ../rules/bylaws { Bylaws }
 import ../rules/floor { Floor }
 import ../rules/meeting { Meeting, Phase }
-import ../rules/minutes { person }
+import ../rules/minutes { outcome, person }
 import ../rules/phrases
 import ../rules/procedure { Refusal, refusal }
 import ../rules/question { Question }
@@ -13,7 +13,7 @@ pub view Stack(meeting: Meeting, bylaws: Bylaws) {
   is_interrupted = meeting.phase != :in_session
 
   if floor.top() is none and not is_interrupted {
-    <OpenFloor/>
+    <OpenFloor meeting={meeting}/>
     return
   }
 
@@ -55,18 +55,34 @@ view TopCard(meeting: Meeting, at: Size, bylaws: Bylaws) {
   <p class="wording question" class.long={question.wording.size > 200}>
     {phrases.statement(question)}
   </p>
-  if question.moved.passage is some(passage) {
-    <figure>
-      <figcaption class="eyebrow">
-        "How it would change {phrases.name(floor, question.parent)}"
-      </figcaption>
-      <p class="wording"><Redline passage={passage} words={question.wording}/></p>
-    </figure>
-  }
+  <Effect floor={floor} amendment={question}/>
   <footer class="muted">
     <span>{phrases.credit(question)}</span>
     <span>"Needs {bylaws.rule(question.kind()).threshold.in_a_sentence}"</span>
   </footer>
+}
+
+// An amendment to an amendment is also followed through to the motion.
+view Effect(floor: Floor, amendment: Question) {
+  passage = amendment.moved.passage else return
+  amended = floor.questions[amendment.parent]
+
+  <figure>
+    <figcaption class="eyebrow">
+      "How it would change {phrases.name(floor, amendment.parent)}"
+    </figcaption>
+    <p class="wording"><Redline passage={passage} words={amendment.wording}/></p>
+  </figure>
+  if amended.moved.passage is some(outer) {
+    <figure>
+      <figcaption class="eyebrow">
+        "And {phrases.name(floor, amended.parent)}, if both carry"
+      </figcaption>
+      <p class="wording">
+        <Redline passage={outer} words={passage.replaced_by(amendment.wording)}/>
+      </p>
+    </figure>
+  }
 }
 
 view Stage(question: Question, obstacle: Refusal?) {
@@ -85,9 +101,18 @@ view LowerCard(floor: Floor, at: Size) {
   <p class="wording question">{phrases.statement(question)}</p>
 }
 
-view OpenFloor() {
+view OpenFloor(meeting: Meeting) {
   <div class="open-floor">
     <h2>"The floor is open"</h2>
-    <p class="muted">"No question is before the meeting."</p>
+    if meeting.just_settled() is some(at) {
+      question = meeting.floor.questions[at]
+      result = outcome(question.status)
+      <p class="wording muted">
+        "{phrases.name(meeting.floor, at)}: {phrases.statement(question)}"
+      </p>
+      <p class="stamp outcome-{result.name}">{result.label}</p>
+    } else {
+      <p class="muted">"No question is before the meeting."</p>
+    }
   </div>
 }
