@@ -2,6 +2,7 @@ import icons { Icon }
 import widgets/tabs
 import widgets/toasts
 import ./desk
+import ./keyboard
 import ./screens { Screen }
 import ./views/document { MinutesScreen }
 import ./views/lobby { Lobby }
@@ -9,7 +10,7 @@ import ./views/rulebook { Rulebook }
 import ./views/session { Session }
 
 view Page() {
-  <div class="page">
+  <div class="page" on.keydown={keyboard.press(event)}>
     <header class="masthead">
       <h1><Icon name={icons.gavel}/>"Motions and Minutes"</h1>
       <tabs.Tabs

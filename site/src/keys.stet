@@ -3,24 +3,24 @@ import icons
 import ./rules/meeting { Phase }
 import ./rules/procedure { Step }
 
-pub table PadKey | label: Str       | icon: icons.Drawing      | step: Step {
-  moved          | "Moved"          | icons.hand               | :propose(:main)
-  seconded       | "Seconded"       | icons.users              | :second
-  amended        | "Amended"        | icons.pen_line           | :propose(:amendment)
-  voted          | "Voted"          | icons.vote               | :vote
-  postponed      | "Postponed"      | icons.calendar_clock     | :propose(:postpone)
-  referred       | "Referred"       | icons.forward            | :propose(:refer)
-  tabled         | "Tabled"         | icons.inbox              | :propose(:lay_on_table)
-  close_debate   | "Close debate"   | icons.message_square_off | :propose(:close_debate)
-  withdrawn      | "Withdrawn"      | icons.circle_x           | :withdraw
-  no_second      | "No second"      | icons.user_x             | :lapse
-  point          | "Point of order" | icons.circle_alert       | :raise_point
-  ruled          | "Ruled"          | icons.scale              | :give_ruling
-  recess         | "Recess"         | icons.coffee             | :declare_recess
-  resumed        | "Resumed"        | icons.play               | :resume
-  note           | "Note"           | icons.sticky_note        | :note
-  attendance     | "Attendance"     | icons.clipboard_list     | :take_attendance
-  adjourn        | "Adjourn"        | icons.gavel              | :declare_adjourned
+pub table PadKey | label: Str       | icon: icons.Drawing      | step: Step              | letter: Str {
+  moved          | "Moved"          | icons.hand               | :propose(:main)         | "m"
+  seconded       | "Seconded"       | icons.users              | :second                 | "s"
+  amended        | "Amended"        | icons.pen_line           | :propose(:amendment)    | "a"
+  voted          | "Voted"          | icons.vote               | :vote                   | "v"
+  postponed      | "Postponed"      | icons.calendar_clock     | :propose(:postpone)     | "p"
+  referred       | "Referred"       | icons.forward            | :propose(:refer)        | "r"
+  tabled         | "Tabled"         | icons.inbox              | :propose(:lay_on_table) | "t"
+  close_debate   | "Close debate"   | icons.message_square_off | :propose(:close_debate) | "c"
+  withdrawn      | "Withdrawn"      | icons.circle_x           | :withdraw               | "w"
+  no_second      | "No second"      | icons.user_x             | :lapse                  | "x"
+  point          | "Point of order" | icons.circle_alert       | :raise_point            | "o"
+  ruled          | "Ruled"          | icons.scale              | :give_ruling            | "o"
+  recess         | "Recess"         | icons.coffee             | :declare_recess         | "b"
+  resumed        | "Resumed"        | icons.play               | :resume                 | "b"
+  note           | "Note"           | icons.sticky_note        | :note                   | "n"
+  attendance     | "Attendance"     | icons.clipboard_list     | :take_attendance        | "h"
+  adjourn        | "Adjourn"        | icons.gavel              | :declare_adjourned      | "j"
 }
 
 // The key that ends an interruption takes the place of the one that began it.

@@ -64,6 +64,17 @@
   pointer-events: inherit;
 }
 
+@media (min-width: 52rem) {
+  .key::after {
+    content: attr(aria-keyshortcuts) / "";
+    position: absolute;
+    inset: 0.3rem 0.4rem auto auto;
+    font-size: 0.65rem;
+    opacity: 0.65;
+    text-transform: uppercase;
+  }
+}
+
 @media (max-width: 52rem) {
   .keypad { gap: 0.45rem; padding: 0.5rem; border-radius: 1rem 1rem 0 0 }
   .display { min-height: 2rem; font-size: 1rem }

@@ -39,6 +39,7 @@ view KeyButton(pad_key: PadKey) {
   <button
     id="key-{pad_key.name}"
     class="plain key"
+    aria-keyshortcuts={pad_key.letter}
     aria-disabled={desk.book.refusal(pad_key.step) is not none}
     on.click={pad.press(pad_key)}
   >
