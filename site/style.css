@@ -68,3 +68,6 @@ ins { color: var(--green-ink); text-underline-offset: 0.18em }
 .outcome-carried { color: var(--green-ink) }
 .outcome-defeated { color: var(--red-ink) }
 .outcome-unfinished { color: var(--amber-ink) }
+
+/* On a projector, everything grows with the screen. */
+html:has(.room) { font-size: max(1rem, min(2vw, 3.2vh)) }

@@ -1,4 +1,5 @@
 import icons { Icon }
+import router
 import widgets/tabs
 import widgets/toasts
 import ./desk
@@ -6,10 +7,15 @@ import ./keyboard
 import ./screens { Screen }
 import ./views/document { MinutesScreen }
 import ./views/lobby { Lobby }
+import ./views/room { Room }
 import ./views/rulebook { Rulebook }
 import ./views/session { Session }
 
 view Page() {
+  if router.query("view") == "room" { <Room/> } else { <Workspace/> }
+}
+
+view Workspace() {
   <div class="page" on.keydown={keyboard.press(event)}>
     <header class="masthead">
       <h1><Icon name={icons.gavel}/>"Motions and Minutes"</h1>

@@ -1,4 +1,5 @@
 // The screen for a meeting that's under way.
+import icons { Icon }
 import ../desk
 import ../rules/meeting { Meeting }
 import ./journal { Journal }
@@ -11,6 +12,11 @@ pub view Session(meeting: Meeting) {
     <div class="floor">
       <Stack meeting={meeting} bylaws={desk.book.bylaws}/>
       <Shelf meeting={meeting}/>
+      <p class="wide-only muted">
+        <Icon name={icons.projector}/>" "
+        <a href="?view=room" target="_blank">"Show the room"</a>
+        " the question in large type, in a second tab that follows along."
+      </p>
     </div>
     <div class="controls"><Keypad meeting={meeting}/></div>
     <Journal meeting={meeting}/>
