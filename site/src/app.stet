@@ -7,6 +7,7 @@ import ./keyboard
 import ./screens { Screen }
 import ./views/document { MinutesScreen }
 import ./views/lobby { Lobby }
+import ./views/register { Register }
 import ./views/room { Room }
 import ./views/rulebook { Rulebook }
 import ./views/session { Session }
@@ -47,6 +48,7 @@ view CurrentScreen() {
   match screens.current {
     :meeting => {}
     :minutes => <MinutesScreen meetings={desk.book.meetings}/>
+    :archive => <Register meetings={desk.book.meetings}/>
     :rules => <Rulebook bylaws={desk.book.bylaws}/>
   }
 }

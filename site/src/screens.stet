@@ -3,6 +3,7 @@
 pub table Screen | label: Str {
   meeting        | "Meeting"
   minutes        | "Minutes"
+  archive        | "Archive"
   rules          | "Rules"
 }
 
