@@ -26,6 +26,7 @@
 /* The layouts space their own contents. */
 h1, h2, h3, p { margin: 0 }
 h1, h2, h3 { font-family: var(--font-serif) }
+h2 { font-size: 1.5rem }
 
 .paper {
   --background: var(--paper);

@@ -1,5 +1,6 @@
 import icons { Icon }
 import router
+import widgets/dialog
 import widgets/tabs
 import widgets/toasts
 import ./desk
@@ -10,6 +11,7 @@ import ./views/lobby { Lobby }
 import ./views/register { Register }
 import ./views/room { Room }
 import ./views/rulebook { Rulebook }
+import ./views/safekeeping { Safekeeping }
 import ./views/session { Session }
 
 view Page() {
@@ -31,7 +33,13 @@ view Workspace() {
       </tabs.Tabs>
     </header>
     if desk.is_practice { <PracticeBanner/> }
+    if desk.is_unreadable {
+      <p class="alert danger" role="alert">
+        "The minute book in this browser can’t be read. You can restore a backup under Archive."
+      </p>
+    }
     <main><tabs.Panel id="screens"><CurrentScreen/></tabs.Panel></main>
+    <dialog.ConfirmDialog/>
     <toasts.ToastList/>
   </div>
 }
@@ -48,7 +56,10 @@ view CurrentScreen() {
   match screens.current {
     :meeting => {}
     :minutes => <MinutesScreen meetings={desk.book.meetings}/>
-    :archive => <Register meetings={desk.book.meetings}/>
+    :archive => <div class="stack">
+      <Register meetings={desk.book.meetings}/>
+      if not desk.is_practice { <Safekeeping book={desk.book}/> }
+    </div>
     :rules => <Rulebook bylaws={desk.book.bylaws}/>
   }
 }

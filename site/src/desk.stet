@@ -5,7 +5,7 @@ import storage
 import ./rules/book { Book, Club }
 import ./rules/bylaws { Bylaws, MotionRule }
 import ./rules/event { Event }
-import ./rules/meeting { Entry }
+import ./rules/meeting { Entry, Opening }
 import ./rules/question { Kind }
 import ./rules/sample { practice_book }
 
@@ -21,6 +21,7 @@ live store = storage.slot(
 )
 
 pub live book = @store.value.practice else @store.value.own
+pub live is_unreadable = @store.is_unreadable
 pub live is_practice = @store.value.practice is not none
 
 // What Undo has taken back and Redo can restore, with the next one last.
@@ -61,6 +62,20 @@ pub fn redo() {
   entry = copy (@undone.last() else return)
   change(it => it.record(entry.at, entry.event))
   @undone.pop()
+}
+
+pub fn restore(backup: Book) {
+  change(it => it = copy backup)
+  @undone.clear()
+}
+
+// The meeting is named, since another tab may have opened a newer one while this one was asking.
+pub fn discard(opening: Opening) {
+  change(it => {
+    if it.meetings.last()?.opening == opening { it.meetings.pop() }
+  })
+
+  @undone.clear()
 }
 
 pub fn start_practice() {

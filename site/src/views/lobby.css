@@ -6,7 +6,6 @@
   padding-block: 1rem;
 }
 
-h2 { font-size: 1.5rem }
 .officers { display: grid; grid-template-columns: repeat(2, minmax(0, 1fr)); gap: 0.75rem }
 .large { width: 100%; min-height: 3rem; font-size: 1.05rem }
 .large:not(.primary) { background: var(--brass); color: #1c2620 }

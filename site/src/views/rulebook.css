@@ -1,5 +1,5 @@
 .rulebook { --gap: 1.1rem; max-width: 56rem; margin-inline: auto }
-h2 { margin-bottom: -0.75rem; font-size: 1.5rem }
+h2 { margin-bottom: -0.75rem }
 
 .presets { display: grid; grid-template-columns: repeat(auto-fit, minmax(13rem, 1fr)); gap: 0.75rem }
 

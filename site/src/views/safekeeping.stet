@@ -1,0 +1,64 @@
+// Backing up the minute book, restoring it, and discarding a meeting that was opened by mistake.
+import browser
+import json
+import locale
+import uploads
+import widgets/dialog
+import widgets/toasts
+import ../desk
+import ../rules/book { Book }
+import ../rules/meeting { Opening }
+
+pub view Safekeeping(book: Book) {
+  <section class="paper stack">
+    <h2>"Safekeeping"</h2>
+    <p class="muted">
+      "The minute book is kept only in this browser. Save a backup after each meeting, or to hand it to the next secretary."
+    </p>
+    <div class="row">
+      <button on.click={Files.download(File([json.encode(book)], "minute-book.json"))}>
+        "Save a backup"
+      </button>
+      <uploads.FileButton
+        accept=".json"
+        multiple={false}
+        on.files={for file in value { restore(file) }}
+      >
+        "Restore a backup"
+      </uploads.FileButton>
+      if book.meetings.last() is some(latest) {
+        <button class="end" on.click={discard(latest.opening)}>"Discard the latest meeting"</button>
+      }
+    </div>
+  </section>
+}
+
+action restore(file: File) {
+  skip if running
+
+  text = await Files.read_text(file)
+  book = json.try_decode<Book>(text else "")
+    else return toasts.show("That file isn’t a backup of a minute book.", kind: :error)
+
+  detail = "The backup has {book.meetings.size.with_noun("meeting", "meetings")}. "
+    + "It will replace the {desk.book.meetings.size} here, and the club’s rules."
+  if await dialog.confirm(
+    "Restore this backup?",
+    detail: detail,
+    accept: "Restore",
+    is_destructive: true,
+  ) {
+    desk.restore(book)
+    toasts.show("The backup is restored.", kind: :success)
+  }
+}
+
+action discard(opening: Opening) {
+  skip if running
+
+  title = "Discard the meeting of {locale.date_time(opening.at, zone: opening.zone)}?"
+  detail = "Its motions and minutes will be gone for good. Business that was brought forward to it will wait for the next."
+  if await dialog.confirm(title, detail: detail, accept: "Discard", is_destructive: true) {
+    desk.discard(opening)
+  }
+}

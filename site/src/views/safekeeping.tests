@@ -1,0 +1,59 @@
+import test_tabs { BrowserTab, css, open_tab }
+import ../helpers { adjourn, amend, move, open_meeting, second, stack }
+
+with test_tabs
+
+fn choose_backup(tab: BrowserTab, bytes: [u8]) {
+  tab.click("Archive")
+  tab.add_file("book.json", "application/json", bytes)
+  tab.type(css("input[type=file]"), "book.json")
+}
+
+test "a backup moves a meeting to another browser, in the middle of an amendment" {
+  tab = open_meeting()
+  move(tab, "Buy a red kettle.")
+  second(tab)
+  amend(tab, "red", "blue")
+  before = stack(tab)
+  tab.click("Archive")
+  tab.click("Save a backup")
+  phone = open_tab("/", browser: "phone")
+  choose_backup(phone, tab.downloads()[0].body)
+  phone.click("Restore")
+  phone.click("Meeting")
+  expect stack(phone) == before
+}
+
+test "a file that isn't a backup, or a change of mind, leaves the book alone" {
+  tab = open_meeting()
+  move(tab, "Buy a kettle.")
+  choose_backup(tab, `{"name": "something else"}`)
+  expect tab.is_visible("That file isn’t a backup of a minute book.")
+  choose_backup(tab, json.encode(Book()))
+  tab.click("Cancel")
+  tab.click("Discard the latest meeting")
+  tab.click("Cancel")
+  tab.reload()
+  expect stack(tab) == ["Buy a kettle."]
+}
+
+test "discarding a meeting keeps the business that was brought forward to it" {
+  tab = open_meeting()
+  move(tab, "Buy a kettle.")
+  adjourn(tab)
+  for label in ["Meeting", "Call to order", "Take up Motion 1", "No second", "Archive"] {
+    tab.click(label)
+  }
+
+  tab.click("Discard the latest meeting")
+  tab.click("Discard")
+  tab.click("Meeting")
+  expect tab.texts(css(".business p")) == ["Buy a kettle."]
+}
+
+test "a saved book that can't be read is reported" {
+  tab = open_tab("/")
+  tab.store(:unsent, "minute-book", "damaged")
+  tab.reload()
+  expect tab.has_text(css(".alert"), "can’t be read")
+}
