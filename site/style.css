@@ -29,7 +29,6 @@ h1, h2, h3 { font-family: var(--font-serif) }
 h2 { font-size: 1.5rem }
 
 .paper {
-  --background: var(--paper);
   padding: clamp(1rem, 2.5vw, 1.75rem);
   border: 1px solid var(--paper-edge);
   border-radius: 0.75rem;
@@ -37,6 +36,8 @@ h2 { font-size: 1.5rem }
   box-shadow: var(--paper-shadow);
   overflow-wrap: anywhere;
 }
+
+.paper :is(tr, th) { --row-background: var(--paper); background: var(--paper) }
 
 .eyebrow {
   color: var(--ink, var(--muted-foreground));

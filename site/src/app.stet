@@ -5,6 +5,7 @@ import widgets/tabs
 import widgets/toasts
 import ./desk
 import ./keyboard
+import ./pad
 import ./screens { Screen }
 import ./views/document { MinutesScreen }
 import ./views/lobby { Lobby }
@@ -19,8 +20,16 @@ view Page() {
 }
 
 view Workspace() {
+  // On a phone the keys stay put as the page scrolls, so each use brings the question back in
+  // sight.
+  task return_to_top {
+    restart on screens.current, pad.open_form, desk.book.meetings.last()
+
+    Window.scroll_to("masthead")
+  }
+
   <div class="page" on.keydown={keyboard.press(event)}>
-    <header class="masthead">
+    <header id="masthead" class="masthead">
       <h1><Icon name={icons.gavel}/>"Motions and Minutes"</h1>
       <tabs.Tabs
         id="screens"

@@ -1,4 +1,4 @@
-import test_tabs { css }
+import test_tabs { css, open_tab, wait }
 import ./helpers { open_meeting, open_practice, stack }
 
 with test_tabs
@@ -21,4 +21,18 @@ test "the practice meeting shows an amendment on top of its motion" {
     == ["Moved by Carmen, seconded by Farid.", "Needs a majority"]
   tab.click("Leave practice")
   expect tab.is_visible("Call to order")
+}
+
+test "on a phone, the question is in sight above the keys, and every screen fits" {
+  set_time_limit(120s)
+  tab = open_tab("/")
+  tab.resize(360, 740)
+  tab.click("Try a practice meeting")
+  wait(1s)
+  card = tab.bounding_box(css(".top"))
+  expect 0.0 < card.y and card.y + card.height < tab.bounding_box(css(".keypad")).y
+  for screen in ["Minutes", "Archive", "Rules", "Meeting"] {
+    tab.click(screen)
+    expect not tab.overflows_horizontally(css("html"))
+  }
 }

@@ -52,6 +52,11 @@ footer {
   font-style: italic;
 }
 
+@media (max-width: 34rem) {
+  select { width: 100%; margin-bottom: 0.25rem }
+  .tools button { flex: 1 }
+}
+
 @media print {
   .tools { display: none }
   article.paper { padding: 0; border: 0; background: none; box-shadow: none }
