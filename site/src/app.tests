@@ -1,5 +1,5 @@
 import test_tabs { css, open_tab, wait }
-import ./helpers { open_meeting, open_practice, stack }
+import ./helpers { adjourn, move, open_meeting, open_practice, stack }
 
 with test_tabs
 
@@ -35,4 +35,20 @@ test "on a phone, the question is in sight above the keys, and every screen fits
     tab.click(screen)
     expect not tab.overflows_horizontally(css("html"))
   }
+}
+
+test "practice leaves nothing behind in the club's own book" {
+  tab = open_meeting()
+  move(tab, "Buy a kettle.")
+  adjourn(tab)
+  for label in ["Meeting", "Try a practice meeting", "Note"] { tab.click(label) }
+  tab.type("For the minutes", "Testing")
+  for label in ["Rules", "Small board", "Leave practice", "Meeting", "Call to order"] {
+    tab.click(label)
+  }
+
+  tab.click("Take up Motion 1")
+  expect stack(tab) == ["Buy a kettle."] and tab.is_visible("Awaiting a second")
+  tab.click("Note")
+  expect tab.value("For the minutes") == ""
 }

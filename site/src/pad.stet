@@ -76,3 +76,16 @@ task follow_the_meeting {
 
   (@open_form, @refused) = (none, none)
 }
+
+// Words that were meant for one question mustn't be offered for another.
+task forget_drafts_about_the_question {
+  restart on desk.book.open_meeting().map(meeting => meeting.floor.stack())
+
+  @drafts.retain((key, _) => key is :moved | :note)
+}
+
+task forget_practice_drafts {
+  restart on desk.is_practice
+
+  @drafts.clear()
+}

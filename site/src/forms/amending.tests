@@ -64,3 +64,17 @@ test "an amendment has to change something, and leave something" {
   tab.press("enter")
   expect tab.is_visible("That would leave no words to vote on.") and stack(tab).size == 1
 }
+
+test "a half-typed amendment outlasts a recess, but isn't offered for the next motion" {
+  tab = with_motion()
+  tab.click("Amended")
+  tab.type("New words", "blue")
+  for key in ["escape", "b", "enter", "b", "a"] { tab.press(key) }
+  expect tab.value("New words") == "blue"
+  tab.press("escape")
+  decide(tab, "Carried")
+  move(tab, "Buy mugs.")
+  second(tab)
+  tab.click("Amended")
+  expect tab.value("New words") == ""
+}
