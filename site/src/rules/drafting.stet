@@ -74,14 +74,21 @@ fn span(text: Str, selection: Selection?) -> (Int, Int)? {
   ((try all.get(picked.first)).from, (try all.get(picked.last)).to)
 }
 
-// A whole new sentence follows the final period, and anything else goes inside it.
+// A whole new sentence follows the final period, and anything else goes inside it, unless the
+// period belongs to an abbreviation such as "p.m.".
 fn addition(text: Str, words: Str) -> Change {
   starts_upper = words.first_chars(1).char_list().any(unicode.is_upper)
-  if not text.ends_with(".") or (starts_upper and words.ends_with(".")) {
+  last_word = text.cut_last(' ').1 else text
+  has_final_period = last_word.ends_with(".") and not is_abbreviation(last_word)
+  if not has_final_period or (starts_upper and words.ends_with(".")) {
     return Change { passage: cut(text, text.size, text.size), words }
   }
 
   Change { passage: cut(text, text.size - 1, text.size - 1), words: words.trim_suffix(".").trim() }
+}
+
+fn is_abbreviation(word: Str) -> Bool {
+  word.count(".") > 1 and word.char_list().all(it => it == '.' or unicode.is_letter(it))
 }
 
 // Struck words take a space with them, unless their neighbors need it.

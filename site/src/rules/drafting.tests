@@ -43,6 +43,8 @@ test "with nothing selected, words are added at the end" {
   expect draft("Buy a shed.", none, :instead, "and a rake.").outcome() == "Buy a shed and a rake."
   expect draft("Buy a shed.", none, :instead, "Paint it.").outcome() == "Buy a shed. Paint it."
   expect draft("Buy a shed", none, :instead, "today").outcome() == "Buy a shed today"
+  expect draft("Meet at 8 p.m.", none, :instead, "today.").outcome() == "Meet at 8 p.m. today."
+  expect draft("Pay $2.50.", none, :instead, "each").outcome() == "Pay $2.50 each."
 }
 
 test "taps pick a word, stretch the pick in either direction, and start again" {
