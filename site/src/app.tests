@@ -52,3 +52,8 @@ test "practice leaves nothing behind in the club's own book" {
   tab.click("Note")
   expect tab.value("For the minutes") == ""
 }
+
+test "nothing panics under random use" {
+  set_time_limit(120s)
+  simulate(only: [], () => open_practice().run_random_steps(40))
+}
