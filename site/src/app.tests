@@ -55,5 +55,5 @@ test "practice leaves nothing behind in the club's own book" {
 
 test "nothing panics under random use" {
   set_time_limit(120s)
-  simulate(only: [], () => open_practice().run_random_steps(40))
+  expect open_practice().run_random_steps(120) succeeds
 }
