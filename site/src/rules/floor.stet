@@ -10,7 +10,9 @@ pub type Floor { pub readonly questions: List<Question> }
   claim every at, question in @questions { question.root <= question.parent <= at }
   // Nothing has been voted on while an amendment to it was unsettled.
   claim every question in @questions {
-    if question.is_open_amendment() { @questions[question.parent].status is not :voted(_) }
+    if question.moved.kind == :amendment and @questions[question.parent].status is :voted(_) {
+      question.status is :voted(_) | :dropped(_)
+    }
   }
   // An unsettled amendment goes wherever its motion goes, and always fits that motion's wording.
   claim every at, question in @questions {

@@ -56,6 +56,20 @@ pub fn Meeting.record(edit self, at: Moment, event: Event) {
     every i, question in old @floor.questions { @floor.questions[i].wording == question.wording }
   }
 
+  // No event loses a question, or changes the outcome or the wording of one that's settled.
+  claim every i, question in old @floor.questions {
+    i < @floor.questions.size
+      and if question.status is :voted(_) | :dropped(_) {
+        @floor.questions[i].status == question.status
+          and @floor.questions[i].wording == question.wording
+      }
+  }
+
+  // Each motion that's recorded becomes one question, and nothing else does.
+  claim if succeeds {
+    @floor.questions.size == old @floor.questions.size + (if event is :moved(_, _) { 1 } else { 0 })
+  }
+
   claim if (old self).is_adjourned() { fails and identical(self, old self) }
 
   if @is_adjourned() { fail OutOfOrder {} }
