@@ -64,6 +64,10 @@ pub fn Floor.positions_where(self, is_wanted: fn(Question) -> Bool) -> List<Size
 
 pub fn Floor.propose(edit self, proposal: Proposal, mover: Str) {
   claim keeps_wordings(old self, self)
+  claim if succeeds and proposal.kind == :amendment {
+    old @top() == @questions[old @questions.size].parent
+  }
+
   claim if fails {
     identical(self, old self)
   } else {
