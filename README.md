@@ -4,7 +4,7 @@ A keypad for a club's secretary. It follows motions, amendments and interruption
 
     stet run --watch    # serves the page, and needs Node 22.15 or later
     stet prove          # proves the claims
-    stet test           # runs the tests, two of which need Chromium
+    stet test           # runs the tests, a few of which need Chromium
 
 ## Using it
 

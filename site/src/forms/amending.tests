@@ -1,5 +1,7 @@
 import test_tabs { BrowserTab, css }
-import ../helpers { amend, decide, lit_keys, move, open_meeting, second, stack, tap_word }
+import ../helpers {
+  amend, decide, lit_keys, move, open_meeting, open_practice, second, stack, tap_word,
+}
 
 with test_tabs
 
@@ -77,4 +79,19 @@ test "a half-typed amendment outlasts a recess, but isn't offered for the next m
   second(tab)
   tab.click("Amended")
   expect tab.value("New words") == ""
+}
+
+test "the preview is what goes on the card, with the names that were tapped" {
+  marked = "That the club spend up to $400 on a tool shed and a rake for the north plots."
+  tab = open_practice()
+  decide(tab, "Defeated")
+  tab.click("Amended")
+  tap_word(tab, "shed")
+  tab.click("Insert after")
+  tab.type("New words", "and a rake")
+  expect tab.texts(css(".preview")) == [marked]
+  for label in ["Dev", "Record the amendment", "Seconded", "Grace"] { tab.click(label) }
+  expect stack(tab)[0] == "To insert “and a rake” after “tool shed”."
+  expect tab.texts(css(".top figure p")) == [marked]
+  expect tab.is_visible("Moved by Dev, seconded by Grace.")
 }

@@ -4,8 +4,11 @@ import ../helpers { amend, decide, lit_keys, open_practice, second, stack }
 with test_tabs
 
 test "a point of order holds up business until the chair rules" {
-  (ruling, left) =
-    each(("Well taken", 2), ("Not well taken", 2), ("Amendment 3.1 is out of order", 1))
+  (ruling, recorded, left) = each(
+    ("Well taken", "the point well taken", 2),
+    ("Not well taken", "the point not well taken", 2),
+    ("Amendment 3.1 is out of order", "Amendment 3.1 out of order", 1),
+  )
   tab = open_practice()
   tab.click("Point of order")
   tab.type("The point", "That is over budget.")
@@ -15,6 +18,7 @@ test "a point of order holds up business until the chair rules" {
   expect lit_keys(tab).starts_with("Ruled, Note") and not tab.is_visible("Up for a vote")
   tab.click("Ruled")
   tab.click(ruling)
+  expect tab.is_visible("The chair ruled {recorded}.")
   expect stack(tab).size == left and tab.is_visible("Up for a vote")
 }
 
@@ -41,4 +45,14 @@ test "adjourning says first how much is unfinished" {
   expect tab.is_visible("2 motions will be carried over.")
   tab.click("Adjourn, and write the minutes")
   expect stack(tab).is_empty()
+}
+
+test "a motion to adjourn ends the meeting only if it carries" {
+  outcome = each("Carried", "Defeated")
+  tab = open_practice()
+  for label in ["Adjourn", "A member moves it", "Record the motion"] { tab.click(label) }
+  second(tab)
+  expect stack(tab)[0] == "To adjourn."
+  decide(tab, outcome)
+  expect tab.is_visible("Larkspur Garden Club: Minutes") == (outcome == "Carried")
 }

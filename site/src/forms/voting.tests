@@ -49,6 +49,7 @@ test "closing debate takes two thirds, and then bars any more changes" {
   expect tab.texts(css(".verdict")) == ["It’s defeated. For two thirds, it needs 6 in favor."]
   tab.type("For", "6")
   tab.click("Record the count")
+  expect tab.is_visible("Motion 3.2: Carried with 6 for and 3 against (two thirds needed).")
   expect tab.is_visible("Debate closed")
   expect lit_keys(tab).starts_with("Voted, Tabled, Withdrawn")
 }

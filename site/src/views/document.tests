@@ -1,4 +1,4 @@
-import test_tabs { css, open_tab, wait }
+import test_tabs { css, open_blank_tab, open_tab, wait }
 import ../helpers { adjourn, amend, decide, move, open_meeting, open_practice, second }
 
 with test_tabs
@@ -76,4 +76,16 @@ test "before any meeting, the minutes say how to get some" {
   tab = open_tab("/")
   tab.click("Minutes")
   expect tab.has_text(css(".empty"), "There are no minutes yet.")
+}
+
+test "the minutes keep the time of the place where the meeting was held" {
+  tab = open_blank_tab()
+  tab.set_time_zone("Asia/Tokyo")
+  tab.visit("/")
+  tab.click("Call to order")
+  later = open_blank_tab()
+  later.set_time_zone("Europe/Paris")
+  later.visit("/")
+  later.click("Minutes")
+  expect later.is_visible("The meeting was called to order at 6:00 PM.")
 }
