@@ -1,5 +1,5 @@
 import test_tabs { BrowserTab, css, open_tab }
-import ../helpers { adjourn, amend, move, open_meeting, second, stack }
+import ../helpers { adjourn, amend, decide, move, open_meeting, second, stack }
 
 with test_tabs
 
@@ -56,4 +56,46 @@ test "a saved book that can't be read is reported" {
   tab.store(:unsent, "minute-book", "damaged")
   tab.reload()
   expect tab.has_text(css(".alert"), "can’t be read")
+}
+
+// A backup from a version of the page that kept both periods where two met. Its second meeting is
+// in the middle of an amendment, and has another that was brought forward.
+const old_backup: Str = embed "stray_periods.json"
+
+const old_wordings: List<Text> = [
+  "That we buy a barn..",
+  "That we close at noon.",
+  "That we meet at 7 a.m.. on Fridays.",
+]
+
+fn open_old_book() -> BrowserTab {
+  tab = open_tab("/")
+  tab.store(:unsent, "minute-book", `{"own":` + old_backup + `}`)
+  tab.reload()
+  tab
+}
+
+fn archived_wordings(tab: BrowserTab) -> List<Text> {
+  tab.reload()
+  tab.click("Archive")
+  tab.texts(css("tbody .wording"))
+}
+
+test "an old book or backup opens with each wording as it was adopted" {
+  expect archived_wordings(open_old_book()) == old_wordings
+  phone = open_tab("/", browser: "phone")
+  choose_backup(phone, old_backup)
+  phone.click("Restore")
+  expect archived_wordings(phone) == old_wordings
+}
+
+test "Undo and Redo put an old vote back as it was" {
+  tab = open_old_book()
+  before = stack(tab)
+  for label in ["Undo", "Redo"] {
+    for _ in 0..4 { tab.click(label) }
+  }
+
+  expect stack(tab) == before
+  expect archived_wordings(tab) == old_wordings
 }
