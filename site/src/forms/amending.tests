@@ -5,9 +5,9 @@ import ../helpers {
 
 with test_tabs
 
-fn with_motion() -> BrowserTab {
+fn with_motion(words: Str = "Buy a small red kettle.") -> BrowserTab {
   tab = open_meeting()
-  move(tab, "Buy a small red kettle.")
+  move(tab, words)
   second(tab)
   tab
 }
@@ -94,4 +94,81 @@ test "the preview is what goes on the card, with the names that were tapped" {
   expect stack(tab)[0] == "To insert “and a rake” after “tool shed”."
   expect tab.texts(css(".top figure p")) == [marked]
   expect tab.is_visible("Moved by Dev, seconded by Grace.")
+}
+
+// The wording in a redline, less its struck words.
+fn as_adopted(tab: BrowserTab, redline: Str) -> Text {
+  marked = tab.texts(css(redline))[0]
+  struck = tab.texts(css("{redline} del")).first() else return marked
+  marked.replace_first(struck, "")
+}
+
+// Moves and seconds an amendment, and returns the wording that its form showed.
+fn propose(tab: BrowserTab, taps: [Str], typed: Str, placement: Str = "Replace") -> Text {
+  tab.click("Amended")
+  for word in taps { tap_word(tab, word) }
+  if not taps.is_empty() { tab.click(placement) }
+  tab.type("New words", typed)
+  shown = as_adopted(tab, ".preview")
+  tab.click("Record the amendment")
+  second(tab)
+  shown
+}
+
+test "a time is struck and quoted whole" {
+  motion = "That the club meet at 7 p.m. on Tuesdays."
+  (verdict, expected) = each(
+    ("Carried", "That the club meet at 10 a.m. on Tuesdays."),
+    ("Defeated", "That the club meet at 7 p.m. on Tuesdays."),
+  )
+  tab = with_motion(motion)
+  _ = propose(tab, ["7", "p.m."], "10 a.m.")
+  expect stack(tab) == ["To strike “7 p.m.” and insert “10 a.m.”.", motion]
+  decide(tab, verdict)
+  expect stack(tab) == [expected]
+}
+
+test "a time that's amended out of an amendment takes its period along" {
+  tab = with_motion("That the club meet at 7 p.m. on Tuesdays.")
+  _ = propose(tab, ["7", "p.m."], "10 a.m.")
+  expect propose(tab, ["10", "a.m."], "noon") == "noon"
+  decide(tab, "Carried")
+  decide(tab, "Carried")
+  expect stack(tab) == ["That the club meet at noon on Tuesdays."]
+}
+
+test "nothing is inserted into an abbreviation" {
+  tab = with_motion("That we open at 9 a.m., rain or shine.")
+  _ = propose(tab, ["a.m."], "sharp", placement: "Insert after")
+  decide(tab, "Carried")
+  expect stack(tab) == ["That we open at 9 a.m. sharp, rain or shine."]
+}
+
+fn expect_shown_and_adopted(tab: BrowserTab, taps: [Str], typed: Str, expected: Str) {
+  expect propose(tab, taps, typed) == expected
+  expect as_adopted(tab, ".top figure p") == expected
+  decide(tab, "Carried")
+  expect stack(tab) == [expected]
+  tab.reload()
+  expect stack(tab) == [expected]
+}
+
+test "a motion ends with one period as a time comes and goes" {
+  tab = with_motion("That the club meet at noon.")
+  expect_shown_and_adopted(tab, ["noon"], "7 p.m.", "That the club meet at 7 p.m.")
+  expect_shown_and_adopted(tab, ["7", "p.m."], "dusk", "That the club meet at dusk.")
+}
+
+test "a typed period isn't doubled" {
+  tab = with_motion("That we buy a shed.")
+  garage = "That we rent a garage."
+  expect_shown_and_adopted(tab, ["That", "shed"], garage, garage)
+}
+
+test "a time that's added at the end is quoted whole" {
+  tab = with_motion("That the club meet on Tuesdays.")
+  _ = propose(tab, [], "at 7 p.m.")
+  expect stack(tab)[0] == "To insert “at 7 p.m.” at the end."
+  decide(tab, "Carried")
+  expect stack(tab) == ["That the club meet on Tuesdays at 7 p.m."]
 }
