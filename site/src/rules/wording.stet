@@ -15,6 +15,11 @@ pub fn Passage.replaced_by(self, words: Str) -> Text {
     any trail in ["", " "] { result == @before + lead + words + trail + @after }
   }
 
+  // New words that end with a period, and land just before one, leave one period there.
+  claim if words.ends_with(".") and @after.starts_with(".") and clings_to_the_left(@after) {
+    any lead in ["", " "] { result == @before + lead + words + @after.trim_prefix(".") }
+  }
+
   @before + @padded(words) + @after
 }
 
