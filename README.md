@@ -23,7 +23,7 @@ Press **Call to order**, or **Try a practice meeting** to join one in the middle
 These are proved, whatever the club's own rules say.
 
 1. **An amendment is settled or withdrawn before its motion comes to a vote.** No question has a vote recorded while an amendment to it is open. ([floor.stet](site/src/rules/floor.stet))
-2. **A defeated amendment leaves the wording unchanged, character for character.** Only a carried amendment changes any wording, and only that of the question that it amends. It keeps every character outside the passage that it strikes, and adds at most a space on each side of its own words. ([floor.stet](site/src/rules/floor.stet), [meeting.stet](site/src/rules/meeting.stet), [wording.stet](site/src/rules/wording.stet))
+2. **A defeated amendment leaves the wording unchanged, character for character.** Only a carried amendment changes any wording, and only that of the question that it amends. It keeps every character outside the passage that it strikes. Besides its own words, it adds at most a space on each side, and a period if it's marked as ending the sentence. Where its words end with a period and land just before one, that one period serves for both. ([floor.stet](site/src/rules/floor.stet), [meeting.stet](site/src/rules/meeting.stet), [wording.stet](site/src/rules/wording.stet))
 3. **Every motion appears in the minutes once, with its outcome or marked unfinished.** That's proved of the list of items that the minutes are written from. Putting that list into sentences is only tested. ([minutes.stet](site/src/rules/minutes.stet))
 
 It's also proved that:
@@ -34,7 +34,21 @@ It's also proved that:
 - A vote is allowed just when there's a question, it has any second that it needs, nothing is interrupting, and there's a quorum. A recess or an adjournment needs no quorum.
 - A kind of motion that the club has turned off can't be recorded, and no set of rules can keep the chair from adjourning once any point of order is ruled on.
 
-The rest is only tested: which motion outranks which, turning taps into the passage to strike, bringing business and its amendments into the next meeting, Undo, saving and backups, and all that the page draws. [model.tests](site/src/rules/model.tests) compares long random meetings with a plain model. Printing has no test.
+The rest is only tested: which motion outranks which, turning taps into the passage to strike, telling an abbreviation or a decimal point from the end of a sentence, showing before a vote the wording that it would adopt, bringing business and its amendments into the next meeting, Undo, saving and backups, and all that the page draws. [model.tests](site/src/rules/model.tests) compares long random meetings with a plain model, and [periods.tests](site/src/rules/periods.tests) does so for amendments among abbreviations. Printing has no test.
+
+## Periods
+
+- Letters with two or more periods, such as "p.m." or "Ph.D.", are one word with their last period. So are "7p.m." and "non-U.S.". Any other period at the end of a word is punctuation, and is tapped by itself.
+- A main motion that ends in such an abbreviation still ends with a period once that's replaced, struck or added to, unless the new words end with "!" or "?".
+- Striking the words between two periods strikes the second period too.
+- A wording that an earlier version of the page adopted stays as it was, with any stray periods, even through Undo and Redo. An amendment that it left open still strikes the passage that was moved, which may be "p.m" without its period.
+
+The page goes by spelling, and not by sense, so check the preview in these cases:
+
+- The period of "Inc." or "St." counts as punctuation. Tap it too, to strike it or to insert after it.
+- If "p.m." ends a sentence in the middle of a motion, or inside a closing quote or bracket, that sentence's period goes with it. Type one after the new words.
+- A web address that ends a sentence, such as "club.org.", counts as an abbreviation.
+- With nothing tapped, words that start with a capital and end with a period are added as a new sentence, unless they're just an abbreviation. For "Tuesday at 7 p.m.", use Insert after.
 
 ## Where the brief was silent
 

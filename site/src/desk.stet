@@ -60,7 +60,7 @@ pub fn undo() {
 // Fails with a Refusal if the club's rules no longer allow the event.
 pub fn redo() {
   entry = copy (@undone.last() else return)
-  change(it => it.record(entry.at, entry.event))
+  change(it => it.record(entry.at, entry.event, folding: entry.folding))
   @undone.pop()
 }
 

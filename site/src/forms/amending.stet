@@ -2,7 +2,7 @@
 import ../pad
 import ../rules/drafting { Change, Placement, Selection, after_tap, draft, tokens }
 import ../rules/meeting { Meeting }
-import ../rules/question { Proposal }
+import ../rules/question { Kind, Proposal }
 import ../rules/wording { tidy }
 import ../views/redline { Redline }
 import ./parts { Form, NamePicker, WordsField, words_for }
@@ -12,7 +12,8 @@ pub view AmendForm(meeting: Meeting) {
   var placement = Placement.instead
   var mover = ""
   live wording: Text = meeting.floor.current()?.wording else ""
-  live change = draft(@wording, @selection, @placement, words_for(:amended))
+  live kind: Kind = meeting.floor.current()?.kind() else :main
+  live change = draft(@wording, @selection, @placement, words_for(:amended), kind: @kind)
 
   fn submit() {
     if objection(@change) is not none { return }

@@ -172,3 +172,27 @@ test "a time that's added at the end is quoted whole" {
   decide(tab, "Carried")
   expect stack(tab) == ["That the club meet on Tuesdays at 7 p.m."]
 }
+
+test "what's shown for both amendments carrying has the periods that are adopted" {
+  (motion, struck, first, last, expected) = each(
+    ("Meet at noon.", "noon", "dusk", "7 p.m.", "Meet at 7 p.m."),
+    ("Sell in the U.S.", "U.S.", "U.K.", "north", "Sell in the north."),
+  )
+  tab = with_motion(motion)
+  amend(tab, struck, first)
+  amend(tab, first, last)
+  expect as_adopted(tab, ".top figure + figure p") == expected
+  for _ in 0..2 { decide(tab, "Carried") }
+  expect stack(tab) == [expected]
+}
+
+test "a postponement's amended time gets no period of its own" {
+  tab = with_motion()
+  tab.click("Postponed")
+  tab.type("Postpone until", "9 p.m.")
+  tab.click("Record the motion")
+  second(tab)
+  expect propose(tab, ["9", "p.m."], "dusk") == "dusk"
+  for _ in 0..2 { decide(tab, "Carried") }
+  expect tab.is_visible("Motion 1 · Postponed until dusk")
+}

@@ -5,6 +5,7 @@ import ./bylaws { Bylaws }
 import ./event { Event }
 import ./meeting { Entry, Meeting, Opening }
 import ./procedure { Refusal, Step, step_for }
+import ./wording { Folding }
 
 const meetings_remembered = 6
 
@@ -53,11 +54,13 @@ pub fn Book.refusal(self, step: Step) -> Refusal? {
 }
 
 // Records an event in the open meeting, if the club's rules allow it.
-pub fn Book.record(edit self, at: Moment, event: Event) {
+pub fn Book.record(edit self, at: Moment, event: Event, folding: Folding = :one_period) {
   claim if (old self).refusal(step_for(event)) is not none { fails and identical(self, old self) }
 
   if @refusal(step_for(event)) is some(refusal) { fail refusal }
-  @meetings[@meetings.size - 1].record(at, event) catch _ { fail Refusal.does_not_fit }
+  @meetings[@meetings.size - 1].record(at, event, folding: folding) catch _ {
+    fail Refusal.does_not_fit
+  }
 }
 
 pub fn Book.undo(edit self) -> Entry? {

@@ -1,6 +1,7 @@
 // Turns the words that the secretary taps and types into an amendment.
 import json { Json }
 import unicode
+import ./question { Kind }
 import ./wording {
   Passage, clings_to_the_left, is_closing_mark, is_opening_mark, needs_space, tidy,
 }
@@ -19,7 +20,7 @@ pub fn tokens(text: Str) -> List<Token> {
   var found = List<Token>(), at = 0
   for word in text.split(' ') {
     (opening, rest) = unicode.split_prefix_where(word, is_opening_mark)
-    (middle, closing) = unicode.split_suffix_where(rest, is_closing_mark)
+    (middle, closing) = split_closing(rest)
     for part in [opening, middle, closing] {
       if not part.is_empty() { found.push(Token { from: at, to: at + part.size }) }
       at += part.size
@@ -30,6 +31,30 @@ pub fn tokens(text: Str) -> List<Token> {
 
   found
 }
+
+// An abbreviation keeps its last period.
+fn split_closing(word: Str) -> (Str, Str) {
+  (middle, closing) = unicode.split_suffix_where(word, is_closing_mark)
+  end = middle.size + 1
+  if closing.starts_with(".") and is_abbreviation(word[..end]) { return (word[..end], word[end..]) }
+  (middle, closing)
+}
+
+// That's letters with two or more periods, as in "p.m." or "Ph.D.". Single letters count even if
+// they're joined to something else, as in "7p.m." or "non-U.S.".
+fn is_abbreviation(word: Str) -> Bool {
+  if word.char_list().reversed() is ['.', last, '.', previous, ..]
+      and unicode.is_letter(last)
+      and unicode.is_letter(previous) {
+    return true
+  }
+
+  parts = (word.strip_suffix(".") else return false).split_text(".")
+  parts.size > 1
+    and parts.all(part => not part.is_empty() and part.char_list().all(unicode.is_letter))
+}
+
+fn ends_in_abbreviation(text: Str) -> Bool { is_abbreviation(text.cut_last(' ').1 else text) }
 
 // A run of tokens, which includes both of its ends.
 pub data Selection { first: Size, last: Size } where first <= last
@@ -53,9 +78,26 @@ pub table Placement | label: Str {
   after             | "Insert after"
 }
 
+// Drafts an amendment to a question of this kind, whose wording is `text`.
+pub fn draft(
+  text: Str,
+  selection: Selection?,
+  placement: Placement,
+  typed: Str,
+  kind: Kind = :main,
+) -> Change {
+  var change = placed(text, selection, placement, tidy(typed))
+
+  // Only a main motion is a sentence. Its final period is at risk if it's an abbreviation's too, or
+  // is among the new words, which may yet be amended.
+  change.passage.ends_sentence = kind == :main
+    and change.passage.after.is_empty()
+    and (ends_in_abbreviation(text) or change.words.ends_with("."))
+  change
+}
+
 // With nothing selected, the words are added at the end.
-pub fn draft(text: Str, selection: Selection?, placement: Placement, typed: Str) -> Change {
-  words = tidy(typed)
+fn placed(text: Str, selection: Selection?, placement: Placement, words: Str) -> Change {
   (from, to) = span(text, selection) else return addition(text, words)
   passage = match placement {
     :instead if words.is_empty() => removal(text, from, to)
@@ -78,24 +120,27 @@ fn span(text: Str, selection: Selection?) -> (Int, Int)? {
 // period belongs to an abbreviation such as "p.m.".
 fn addition(text: Str, words: Str) -> Change {
   starts_upper = words.first_chars(1).char_list().any(unicode.is_upper)
-  last_word = text.cut_last(' ').1 else text
-  has_final_period = last_word.ends_with(".") and not is_abbreviation(last_word)
-  if not has_final_period or (starts_upper and words.ends_with(".")) {
+  is_lone_abbreviation = not words.has(' ') and is_abbreviation(words)
+  is_sentence = starts_upper and words.ends_with(".") and not is_lone_abbreviation
+  has_final_period = text.ends_with(".") and not ends_in_abbreviation(text)
+  if not has_final_period or is_sentence {
     return Change { passage: cut(text, text.size, text.size), words }
   }
 
-  Change { passage: cut(text, text.size - 1, text.size - 1), words: words.trim_suffix(".").trim() }
+  inserted = if ends_in_abbreviation(words) { words } else { words.trim_suffix(".").trim() }
+  Change { passage: cut(text, text.size - 1, text.size - 1), words: inserted }
 }
 
-fn is_abbreviation(word: Str) -> Bool {
-  word.count(".") > 1 and word.char_list().all(it => it == '.' or unicode.is_letter(it))
-}
-
-// Struck words take a space with them, unless their neighbors need it.
+// Struck words take a space with them, unless their neighbors need it. They also take a period
+// that would be left just after another.
 fn removal(text: Str, from: Int, to: Int) -> Passage {
   start = skip_space_before(text, from)
   end = text.size - text[to..].trim_start().size
-  if not needs_space(text[..start], text[end..]) { return cut(text, start, end) }
+  if not needs_space(text[..start], text[end..]) {
+    joins_periods = text[..start].ends_with(".") and text[end..].starts_with(".")
+    return cut(text, start, if joins_periods { end + 1 } else { end })
+  }
+
   if end > to { cut(text, start, to) } else { cut(text, from, to) }
 }
 

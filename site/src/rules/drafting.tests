@@ -13,6 +13,17 @@ test "punctuation is tapped apart from its word" {
   expect tokens("“café” 1,000.50").size == 4
 }
 
+fn tappable(text: Str) -> Text {
+  tokens(text).map(token => text[token.from..token.to]).join("|")
+}
+
+test tappable {
+  "9 a.m., (U.S.) [Ph.D.]."           => "9|a.m.|,|(|U.S.|)|[|Ph.D.|]."
+  "7:30p.m. non-U.S."                 => "7:30p.m.|non-U.S."
+  "7 p.m.."                           => "7|p.m.|."
+  "Inc. $2.50. wait... ana@club.org." => "Inc|.|$2.50|.|wait|...|ana@club.org|."
+}
+
 test "replacing words keeps the spaces and punctuation around them" {
   expect amended(8, 8, :instead, " $350\n") == "Buy a (small) shed, for $350."
   expect amended(3, 3, :instead, "very  large") == "Buy a (very large) shed, for $200."
@@ -45,6 +56,21 @@ test "with nothing selected, words are added at the end" {
   expect draft("Buy a shed", none, :instead, "today").outcome() == "Buy a shed today"
   expect draft("Meet at 8 p.m.", none, :instead, "today.").outcome() == "Meet at 8 p.m. today."
   expect draft("Pay $2.50.", none, :instead, "each").outcome() == "Pay $2.50 each."
+}
+
+test "an abbreviation's period serves as the final one too" {
+  expect draft("Meet at 8 p.m.", none, :instead, "sharp").outcome() == "Meet at 8 p.m. sharp."
+  expect draft("Meet at 8 p.m.", none, :instead, "Be there!").outcome()
+    == "Meet at 8 p.m. Be there!"
+  expect draft("Pay $5.", none, :instead, "U.S.").outcome() == "Pay $5 U.S."
+  expect draft("Meet at 8 p.m.", Selection { first: 1, last: 3 }, :instead, "").outcome() == "Meet."
+  expect draft("Meet at 8 p.m. sharp.", Selection { first: 4, last: 4 }, :instead, "").outcome()
+    == "Meet at 8 p.m."
+}
+
+test "a stray period can be struck" {
+  expect draft("At 8 p.m.. today.", Selection { first: 3, last: 3 }, :instead, "").outcome()
+    == "At 8 p.m. today."
 }
 
 test "taps pick a word, stretch the pick in either direction, and start again" {

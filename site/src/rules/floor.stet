@@ -2,6 +2,7 @@
 // the top one can be seconded, voted on or dropped. The rules here hold whatever a club's own say.
 import ./question { Delay, Ending, Proposal, Question, Status }
 import ./vote { Vote }
+import ./wording { Folding }
 
 pub data OutOfOrder {}
 
@@ -105,7 +106,7 @@ pub fn Floor.dismiss(edit self, ending: Ending) {
 }
 
 // Settles the top question, and does what it proposed if the vote carries it.
-pub fn Floor.decide(edit self, vote: Vote) {
+pub fn Floor.decide(edit self, vote: Vote, folding: Folding = :one_period) {
   claim fails == (old @top() is none)
   claim if old @top() is some(top) { @questions[top].status == :voted(vote) }
 
@@ -116,7 +117,7 @@ pub fn Floor.decide(edit self, vote: Vote) {
   claim if vote.is_carried() and (old self).current() is some(carried) {
     every at, question in old @questions {
       if carried.moved.passage is some(passage) and at == carried.parent {
-        @questions[at].wording == passage.replaced_by(carried.wording)
+        @questions[at].wording == passage.replaced_by(carried.wording, folding: folding)
       } else {
         @questions[at].wording == question.wording
       }
@@ -128,7 +129,7 @@ pub fn Floor.decide(edit self, vote: Vote) {
   @questions[top].status = :voted(vote)
   if not vote.is_carried() { return }
   if decided.moved.passage is some(passage) {
-    @questions[decided.parent].wording = passage.replaced_by(decided.wording)
+    @questions[decided.parent].wording = passage.replaced_by(decided.wording, folding: folding)
   }
 
   match decided.kind() {

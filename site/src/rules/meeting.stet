@@ -5,6 +5,7 @@ import ./business { Business, bring_forward }
 import ./event { Event, Point }
 import ./floor { Floor, OutOfOrder }
 import ./vote { Vote }
+import ./wording { Folding }
 
 pub data Opening {
   club: Text,
@@ -24,6 +25,7 @@ pub type Phase = in_session | point_of_order(Point) | in_recess | adjourned
 pub data Entry {
   at: Moment,
   event: Event,
+  folding: Folding,
   // The top of the stack, and how many questions there were, just before the event.
   top: Size?,
   question_count: Size,
@@ -50,7 +52,7 @@ pub fn Meeting.just_settled(self) -> Size? {
 }
 
 // This doesn't ask the club's rules, since a meeting has to replay after those have changed.
-pub fn Meeting.record(edit self, at: Moment, event: Event) {
+pub fn Meeting.record(edit self, at: Moment, event: Event, folding: Folding = :one_period) {
   // A vote that carries is the only event that can change any wording.
   claim if not (event is :voted(vote) and vote.is_carried()) {
     every i, question in old @floor.questions { @floor.questions[i].wording == question.wording }
@@ -73,11 +75,11 @@ pub fn Meeting.record(edit self, at: Moment, event: Event) {
   claim if (old self).is_adjourned() { fails and identical(self, old self) }
 
   if @is_adjourned() { fail OutOfOrder {} }
-  entry = Entry { at, event, top: @floor.top(), question_count: @floor.questions.size }
+  entry = Entry { at, event, folding, top: @floor.top(), question_count: @floor.questions.size }
   match event {
     :moved(proposal, mover) => @floor.propose(proposal, mover)
     :seconded(seconder) => @floor.second(seconder)
-    :voted(vote) => @decide(vote)
+    :voted(vote) => @decide(vote, folding)
     :dropped(ending) => @floor.dismiss(ending)
     :taken_up(root) => @floor.take_up(root)
     :point_raised(point) => @phase = :point_of_order(point)
@@ -95,9 +97,9 @@ pub fn Meeting.record(edit self, at: Moment, event: Event) {
   @entries.push(entry)
 }
 
-fn Meeting.decide(edit self, vote: Vote) {
+fn Meeting.decide(edit self, vote: Vote, folding: Folding) {
   kind = @floor.current()?.moved.kind else fail OutOfOrder {}
-  @floor.decide(vote)
+  @floor.decide(vote, folding: folding)
   if vote.is_carried() and kind == :recess { @phase = :in_recess }
   if vote.is_carried() and kind == :adjourn { @phase = :adjourned }
 }
@@ -111,18 +113,30 @@ pub fn Meeting.undo(edit self) -> Entry? {
   last
 }
 
-pub data MeetingLog { opening: Opening, events: List<(Moment, Event)> }
+pub data MeetingLog {
+  opening: Opening,
+  events: List<(Moment, Event)>,
+  // The events before this position are folded verbatim. If there's none, they all are.
+  one_period_from: Size? = none,
+}
+
 MeetingLog is Json
 
 pub Meeting is StandIn {
   fn stand_in(self) -> MeetingLog {
-    MeetingLog { opening: @opening, events: @entries.map(entry => (entry.at, entry.event)) }
+    MeetingLog {
+      opening: @opening,
+      events: @entries.map(entry => (entry.at, entry.event)),
+      one_period_from: @entries.find_where(entry => entry.folding == :one_period),
+    }
   }
 
   fn from_stand_in(take log: MeetingLog) -> Meeting? {
     var meeting = Meeting(log.opening) catch _ { return none }
-    for (at, event) in log.events {
-      meeting.record(at, event) catch _ { return none }
+    verbatim_count = log.one_period_from else log.events.size
+    for step, (at, event) in log.events {
+      folding: Folding = if step < verbatim_count { :verbatim } else { :one_period }
+      meeting.record(at, event, folding: folding) catch _ { return none }
     }
 
     meeting

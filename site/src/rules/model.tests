@@ -58,12 +58,13 @@ fn try_moving(edit book: Book, edit model: Model, kind: Kind, turn: Int) {
   var card = Card { kind, words: if kind.has_words { ["a{turn}", "b", "c{turn}"] } else { [] } }
   var proposal = Proposal { kind: :main }
   if kind == :amendment {
-    beneath = (model.stack.last() else return).words
+    amended = model.stack.last() else return
+    beneath = amended.words
     if beneath.is_empty() { return }
     card.first = Sim.below(beneath.size)
     card.last = card.first + Sim.below(beneath.size - card.first)
     selection = Selection { first: card.first, last: card.last }
-    change = draft(beneath.join(" "), selection, :instead, card.words.join(" "))
+    change = draft(beneath.join(" "), selection, :instead, card.words.join(" "), kind: amended.kind)
     proposal = Proposal { kind, words: change.words, passage: change.passage }
   } else {
     proposal = Proposal { kind, words: card.words.join(" ") }

@@ -19,9 +19,13 @@ fn some_pieces() -> List<Text> {
   pieces
 }
 
-fn written(pieces: [Text]) -> Text {
-  pieces.join(" ").replace(" ,", ",").replace(" )", ")").replace("( ", "(")
+// A motion keeps its own space if new words are amended to start or end with a comma or a bracket.
+// The model doesn't follow those spaces, so wordings are compared without them.
+fn closed_up(text: Str) -> Text {
+  text.replace(" ,", ",").replace(" )", ")").replace("( ", "(")
 }
+
+fn written(pieces: [Text]) -> Text { closed_up(pieces.join(" ")) }
 
 fn as_sentence(pieces: [Text]) -> Text { "{written(pieces).trim_suffix(".")}." }
 
@@ -61,9 +65,9 @@ fn amended(edit floor: Floor, pieces: [Text]) -> List<Text> {
   is_amendable = question.kind() == :main and not inserted.is_empty()
   types_a_period = is_amendable and to == pieces.size and Sim.below(2) == 0
   typed = if types_a_period { as_sentence(inserted) } else { written(inserted) }
-  change = draft(text, selection, placement, typed)
+  change = draft(text, selection, placement, typed, kind: question.kind())
   expect change.words.starts_with(written(inserted))
-  expect change.passage.struck.trim().starts_with(written(pieces[from..to]))
+  expect closed_up(change.passage.struck.trim()).starts_with(written(pieces[from..to]))
 
   floor.propose(Proposal { kind: :amendment, words: change.words, passage: change.passage }, "")
   if is_amendable {
@@ -79,7 +83,7 @@ test "amendments split no abbreviation, and leave no period stray or missing" (_
   floor.propose(Proposal { kind: :main, words: as_sentence(pieces) }, "")
   for _ in 0..10 {
     pieces = amended(edit floor, pieces)
-    expect floor.questions[0].wording == as_sentence(pieces)
+    expect closed_up(floor.questions[0].wording) == as_sentence(pieces)
   }
 }
 
@@ -89,6 +93,6 @@ test "the time that a motion is postponed to isn't given a sentence's period" (_
   floor.propose(Proposal { kind: :postpone, words: written(pieces) }, "")
   for _ in 0..10 {
     pieces = amended(edit floor, pieces)
-    expect floor.questions[1].wording == written(pieces)
+    expect closed_up(floor.questions[1].wording) == written(pieces)
   }
 }

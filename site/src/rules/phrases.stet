@@ -3,7 +3,7 @@ import ./business { Business }
 import ./floor { Floor }
 import ./question { Delay, Proposal, Question }
 import ./vote { Vote }
-import ./wording { Passage }
+import ./wording { Passage, has_final_mark }
 
 // Items of business are numbered 1, 2 and so on, and what's moved about item 2 is 2.1 and 2.2.
 pub fn number(floor: Floor, at: Size) -> Text {
@@ -111,5 +111,5 @@ pub fn open_amendments(business: Business) -> List<Text> {
 
 // Ends text with a period, unless what was typed has its own.
 pub fn sentence(text: Str) -> Text {
-  if [".", "!", "?"].any(mark => text.ends_with(mark)) { text } else { "{text}." }
+  if has_final_mark(text) { text } else { "{text}." }
 }

@@ -3,24 +3,60 @@ import json { Json }
 import unicode
 
 // A wording, cut around the place that an amendment changes. An insertion strikes nothing.
-pub data Passage { before: Text, struck: Text, after: Text }
+pub data Passage {
+  before: Text,
+  struck: Text,
+  after: Text,
+  // Whether the wording has to end with a period here, whatever the new words are amended to.
+  ends_sentence: Bool = false,
+}
+
 Passage is Json
 
 pub fn Passage.whole(self) -> Text { @before + @struck + @after }
 
+// Earlier versions of the page folded words in verbatim, even where that doubled a period. A vote
+// that they recorded is still replayed their way, since that's the wording which it adopted.
+pub type Folding = one_period | verbatim
+
 // The wording with `words` in place of what's struck.
-pub fn Passage.replaced_by(self, words: Str) -> Text {
-  // Every other character is kept, and at most a space is added on each side of the new words.
-  claim any lead in ["", " "] {
-    any trail in ["", " "] { result == @before + lead + words + trail + @after }
-  }
+pub fn Passage.replaced_by(self, words: Str, folding: Folding = :one_period) -> Text {
+  spec shares_a_period = folding == :one_period
+    and words.ends_with(".")
+    and @after.starts_with(".")
+    and clings_to_the_left(@after)
 
   // New words that end with a period, and land just before one, leave one period there.
-  claim if words.ends_with(".") and @after.starts_with(".") and clings_to_the_left(@after) {
+  claim if shares_a_period {
     any lead in ["", " "] { result == @before + lead + words + @after.trim_prefix(".") }
   }
 
-  @before + @padded(words) + @after
+  // Every other character is kept. At most a space is added on each side of the new words, and a
+  // period where they end the sentence.
+  claim if not shares_a_period {
+    any lead in ["", " "] {
+      any trail in ["", " "] {
+        result == @before + lead + words + trail + @after
+          or (@ends_sentence and result == @before + lead + words + trail + @after + ".")
+      }
+    }
+  }
+
+  // A sentence isn't left without its final mark.
+  claim if folding == :one_period and @ends_sentence and @after.is_empty() {
+    result.ends_with(".") or result.ends_with("!") or result.ends_with("?")
+  }
+
+  match folding {
+    :one_period => @before + @padded(words) + @rest_after(words)
+    :verbatim => @before + @padded(words) + @after
+  }
+}
+
+// What follows the new words in the amended wording.
+pub fn Passage.rest_after(self, words: Str) -> Text {
+  if @ends_sentence and @after.is_empty() and not has_final_mark(@before + words) { return "." }
+  if words.ends_with(".") and clings_to_the_left(@after) { @after.trim_prefix(".") } else { @after }
 }
 
 // The new words, with the spaces that keep them from running into their neighbors.
@@ -37,6 +73,8 @@ pub fn needs_space(left: Str, right: Str) -> Bool {
 
 // Whether text takes no space before it. That's so of ", and", but not of ".5 acres".
 pub fn clings_to_the_left(text: Str) -> Bool { text.cut(' ').0.char_list().all(is_closing_mark) }
+
+pub fn has_final_mark(text: Str) -> Bool { [".", "!", "?"].any(mark => text.ends_with(mark)) }
 
 pub fn is_opening_mark(mark: Char) -> Bool { mark is '(' | '[' | '“' }
 

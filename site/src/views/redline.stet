@@ -5,5 +5,5 @@ pub view Redline(passage: Passage, words: Str) {
   {passage.before}
   if not passage.struck.is_empty() { <del>{passage.struck}</del> }
   if not words.is_empty() { <ins>{passage.padded(words)}</ins> }
-  {passage.after}
+  {passage.rest_after(words)}
 }

@@ -99,3 +99,19 @@ test "Undo and Redo put an old vote back as it was" {
   expect stack(tab) == before
   expect archived_wordings(tab) == old_wordings
 }
+
+test "in an old meeting, a new vote leaves one period, and the old votes stand" {
+  tab = open_old_book()
+  for _ in 0..2 { decide(tab, "Carried") }
+  tab.click("Take up Motion 1")
+  decide(tab, "Carried")
+  expect archived_wordings(tab)
+    == ["That we rent a barn..", "That we close at 7 p.m.", "That we meet at 7 a.m.. on Fridays."]
+}
+
+test "an old vote that's undone and taken afresh leaves one period" {
+  tab = open_old_book()
+  for _ in 0..3 { tab.click("Undo") }
+  decide(tab, "Carried")
+  expect archived_wordings(tab)[0] == "That we buy a barn."
+}
