@@ -1,5 +1,5 @@
-import test_tabs { css, open_blank_tab, open_tab, wait }
-import ../helpers { adjourn, amend, decide, move, open_meeting, open_practice, second }
+import test_tabs { BrowserTab, css, open_blank_tab, open_tab, wait }
+import ../helpers { adjourn, amend, decide, move, open_meeting, open_practice, postpone, second }
 
 with test_tabs
 
@@ -88,4 +88,100 @@ test "the minutes keep the time of the place where the meeting was held" {
   later.visit("/")
   later.click("Minutes")
   expect later.is_visible("The meeting was called to order at 6:00 PM.")
+}
+
+// Holds a meeting that puts off a motion in each of the four ways.
+fn with_old_business() -> BrowserTab {
+  tab = open_meeting()
+  move(tab, "That we buy a red shed.")
+  second(tab)
+  amend(tab, "red", "blue")
+  postpone(tab, "the next meeting")
+  for (tool, key) in [("hoe", "Referred"), ("hose", "Tabled")] {
+    move(tab, "That we buy a {tool}.")
+    second(tab)
+    tab.click(key)
+    if key == "Referred" { tab.type("Refer to", "the tools committee") }
+    tab.click("Record the motion")
+    second(tab)
+    decide(tab, "Carried")
+  }
+
+  move(tab, "That we buy a rake.")
+  second(tab)
+  adjourn(tab)
+  tab
+}
+
+fn meet_again(tab: BrowserTab) {
+  wait(24h)
+  tab.click("Meeting")
+  tab.click("Call to order")
+}
+
+const not_taken_up = "Unfinished. Not taken up."
+
+const old_reasons: List<Text> = [
+  "Not taken up. At an earlier meeting: postponed until the next meeting",
+  "With an amendment pending: To strike “red” and insert “blue”.",
+  "Not taken up. At an earlier meeting: referred to the tools committee",
+  "Not taken up. At an earlier meeting: laid on the table",
+  "Not taken up. At an earlier meeting: left pending at adjournment",
+]
+
+// Reads the page, the copy, the download and the list that shows between meetings.
+fn expect_everywhere(tab: BrowserTab, results: [Text], reasons: [Text]) {
+  expect tab.texts(css(".result")) == results
+  expect tab.texts(css("article .business small")) == reasons
+  tab.click("Copy")
+  copied = tab.copied() else panic("nothing was copied")
+  expect copied.lines()
+      .map(line => Text(line.trim()))
+      .filter(line => line.starts_with("Unfinished") or line.starts_with("Carried"))
+    == results
+  expect reasons.all(reason => copied.contains("\n  {reason.trim_suffix(".")}.\n"))
+  tab.click("Download")
+  expect tab.downloads().last()?.body.utf8_lossy() == copied
+  tab.click("Meeting")
+  expect tab.texts(css(".lobby .business small")) == reasons
+}
+
+test "business that's never reached reads as not taken up, meeting after meeting" {
+  tab = with_old_business()
+  first_minutes = tab.texts(css("article"))
+  for _ in 0..2 {
+    meet_again(tab)
+    expect tab.is_visible("Motion 1, brought forward · Postponed until the next meeting")
+    adjourn(tab)
+    expect_everywhere(tab, List.filled(5, Text(not_taken_up)), old_reasons)
+  }
+
+  tab.click("Minutes")
+  tab.type("Which meeting", "Mar 1, 2027, 9:00 AM")
+  expect tab.texts(css("article")) == first_minutes
+  expect tab.texts(css(".paragraph:not(.part) .result")) == [
+    "Unfinished. Postponed until the next meeting.",
+    "Unfinished. Referred to the tools committee.",
+    "Unfinished. Laid on the table.",
+    "Unfinished.",
+  ]
+}
+
+test "business that's taken up and postponed again is this meeting's decision" {
+  until = each("June", "the next meeting")
+  tab = with_old_business()
+  meet_again(tab)
+  tab.click("Take up Motion 1")
+  postpone(tab, until)
+  adjourn(tab)
+  postponed = "Unfinished. Postponed until {until}."
+  results: List<Text> = [
+    postponed,
+    postponed,
+    "Carried by voice vote.",
+    not_taken_up,
+    not_taken_up,
+    not_taken_up,
+  ]
+  expect_everywhere(tab, results, ["Postponed until {until}"] + old_reasons[1..])
 }
