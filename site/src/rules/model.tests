@@ -1,4 +1,5 @@
 // Long runs of random meetings, compared with a plain model that keeps real stacks of word lists.
+import messages
 import sim
 import ./book { Book }
 import ./bylaws { Bylaws, Preset }
@@ -7,12 +8,15 @@ import ./event { Event }
 import ./floor { Floor }
 import ./procedure { Refusal }
 import ./question { Kind, Proposal }
+import ./report
+
+with Intl = messages.English {}
 
 const now = Moment.epoch()
 
 // An amendment's words take the place of `first..=last` in the card beneath it.
 data Card { kind: Kind, words: List<Text>, first: Size = 0, last: Size = 0 }
-data Pile { number: Int, cards: List<Card> }
+data Pile { number: Int, cards: List<Card>, decision: Text?, is_old: Bool = false }
 data Model { stack: List<Card> = [], number: Int = 0, shelf: List<Pile> = [] }
 
 fn Model.carry(edit self) {
@@ -22,20 +26,22 @@ fn Model.carry(edit self) {
       edit beneath = @stack[@stack.size - 1]
       beneath.words = beneath.words[..card.first] + card.words + beneath.words[card.last + 1..]
     }
-    :refer | :postpone | :lay_on_table => @shelve()
+    :refer => @shelve("Referred to {card.words.join(" ")}")
+    :postpone => @shelve("Postponed until {card.words.join(" ")}")
+    :lay_on_table => @shelve("Laid on the table")
     else => {}
   }
 }
 
-fn Model.shelve(edit self) {
+fn Model.shelve(edit self, decision: Text?) {
   cards = replace(edit @stack, [])
-  if cards.first()?.kind == :main { @shelf.push(Pile { number: @number, cards }) }
+  if cards.first()?.kind == :main { @shelf.push(Pile { number: @number, cards, decision }) }
   @shelf.sort_by(pile => pile.number)
 }
 
-fn Model.adjourn(edit self) {
-  @shelve()
+fn Model.bring_forward(edit self) {
   for edit pile in @shelf {
+    pile.is_old = true
     if pile.cards.find_where(card => card.kind is not :main | :amendment) is some(end) {
       pile.cards.truncate(end)
     }
@@ -97,7 +103,27 @@ fn try_a_step(edit book: Book, edit model: Model, turn: Int) {
   }
 }
 
-test "the stack and its wordings match a plain model, from meeting to meeting" (
+fn expect_only_its_own_decisions(book: Book, model: Model) {
+  var results = List<Text>(), reasons = List<Text>()
+  for pile in model.shelf {
+    reason = pile.decision else "Left pending at adjournment"
+    if pile.is_old {
+      results.extend(pile.cards.map(_ => "Unfinished. Not taken up."))
+      reasons.push("  Not taken up. At an earlier meeting: {reason.lower_ascii()}.")
+    } else {
+      if pile.decision is not none { results.extend(pile.cards.map(_ => "Unfinished. {reason}.")) }
+      reasons.push("  {reason}.")
+    }
+  }
+
+  minutes = report.write(book.meetings[book.meetings.size - 1]).plain_text()
+  lines = minutes.lines().map(line => Text(line.trim()))
+  expect lines.filter(line => line.starts_with("Unfinished. ")).sorted() == results.sorted()
+  carried_over = minutes.split_text("\n\n").filter(block => block.starts_with("- "))
+  expect carried_over.map(block => Text(block.lines()[1])) == reasons
+}
+
+test "the stack, its wordings and what's put off match a plain model, from meeting to meeting" (
   preset: Preset,
   _: u16,
 ) {
@@ -107,7 +133,9 @@ test "the stack and its wordings match a plain model, from meeting to meeting" (
     try_a_step(edit book, edit model, turn)
     if Sim.below(4) > 0 { _ = accepts(edit book, :seconded("Ben")) }
     if book.open_meeting() is none {
-      model.adjourn()
+      model.shelve(none)
+      expect_only_its_own_decisions(book, model)
+      model.bring_forward()
       expect book.carried_over().map(it => it.motion.proposal.words)
         == model.shelf.map(pile => pile.cards[0].words.join(" "))
       book.call_to_order(now, "", [])

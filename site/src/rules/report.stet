@@ -1,6 +1,7 @@
 // The minutes in words. The page and the plain text are both made from one Report.
 import locale
 import ./business { Business, carried_over }
+import ./floor { has_decided }
 import ./meeting { Meeting, Opening }
 import ./minutes { Outcome, is_brought_forward, items }
 import ./phrases { sentence }
@@ -67,6 +68,12 @@ fn paragraph(meeting: Meeting, item: minutes.Item) -> Paragraph {
 }
 
 fn account(meeting: Meeting, at: Size, outcome: Outcome) -> Account {
+  // A result never says that a question was put off in a way that this meeting didn't vote for.
+  spec asked = meeting.floor.questions[at]
+  claim if asked.status is :waiting(delay) and outcome == :unfinished {
+    has_decided(meeting.floor, asked.root, delay) or result.result == "Unfinished. Not taken up."
+  }
+
   question = meeting.floor.questions[at]
   is_old = is_brought_forward(meeting, at)
   var name = phrases.name(meeting.floor, at), history = phrases.credit(question)
