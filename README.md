@@ -30,6 +30,7 @@ It's also proved that:
 
 - Recording an event never loses a motion, or changes the outcome or the wording of one that's settled.
 - The list of business carried over has each unfinished main motion once, in its exact wording.
+- Where the minutes mark a question unfinished, its result says that it was postponed, referred or tabled only if a motion to do just that carried at that meeting. That the result does say so then, and the reasons under "Business carried over", are only tested.
 - A counted vote carries just when it meets the threshold that's recorded with it, and a tie never does. That the form supplies the club's threshold is only tested.
 - A vote is allowed just when there's a question, it has any second that it needs, nothing is interrupting, and there's a quorum. A recess or an adjournment needs no quorum.
 - A kind of motion that the club has turned off can't be recorded, and no set of rules can keep the chair from adjourning once any point of order is ruled on.
@@ -58,6 +59,7 @@ The procedure is a small part of Robert's Rules, and isn't all of it.
 - Only the top question can be withdrawn. An amendment can be amended, in the words that it inserts, but no deeper.
 - A voice vote is recorded as the chair declares it. In a count, abstentions aren't votes cast. More votes than members present gets a warning, and isn't refused.
 - Postponed, referred and tabled motions are unfinished. They're taken up without a vote whenever the floor is open, and are carried over until they're settled. Each appears once in the minutes of every meeting that it waits through.
+- Business that was brought forward and never taken up reads "Unfinished. Not taken up.", and so do its amendments. It's carried over as "Not taken up. At an earlier meeting: ", and then the old reason. The waiting list during a meeting gives just the old reason.
 - A motion about procedure that's pending at adjournment is marked unfinished, and isn't carried over. Closing debate applies to one question, and lapses at adjournment.
 - Names are optional, and nothing stops a mover from seconding. The club and its officers are fixed when a meeting is called to order.
 - Only the latest meeting can be reopened or discarded.

@@ -54,6 +54,11 @@ fn unsettled(question: Question) -> Unsettled {
 
 // The floor that a meeting starts with, where the old business waits to be taken up.
 pub fn bring_forward(items: [Business]) -> Floor {
+  // No earlier meeting's vote comes along.
+  claim if succeeds {
+    every question in result.questions { question.status is not :voted(_) }
+  }
+
   var floor = Floor()
   for business in items {
     root = floor.questions.size

@@ -45,15 +45,12 @@ spec fn keeps_wordings(before: Floor, after: Floor) -> Bool {
 // Whether a motion on this floor carried, and put an item of business off in just this way.
 pub spec fn has_decided(floor: Floor, root: Size, delay: Delay) -> Bool {
   any motion in floor.questions {
-    motion.root == root
-      and motion.status is :voted(vote)
-      and vote.is_carried()
-      and match delay {
-        :postponed(until) => motion.moved.kind == :postpone and motion.wording == until
-        :referred(to) => motion.moved.kind == :refer and motion.wording == to
-        :tabled => motion.moved.kind == :lay_on_table
-        :left_pending => false
-      }
+    motion.root == root and motion.status is :voted(vote) and vote.is_carried() and match delay {
+      :postponed(until) => motion.moved.kind == :postpone and motion.wording == until
+      :referred(to) => motion.moved.kind == :refer and motion.wording == to
+      :tabled => motion.moved.kind == :lay_on_table
+      :left_pending => false
+    }
   }
 }
 

@@ -3,7 +3,7 @@
 import json { Json }
 import ./business { Business, bring_forward }
 import ./event { Event, Point }
-import ./floor { Floor, OutOfOrder }
+import ./floor { Floor, OutOfOrder, has_decided }
 import ./vote { Vote }
 import ./wording { Folding }
 
@@ -31,6 +31,12 @@ pub data Entry {
   question_count: Size,
 }
 
+pub fn Entry.moves(self, position: Size) -> Bool {
+  @event is :moved(_, _) and @question_count == position
+}
+
+pub fn Entry.brings_up(self, root: Size) -> Bool { @moves(root) or @event == :taken_up(root) }
+
 pub type Meeting {
   pub readonly opening: Opening,
   pub readonly floor: Floor,
@@ -38,12 +44,24 @@ pub type Meeting {
   pub readonly entries: List<Entry> = [],
   pub readonly phase: Phase = :in_session,
 }
+  // Business that has come up at this meeting only waits again if the meeting votes for that.
+  claim every question in @floor.questions {
+    if question.status is :waiting(delay)
+        and @entries.any(entry => entry.brings_up(question.root)) {
+      has_decided(@floor, question.root, delay)
+    }
+  }
 
 pub fn Meeting.new(opening: Opening) -> Meeting {
   Meeting { opening, floor: bring_forward(opening.brought_forward), present: opening.present }
 }
 
 pub fn Meeting.is_adjourned(self) -> Bool { @phase is :adjourned }
+
+// Whether an item of business was moved or taken up here, and not just brought forward.
+pub fn Meeting.has_reached(self, root: Size) -> Bool {
+  @entries.any(entry => entry.brings_up(root))
+}
 
 // The position of the question that the latest event settled, if it settled one.
 pub fn Meeting.just_settled(self) -> Size? {

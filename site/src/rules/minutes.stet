@@ -76,21 +76,16 @@ pub fn items(meeting: Meeting) -> List<Item> {
 
 // Old business that was never reached goes last.
 fn turn_of(meeting: Meeting, root: Size) -> Int {
-  meeting.entries.find_where(entry => moves(entry, root) or entry.event == :taken_up(root))
-    else meeting.entries.size
+  meeting.entries.find_where(entry => entry.brings_up(root)) else meeting.entries.size
 }
 
 // A question that was brought forward was moved before any entry.
 fn step_of(meeting: Meeting, position: Size) -> Int {
-  meeting.entries.find_where(entry => moves(entry, position)) else -1
+  meeting.entries.find_where(entry => entry.moves(position)) else -1
 }
 
 pub fn is_brought_forward(meeting: Meeting, position: Size) -> Bool {
   step_of(meeting, position) < 0
-}
-
-fn moves(entry: Entry, position: Size) -> Bool {
-  entry.event is :moved(_, _) and entry.question_count == position
 }
 
 fn business_of(meeting: Meeting, entry: Entry) -> Size? {

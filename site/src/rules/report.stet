@@ -1,11 +1,11 @@
 // The minutes in words. The page and the plain text are both made from one Report.
 import locale
-import ./business { Business, carried_over }
+import ./business { Business, business_for, carried_over, is_carried_over }
 import ./floor { has_decided }
 import ./meeting { Meeting, Opening }
 import ./minutes { Outcome, is_brought_forward, items }
 import ./phrases { sentence }
-import ./question { Status }
+import ./question { Question }
 
 pub data Report {
   title: Text,
@@ -13,7 +13,7 @@ pub data Report {
   opening: List<Text>,
   paragraphs: List<Paragraph>,
   closing: Text,
-  carried_over: List<Business>,
+  carried_over: List<Leftover>,
   signature: Text?,
 }
 
@@ -22,6 +22,9 @@ pub data Paragraph { content: Content, is_part: Bool }
 pub type Content = motion(Account) | remark(Text)
 
 pub data Account { name: Text, wording: Text, history: Text, outcome: Outcome, result: Text }
+
+// Business that's carried over, and why.
+pub data Leftover { business: Business, reason: Text }
 
 pub fn write(meeting: Meeting) -> Report {
   opening = meeting.opening
@@ -32,7 +35,7 @@ pub fn write(meeting: Meeting) -> Report {
     opening: opening_sentences(opening),
     paragraphs: items(meeting).map(item => paragraph(meeting, item)),
     closing: closing_sentence(meeting),
-    carried_over: carried_over(meeting.floor),
+    carried_over: leftovers(meeting),
     signature: if opening.secretary.is_empty() { none } else { "{opening.secretary}, Secretary" },
   }
 }
@@ -91,16 +94,31 @@ fn account(meeting: Meeting, at: Size, outcome: Outcome) -> Account {
     history.add(phrases.proposal_text(question.moved))
   }
 
-  result = sentence("{outcome.label}{detail(question.status)}")
+  result = sentence("{outcome.label}{detail(meeting, question)}")
   Account { name, wording: phrases.statement(question), history: history.trim(), outcome, result }
 }
 
-fn detail(status: Status) -> Text {
-  match status {
+fn detail(meeting: Meeting, question: Question) -> Text {
+  match question.status {
     :voted(vote) => " {phrases.vote_text(vote)}"
+    :waiting(_) if not meeting.has_reached(question.root) => ". Not taken up"
     :waiting(delay) => ". {phrases.delay_text(delay)}"
     :pending | :dropped(_) => ""
   }
+}
+
+pub fn leftovers(meeting: Meeting) -> List<Leftover> {
+  claim result.map(it => it.business) == carried_over(meeting.floor)
+
+  meeting.floor.questions.filter(is_carried_over).map(motion => leftover(meeting, motion))
+}
+
+fn leftover(meeting: Meeting, motion: Question) -> Leftover {
+  business = business_for(meeting.floor, motion)
+  reason = phrases.delay_text(business.delay)
+  if meeting.has_reached(motion.root) { return Leftover { business, reason } }
+  old_reason = reason[..1].lower_ascii() + reason[1..]
+  Leftover { business, reason: "Not taken up. At an earlier meeting: {old_reason}" }
 }
 
 pub fn Report.plain_text(self) -> Text {
@@ -126,7 +144,8 @@ fn paragraph_text(paragraph: Paragraph) -> Text {
   lines.filter(line => not line.is_empty()).map(line => "{indent}{line}").join("\n")
 }
 
-fn business_text(business: Business) -> Text {
-  lines = ["- {business.motion.proposal.words}", sentence(phrases.delay_text(business.delay))]
+fn business_text(carried: Leftover) -> Text {
+  business = carried.business
+  lines = ["- {business.motion.proposal.words}", sentence(carried.reason)]
   (lines + phrases.open_amendments(business)).join("\n  ")
 }

@@ -75,8 +75,8 @@ view Document(report: Report) {
     <section>
       <h3>"Business carried over"</h3>
       if report.carried_over.is_empty() { <p>"None."</p> }
-      for index, business in report.carried_over key index {
-        <BusinessSummary business={business}/>
+      for index, leftover in report.carried_over key index {
+        <BusinessSummary business={leftover.business} caption={leftover.reason}/>
       }
     </section>
     if report.signature is some(signature) { <footer>{signature}</footer> }

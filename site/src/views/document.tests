@@ -184,4 +184,7 @@ test "business that's taken up and postponed again is this meeting's decision" {
     not_taken_up,
   ]
   expect_everywhere(tab, results, ["Postponed until {until}"] + old_reasons[1..])
+  meet_again(tab)
+  adjourn(tab)
+  expect tab.is_visible("Not taken up. At an earlier meeting: postponed until {until}")
 }

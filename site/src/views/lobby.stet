@@ -4,6 +4,7 @@ import locale
 import ../desk
 import ../rules/book { Club }
 import ../rules/meeting { Meeting }
+import ../rules/report { leftovers }
 import ./roll { Roll }
 import ./shelf { BusinessSummary }
 import ./welcome { Welcome }
@@ -54,15 +55,17 @@ view CallToOrder(club: Club) {
 }
 
 view SinceLastTime(last: Meeting) {
-  waiting = desk.book.carried_over()
+  waiting = leftovers(last)
 
   <section class="stack">
     <h2>"Carried over from {locale.moment_date(last.opening.at, :long, last.opening.zone)}"</h2>
     if waiting.is_empty() {
       <p class="paper muted">"Nothing. The next meeting starts with a clean slate."</p>
     }
-    for index, business in waiting key index {
-      <div class="paper"><BusinessSummary business={business}/></div>
+    for index, leftover in waiting key index {
+      <div class="paper">
+        <BusinessSummary business={leftover.business} caption={leftover.reason}/>
+      </div>
     }
     <p class="muted">
       "Adjourned too soon? "

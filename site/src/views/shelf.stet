@@ -22,10 +22,12 @@ pub view Shelf(meeting: Meeting) {
     <ul>
       for at in waiting key at {
         name = phrases.name(floor, at)
+        business = business_for(floor, floor.questions[at])
+        origin = if is_brought_forward(meeting, at) { ", brought forward" } else { "" }
         <li class="paper">
           <BusinessSummary
-            business={business_for(floor, floor.questions[at])}
-            name={if is_brought_forward(meeting, at) { "{name}, brought forward" } else { name }}
+            business={business}
+            caption="{name}{origin} · {phrases.delay_text(business.delay)}"
           />
           <button
             aria-label="Take up {name}"
@@ -40,13 +42,10 @@ pub view Shelf(meeting: Meeting) {
   </section>
 }
 
-pub view BusinessSummary(business: Business, name: Str = "") {
+pub view BusinessSummary(business: Business, caption: Str) {
   <div class="business">
     <p class="wording">{business.motion.proposal.words}</p>
-    <small class="muted">
-      if not name.is_empty() { "{name} · " }
-      {phrases.delay_text(business.delay)}
-    </small>
+    <small class="muted">{caption}</small>
     for index, line in phrases.open_amendments(business) key index {
       <small class="muted">{line}</small>
     }
