@@ -23,14 +23,14 @@ Press **Call to order**, or **Try a practice meeting** to join one in the middle
 These are proved, whatever the club's own rules say.
 
 1. **An amendment is settled or withdrawn before its motion comes to a vote.** No question has a vote recorded while an amendment to it is open. ([floor.stet](site/src/rules/floor.stet))
-2. **A defeated amendment leaves the wording unchanged, character for character.** Only a carried amendment changes any wording, and only that of the question that it amends. It keeps every character outside the passage that it strikes. Besides its own words, it adds at most a space on each side, and a period if it's marked as ending the sentence. Where its words end with a period and land just before one, that one period serves for both. ([floor.stet](site/src/rules/floor.stet), [meeting.stet](site/src/rules/meeting.stet), [wording.stet](site/src/rules/wording.stet))
+2. **A defeated amendment leaves the wording unchanged, character for character.** Only a carried amendment changes any wording, and only that of the question that it amends. It keeps every character outside the passage that it strikes. Besides its own words, it adds at most a space on each side, and a period if it's marked as ending the sentence. Where its words end with a period and land just before one, that one period serves for both, unless an earlier version of the page recorded the vote. ([floor.stet](site/src/rules/floor.stet), [meeting.stet](site/src/rules/meeting.stet), [wording.stet](site/src/rules/wording.stet))
 3. **Every motion appears in the minutes once, with its outcome or marked unfinished.** That's proved of the list of items that the minutes are written from. Putting that list into sentences is only tested. ([minutes.stet](site/src/rules/minutes.stet))
 
 It's also proved that:
 
 - Recording an event never loses a motion, or changes the outcome or the wording of one that's settled.
 - The list of business carried over has each unfinished main motion once, in its exact wording.
-- Where the minutes mark a question unfinished, its result says that it was postponed, referred or tabled only if a motion to do just that carried at that meeting. That the result does say so then, and the reasons under "Business carried over", are only tested.
+- A question that's waiting has the result "Unfinished. Not taken up.", unless that meeting itself voted to postpone, refer or table it. The words of any other result, and the reasons under "Business carried over", are only tested.
 - A counted vote carries just when it meets the threshold that's recorded with it, and a tie never does. That the form supplies the club's threshold is only tested.
 - A vote is allowed just when there's a question, it has any second that it needs, nothing is interrupting, and there's a quorum. A recess or an adjournment needs no quorum.
 - A kind of motion that the club has turned off can't be recorded, and no set of rules can keep the chair from adjourning once any point of order is ruled on.
