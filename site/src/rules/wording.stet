@@ -21,25 +21,29 @@ pub type Folding = one_period | verbatim
 
 // The wording with `words` in place of what's struck.
 pub fn Passage.replaced_by(self, words: Str, folding: Folding = :one_period) -> Text {
+  spec start = @before + gap(@before, words) + words + gap(words, @after)
   spec shares_a_period = folding == :one_period
     and words.ends_with(".")
     and @after.starts_with(".")
     and clings_to_the_left(@after)
+  spec gains_a_period = folding == :one_period
+    and @ends_sentence
+    and @after.is_empty()
+    and not is_finished(@before + words)
 
   // New words that end with a period, and land just before one, leave one period there.
-  claim if shares_a_period {
-    any lead in ["", " "] { result == @before + lead + words + @after.trim_prefix(".") }
-  }
+  claim if shares_a_period { result == start + @after.trim_prefix(".") }
 
-  // Every other character is kept. At most a space is added on each side of the new words, and a
-  // period where they end the sentence.
-  claim if not shares_a_period {
-    any lead in ["", " "] {
-      any trail in ["", " "] {
-        result == @before + lead + words + trail + @after
-          or (@ends_sentence and result == @before + lead + words + trail + @after + ".")
-      }
-    }
+  // A period is added only at the very end of a sentence that would have no final mark.
+  claim if gains_a_period { result == start + "." }
+
+  // Otherwise every character is kept, and only spaces are added.
+  claim if not shares_a_period and not gains_a_period { result == start + @after }
+
+  // "7 p.m.." never comes of it. A wording only ends in two periods if one of its parts did, or if
+  // a period is all that's put after one.
+  claim if folding == :one_period and result.ends_with("..") and words != "" and words != "." {
+    words.ends_with("..") or @after.ends_with("..")
   }
 
   // A sentence isn't left without its final mark.
@@ -51,6 +55,15 @@ pub fn Passage.replaced_by(self, words: Str, folding: Folding = :one_period) -> 
     :one_period => @before + @padded(words) + @rest_after(words)
     :verbatim => @before + @padded(words) + @after
   }
+}
+
+spec fn is_finished(text: [u8]) -> Bool { text.last() is some('.' | '!' | '?') }
+
+// A space goes between two pieces, unless one is missing, there's a space already, the first ends
+// by opening a bracket or a quote, or the second clings to it.
+spec fn gap(left: Str, right: Str) -> Str {
+  is_open = left.char_list().last() is none | some(' ' | '(' | '[' | '“')
+  if is_open or clings_to_the_left(right) { "" } else { " " }
 }
 
 // What follows the new words in the amended wording.
@@ -72,7 +85,13 @@ pub fn needs_space(left: Str, right: Str) -> Bool {
 }
 
 // Whether text takes no space before it. That's so of ", and", but not of ".5 acres".
-pub fn clings_to_the_left(text: Str) -> Bool { text.cut(' ').0.char_list().all(is_closing_mark) }
+pub fn clings_to_the_left(text: Str) -> Bool {
+  claim result == every mark in text.cut(' ').0.char_list() {
+    mark is '.' | ',' | ';' | ':' | '!' | '?' | ')' | ']' | '”'
+  }
+
+  text.cut(' ').0.char_list().all(is_closing_mark)
+}
 
 pub fn has_final_mark(text: Str) -> Bool { [".", "!", "?"].any(mark => text.ends_with(mark)) }
 
