@@ -3,7 +3,7 @@ import json { Json }
 import ./business { Business, carried_over }
 import ./bylaws { Bylaws }
 import ./event { Event }
-import ./meeting { Entry, Meeting, Opening }
+import ./meeting { Entry, Meeting, Opening, fits, is_recorded }
 import ./procedure { Refusal, Step, step_for }
 import ./wording { Folding }
 
@@ -53,9 +53,32 @@ pub fn Book.refusal(self, step: Step) -> Refusal? {
   procedure.refusal(@bylaws, @meetings.last() else return :no_meeting, step)
 }
 
+spec fn changes_only_the_latest(before: Book, after: Book) -> Bool {
+  identical(after, Book { ..before, meetings: after.meetings })
+    and after.meetings.size == before.meetings.size
+    and every at in 0..before.meetings.size - 1 {
+      identical(after.meetings[at], before.meetings[at])
+    }
+}
+
 // Records an event in the open meeting, if the club's rules allow it.
 pub fn Book.record(edit self, at: Moment, event: Event, folding: Folding = :one_period) {
   claim if (old self).refusal(step_for(event)) is not none { fails and identical(self, old self) }
+
+  // An event that's allowed, and that fits the floor, is always recorded.
+  claim succeeds
+    == (old @refusal(step_for(event)) is none
+      and old @meetings.last() is some(latest)
+      and fits(latest.floor, event))
+  claim if fails {
+    identical(self, old self)
+  } else {
+    old @meetings.last() is some(before)
+      and @meetings.last() is some(after)
+      and is_recorded(before, after, at, event, folding)
+  }
+
+  claim changes_only_the_latest(old self, self)
 
   if @refusal(step_for(event)) is some(refusal) { fail refusal }
   @meetings[@meetings.size - 1].record(at, event, folding: folding) catch _ {
@@ -64,6 +87,8 @@ pub fn Book.record(edit self, at: Moment, event: Event, folding: Folding = :one_
 }
 
 pub fn Book.undo(edit self) -> Entry? {
+  claim changes_only_the_latest(old self, self)
+
   if @meetings.is_empty() { return none }
   @meetings[@meetings.size - 1].undo()
 }

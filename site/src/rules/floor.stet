@@ -58,6 +58,12 @@ pub fn Floor.new() -> Floor { Floor { questions: [] } }
 
 // The position of the question that's now before the meeting.
 pub fn Floor.top(self) -> Size? {
+  // That's the latest to be moved of those that are pending.
+  claim if result is some(top) { top < @questions.size and @questions[top].status is :pending }
+  claim every at, question in @questions {
+    if question.status is :pending { result is some(top) and at <= top }
+  }
+
   @questions.find_last_where(question => question.is_pending())
 }
 

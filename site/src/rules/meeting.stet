@@ -4,6 +4,7 @@ import json { Json }
 import ./business { Business, bring_forward }
 import ./event { Event, Point }
 import ./floor { Floor, OutOfOrder, has_decided }
+import ./question { Status }
 import ./vote { Vote }
 import ./wording { Folding }
 
@@ -69,8 +70,93 @@ pub fn Meeting.just_settled(self) -> Size? {
   if last.event is :voted(_) | :dropped(_) | :ruled(:out_of_order) { last.top } else { none }
 }
 
+// Whether an event has something to apply to, whatever the club's rules say.
+pub spec fn fits(floor: Floor, event: Event) -> Bool {
+  match event {
+    :moved(proposal, _) => match proposal.kind {
+      :main => floor.top() is none
+      :amendment => floor.current() is some(amended)
+        and proposal.passage is some(passage)
+        and passage.before + passage.struck + passage.after == amended.wording
+      :refer | :postpone | :close_debate | :lay_on_table => floor.top() is not none
+      :recess | :adjourn => true
+    }
+    :seconded(_) | :voted(_) | :dropped(_) | :ruled(:out_of_order) => floor.top() is not none
+    :taken_up(root) => floor.top() is none
+      and floor.questions.get(root) is some(motion)
+      and motion.root == root
+      and motion.status is :waiting(_)
+    else => true
+  }
+}
+
+// The outcome that an event gives the top question, if it settles that.
+spec fn settlement(event: Event) -> Status? {
+  match event {
+    :voted(vote) => Status.voted(vote)
+    :dropped(ending) => Status.dropped(ending)
+    :ruled(:out_of_order) => Status.dropped(:ruled_out)
+    else => none
+  }
+}
+
+// Whether `after` is `before` with this event recorded.
+pub spec fn is_recorded(
+  before: Meeting,
+  after: Meeting,
+  at: Moment,
+  event: Event,
+  folding: Folding,
+) -> Bool {
+  after.opening == before.opening
+    and after.entries.size == before.entries.size + 1
+    and after.entries[..before.entries.size] == before.entries
+    and after.entries.last() is some(entry)
+    and (entry.at, entry.event, entry.folding) == (at, event, folding)
+    and folds_only_what_carried(before.floor, after.floor, event, folding)
+    and settles_only_the_top(before.floor, after.floor, event)
+}
+
+// A carried amendment is folded into the question that it amends, and no other wording changes.
+spec fn folds_only_what_carried(
+  before: Floor,
+  after: Floor,
+  event: Event,
+  folding: Folding,
+) -> Bool {
+  before.questions.size <= after.questions.size and every at, question in before.questions {
+    if event is :voted(vote)
+        and vote.is_carried()
+        and before.current() is some(carried)
+        and carried.moved.passage is some(passage)
+        and carried.parent == at {
+      after.questions[at].wording == passage.replaced_by(carried.wording, folding: folding)
+    } else {
+      after.questions[at].wording == question.wording
+    }
+  }
+}
+
+// The top question gets the outcome that was recorded, and no other question gets one.
+spec fn settles_only_the_top(before: Floor, after: Floor, event: Event) -> Bool {
+  before.questions.size <= after.questions.size and every at, question in before.questions {
+    if before.top() == at and settlement(event) is some(status) {
+      after.questions[at].status == status
+    } else {
+      after.questions[at].is_unfinished() == question.is_unfinished()
+    }
+  }
+}
+
 // This doesn't ask the club's rules, since a meeting has to replay after those have changed.
 pub fn Meeting.record(edit self, at: Moment, event: Event, folding: Folding = :one_period) {
+  claim succeeds == (not old @is_adjourned() and fits(old @floor, event))
+  claim if fails {
+    identical(self, old self)
+  } else {
+    is_recorded(old self, self, at, event, folding)
+  }
+
   // A vote that carries is the only event that can change any wording.
   claim if not (event is :voted(vote) and vote.is_carried()) {
     every i, question in old @floor.questions { @floor.questions[i].wording == question.wording }
@@ -88,6 +174,16 @@ pub fn Meeting.record(edit self, at: Moment, event: Event, folding: Folding = :o
   // Each motion that's recorded becomes one question, and nothing else does.
   claim if succeeds {
     @floor.questions.size == old @floor.questions.size + (if event is :moved(_, _) { 1 } else { 0 })
+  }
+
+  // It goes on top, in the mover's own words.
+  claim if succeeds and event is :moved(proposal, mover) {
+    @floor.top() == old @floor.questions.size
+      and @floor.current() is some(question)
+      and question.moved == proposal
+      and question.wording == proposal.words
+      and question.mover == mover
+      and question.seconder is none
   }
 
   claim if (old self).is_adjourned() { fails and identical(self, old self) }
