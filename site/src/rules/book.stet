@@ -1,6 +1,6 @@
 // A club's minute book: its officers, its rules and all of its meetings.
 import json { Json }
-import ./business { Business, carried_over }
+import ./business { Business, carried_over, holds_just }
 import ./bylaws { Bylaws }
 import ./event { Event }
 import ./meeting { Entry, Meeting, Opening, fits, is_recorded }
@@ -35,6 +35,26 @@ pub fn Book.regulars(self) -> List<Text> {
 
 // This does nothing if a meeting is already open.
 pub fn Book.call_to_order(edit self, at: Moment, zone: Str, present: [Text]) {
+  claim never panics
+  claim identical(self, Book { ..old self, meetings: @meetings })
+  claim every index, meeting in old @meetings { identical(@meetings[index], meeting) }
+
+  // The new meeting starts with just the business that the last one carried over.
+  spec held = old @meetings
+  claim if held.last() is some(last) and not last.is_adjourned() {
+    @meetings.size == held.size
+  } else {
+    @meetings.size == held.size + 1
+      and @meetings.last() is some(opened)
+      and opened.phase == :in_session
+      and opened.entries.is_empty()
+      and if held.last() is some(last) {
+        holds_just(opened.floor, carried_over(last.floor))
+      } else {
+        opened.floor.questions.is_empty()
+      }
+  }
+
   if @open_meeting() is not none { return }
   opening = Opening {
     club: @club.name.trim(),

@@ -9,6 +9,10 @@ pub data OutOfOrder {}
 // Questions are kept in the order that they were moved, and are never removed.
 pub type Floor { pub readonly questions: List<Question> }
   claim every at, question in @questions { question.root <= question.parent <= at }
+  // A main motion is an item of business in itself.
+  claim every at, question in @questions {
+    if question.moved.kind == :main { question.root == at }
+  }
   // Nothing has been voted on while an amendment to it was unsettled.
   claim every question in @questions {
     if question.moved.kind == :amendment and @questions[question.parent].status is :voted(_) {
