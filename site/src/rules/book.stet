@@ -89,6 +89,7 @@ pub fn Book.record(edit self, at: Moment, event: Event, folding: Folding = :one_
   claim succeeds
     == (old @refusal(step_for(event)) is none
       and old @meetings.last() is some(latest)
+      and latest.can_fold(folding)
       and fits(latest.floor, event))
   claim if fails {
     identical(self, old self)
@@ -108,6 +109,11 @@ pub fn Book.record(edit self, at: Moment, event: Event, folding: Folding = :one_
 
 pub fn Book.undo(edit self) -> Entry? {
   claim changes_only_the_latest(old self, self)
+  claim if old @meetings.last() is some(before) and @meetings.last() is some(after) {
+    result == before.entries.last()
+      and after.opening == before.opening
+      and after.entries == before.entries[..max(0, before.entries.size - 1)]
+  }
 
   if @meetings.is_empty() { return none }
   @meetings[@meetings.size - 1].undo()

@@ -8,6 +8,8 @@ import ./question { Status }
 import ./vote { Vote }
 import ./wording { Folding }
 
+part replay
+
 pub data Opening {
   club: Text,
   at: Moment,
@@ -45,6 +47,9 @@ pub type Meeting {
   pub readonly entries: List<Entry> = [],
   pub readonly phase: Phase = :in_session,
 }
+  // A meeting is always just what replaying its entries would give.
+  claim replayed(@opening, @entries) == Standing { floor: @floor, present: @present, phase: @phase }
+  claim has_old_votes_first(@entries)
   // Business that has come up at this meeting only waits again if the meeting votes for that.
   claim every question in @floor.questions {
     if question.status is :waiting(delay)
@@ -58,6 +63,13 @@ pub fn Meeting.new(opening: Opening) -> Meeting {
 }
 
 pub fn Meeting.is_adjourned(self) -> Bool { @phase is :adjourned }
+
+// An old event can't follow a new one, since a saved meeting only says where the new ones begin.
+pub fn Meeting.can_fold(self, folding: Folding) -> Bool {
+  claim if folding == :one_period { result }
+
+  folding == :one_period or @entries.last()?.folding != :one_period
+}
 
 // Whether an item of business was moved or taken up here, and not just brought forward.
 pub fn Meeting.has_reached(self, root: Size) -> Bool {
@@ -150,7 +162,7 @@ spec fn settles_only_the_top(before: Floor, after: Floor, event: Event) -> Bool 
 
 // This doesn't ask the club's rules, since a meeting has to replay after those have changed.
 pub fn Meeting.record(edit self, at: Moment, event: Event, folding: Folding = :one_period) {
-  claim succeeds == (not old @is_adjourned() and fits(old @floor, event))
+  claim succeeds == (not old @is_adjourned() and old @can_fold(folding) and fits(old @floor, event))
   claim if fails {
     identical(self, old self)
   } else {
@@ -188,41 +200,55 @@ pub fn Meeting.record(edit self, at: Moment, event: Event, folding: Folding = :o
 
   claim if (old self).is_adjourned() { fails and identical(self, old self) }
 
-  if @is_adjourned() { fail OutOfOrder {} }
+  if @is_adjourned() or not @can_fold(folding) { fail OutOfOrder {} }
   entry = Entry { at, event, folding, top: @floor.top(), question_count: @floor.questions.size }
-  match event {
-    :moved(proposal, mover) => @floor.propose(proposal, mover)
-    :seconded(seconder) => @floor.second(seconder)
-    :voted(vote) => @decide(vote, folding)
-    :dropped(ending) => @floor.dismiss(ending)
-    :taken_up(root) => @floor.take_up(root)
-    :point_raised(point) => @phase = :point_of_order(point)
-    :ruled(ruling) => {
-      if ruling == :out_of_order { @floor.dismiss(:ruled_out) }
-      @phase = :in_session
-    }
-    :recessed => @phase = :in_recess
-    :resumed => @phase = :in_session
-    :noted(_) => {}
-    :attendance(arrived, left) => @present = @present.filter(name => not left.has(name)) + arrived
-    :adjourned => @phase = :adjourned
-  }
-
+  apply(edit @floor, edit @present, edit @phase, event, folding)
   @entries.push(entry)
 }
 
-fn Meeting.decide(edit self, vote: Vote, folding: Folding) {
-  kind = @floor.current()?.moved.kind else fail OutOfOrder {}
-  @floor.decide(vote, folding: folding)
-  if vote.is_carried() and kind == :recess { @phase = :in_recess }
-  if vote.is_carried() and kind == :adjourn { @phase = :adjourned }
+fn apply(
+  edit floor: Floor,
+  edit present: List<Text>,
+  edit phase: Phase,
+  event: Event,
+  folding: Folding,
+) {
+  match event {
+    :moved(proposal, mover) => floor.propose(proposal, mover)
+    :seconded(seconder) => floor.second(seconder)
+    :voted(vote) => decide(edit floor, edit phase, vote, folding)
+    :dropped(ending) => floor.dismiss(ending)
+    :taken_up(root) => floor.take_up(root)
+    :point_raised(point) => phase = :point_of_order(point)
+    :ruled(ruling) => {
+      if ruling == :out_of_order { floor.dismiss(:ruled_out) }
+      phase = :in_session
+    }
+    :recessed => phase = :in_recess
+    :resumed => phase = :in_session
+    :noted(_) => {}
+    :attendance(arrived, left) => present = present.filter(name => not left.has(name)) + arrived
+    :adjourned => phase = :adjourned
+  }
+}
+
+fn decide(edit floor: Floor, edit phase: Phase, vote: Vote, folding: Folding) {
+  kind = floor.current()?.moved.kind else fail OutOfOrder {}
+  floor.decide(vote, folding: folding)
+  if vote.is_carried() and kind == :recess { phase = :in_recess }
+  if vote.is_carried() and kind == :adjourn { phase = :adjourned }
 }
 
 // Takes back the last event, and returns its entry.
 pub fn Meeting.undo(edit self) -> Entry? {
+  claim never panics
+  claim result == (old @entries).last()
+  claim @opening == old @opening and @entries == (old @entries)[..max(0, old @entries.size - 1)]
+
   last = copy (try @entries.last())
   var log = @stand_in()
   log.events.pop()
+  prove is_log_of(log, @entries[..@entries.size - 1])
   self = Meeting.from_stand_in(log) else panic("a meeting's own events didn't replay")
   last
 }
@@ -238,6 +264,8 @@ MeetingLog is Json
 
 pub Meeting is StandIn {
   fn stand_in(self) -> MeetingLog {
+    claim result.opening == @opening and is_log_of(result, @entries)
+
     MeetingLog {
       opening: @opening,
       events: @entries.map(entry => (entry.at, entry.event)),
@@ -246,9 +274,34 @@ pub Meeting is StandIn {
   }
 
   fn from_stand_in(take log: MeetingLog) -> Meeting? {
+    claim every entries: List<Entry> {
+      if is_log_of(old log, entries) {
+        result is some(meeting)
+          and meeting.opening == (old log).opening
+          and meeting.entries == entries
+      }
+    }
+
+    prove every entries: List<Entry> {
+      if is_log_of(log, entries) {
+        every count in 0..=entries.size { replayed(log.opening, entries[..count]) is not none }
+      }
+    } by {
+      replays_partway(log.opening, entries)
+    }
+
     var meeting = Meeting(log.opening) catch _ { return none }
     verbatim_count = log.one_period_from else log.events.size
     for step, (at, event) in log.events {
+      invariant meeting.opening == log.opening
+      invariant every entries: List<Entry> {
+        if is_log_of(log, entries) { meeting.entries == entries[..step] }
+      }
+
+      prove every entries: List<Entry> {
+        if is_log_of(log, entries) { replayed(log.opening, entries[..step + 1]) is not none }
+      }
+
       folding: Folding = if step < verbatim_count { :verbatim } else { :one_period }
       meeting.record(at, event, folding: folding) catch _ { return none }
     }

@@ -33,6 +33,11 @@ test "members come and go" {
   expect meeting_after([:attendance(["Cy"], ["Ana"])]).present == ["Ben", "Cy"]
 }
 
+test "an old vote can't follow a new event, since it would read back as a new one" {
+  var meeting = meeting_after([shed])
+  expect meeting.record(Moment.epoch(), :voted(:consent), folding: :verbatim) fails OutOfOrder {}
+}
+
 test "any event can be undone, and any meeting reads back as it was saved" (events: List<Event>) {
   var meeting = meeting_after([shed])
   for event in events {
