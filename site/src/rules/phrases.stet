@@ -20,6 +20,8 @@ pub fn name(floor: Floor, at: Size) -> Text {
 
 // The question in its present wording, as the chair would state it.
 pub fn statement(question: Question) -> Text {
+  claim if question.moved.kind == :main { result == question.wording }
+
   proposal_text(Proposal { ..question.moved, words: question.wording })
 }
 
@@ -82,6 +84,12 @@ pub fn credit(question: Question) -> Text {
 
 // What follows "Carried" or "Defeated".
 pub fn vote_text(vote: Vote) -> Text {
+  claim match vote {
+    :voice(_) => result == "by voice vote"
+    :consent => result == "without objection"
+    :counted(tally, _) => result.starts_with("with {tally.ayes} for and {tally.noes} against")
+  }
+
   match vote {
     :voice(_) => "by voice vote"
     :consent => "without objection"

@@ -21,23 +21,78 @@ pub data Report {
 pub data Paragraph { content: Content, is_part: Bool }
 pub type Content = motion(Account) | remark(Text)
 
-pub data Account { name: Text, wording: Text, history: Text, outcome: Outcome, result: Text }
+// What the minutes say of the question at one position on the floor.
+pub data Account {
+  position: Size,
+  name: Text,
+  wording: Text,
+  history: Text,
+  outcome: Outcome,
+  result: Text,
+}
 
 // Business that's carried over, and why.
 pub data Leftover { business: Business, reason: Text }
 
 pub fn write(meeting: Meeting) -> Report {
+  // Every motion has one paragraph, which gives its wording and its result, and none is made up.
+  claim every at in 0..meeting.floor.questions.size {
+    result.paragraphs.count(it => tells_of(it, at)) == 1
+  }
+
+  claim every it in result.paragraphs {
+    if it.content is :motion(told) { is_true_of(meeting, told) }
+  }
+
+  claim result.carried_over == leftovers(meeting)
+
+  listed = items(meeting)
+  paragraphs = listed.map(item => paragraph(meeting, item))
+  prove every at in 0..meeting.floor.questions.size {
+    paragraphs.count(it => tells_of(it, at)) == listed.count(item => item.is_motion(at))
+  } by {
+    counts_agree(listed, paragraphs, at)
+  }
+
   opening = meeting.opening
   noun = if meeting.is_adjourned() { "Minutes" } else { "Draft minutes" }
   Report {
     title: if opening.club.is_empty() { noun } else { "{opening.club}: {noun}" },
     date: locale.moment_date(opening.at, :full, opening.zone),
     opening: opening_sentences(opening),
-    paragraphs: items(meeting).map(item => paragraph(meeting, item)),
+    paragraphs,
     closing: closing_sentence(meeting),
     carried_over: leftovers(meeting),
     signature: if opening.secretary.is_empty() { none } else { "{opening.secretary}, Secretary" },
   }
+}
+
+spec fn tells_of(written: Paragraph, at: Int) -> Bool {
+  written.content is :motion(told) and told.position == at
+}
+
+spec fn is_true_of(meeting: Meeting, told: Account) -> Bool {
+  opaque
+
+  question = meeting.floor.questions.get(told.position) else return false
+  told.wording == phrases.statement(question)
+    and told.outcome == minutes.outcome(question.status)
+    and match question.status {
+      :voted(vote) if vote.is_carried() => told.result == "Carried {phrases.vote_text(vote)}."
+      :voted(vote) => told.result == "Defeated {phrases.vote_text(vote)}."
+      :dropped(:withdrawn) => told.result == "Withdrawn."
+      :dropped(:unseconded) => told.result == "Not seconded."
+      :dropped(:ruled_out) => told.result == "Ruled out of order."
+      :pending => told.result == "Unfinished."
+      :waiting(delay) if meeting.has_reached(question.root) => has_decided(
+        meeting.floor, question.root, delay,
+      ) and is_sentence_of(told.result, "Unfinished. {phrases.delay_text(delay)}")
+      :waiting(_) => told.result == "Unfinished. Not taken up."
+    }
+}
+
+spec fn is_sentence_of(written: [u8], words: [u8]) -> Bool {
+  if words.last() is some('.' | '!' | '?') { written == words } else { written == words + "." }
 }
 
 fn time_of(opening: Opening, at: Moment) -> Text { locale.moment_time(at, zone: opening.zone) }
@@ -58,6 +113,15 @@ fn closing_sentence(meeting: Meeting) -> Text {
 }
 
 fn paragraph(meeting: Meeting, item: minutes.Item) -> Paragraph {
+  claim match item {
+    :motion(at, outcome) => result.content is :motion(told)
+      and told.position == at
+      and if outcome == minutes.outcome(meeting.floor.questions[at].status) {
+        is_true_of(meeting, told)
+      }
+    :remark(_, _, _) => result.content is :remark(_)
+  }
+
   match item {
     :motion(at, outcome) => Paragraph {
       content: :motion(account(meeting, at, outcome)),
@@ -71,6 +135,11 @@ fn paragraph(meeting: Meeting, item: minutes.Item) -> Paragraph {
 }
 
 fn account(meeting: Meeting, at: Size, outcome: Outcome) -> Account {
+  claim result.position == at
+  claim if outcome == minutes.outcome(meeting.floor.questions[at].status) {
+    is_true_of(meeting, result)
+  }
+
   // A result never says that a question was put off in a way that this meeting didn't vote for.
   spec asked = meeting.floor.questions[at]
   claim if asked.status is :waiting(delay) and outcome == :unfinished {
@@ -95,7 +164,14 @@ fn account(meeting: Meeting, at: Size, outcome: Outcome) -> Account {
   }
 
   result = sentence("{outcome.label}{detail(meeting, question)}")
-  Account { name, wording: phrases.statement(question), history: history.trim(), outcome, result }
+  Account {
+    position: at,
+    name,
+    wording: phrases.statement(question),
+    history: history.trim(),
+    outcome,
+    result,
+  }
 }
 
 fn detail(meeting: Meeting, question: Question) -> Text {
@@ -110,6 +186,16 @@ fn detail(meeting: Meeting, question: Question) -> Text {
 pub fn leftovers(meeting: Meeting) -> List<Leftover> {
   claim result.map(it => it.business) == carried_over(meeting.floor)
 
+  // A reason is marked as an earlier meeting's just when this one never reached the motion.
+  claim every at, motion in meeting.floor.questions.filter(is_carried_over) {
+    if meeting.has_reached(motion.root) {
+      result[at].reason
+        == phrases.delay_text(if motion.status is :waiting(delay) { delay } else { :left_pending })
+    } else {
+      result[at].reason.starts_with("Not taken up. At an earlier meeting: ")
+    }
+  }
+
   meeting.floor.questions.filter(is_carried_over).map(motion => leftover(meeting, motion))
 }
 
@@ -122,6 +208,11 @@ fn leftover(meeting: Meeting, motion: Question) -> Leftover {
 }
 
 pub fn Report.plain_text(self) -> Text {
+  // Between the opening and the closing come all of the paragraphs, once each and in order.
+  claim result.starts_with(
+    "{@title}\n{@date}\n\n" + spaced(@opening) + spaced(@paragraphs.map(paragraph_text)) + @closing
+  )
+
   var blocks: List<Text> = ["{@title}\n{@date}"]
   blocks.extend(@opening)
   blocks.extend(@paragraphs.map(paragraph_text))
@@ -131,10 +222,22 @@ pub fn Report.plain_text(self) -> Text {
   )
   blocks.extend(@carried_over.map(business_text))
   if @signature is some(signature) { blocks.push(signature) }
+  spec closing_at = 1 + @opening.size + @paragraphs.size
+  prove blocks[..closing_at] == blocks[..1] + @opening + @paragraphs.map(paragraph_text)
+  prove blocks[closing_at] == @closing
+  proof joined_up_to(blocks, closing_at)
   blocks.join("\n\n") + "\n"
 }
 
+spec fn spaced(blocks: [Text]) -> [u8] { blocks.flat_map(block => block + "\n\n") }
+
 fn paragraph_text(paragraph: Paragraph) -> Text {
+  spec margin = if paragraph.is_part { "    " } else { "" }
+  claim if paragraph.content is :motion(told) and not told.result.is_empty() {
+    result.starts_with("{margin}{told.name}: {told.wording}\n")
+      and result.ends_with("\n{margin}{told.result}")
+  }
+
   lines: List<Text> = match paragraph.content {
     :motion(motion) => ["{motion.name}: {motion.wording}", motion.history, motion.result]
     :remark(text) => [text]
@@ -148,4 +251,19 @@ fn business_text(carried: Leftover) -> Text {
   business = carried.business
   lines = ["- {business.motion.proposal.words}", sentence(carried.reason)]
   (lines + phrases.open_amendments(business)).join("\n  ")
+}
+
+proof fn counts_agree(listed: [minutes.Item], paragraphs: [Paragraph], at: Int) {
+  require listed.size == paragraphs.size
+  require every index, item in listed { tells_of(paragraphs[index], at) == item.is_motion(at) }
+  claim paragraphs.count(it => tells_of(it, at)) == listed.count(item => item.is_motion(at))
+
+  if not listed.is_empty() { counts_agree(listed[1..], paragraphs[1..], at) }
+}
+
+proof fn joined_up_to(blocks: [Text], at: Int) {
+  require 0 <= at < blocks.size
+  claim blocks.join("\n\n").starts_with(spaced(blocks[..at]) + blocks[at])
+
+  if at > 0 { joined_up_to(blocks[1..], at - 1) }
 }
