@@ -2,6 +2,7 @@
 import ../pad
 import ../rules/drafting { Change, Placement, Selection, after_tap, draft, tokens }
 import ../rules/meeting { Meeting }
+import ../rules/preview { mark_up }
 import ../rules/question { Kind, Proposal }
 import ../rules/wording { tidy }
 import ../views/redline { Redline }
@@ -45,7 +46,7 @@ pub view AmendForm(meeting: Meeting) {
     if objection(@change) is some(reason) {
       <p class="preview muted">{reason}</p>
     } else {
-      <p class="preview wording"><Redline passage={@change.passage} words={@change.words}/></p>
+      <p class="preview wording"><Redline marked={mark_up(@change.passage, @change.words)}/></p>
     }
     <NamePicker label="Moved by" meeting={meeting} name={edit @mover}/>
     <button class="primary" disabled={objection(@change) is not none}>

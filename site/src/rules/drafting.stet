@@ -86,6 +86,9 @@ pub fn draft(
   typed: Str,
   kind: Kind = :main,
 ) -> Change {
+  // Whatever was tapped, the amendment fits that wording, so it can be moved.
+  claim result.passage.before + result.passage.struck + result.passage.after == text
+
   var change = placed(text, selection, placement, tidy(typed))
 
   // Only a main motion is a sentence. Its final period is at risk if it's an abbreviation's too, or

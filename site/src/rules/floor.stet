@@ -33,6 +33,24 @@ pub type Floor { pub readonly questions: List<Question> }
       }
     }
   }
+  // The unfinished questions of one item of business are put off and taken up together.
+  claim every first in @questions {
+    every second in @questions {
+      if first.root == second.root and first.is_unfinished() and second.is_unfinished() {
+        first.status == second.status
+      }
+    }
+  }
+  // Nothing comes between an unsettled amendment and the question that it amends.
+  claim every at, amendment in @questions {
+    every between, other in @questions {
+      if amendment.is_open_amendment()
+          and amendment.parent < between < at
+          and other.is_unfinished() {
+        other.root != amendment.root and not (other.is_pending() and amendment.is_pending())
+      }
+    }
+  }
 
 spec fn is_attached(amendment: Question, motion: Question) -> Bool {
   amendment.status == motion.status
@@ -74,7 +92,13 @@ pub fn Floor.top(self) -> Size? {
 pub fn Floor.current(self) -> read Question? { @questions[try @top()] }
 
 // The positions of the pending questions, from the bottom of the stack to its top.
-pub fn Floor.stack(self) -> List<Size> { @positions_where(question => question.is_pending()) }
+pub fn Floor.stack(self) -> List<Size> {
+  claim every at, question in @questions { result.has(at) == (question.status is :pending) }
+  claim every depth in 1..result.size { result[depth - 1] < result[depth] }
+  claim result.last() == @top()
+
+  @positions_where(question => question.is_pending())
+}
 
 pub fn Floor.positions_where(self, is_wanted: fn(Question) -> Bool) -> List<Size> {
   var found = List<Size>()

@@ -125,8 +125,21 @@ pub spec fn is_recorded(
     and after.entries[..before.entries.size] == before.entries
     and after.entries.last() is some(entry)
     and (entry.at, entry.event, entry.folding) == (at, event, folding)
+    and keeps_what_was_moved(before.floor, after.floor)
     and folds_only_what_carried(before.floor, after.floor, event, folding)
     and settles_only_the_top(before.floor, after.floor, event)
+    and returns_to_what_was_amended(before.floor, after.floor, event)
+}
+
+// What was first moved, by whom and on which question, never changes.
+spec fn keeps_what_was_moved(before: Floor, after: Floor) -> Bool {
+  before.questions.size <= after.questions.size and every at, was in before.questions {
+    now = after.questions[at]
+    identical(now.moved, was.moved)
+      and now.mover == was.mover
+      and now.parent == was.parent
+      and now.root == was.root
+  }
 }
 
 // A carried amendment is folded into the question that it amends, and no other wording changes.
@@ -157,6 +170,15 @@ spec fn settles_only_the_top(before: Floor, after: Floor, event: Event) -> Bool 
     } else {
       after.questions[at].is_unfinished() == question.is_unfinished()
     }
+  }
+}
+
+// Once an amendment is settled, the question is on the one that it amended.
+spec fn returns_to_what_was_amended(before: Floor, after: Floor, event: Event) -> Bool {
+  if settlement(event) is not none
+      and before.current() is some(settled)
+      and settled.moved.kind == :amendment {
+    after.top() == settled.parent
   }
 }
 

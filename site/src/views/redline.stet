@@ -1,9 +1,9 @@
-import ../rules/wording { Passage }
+import ../rules/preview { Marked }
 
 // A wording with an amendment marked in it. Less its struck words, it's what a vote would adopt.
-pub view Redline(passage: Passage, words: Str) {
-  {passage.before}
-  if not passage.struck.is_empty() { <del>{passage.struck}</del> }
-  if not words.is_empty() { <ins>{passage.padded(words)}</ins> }
-  {passage.rest_after(words)}
+pub view Redline(marked: Marked) {
+  {marked.before}
+  if not marked.struck.is_empty() { <del>{marked.struck}</del> }
+  if not marked.inserted.is_empty() { <ins>{marked.inserted}</ins> }
+  {marked.after}
 }

@@ -4,6 +4,7 @@ import ../rules/floor { Floor }
 import ../rules/meeting { Meeting, Phase }
 import ../rules/minutes { outcome, person }
 import ../rules/phrases
+import ../rules/preview { if_both_carry, if_carried }
 import ../rules/procedure { Refusal, refusal }
 import ../rules/question { Question }
 import ./redline { Redline }
@@ -55,32 +56,28 @@ view TopCard(meeting: Meeting, at: Size, bylaws: Bylaws) {
   <p class="wording question" class.long={question.wording.size > 200}>
     {phrases.statement(question)}
   </p>
-  <Effect floor={floor} amendment={question}/>
+  <Effect floor={floor}/>
   <footer class="muted">
     <span>{phrases.credit(question)}</span>
     <span>"Needs {bylaws.rule(question.kind()).threshold.in_a_sentence}"</span>
   </footer>
 }
 
-// An amendment to an amendment is also followed through to the motion.
-view Effect(floor: Floor, amendment: Question) {
-  passage = amendment.moved.passage else return
-  amended = floor.questions[amendment.parent]
+view Effect(floor: Floor) {
+  first = if_carried(floor) else return
 
   <figure>
     <figcaption class="eyebrow">
-      "How it would change {phrases.name(floor, amendment.parent)}"
+      "How it would change {phrases.name(floor, first.amended)}"
     </figcaption>
-    <p class="wording"><Redline passage={passage} words={amendment.wording}/></p>
+    <p class="wording"><Redline marked={first.marked}/></p>
   </figure>
-  if amended.moved.passage is some(outer) {
+  if if_both_carry(floor) is some(both) {
     <figure>
       <figcaption class="eyebrow">
-        "And {phrases.name(floor, amended.parent)}, if both carry"
+        "And {phrases.name(floor, both.amended)}, if both carry"
       </figcaption>
-      <p class="wording">
-        <Redline passage={outer} words={passage.replaced_by(amendment.wording)}/>
-      </p>
+      <p class="wording"><Redline marked={both.marked}/></p>
     </figure>
   }
 }
