@@ -1,5 +1,6 @@
 // Long runs of random meetings, compared with a plain model that keeps real stacks of word lists.
 // The model decides for itself what's in order and what carries.
+import json
 import messages
 import sim
 import ./book { Book }
@@ -7,7 +8,8 @@ import ./bylaws { Bylaws, MotionRule, Preset }
 import ./drafting { Selection, draft }
 import ./event { Event, Point, Ruling }
 import ./floor { Floor }
-import ./procedure { Refusal, Step }
+import ./meeting { Entry }
+import ./procedure { Refusal, Step, step_for }
 import ./question { Kind, Proposal }
 import ./report
 import ./vote { Tally, Threshold }
@@ -237,7 +239,10 @@ fn try_interrupting(edit book: Book, edit model: Model) {
 }
 
 fn try_resuming(edit book: Book, edit model: Model) {
-  if accepts(edit book, model, :resume, :resumed) { model.stage = :sitting }
+  if accepts(edit book, model, :resume, :resumed) {
+    model.stage = :sitting
+    return
+  }
 
   // The form only offers to rule a question out if there is one.
   ruling = sim.one_of(Ruling.all.filter(it => it != :out_of_order or not model.stack.is_empty()))
@@ -297,6 +302,36 @@ fn try_a_step(edit book: Book, edit model: Model, turn: Int) {
     else => change_the_rules(edit book, edit model)
   }
 }
+
+// The model undoes by going back to a copy of itself. It has one from before each of this meeting's
+// events.
+fn undo_a_few(edit book: Book, edit model: Model, edit history: List<Model>) {
+  var undone = List<(Entry, Model)>()
+  for _ in 0..=Sim.below(4) {
+    entry = book.undo()
+    expect (entry is none) == history.is_empty()
+    earlier = history.pop() else break
+    undone.push((entry else break, model))
+    model = Model { ..earlier, rules: model.rules }
+    expect_the_same_floor(book, model)
+  }
+
+  // Redo is held to the rules as they are now.
+  while Sim.below(3) > 0 and undone.pop() is some((entry, later)) {
+    if not accepts(edit book, model, step_for(entry.event), entry.event) { return }
+    history.push(model)
+    model = Model { ..later, rules: model.rules }
+    expect_the_same_floor(book, model)
+  }
+}
+
+fn reload(edit book: Book) {
+  saved = json.decode<Book>(json.encode(book))
+  expect saved == book
+  book = saved
+}
+
+fn event_count(book: Book) -> Int { book.meetings[book.meetings.size - 1].entries.size }
 
 fn expect_the_same_floor(book: Book, model: Model) {
   floor = floor_of(book)
@@ -360,12 +395,19 @@ test "the keys, the stack and the minutes match a plain model, from meeting to m
   _: u16,
 ) {
   rules = Bylaws { motions: preset.motions() }
-  var book = Book { bylaws: rules }, model = Model { rules }
+  var book = Book { bylaws: rules }, model = Model { rules }, history = List<Model>()
   book.call_to_order(now, "", members)
   for turn in 0..250 {
+    (before, count) = (copy model, event_count(book))
     try_a_step(edit book, edit model, turn)
+    if event_count(book) > count { history.push(before) }
     expect_the_same_floor(book, model)
-    if model.stage == :over { meet_again(edit book, edit model) }
+    if Sim.below(20) == 0 { undo_a_few(edit book, edit model, edit history) }
+    if Sim.below(20) == 0 { reload(edit book) }
+    if model.stage == :over {
+      meet_again(edit book, edit model)
+      history.clear()
+    }
   }
 
   expect_each_motion_once(book, model)
