@@ -15,6 +15,10 @@ import ./views/rulebook { Rulebook }
 import ./views/safekeeping { Safekeeping }
 import ./views/session { Session }
 
+// A meeting is only discarded, or the book replaced by a backup, after a yes.
+claim before desk.discard(_) { dialog.confirm returned true }
+claim before desk.restore(_) { dialog.confirm returned true }
+
 view Page() {
   if router.query("view") == "room" { <Room/> } else { <Workspace/> }
 }

@@ -138,6 +138,7 @@ pub fn Floor.propose(edit self, proposal: Proposal, mover: Str) {
 
 pub fn Floor.second(edit self, seconder: Str) {
   claim keeps_wordings(old self, self)
+  claim if old @top() is some(top) { @questions[top].seconder == seconder }
 
   top = @top() else fail OutOfOrder {}
   @questions[top].seconder = seconder

@@ -182,6 +182,18 @@ spec fn returns_to_what_was_amended(before: Floor, after: Floor, event: Event) -
   }
 }
 
+spec fn phase_after(before: Meeting, event: Event) -> Phase {
+  match (event, before.floor.current()?.moved.kind) {
+    (:point_raised(point), _) => :point_of_order(point)
+    (:ruled(_) | :resumed, _) => :in_session
+    (:recessed, _) => :in_recess
+    (:adjourned, _) => :adjourned
+    (:voted(vote), some(:recess)) if vote.is_carried() => :in_recess
+    (:voted(vote), some(:adjourn)) if vote.is_carried() => :adjourned
+    else => before.phase
+  }
+}
+
 // This doesn't ask the club's rules, since a meeting has to replay after those have changed.
 pub fn Meeting.record(edit self, at: Moment, event: Event, folding: Folding = :one_period) {
   claim succeeds == (not old @is_adjourned() and old @can_fold(folding) and fits(old @floor, event))
@@ -219,6 +231,29 @@ pub fn Meeting.record(edit self, at: Moment, event: Event, folding: Folding = :o
       and question.mover == mover
       and question.seconder is none
   }
+
+  // Whether a vote is allowed depends on the second, the attendance and the phase. So each of those
+  // changes only by its own events.
+  claim if succeeds {
+    every i, question in old @floor.questions {
+      @floor.questions[i].seconder
+        == if event is :seconded(name) and old @floor.top() == i {
+          some(name)
+        } else {
+          question.seconder
+        }
+    }
+  }
+
+  claim if succeeds and event is :attendance(arrived, left) {
+    every name: Text {
+      @present.has(name) == (arrived.has(name) or ((old @present).has(name) and not left.has(name)))
+    }
+  } else {
+    @present == old @present
+  }
+
+  claim if succeeds { @phase == phase_after(old self, event) }
 
   claim if (old self).is_adjourned() { fails and identical(self, old self) }
 

@@ -44,6 +44,12 @@ pub type Vote = voice(is_carried: Bool) | consent | counted(tally: Tally, thresh
 Vote is Json
 
 pub fn Vote.is_carried(self) -> Bool {
+  claim if self is :counted(tally, threshold) {
+    result == tally.meets(threshold)
+  } else {
+    result == (self != :voice(false))
+  }
+
   match self {
     :voice(is_carried) => is_carried
     :consent => true

@@ -188,3 +188,35 @@ test "business that's taken up and postponed again is this meeting's decision" {
   adjourn(tab)
   expect tab.is_visible("Not taken up. At an earlier meeting: postponed until {until}")
 }
+
+test "a printout has all of the chosen minutes, and nothing else" {
+  set_time_limit(120s)
+  tab = open_practice()
+  adjourn(tab)
+  meet_again(tab)
+  tab.click("Minutes")
+  tab.type("Which meeting", "Mar 1, 2027, 8:30 AM")
+  tab.click("Copy")
+  on_screen = tab.screen()
+  minutes = on_screen.lines().filter(line => line.starts_with("Larkspur Garden Club: Minutes"))
+  expect minutes.size == 1 and minutes[0].ends_with("Imani, Secretary")
+  expect tab.is_visible("Print") and tab.is_visible("The minutes are copied.")
+
+  // This is about as wide as the text on a sheet of A4, and much shorter than these minutes.
+  tab.resize(680, 400)
+  tab.set_printing(true)
+  expect tab.screen().lines() == ["at /", minutes[0]]
+  expect tab.texts(css(".result")) == [
+    "Carried with 7 for and 1 against.",
+    "Unfinished. Postponed until the next meeting.",
+    "Carried by voice vote.",
+    "Unfinished.",
+    "Unfinished.",
+  ]
+
+  // Paper doesn't scroll, so whatever sticks out of a box would be cut off.
+  expect not tab.overflows_horizontally(css("html"))
+  signature = tab.bounding_box(css("article footer"))
+  boxes = tab.bounding_boxes(css("article, .page, .page :has(article)"))
+  expect boxes.all(box => box.y + box.height > signature.y)
+}
