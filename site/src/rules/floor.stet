@@ -147,6 +147,9 @@ pub fn Floor.second(edit self, seconder: Str) {
 pub fn Floor.dismiss(edit self, ending: Ending) {
   claim keeps_wordings(old self, self)
   claim if old @top() is some(top) { @questions[top].status == :dropped(ending) }
+  claim if (old self).current() is some(settled) and settled.moved.kind == :amendment {
+    @top() == settled.parent
+  }
 
   top = @top() else fail OutOfOrder {}
   @questions[top].status = :dropped(ending)
@@ -156,6 +159,9 @@ pub fn Floor.dismiss(edit self, ending: Ending) {
 pub fn Floor.decide(edit self, vote: Vote, folding: Folding = :one_period) {
   claim fails == (old @top() is none)
   claim if old @top() is some(top) { @questions[top].status == :voted(vote) }
+  claim if (old self).current() is some(settled) and settled.moved.kind == :amendment {
+    @top() == settled.parent
+  }
 
   // A defeat leaves every wording as it was, character for character.
   claim if not vote.is_carried() { keeps_wordings(old self, self) }

@@ -159,6 +159,19 @@ fn apply(
   event: Event,
   folding: Folding,
 ) {
+  claim if succeeds { returns_to_what_was_amended(old floor, floor, event) }
+
+  // A question only starts to wait by a vote, and a vote to put one off stands.
+  claim every at, question in floor.questions {
+    if question.status is :waiting(delay) and not has_decided(floor, question.root, delay) {
+      (old floor).questions.get(at) is some(was)
+        and was.status == question.status
+        and was.root == question.root
+        and not has_decided(old floor, question.root, delay)
+        and (fails or event != :taken_up(question.root))
+    }
+  }
+
   match event {
     :moved(proposal, mover) => floor.propose(proposal, mover)
     :seconded(seconder) => floor.second(seconder)
@@ -194,6 +207,8 @@ pub fn Meeting.undo(edit self) -> Entry? {
   last = copy (try @entries.last())
   var log = @stand_in()
   log.events.pop()
+
+  // What's left is the log of the earlier entries, so it replays.
   prove is_log_of(log, @entries[..@entries.size - 1])
   self = Meeting.from_stand_in(log) else panic("a meeting's own events didn't replay")
   last

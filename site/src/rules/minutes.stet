@@ -42,25 +42,39 @@ pub fn Item.is_motion(self, wanted: Int) -> Bool {
 // concerns a motion stays together, even if it was put off in between.
 data Placed { turn: Int, step: Int, item: Item }
 
+spec fn is_on_the_floor(meeting: Meeting, item: Item) -> Bool {
+  if item is :motion(at, shown) {
+    at < meeting.floor.questions.size and shown == outcome(meeting.floor.questions[at].status)
+  }
+}
+
 pub fn items(meeting: Meeting) -> List<Item> {
   // Every motion appears once, with its outcome or marked unfinished, and none is made up.
   claim every at in 0..meeting.floor.questions.size {
     result.count(item => item.is_motion(at)) == 1
   }
 
-  claim every item in result {
-    if item is :motion(at, shown) {
-      at < meeting.floor.questions.size and shown == outcome(meeting.floor.questions[at].status)
-    }
-  }
+  claim every item in result { is_on_the_floor(meeting, item) }
 
   var placed = List<Placed>()
   for at, question in meeting.floor.questions {
+    invariant every position in 0..meeting.floor.questions.size {
+      placed.count(it => it.item.is_motion(position)) == if position < at { 1 } else { 0 }
+    }
+
+    invariant every it in placed { is_on_the_floor(meeting, it.item) }
+
     item = Item.motion(at, outcome(question.status))
     placed.push(Placed { turn: turn_of(meeting, question.root), step: step_of(meeting, at), item })
   }
 
   for step, entry in meeting.entries {
+    invariant every position in 0..meeting.floor.questions.size {
+      placed.count(it => it.item.is_motion(position)) == 1
+    }
+
+    invariant every it in placed { is_on_the_floor(meeting, it.item) }
+
     text = remark_for(meeting, entry) else continue
     turn = business_of(meeting, entry).map(root => turn_of(meeting, root))
     placed.push(Placed {
