@@ -22,20 +22,33 @@ Press **Call to order**, or **Try a practice meeting** to join one in the middle
 
 These are proved, whatever the club's own rules say.
 
-1. **An amendment is settled or withdrawn before its motion comes to a vote.** No question has a vote recorded while an amendment to it is open. ([floor.stet](site/src/rules/floor.stet))
-2. **A defeated amendment leaves the wording unchanged, character for character.** Only a carried amendment changes any wording, and only that of the question that it amends. It keeps every character outside the passage that it strikes. Besides its own words, it adds at most a space on each side, and a period if it's marked as ending the sentence. Where its words end with a period and land just before one, that one period serves for both, unless an earlier version of the page recorded the vote. ([floor.stet](site/src/rules/floor.stet), [meeting.stet](site/src/rules/meeting.stet), [wording.stet](site/src/rules/wording.stet))
-3. **Every motion appears in the minutes once, with its outcome or marked unfinished.** That's proved of the list of items that the minutes are written from. Putting that list into sentences is only tested. ([minutes.stet](site/src/rules/minutes.stet))
+1. **An amendment is settled or withdrawn before its motion comes to a vote.** No question has a vote recorded while an amendment to it is open. Once an amendment is settled, the question is on the one that it amended. ([floor.stet](site/src/rules/floor.stet))
+2. **A defeated amendment leaves the wording unchanged, character for character.** Only a carried amendment changes any wording, and only that of the question that it amends. It keeps every character outside the passage that it strikes, and adds a space where its words would run into their neighbors. It adds a period only at the very end, if it's marked as ending the sentence and there's no ".", "!" or "?" there. Where its words end with a period and land just before one, that one period serves for both. A vote that an earlier version of the page recorded neither adds nor shares a period. ([effects.stet](site/src/rules/effects.stet), [wording.stet](site/src/rules/wording.stet))
+3. **Every motion appears in the minutes once, with its outcome or marked unfinished.** It has one paragraph, which gives its result and any votes for and against, and a main motion's exact wording. The text to copy or download has each paragraph once, in order, between its opening and its closing. The sentences that state an amendment or a motion about procedure are only tested. So are the numbering, names, times, remarks, the order of the paragraphs, and the text after the closing. ([minutes.stet](site/src/rules/minutes.stet), [report.stet](site/src/rules/report.stet))
 
 It's also proved that:
 
-- Recording an event never loses a motion, or changes the outcome or the wording of one that's settled.
-- The list of business carried over has each unfinished main motion once, in its exact wording.
-- A question that's waiting has the result "Unfinished. Not taken up.", unless that meeting itself voted to postpone, refer or table it. The words of any other result, and the reasons under "Business carried over", are only tested.
+- An event is recorded if the club's rules allow it and it fits the floor, and a refused one changes nothing. Recording, Undo and calling to order leave earlier meetings and the club's rules alone. ([book.stet](site/src/rules/book.stet))
+- Recording an event never loses a motion, settles any but the top one, or changes the outcome or the wording of one that's settled.
+- The preview of an amendment, less its struck words, is the wording that a new vote adopts. So is the preview for an amendment and its own amendment both carrying. ([preview.stet](site/src/rules/preview.stet))
+- Each unfinished main motion is carried over once, and waits in the next meeting with the same wording, mover, seconder and open amendments. Nothing else arrives there. That it keeps its reason for waiting is only tested. ([business.stet](site/src/rules/business.stet))
+- Replaying a meeting's events gives the very same meeting. Undo puts it back just as it was before the last event, and recording that event again restores it. Writing the events as JSON, storing them, and the page's list of what to redo are only tested. ([replay.stet](site/src/rules/replay.stet))
+- A question that's waiting has the result "Unfinished. Not taken up." if its business never came up at that meeting. Otherwise that meeting itself voted to postpone, refer or table it. The words for those three are only tested.
 - A counted vote carries just when it meets the threshold that's recorded with it, and a tie never does. That the form supplies the club's threshold is only tested.
 - A vote is allowed just when there's a question, it has any second that it needs, nothing is interrupting, and there's a quorum. A recess or an adjournment needs no quorum.
 - A kind of motion that the club has turned off can't be recorded, and no set of rules can keep the chair from adjourning once any point of order is ruled on.
+- The page only runs Discard or Restore after a yes in a dialog. Stet's claims about pages are experimental.
 
-The rest is only tested: which motion outranks which, turning taps into the passage to strike, telling an abbreviation or a decimal point from the end of a sentence, showing before a vote the wording that it would adopt, bringing business and its amendments into the next meeting, Undo, saving and backups, and all that the page draws. [model.tests](site/src/rules/model.tests) compares long random meetings with a plain model, and [periods.tests](site/src/rules/periods.tests) does so for amendments among abbreviations. Printing has no test.
+Most of these say nothing about a call that panics or runs out of memory. Undo and calling to order are proved not to panic.
+
+The rest is only tested: which motion outranks which and when the other keys are lit, turning taps into the passage to strike, telling an abbreviation or a decimal point from the end of a sentence, backups, and all that the page draws.
+
+- [model.tests](site/src/rules/model.tests) compares long random meetings with a plain model, which decides for itself what's in order and what carries. They have counts, quorums, points of order, changes of rules, Undo, Redo and reloads.
+- [periods.tests](site/src/rules/periods.tests) does the same for amendments among abbreviations.
+- No proof compares this version of the page with an earlier one. [replay.tests](site/src/rules/replay.tests) and [safekeeping.tests](site/src/views/safekeeping.tests) open books that earlier versions saved.
+- [document.tests](site/src/views/document.tests) checks that a printout has the whole minutes and nothing else. No test sees its page breaks or colors, or that Print opens the browser's dialog.
+
+A book is checked as it's read, by replaying each meeting. That doesn't ask the club's rules, or whether a backup that was edited by hand still has each meeting start with what the last one left.
 
 ## Periods
 
@@ -48,6 +61,7 @@ The page goes by spelling, and not by sense, so check the preview in these cases
 
 - The period of "Inc." or "St." counts as punctuation. Tap it too, to strike it or to insert after it.
 - If "p.m." ends a sentence in the middle of a motion, or inside a closing quote or bracket, that sentence's period goes with it. Type one after the new words.
+- New words that start with a period keep it, even just after "p.m.".
 - A web address that ends a sentence, such as "club.org.", counts as an abbreviation.
 - With nothing tapped, words that start with a capital and end with a period are added as a new sentence, unless they're just an abbreviation. For "Tuesday at 7 p.m.", use Insert after.
 

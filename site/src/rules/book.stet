@@ -101,6 +101,16 @@ pub fn Book.record(edit self, at: Moment, event: Event, folding: Folding = :one_
 
   claim changes_only_the_latest(old self, self)
 
+  // It's the club's own rules that are asked, and about this very event.
+  claim if event is :moved(proposal, _) and not @bylaws.rule(proposal.kind).is_allowed { fails }
+  claim if old @meetings.last() is some(latest) and latest.can_fold(folding) {
+    match event {
+      :voted(_) => succeeds == (procedure.refusal(@bylaws, latest, :vote) is none)
+      :adjourned => succeeds == (latest.phase is :in_session | :in_recess)
+      else => true
+    }
+  }
+
   if @refusal(step_for(event)) is some(refusal) { fail refusal }
   @meetings[@meetings.size - 1].record(at, event, folding: folding) catch _ {
     fail Refusal.does_not_fit

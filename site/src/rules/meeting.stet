@@ -74,6 +74,10 @@ pub fn Meeting.can_fold(self, folding: Folding) -> Bool {
 
 // Whether an item of business was moved or taken up here, and not just brought forward.
 pub fn Meeting.has_reached(self, root: Size) -> Bool {
+  claim result == any entry in @entries {
+    entry.event == :taken_up(root) or (entry.event is :moved(_, _) and entry.question_count == root)
+  }
+
   @entries.any(entry => entry.brings_up(root))
 }
 
