@@ -1,5 +1,7 @@
-import test_tabs
-import ./helpers { open_practice, stack, tap_word }
+import sim
+import test_tabs { BrowserTab, css }
+import ./helpers { decide, open_practice, stack, tap_word }
+import ./rules/drafting { Placement }
 
 with test_tabs
 
@@ -21,4 +23,65 @@ test "an amendment that a point of order interrupts still strikes the same words
   tab.type("The point", "Speak up.")
   for key in ["enter", "o", "enter", "a", "enter"] { tab.press(key) }
   expect stack(tab)[0] == "To strike “$650” and insert “$700”."
+}
+
+// The presses that open each form that takes words.
+const forms: List<List<Text>> = [
+  ["Moved"],
+  ["Amended"],
+  ["Postponed"],
+  ["Referred"],
+  ["Point of order"],
+  ["Note"],
+  ["Recess", "A member moves it"],
+]
+
+fn open(tab: BrowserTab, form: [Text]) {
+  for label in form { tab.click(label) }
+}
+
+// Opens a form in the practice meeting, and fills in all of it.
+fn filled_in(form: [Text]) -> BrowserTab {
+  tab = open_practice()
+  decide(tab, "Defeated")
+  if form == ["Moved"] { decide(tab, "Defeated") }
+  open(tab, form)
+  if form == ["Amended"] {
+    for _ in 0..=Sim.below(2) {
+      tab.click(css(".words button:nth-child({1 + Sim.below(tab.count(css(".words button")))})"))
+    }
+
+    if tab.is_enabled("Replace") { tab.click(sim.one_of(Placement.all).label) }
+  }
+
+  tab.type(css("textarea"), "some words")
+  if form != ["Note"] { tab.click("Hugo") }
+  tab
+}
+
+// What the open form would record: its words, its name, and an amendment's preview.
+fn contents(tab: BrowserTab) -> List<Text> {
+  [tab.value(css("textarea"))]
+    + tab.texts(css(".names [aria-pressed=true], .preview, .preview del"))
+}
+
+type Exit = closed | undone
+
+fn leave(tab: BrowserTab, exit: Exit) {
+  match exit {
+    :closed => tab.click("Back to the keys")
+    :undone => {
+      tab.click(css("form .primary"))
+      tab.click("Undo")
+    }
+  }
+}
+
+test "a form comes back just as it was filled in" (_: u8) {
+  form = forms[each(0..forms.size)]
+  tab = filled_in(form)
+  before = contents(tab)
+  leave(tab, each(Exit.closed, Exit.undone))
+  open(tab, form)
+  expect contents(tab) == before
 }
