@@ -23,6 +23,11 @@ pub table PadKey | label: Str       | icon: icons.Drawing      | step: Step     
   adjourn        | "Adjourn"        | icons.gavel              | :declare_adjourned      | "j"
 }
 
+// A recess or an adjournment can be moved from the same key that declares it.
+pub fn PadKey.can_take(self, step: Step) -> Bool {
+  step == @step or (self, step) is (:recess, :propose(:recess)) | (:adjourn, :propose(:adjourn))
+}
+
 // The key that ends an interruption takes the place of the one that began it.
 pub fn keys_during(phase: Phase) -> List<PadKey> {
   PadKey.all.filter(key => match key {

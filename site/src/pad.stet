@@ -2,6 +2,7 @@
 import widgets/toasts
 import ./desk
 import ./keys { PadKey }
+import ./rules/drafting { Change, Placement, Selection, taps_for }
 import ./rules/event { Event }
 import ./rules/procedure { step_for }
 import ./screens
@@ -13,8 +14,16 @@ var refused: PadKey? = none
 
 pub live complaint = complaint_about(@refused)
 
-// Words outlast their form, so that an interruption doesn't cost a half-typed motion.
-var drafts = Map<PadKey, Text>()
+// What has been typed and tapped in a form.
+pub data Filling {
+  words: Text = "",
+  name: Text = "",
+  selection: Selection? = none,
+  placement: Placement = :instead,
+}
+
+// These outlast their form, so that an interruption doesn't cost a half-typed motion.
+var drafts = Map<PadKey, Filling>()
 
 fn complaint_about(pressed: PadKey?) -> Text? {
   key = try pressed
@@ -30,25 +39,32 @@ pub fn press(key: PadKey) {
   } else if key == :resumed {
     record(:resumed)
   } else {
+    // A name or a tap with no words was a false start, and mustn't stick to the next motion.
+    @drafts.retain((_, kept) => not kept.words.is_blank())
     @open_form = key
   }
 }
 
-pub fn draft(key: PadKey) -> Text { @drafts.get(key) else undone_words(key) else "" }
+pub fn draft(key: PadKey) -> Filling { @drafts.get(key) else undone_filling(key) else Filling {} }
 
-// After an Undo, its words are offered again, so that a slip can be mended without retyping.
-fn undone_words(key: PadKey) -> Text? {
+// After an Undo, its form is filled in again, so that a slip can be mended without retyping.
+fn undone_filling(key: PadKey) -> Filling? {
   event = (try desk.undone.last()).event
-  if step_for(event) != key.step { return none }
+  if not key.can_take(step_for(event)) { return none }
   match event {
-    :moved(proposal, _) => proposal.words
-    :point_raised(point) => point.words
-    :noted(words) => words
+    :moved(proposal, name) => {
+      words = proposal.words
+      passage = proposal.passage else return Filling { words, name }
+      (selection, placement) = taps_for(Change { passage, words })
+      Filling { words, name, selection, placement }
+    }
+    :point_raised(point) => Filling { words: point.words, name: point.raised_by }
+    :noted(words) => Filling { words }
     else => none
   }
 }
 
-pub fn set_draft(key: PadKey, words: Str) { @drafts[key] = words }
+pub fn set_draft(key: PadKey, filling: Filling) { @drafts[key] = filling }
 
 pub fn record(event: Event) {
   desk.record(event) catch refusal { return toasts.show(refusal.reason, kind: :error) }

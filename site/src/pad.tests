@@ -1,7 +1,5 @@
-import sim
 import test_tabs { BrowserTab, css }
 import ./helpers { decide, open_practice, stack, tap_word }
-import ./rules/drafting { Placement }
 
 with test_tabs
 
@@ -22,7 +20,7 @@ test "an amendment that a point of order interrupts still strikes the same words
   for key in ["escape", "o"] { tab.press(key) }
   tab.type("The point", "Speak up.")
   for key in ["enter", "o", "enter", "a", "enter"] { tab.press(key) }
-  expect stack(tab)[0] == "To strike “$650” and insert “$700”."
+  expect stack(tab)[0] == "To substitute “$700” for “$650”."
 }
 
 // The presses that open each form that takes words.
@@ -47,11 +45,8 @@ fn filled_in(form: [Text]) -> BrowserTab {
   if form == ["Moved"] { decide(tab, "Defeated") }
   open(tab, form)
   if form == ["Amended"] {
-    for _ in 0..=Sim.below(2) {
-      tab.click(css(".words button:nth-child({1 + Sim.below(tab.count(css(".words button")))})"))
-    }
-
-    if tab.is_enabled("Replace") { tab.click(sim.one_of(Placement.all).label) }
+    for word in ["tool", "shed"] { tap_word(tab, word) }
+    tab.click(each("Replace", "Insert before", "Insert after"))
   }
 
   tab.type(css("textarea"), "some words")
@@ -77,7 +72,7 @@ fn leave(tab: BrowserTab, exit: Exit) {
   }
 }
 
-test "a form comes back just as it was filled in" (_: u8) {
+test "a form comes back just as it was filled in" {
   form = forms[each(0..forms.size)]
   tab = filled_in(form)
   before = contents(tab)

@@ -1,29 +1,37 @@
 // The form for an amendment. The secretary taps the words to change, and types only the new ones.
-import ../pad
+import ../pad { Filling }
 import ../rules/drafting { Change, Placement, Selection, after_tap, draft, tokens }
 import ../rules/meeting { Meeting }
 import ../rules/preview { mark_up }
 import ../rules/question { Kind, Proposal }
-import ../rules/wording { tidy }
 import ../views/redline { Redline }
-import ./parts { Form, NamePicker, WordsField, words_for }
+import ./parts { Form, NamePicker, WordsField, name_for, words_for }
 
 pub view AmendForm(meeting: Meeting) {
-  var selection: Selection? = none
-  var placement = Placement.instead
-  var mover = ""
+  live filling = pad.draft(:amended)
+  live selection = @filling.selection
+  live placement = @filling.placement
   live wording: Text = meeting.floor.current()?.wording else ""
   live kind: Kind = meeting.floor.current()?.kind() else :main
   live change = draft(@wording, @selection, @placement, words_for(:amended), kind: @kind)
 
+  fn tap(index: Size) {
+    pad.set_draft(:amended, Filling { ..@filling, selection: after_tap(@selection, index) })
+  }
+
   fn submit() {
     if objection(@change) is not none { return }
     proposal = Proposal { kind: :amendment, words: @change.words, passage: @change.passage }
-    pad.record(:moved(proposal, tidy(@mover)))
+    pad.record(:moved(proposal, name_for(:amended)))
   }
 
   <Form title="Amendment" on.submit={submit()}>
-    <WordPicker text={@wording} selection={edit @selection} is_striking={@placement == :instead}/>
+    <WordPicker
+      text={@wording}
+      selection={@selection}
+      is_striking={@placement == :instead}
+      on.tap={tap(value)}
+    />
     <div class="segmented" role="group" aria-label="Where the new words go">
       for choice in Placement.all {
         <button
@@ -31,7 +39,7 @@ pub view AmendForm(meeting: Meeting) {
           disabled={@selection is none}
           aria-pressed={@selection is not none and choice == @placement}
           on.mousedown={event.prevent_default()}
-          on.click={@placement = choice}
+          on.click={pad.set_draft(:amended, Filling { ..@filling, placement: choice })}
         >
           {choice.label}
         </button>
@@ -48,7 +56,7 @@ pub view AmendForm(meeting: Meeting) {
     } else {
       <p class="preview wording"><Redline marked={mark_up(@change.passage, @change.words)}/></p>
     }
-    <NamePicker label="Moved by" meeting={meeting} name={edit @mover}/>
+    <NamePicker pressed={:amended} label="Moved by" meeting={meeting}/>
     <button class="primary" disabled={objection(@change) is not none}>
       "Record the amendment"
     </button>
@@ -56,15 +64,15 @@ pub view AmendForm(meeting: Meeting) {
 }
 
 // A press on a word leaves the focus in the field, so that she can tap and go on typing.
-view WordPicker(text: Str, edit selection: Selection?, is_striking: Bool) {
+view WordPicker(text: Str, selection: Selection?, is_striking: Bool, on.tap: Size) {
   <div class="words wording" class.striking={is_striking} role="group" aria-label="Words to change">
     for index, token in tokens(text) key index {
       <button
         type="button"
         class="plain"
-        aria-pressed={@selection?.has(index) else false}
+        aria-pressed={selection?.has(index) else false}
         on.mousedown={event.prevent_default()}
-        on.click={@selection = after_tap(@selection, index)}
+        on.click={on.tap(index)}
       >
         {text[token.from..token.to]}
       </button>

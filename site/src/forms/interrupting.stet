@@ -8,17 +8,15 @@ import ../rules/floor { Floor }
 import ../rules/meeting { Meeting }
 import ../rules/phrases
 import ../rules/question { Kind }
-import ../rules/wording { tidy }
 import ./motion { MotionForm }
-import ./parts { Form, NamePicker, WordsField, words_for }
+import ./parts { Form, NamePicker, WordsField, name_for, words_for }
 
 pub view PointForm(meeting: Meeting) {
-  var member = ""
   live words = words_for(:point)
 
   fn submit() {
     if @words.is_empty() { return }
-    pad.record(:point_raised(Point { raised_by: tidy(@member), words: @words }))
+    pad.record(:point_raised(Point { raised_by: name_for(:point), words: @words }))
   }
 
   <Form title="Point of order" on.submit={submit()}>
@@ -28,7 +26,7 @@ pub view PointForm(meeting: Meeting) {
       example="No notice was given."
       on.enter={submit()}
     />
-    <NamePicker label="Raised by" meeting={meeting} name={edit @member}/>
+    <NamePicker pressed={:point} label="Raised by" meeting={meeting}/>
     <button class="primary" disabled={@words.is_empty()}>"Record the point"</button>
   </Form>
 }

@@ -5,8 +5,7 @@ import ../rules/floor { Floor }
 import ../rules/meeting { Meeting }
 import ../rules/phrases
 import ../rules/question { Kind, Proposal }
-import ../rules/wording { tidy }
-import ./parts { Form, NamePicker, WordsField, words_for }
+import ./parts { Form, NamePicker, WordsField, name_for, words_for }
 
 table label_and_example(kind: Kind) -> (Str, Str) {
   :postpone => ("Postpone until", "the next meeting")
@@ -16,13 +15,12 @@ table label_and_example(kind: Kind) -> (Str, Str) {
 }
 
 pub view MotionForm(pressed: PadKey, kind: Kind, meeting: Meeting) {
-  var mover = ""
   live words = words_for(pressed)
   live is_ready = not (kind.has_words and @words.is_empty())
 
   fn submit() {
     if @is_ready {
-      pad.record(:moved(Proposal { kind, words: @words }, tidy(@mover)))
+      pad.record(:moved(Proposal { kind, words: @words }, name_for(pressed)))
     }
   }
 
@@ -31,7 +29,7 @@ pub view MotionForm(pressed: PadKey, kind: Kind, meeting: Meeting) {
       (label, example) = label_and_example(kind)
       <WordsField pressed={pressed} label={label} example={example} on.enter={submit()}/>
     }
-    <NamePicker label="Moved by" meeting={meeting} name={edit @mover}/>
+    <NamePicker pressed={pressed} label="Moved by" meeting={meeting}/>
     <button class="primary" autofocus={not kind.has_words} disabled={not @is_ready}>
       "Record the motion"
     </button>
@@ -40,12 +38,10 @@ pub view MotionForm(pressed: PadKey, kind: Kind, meeting: Meeting) {
 
 // Tapping a name is enough to record a second.
 pub view SecondForm(meeting: Meeting) {
-  var seconder = ""
-
-  fn submit() { pad.record(:seconded(tidy(@seconder))) }
+  fn submit() { pad.record(:seconded(name_for(:seconded))) }
 
   <Form title="Second" on.submit={submit()}>
-    <NamePicker label="Seconded by" meeting={meeting} name={edit @seconder} on.pick={submit()}/>
+    <NamePicker pressed={:seconded} label="Seconded by" meeting={meeting} on.pick={submit()}/>
     <button class="primary" autofocus>"Record the second"</button>
   </Form>
 }

@@ -3,7 +3,7 @@ import icons { Icon }
 import text_search
 import widgets/combobox
 import ../keys { PadKey }
-import ../pad
+import ../pad { Filling }
 import ../rules/meeting { Meeting }
 import ../rules/wording { tidy }
 
@@ -30,7 +30,8 @@ pub view Form(title: Str, on.submit, children: view()) {
   </form>
 }
 
-pub fn words_for(pressed: PadKey) -> Text { tidy(pad.draft(pressed)) }
+pub fn words_for(pressed: PadKey) -> Text { tidy(pad.draft(pressed).words) }
+pub fn name_for(pressed: PadKey) -> Text { tidy(pad.draft(pressed).name) }
 
 pub view WordsField(pressed: PadKey, label: Str, example: Str, on.enter) {
   <label>
@@ -39,8 +40,8 @@ pub view WordsField(pressed: PadKey, label: Str, example: Str, on.enter) {
       class="wording"
       autofocus
       placeholder={example}
-      value={pad.draft(pressed)}
-      on.input={pad.set_draft(pressed, value)}
+      value={pad.draft(pressed).words}
+      on.input={pad.set_draft(pressed, Filling { ..pad.draft(pressed), words: value })}
       on.keydown.enter.prevent={on.enter()}
     ></textarea>
   </label>
@@ -49,14 +50,19 @@ pub view WordsField(pressed: PadKey, label: Str, example: Str, on.enter) {
 // In a large meeting, the other names are found by typing.
 const max_name_buttons = 15
 
-pub view NamePicker(label: Str, meeting: Meeting, edit name: Text, on.pick) {
+pub view NamePicker(pressed: PadKey, label: Str, meeting: Meeting, on.pick) {
+  live name = pad.draft(pressed).name
   live names = known_names(meeting)
   live matches = @names.filter(
     known => not @name.is_blank() and known != @name and text_search.contains(known, @name)
   )
 
+  fn set_name(typed: Str) {
+    pad.set_draft(pressed, Filling { ..pad.draft(pressed), name: typed })
+  }
+
   fn pick(picked: Str) {
-    @name = picked
+    set_name(picked)
     on.pick()
   }
 
@@ -77,7 +83,7 @@ pub view NamePicker(label: Str, meeting: Meeting, edit name: Text, on.pick) {
       text={@name}
       options={@matches}
       no_options=""
-      on.input={@name = value}
+      on.input={set_name(value)}
       on.pick={pick(value)}
     >
       view row(known) { {known} }

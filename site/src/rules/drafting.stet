@@ -99,6 +99,28 @@ pub fn draft(
   change
 }
 
+// The taps that give this amendment, so that it can be opened again and mended.
+pub fn taps_for(change: Change) -> (Selection?, Placement) {
+  text = change.passage.whole()
+  from = change.passage.before.size
+  to = from + change.passage.struck.size
+  all = tokens(text)
+  if from < to {
+    first = all.find_where(token => token.from >= from) else return (none, :instead)
+    last = all.find_last_where(token => token.to <= to) else first
+    return (Selection { first, last: max(first, last) }, :instead)
+  }
+
+  untapped = addition(text, change.words)
+  if untapped.passage.before.size == from and untapped.words == change.words {
+    return (none, :instead)
+  }
+
+  previous = all.find_last_where(token => token.to <= from)
+    else return (Selection { first: 0, last: 0 }, :before)
+  (Selection { first: previous, last: previous }, :after)
+}
+
 // With nothing selected, the words are added at the end.
 fn placed(text: Str, selection: Selection?, placement: Placement, words: Str) -> Change {
   (from, to) = span(text, selection) else return addition(text, words)

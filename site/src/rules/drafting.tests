@@ -90,3 +90,28 @@ test "a draft always fits its wording, and leaves it tidy" (typed: Text, placeme
     expect change.outcome() == tidy(change.outcome())
   }
 }
+
+const wordings: List<Text> = [
+  motion,
+  "Meet at 7 p.m.",
+  "Open at 9 a.m. sharp. Post “Keep out.” Go!",
+  "Wait... and see",
+  "June",
+]
+
+fn some_selection(text: Str) -> Selection? {
+  count = tokens(text).size
+  first = Sim.below(count + 1)
+  if first == count { return none }
+  Selection { first, last: first + Sim.below(min(3, count - first)) }
+}
+
+test "the taps that are worked out from an amendment give that very amendment" (_: u16) {
+  for text in wordings {
+    for typed in ["", "new", "new.", "Do it.", "Do it!", "8 p.m.", ", and", ". Then", "("] {
+      change = draft(text, some_selection(text), sim.one_of(Placement.all), typed)
+      (selection, placement) = taps_for(change)
+      expect draft(text, selection, placement, change.words) == change
+    }
+  }
+}
