@@ -1,5 +1,5 @@
-import test_tabs { BrowserTab, css }
-import ./helpers { decide, open_practice, stack, tap_word }
+import test_tabs { BrowserTab, css, open_tab }
+import ./helpers { adjourn, decide, open_practice, stack, tap_word }
 
 with test_tabs
 
@@ -21,6 +21,30 @@ test "an amendment that a point of order interrupts still strikes the same words
   tab.type("The point", "Speak up.")
   for key in ["enter", "o", "enter", "a", "enter"] { tab.press(key) }
   expect stack(tab)[0] == "To substitute “$700” for “$650”."
+}
+
+test "a half-typed note outlasts a reload" {
+  tab = open_practice()
+  tab.click("Note")
+  tab.type("For the minutes", "The treasurer reported that")
+  tab.reload()
+  tab.click("Note")
+  expect tab.value("For the minutes") == "The treasurer reported that"
+}
+
+test "the names that were taken before a meeting outlast a reload, and a spell of practice" {
+  tab = open_tab("/")
+  tab.type("Present", "Ana, Ben,")
+  tab.reload()
+  tab.click("Try a practice meeting")
+  adjourn(tab)
+  tab.click("Meeting")
+  expect tab.count(css(".chip")) == 0
+  for label in ["Leave practice", "Call to order"] { tab.click(label) }
+  adjourn(tab)
+  expect tab.is_visible("Present (2): Ana, Ben.")
+  tab.click("Meeting")
+  expect tab.count(css(".chip")) == 0
 }
 
 // The presses that open each form that takes words.
