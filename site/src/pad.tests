@@ -84,7 +84,7 @@ fn contents(tab: BrowserTab) -> List<Text> {
     + tab.texts(css(".names [aria-pressed=true], .preview, .preview del"))
 }
 
-type Exit = closed | undone
+type Exit = closed | undone | reloaded | interrupted
 
 fn leave(tab: BrowserTab, exit: Exit) {
   match exit {
@@ -93,14 +93,23 @@ fn leave(tab: BrowserTab, exit: Exit) {
       tab.click(css("form .primary"))
       tab.click("Undo")
     }
+    :reloaded => tab.reload()
+    :interrupted => {
+      for label in [
+        "Back to the keys", "Adjourn", "A member moves it", "Record the motion", "No second",
+      ] {
+        tab.click(label)
+      }
+    }
   }
 }
 
 test "a form comes back just as it was filled in" {
+  set_time_limit(120s)
   form = forms[each(0..forms.size)]
   tab = filled_in(form)
   before = contents(tab)
-  leave(tab, each(Exit.closed, Exit.undone))
+  leave(tab, Exit.all[each(0..Exit.all.size)])
   open(tab, form)
   expect contents(tab) == before
 }
