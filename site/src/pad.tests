@@ -113,3 +113,9 @@ test "a form comes back just as it was filled in" {
   open(tab, form)
   expect contents(tab) == before
 }
+
+test "a name with no words isn't kept for the next motion" {
+  tab = open_practice()
+  for label in ["Postponed", "Hugo", "Back to the keys", "Postponed"] { tab.click(label) }
+  expect tab.value("Moved by") == ""
+}

@@ -1,5 +1,6 @@
 // The form for an amendment. The secretary taps the words to change, and types only the new ones.
-import ../pad { Filling }
+import ../drafts { Filling }
+import ../pad
 import ../rules/drafting { Change, Placement, Selection, after_tap, draft, tokens }
 import ../rules/meeting { Meeting }
 import ../rules/preview { mark_up }
@@ -8,7 +9,7 @@ import ../views/redline { Redline }
 import ./parts { Form, NamePicker, WordsField, name_for, words_for }
 
 pub view AmendForm(meeting: Meeting) {
-  live filling = pad.draft(:amended)
+  live filling = drafts.get(:amended)
   live selection = @filling.selection
   live placement = @filling.placement
   live wording: Text = meeting.floor.current()?.wording else ""
@@ -16,7 +17,7 @@ pub view AmendForm(meeting: Meeting) {
   live change = draft(@wording, @selection, @placement, words_for(:amended), kind: @kind)
 
   fn tap(index: Size) {
-    pad.set_draft(:amended, Filling { ..@filling, selection: after_tap(@selection, index) })
+    drafts.set(:amended, Filling { ..@filling, selection: after_tap(@selection, index) })
   }
 
   fn submit() {
@@ -39,7 +40,7 @@ pub view AmendForm(meeting: Meeting) {
           disabled={@selection is none}
           aria-pressed={@selection is not none and choice == @placement}
           on.mousedown={event.prevent_default()}
-          on.click={pad.set_draft(:amended, Filling { ..@filling, placement: choice })}
+          on.click={drafts.set(:amended, Filling { ..@filling, placement: choice })}
         >
           {choice.label}
         </button>

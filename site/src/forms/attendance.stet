@@ -16,7 +16,7 @@ pub view AttendanceForm(meeting: Meeting) {
   }
 
   <Form title="Arrivals and departures" on.submit={submit()}>
-    <Roll present={edit @present} regulars={desk.book.regulars()}/>
+    <Roll present={@present} regulars={desk.book.regulars()} on.change={@present = value}/>
     <button class="primary" autofocus>"Record who’s here"</button>
   </Form>
 }

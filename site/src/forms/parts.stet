@@ -3,7 +3,8 @@ import icons { Icon }
 import text_search
 import widgets/combobox
 import ../keys { PadKey }
-import ../pad { Filling }
+import ../drafts { Filling }
+import ../pad
 import ../rules/meeting { Meeting }
 import ../rules/wording { tidy }
 
@@ -30,8 +31,8 @@ pub view Form(title: Str, on.submit, children: view()) {
   </form>
 }
 
-pub fn words_for(pressed: PadKey) -> Text { tidy(pad.draft(pressed).words) }
-pub fn name_for(pressed: PadKey) -> Text { tidy(pad.draft(pressed).name) }
+pub fn words_for(pressed: PadKey) -> Text { tidy(drafts.get(pressed).words) }
+pub fn name_for(pressed: PadKey) -> Text { tidy(drafts.get(pressed).name) }
 
 pub view WordsField(pressed: PadKey, label: Str, example: Str, on.enter) {
   <label>
@@ -40,8 +41,8 @@ pub view WordsField(pressed: PadKey, label: Str, example: Str, on.enter) {
       class="wording"
       autofocus
       placeholder={example}
-      value={pad.draft(pressed).words}
-      on.input={pad.set_draft(pressed, Filling { ..pad.draft(pressed), words: value })}
+      value={drafts.get(pressed).words}
+      on.input={drafts.set(pressed, Filling { ..drafts.get(pressed), words: value })}
       on.keydown.enter.prevent={on.enter()}
     ></textarea>
   </label>
@@ -51,14 +52,14 @@ pub view WordsField(pressed: PadKey, label: Str, example: Str, on.enter) {
 const max_name_buttons = 15
 
 pub view NamePicker(pressed: PadKey, label: Str, meeting: Meeting, on.pick) {
-  live name = pad.draft(pressed).name
+  live name = drafts.get(pressed).name
   live names = known_names(meeting)
   live matches = @names.filter(
     known => not @name.is_blank() and known != @name and text_search.contains(known, @name)
   )
 
   fn set_name(typed: Str) {
-    pad.set_draft(pressed, Filling { ..pad.draft(pressed), name: typed })
+    drafts.set(pressed, Filling { ..drafts.get(pressed), name: typed })
   }
 
   fn pick(picked: Str) {

@@ -1,6 +1,7 @@
 // What shows between meetings.
 import icons { Icon }
 import locale
+import storage
 import ../desk
 import ../rules/book { Club }
 import ../rules/meeting { Meeting }
@@ -23,7 +24,17 @@ pub view Lobby() {
 }
 
 view CallToOrder(club: Club) {
-  var present: List<Text> = []
+  live roll = storage.slot(
+    if desk.is_practice { "practice-roll" } else { "roll" },
+    List<Text>(),
+    area: :session,
+  )
+  live present = @roll.value
+
+  fn open_meeting() {
+    desk.call_to_order(@present)
+    @roll.set([])
+  }
 
   <section class="paper stack">
     <h2>"Open a meeting"</h2>
@@ -39,7 +50,7 @@ view CallToOrder(club: Club) {
         <input value={club.secretary} on.input={desk.set_club(Club { ..club, secretary: value })}/>
       </label>
     </div>
-    <Roll present={edit @present} regulars={desk.book.regulars()}/>
+    <Roll present={@present} regulars={desk.book.regulars()} on.change={@roll.set(value)}/>
     quorum = desk.book.bylaws.quorum
     <small class="muted">
       if quorum == 0 {
@@ -48,7 +59,7 @@ view CallToOrder(club: Club) {
         "{@present.size} present. A quorum is {quorum}."
       }
     </small>
-    <button class="primary large" on.click={desk.call_to_order(@present)}>
+    <button class="primary large" on.click={open_meeting()}>
       <Icon name={icons.gavel}/>"Call to order"
     </button>
   </section>

@@ -3,8 +3,8 @@ import unicode
 import widgets/combobox { MultiSelect, Option }
 import ../rules/wording { tidy }
 
-pub view Roll(edit present: List<Text>, regulars: List<Text>) {
-  live absent = regulars.filter(name => not @present.has(name))
+pub view Roll(present: List<Text>, regulars: List<Text>, on.change: List<Text>) {
+  live absent = regulars.filter(name => not present.has(name))
 
   <div class="roll">
     <label for="present">"Present"</label>
@@ -13,21 +13,17 @@ pub view Roll(edit present: List<Text>, regulars: List<Text>) {
       placeholder="Names, with commas"
       allows_custom={true}
       options={[]}
-      chosen={@present.map(name => Option { value: name, label: name })}
-      on.change={@present = distinct(value.map(option => tidy(option.label)))}
+      chosen={present.map(name => Option { value: name, label: name })}
+      on.change={on.change(distinct(value.map(option => tidy(option.label))))}
     />
     if not @absent.is_empty() {
       <div class="names">
         for name in @absent {
-          <button type="button" class="small" on.click={@present = distinct(@present + [name])}>
+          <button type="button" class="small" on.click={on.change(distinct(present + [name]))}>
             "+ {name}"
           </button>
         }
-        <button
-          type="button"
-          class="small ghost"
-          on.click={@present = distinct(@present + @absent)}
-        >
+        <button type="button" class="small ghost" on.click={on.change(distinct(present + @absent))}>
           "Add all"
         </button>
       </div>
