@@ -115,3 +115,12 @@ test "an old vote that's undone and taken afresh leaves one period" {
   decide(tab, "Carried")
   expect archived_wordings(tab)[0] == "That we buy a barn."
 }
+
+test "a backup goes into the club's own book, though another tab has started practice" {
+  tab = open_tab("/")
+  choose_backup(tab, old_backup)
+  open_tab("/").click("Try a practice meeting")
+  tab.click("Restore")
+  tab.click("Leave practice")
+  expect archived_wordings(tab) == old_wordings
+}
