@@ -1,5 +1,5 @@
 import test_tabs { BrowserTab, css, open_tab }
-import ../helpers { adjourn, amend, decide, move, open_meeting, second, stack }
+import ../helpers { adjourn, amend, decide, move, open_meeting, open_practice, second, stack }
 
 with test_tabs
 
@@ -123,4 +123,29 @@ test "a backup goes into the club's own book, though another tab has started pra
   tab.click("Restore")
   tab.click("Leave practice")
   expect archived_wordings(tab) == old_wordings
+}
+
+test "whatever another tab does about practice, a yes changes the club's book and only that" {
+  (answer, expected) = each(("Restore", old_wordings), ("Discard", List<Text>()))
+  tab = open_meeting()
+  move(tab, "Buy a kettle.")
+  adjourn(tab)
+  tab.click("Archive")
+  if answer == "Restore" {
+    choose_backup(tab, old_backup)
+  } else {
+    tab.click("Discard the latest meeting")
+  }
+
+  other = open_practice()
+  practice = stack(other)
+  leaves_first = each(true, false)
+  if leaves_first { other.click("Leave practice") }
+  tab.click(answer)
+  if not leaves_first {
+    expect stack(other) == practice
+    other.click("Leave practice")
+  }
+
+  expect archived_wordings(tab) == expected
 }
