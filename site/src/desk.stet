@@ -64,15 +64,16 @@ pub fn redo() {
   @undone.pop()
 }
 
+// This and `discard` are about the club's own book, even if another tab has since started practice.
 pub fn restore(backup: Book) {
-  change(it => it = copy backup)
+  @store.change(saved => saved.own = copy backup)
   @undone.clear()
 }
 
 // The meeting is named, since another tab may have opened a newer one while this one was asking.
 pub fn discard(opening: Opening) {
-  change(it => {
-    if it.meetings.last()?.opening == opening { it.meetings.pop() }
+  @store.change(saved => {
+    if saved.own.meetings.last()?.opening == opening { saved.own.meetings.pop() }
   })
 
   @undone.clear()
