@@ -149,3 +149,11 @@ test "whatever another tab does about practice, a yes changes the club's book an
 
   expect archived_wordings(tab) == expected
 }
+
+test "a book that can't be read can still be saved after a spell of practice" {
+  tab = open_tab("/")
+  tab.store(:unsent, "minute-book", "damaged")
+  tab.reload()
+  for label in ["Try a practice meeting", "Leave practice", "Archive"] { tab.click(label) }
+  expect tab.is_visible("Save the unreadable book")
+}
