@@ -157,3 +157,31 @@ test "a book that can't be read can still be saved after a spell of practice" {
   for label in ["Try a practice meeting", "Leave practice", "Archive"] { tab.click(label) }
   expect tab.is_visible("Save the unreadable book")
 }
+
+test "whatever is done next, an unreadable book can be saved, mended and restored" {
+  damaged = `{"own":` + old_backup.replace_first(`"seconded"`, `"secnoded"`) + `}`
+  tab = open_tab("/")
+  tab.store(:unsent, "minute-book", damaged)
+  tab.reload()
+  match each(0..4) {
+    0 => {}
+    1 => tab.type("Club", "Tea Club")
+    2 => tab.click("Call to order")
+    else => {
+      choose_backup(tab, json.encode(Book()))
+      tab.click("Restore")
+    }
+  }
+
+  if each(false, true) { tab.reload() }
+  tab.click("Archive")
+  tab.click("Save the unreadable book")
+  saved = tab.downloads()[0].body.utf8_lossy()
+  expect saved == damaged
+
+  phone = open_tab("/", browser: "phone")
+  choose_backup(phone, saved.replace("secnoded", "seconded"))
+  phone.click("Restore")
+  expect archived_wordings(phone) == old_wordings
+  expect not phone.is_visible("Save the unreadable book")
+}
