@@ -48,7 +48,7 @@ view Workspace() {
     if desk.is_practice { <PracticeBanner/> }
     if desk.is_unreadable {
       <p class="alert danger" role="alert">
-        "The minute book in this browser can’t be read. You can restore a backup under Archive."
+        "The minute book in this browser can’t be read. Under Archive, you can save a copy of it, or restore a backup."
       </p>
     }
     <main><tabs.Panel id="screens"><CurrentScreen/></tabs.Panel></main>
@@ -71,7 +71,7 @@ view CurrentScreen() {
     :minutes => <MinutesScreen meetings={desk.book.meetings}/>
     :archive => <div class="stack">
       <Register meetings={desk.book.meetings}/>
-      if not desk.is_practice { <Safekeeping book={desk.book}/> }
+      if not desk.is_practice { <Safekeeping key={desk.is_unreadable} book={desk.book}/> }
     </div>
     :rules => <Rulebook bylaws={desk.book.bylaws}/>
   }

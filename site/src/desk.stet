@@ -13,8 +13,10 @@ import ./rules/sample { practice_book }
 data Saved { own: Book, practice: Book? = none }
 Saved is Json
 
+const storage_key = "minute-book"
+
 live store = storage.slot(
-  "minute-book",
+  storage_key,
   Saved { own: Book() },
   area: :unsent,
   on.outside_change: @undone.clear(),
@@ -62,6 +64,16 @@ pub fn redo() {
   entry = copy (@undone.last() else return)
   change(it => it.record(entry.at, entry.event, folding: entry.folding))
   @undone.pop()
+}
+
+// The text of a book that couldn't be read. The slot moves it to another key before saving over it.
+pub fn unreadable_text() -> Text? {
+  Storage.get(:unsent, if @is_unreadable { storage_key } else { "{storage_key}.unread" })
+}
+
+// This also reads the text of an unreadable book, once that's been mended.
+pub fn read_backup(text: Str) -> Book? {
+  json.try_decode<Book>(text) else json.try_decode<Saved>(text)?.own
 }
 
 // This and `discard` are about the club's own book, even if another tab has since started practice.

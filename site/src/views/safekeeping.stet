@@ -10,6 +10,8 @@ import ../rules/book { Book }
 import ../rules/meeting { Opening }
 
 pub view Safekeeping(book: Book) {
+  var unreadable = desk.unreadable_text()
+
   <section class="paper stack">
     <h2>"Safekeeping"</h2>
     <p class="muted">
@@ -30,6 +32,16 @@ pub view Safekeeping(book: Book) {
         <button class="end" on.click={discard(latest.opening)}>"Discard the latest meeting"</button>
       }
     </div>
+    if @unreadable is some(text) {
+      <p class="muted">
+        "This browser also holds a minute book that couldn’t be read. Keep a copy, since someone may be able to mend it."
+      </p>
+      <div class="row">
+        <button on.click={Files.download(File([text], "unreadable-minute-book.json"))}>
+          "Save the unreadable book"
+        </button>
+      </div>
+    }
   </section>
 }
 
@@ -37,7 +49,7 @@ action restore(file: File) {
   skip if running
 
   text = await Files.read_text(file)
-  book = json.try_decode<Book>(text else "")
+  book = desk.read_backup(text else "")
     else return toasts.show("That file isn’t a backup of a minute book.", kind: :error)
 
   detail = "The backup has {book.meetings.size.with_noun("meeting", "meetings")}. "
