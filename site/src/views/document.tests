@@ -220,3 +220,12 @@ test "a printout has all of the chosen minutes, and nothing else" {
   boxes = tab.bounding_boxes(css("article, .page, .page :has(article)"))
   expect boxes.all(box => box.y + box.height > signature.y)
 }
+
+const practice_notice = "This is practice, and not the record of a real meeting."
+
+test "copied practice minutes say that they're practice" {
+  tab = open_practice()
+  adjourn(tab)
+  tab.click("Copy")
+  expect (tab.copied() else "").contains(practice_notice)
+}
