@@ -223,9 +223,15 @@ test "a printout has all of the chosen minutes, and nothing else" {
 
 const practice_notice = "This is practice, and not the record of a real meeting."
 
-test "copied practice minutes say that they're practice" {
-  tab = open_practice()
-  adjourn(tab)
-  tab.click("Copy")
-  expect (tab.copied() else "").contains(practice_notice)
+test "wherever they go, practice minutes say that they're practice, and real ones don't" {
+  is_practice = each(true, false)
+  tab = if is_practice { open_practice() } else { open_meeting() }
+  if each(true, false) { adjourn(tab) } else { tab.click("Minutes") }
+  for label in ["Copy", "Download"] { tab.click(label) }
+  file = tab.downloads()[0]
+  for minutes in [tab.texts(css("article"))[0], tab.copied() else "", file.body.utf8_lossy()] {
+    expect minutes.contains(practice_notice) == is_practice
+  }
+
+  expect file.name.starts_with("practice-") == is_practice
 }
