@@ -67,6 +67,10 @@ pub fn write(meeting: Meeting) -> Report {
   }
 }
 
+pub fn Report.as_practice(self) -> Report {
+  Report { ..self, opening: ["This is practice, and not the record of a real meeting."] + @opening }
+}
+
 spec fn tells_of(written: Paragraph, at: Int) -> Bool {
   written.content is :motion(told) and told.position == at
 }

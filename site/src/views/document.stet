@@ -3,6 +3,7 @@ import browser
 import icons { Icon }
 import locale
 import widgets/toasts
+import ../desk
 import ../rules/meeting { Meeting }
 import ../rules/report { Account, Report, write }
 import ../screens
@@ -17,7 +18,11 @@ pub view MinutesScreen(meetings: [Meeting]) {
   }
 
   shown = min(screens.chosen_meeting else meetings.size, meetings.size - 1)
-  report = write(meetings[shown])
+  report = if desk.is_practice {
+    write(meetings[shown]).as_practice()
+  } else {
+    write(meetings[shown])
+  }
 
   <div class="minutes">
     <div class="row tools">
@@ -53,7 +58,9 @@ action copy_text(text: Text) {
 fn download(meeting: Meeting, report: Report) {
   day = locale.local_date(meeting.opening.at, meeting.opening.zone)
   name = day.map(it => "minutes-{it}.txt") else "minutes.txt"
-  Files.download(File([report.plain_text()], name))
+  Files.download(
+    File([report.plain_text()], if desk.is_practice { "practice-{name}" } else { name })
+  )
 }
 
 view Document(report: Report) {
