@@ -78,3 +78,10 @@ test "a meeting with no names and no business has a short draft" {
     "Business carried over: none.\n",
   ]
 }
+
+test "a meeting that's adjourned the next day doesn't end before it began" {
+  var book = Book()
+  book.call_to_order(evening, "UTC", [])
+  book.record(evening + 23h, :adjourned)
+  expect write(book.meetings[0]).closing == "The meeting adjourned at 7:00 PM on January 2, 1970."
+}
