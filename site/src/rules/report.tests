@@ -85,3 +85,18 @@ test "a meeting that's adjourned the next day doesn't end before it began" {
   book.record(evening + 23h, :adjourned)
   expect write(book.meetings[0]).closing == "The meeting adjourned at 7:00 PM on January 2, 1970."
 }
+
+test "each time in the minutes, read with their date, is when the thing happened" (later: u16) {
+  at = evening + 1m * later
+  var book = Book()
+  book.call_to_order(evening, "UTC", [])
+  for event in [Event.recessed, :resumed, :noted("Tea."), :adjourned] { book.record(at, event) }
+  time = locale.moment_time(at, zone: "UTC")
+  day = if later < 4 * 60 { "" } else { " on {locale.moment_date(at, :long, "UTC")}" }
+  expect write(book.meetings[0]).plain_text().split_text("\n\n")[2..6] == [
+    "The chair declared a recess. ({time}{day})",
+    "The meeting resumed. ({time}{day})",
+    "Tea. ({time}{day})",
+    "The meeting adjourned at {time}{day}.",
+  ]
+}
