@@ -99,7 +99,12 @@ spec fn is_sentence_of(written: [u8], words: [u8]) -> Bool {
   if words.last() is some('.' | '!' | '?') { written == words } else { written == words + "." }
 }
 
-fn time_of(opening: Opening, at: Moment) -> Text { locale.moment_time(at, zone: opening.zone) }
+// The minutes are dated by the call to order, so a time on any other day says which.
+fn time_of(opening: Opening, at: Moment) -> Text {
+  time = locale.moment_time(at, zone: opening.zone)
+  day = locale.moment_date(at, :long, opening.zone)
+  if day == locale.moment_date(opening.at, :long, opening.zone) { time } else { "{time} on {day}" }
+}
 
 fn opening_sentences(opening: Opening) -> List<Text> {
   chair = if opening.chair.is_empty() { "" } else { ", with {opening.chair} in the chair" }
