@@ -115,3 +115,12 @@ test "the taps that are worked out from an amendment give that very amendment" (
     }
   }
 }
+
+test "no period is left just after the end of a sentence" {
+  expect draft("Meet at 7 p.m.", none, :instead, ". Be there").outcome()
+    == "Meet at 7 p.m. Be there."
+  expect draft("Buy a shed.", none, :instead, "Paint it!").outcome() == "Buy a shed. Paint it!"
+  expect draft("Buy a shed.", none, :instead, "now!").outcome() == "Buy a shed now!"
+  expect draft("Wait...", none, :instead, "and see.").outcome() == "Wait... and see."
+  expect draft("At 7 p.m.", none, :instead, ".5 miles on").outcome() == "At 7 p.m. .5 miles on."
+}
