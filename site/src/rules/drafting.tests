@@ -124,3 +124,13 @@ test "no period is left just after the end of a sentence" {
   expect draft("Wait...", none, :instead, "and see.").outcome() == "Wait... and see."
   expect draft("At 7 p.m.", none, :instead, ".5 miles on").outcome() == "At 7 p.m. .5 miles on."
 }
+
+test "whatever is tapped and typed, no period follows another final mark" (_: u16) {
+  for text in ["Meet at 7 p.m.", "Open at 9 a.m. sharp. Post “Keep out.” Go!", "Ask why? twice."] {
+    for typed in ["", "new", "new.", "now!", "Who pays?", "8 p.m.", ".", ". Then", ". Go!"] {
+      outcome = draft(text, some_selection(text), sim.one_of(Placement.all), typed).outcome()
+      expect not ["..", "!.", "?."].any(marks => outcome.contains(marks))
+      expect outcome.contains(typed.trim_prefix(".").trim_suffix(".").trim())
+    }
+  }
+}
