@@ -3,7 +3,7 @@ import json { Json }
 import unicode
 import ./question { Kind }
 import ./wording {
-  Passage, clings_to_the_left, is_closing_mark, is_opening_mark, needs_space, tidy,
+  Passage, clings_to_the_left, has_final_mark, is_closing_mark, is_opening_mark, needs_space, tidy,
 }
 
 // An amendment as it's moved: where it applies, and the words that go there.
@@ -89,14 +89,31 @@ pub fn draft(
   // Whatever was tapped, the amendment fits that wording, so it can be moved.
   claim result.passage.before + result.passage.struck + result.passage.after == text
 
-  var change = placed(text, selection, placement, tidy(typed))
+  words = tidy(typed)
+  var change = placed(text, selection, placement, words)
 
-  // Only a main motion is a sentence. Its final period is at risk if it's an abbreviation's too, or
+  // A sentence ends with one mark. So new words lose a period that would follow one, and a "!" or
+  // a "?" strikes the period that would follow it.
+  if has_final_mark(change.passage.before) and starts_with_a_period(words) {
+    change = placed(text, selection, placement, words[1..].trim())
+  }
+
+  if change.words.bytes.last() is some('!' | '?') and starts_with_a_period(change.passage.after) {
+    change.passage =
+      cut(text, change.passage.before.size, text.size - change.passage.after.size + 1)
+  }
+
+  // Only a main motion is a sentence. Its final mark is at risk if it's an abbreviation's too, or
   // is among the new words, which may yet be amended.
   change.passage.ends_sentence = kind == :main
     and change.passage.after.is_empty()
-    and (ends_in_abbreviation(text) or change.words.ends_with("."))
+    and (ends_in_abbreviation(text) or has_final_mark(change.words))
   change
+}
+
+// That's not so of "..." or ".5".
+fn starts_with_a_period(text: Str) -> Bool {
+  text.starts_with(".") and not text.starts_with("..") and clings_to_the_left(text)
 }
 
 // The taps that give this amendment, so that it can be opened again and mended.
@@ -105,10 +122,10 @@ pub fn taps_for(change: Change) -> (Selection?, Placement) {
   from = change.passage.before.size
   to = from + change.passage.struck.size
   all = tokens(text)
-  if from < to {
-    first = all.find_where(token => token.from >= from) else return (none, :instead)
-    last = all.find_last_where(token => token.to <= to) else first
-    return (Selection { first, last: max(first, last) }, :instead)
+  if all.find_where(token => token.from >= from) is some(first)
+      and all.find_last_where(token => token.to <= to) is some(last)
+      and first <= last {
+    return (Selection { first, last }, :instead)
   }
 
   untapped = addition(text, change.words)
@@ -142,12 +159,13 @@ fn span(text: Str, selection: Selection?) -> (Int, Int)? {
 }
 
 // A whole new sentence follows the final period, and anything else goes inside it, unless the
-// period belongs to an abbreviation such as "p.m.".
+// period belongs to "..." or to an abbreviation such as "p.m.".
 fn addition(text: Str, words: Str) -> Change {
   starts_upper = words.first_chars(1).char_list().any(unicode.is_upper)
   is_lone_abbreviation = not words.has(' ') and is_abbreviation(words)
-  is_sentence = starts_upper and words.ends_with(".") and not is_lone_abbreviation
-  has_final_period = text.ends_with(".") and not ends_in_abbreviation(text)
+  is_sentence = starts_upper and has_final_mark(words) and not is_lone_abbreviation
+  has_final_period =
+    text.ends_with(".") and not text.ends_with("...") and not ends_in_abbreviation(text)
   if not has_final_period or is_sentence {
     return Change { passage: cut(text, text.size, text.size), words }
   }
@@ -157,13 +175,13 @@ fn addition(text: Str, words: Str) -> Change {
 }
 
 // Struck words take a space with them, unless their neighbors need it. They also take a period
-// that would be left just after another.
+// that would be left just after a final mark.
 fn removal(text: Str, from: Int, to: Int) -> Passage {
   start = skip_space_before(text, from)
   end = text.size - text[to..].trim_start().size
   if not needs_space(text[..start], text[end..]) {
-    joins_periods = text[..start].ends_with(".") and text[end..].starts_with(".")
-    return cut(text, start, if joins_periods { end + 1 } else { end })
+    joins_marks = has_final_mark(text[..start]) and text[end..].starts_with(".")
+    return cut(text, start, if joins_marks { end + 1 } else { end })
   }
 
   if end > to { cut(text, start, to) } else { cut(text, from, to) }
