@@ -1,5 +1,6 @@
 // What shows between meetings.
 import icons { Icon }
+import json { Json }
 import locale
 import storage
 import ../desk
@@ -23,17 +24,21 @@ pub view Lobby() {
   </div>
 }
 
+// The names that have been taken so far, which are kept through a reload.
+data RollCall { present: List<Text> = [] }
+RollCall is Json
+
 view CallToOrder(club: Club) {
   live roll = storage.slot(
     if desk.is_practice { "practice-roll" } else { "roll" },
-    List<Text>(),
+    RollCall {},
     area: :session,
   )
-  live present = @roll.value
+  live present = @roll.value.present
 
   fn open_meeting() {
     desk.call_to_order(@present)
-    @roll.set([])
+    @roll.set(RollCall {})
   }
 
   <section class="paper stack">
@@ -50,7 +55,7 @@ view CallToOrder(club: Club) {
         <input value={club.secretary} on.input={desk.set_club(Club { ..club, secretary: value })}/>
       </label>
     </div>
-    <Roll present={@present} regulars={desk.book.regulars()} on.change={@roll.set(value)}/>
+    <Roll present={@present} regulars={desk.book.regulars()} on.change={@roll.set(RollCall { present: value })}/>
     quorum = desk.book.bylaws.quorum
     <small class="muted">
       if quorum == 0 {
