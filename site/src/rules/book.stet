@@ -118,6 +118,7 @@ pub fn Book.record(edit self, at: Moment, event: Event, folding: Folding = :one_
 }
 
 pub fn Book.undo(edit self) -> Entry? {
+  claim never panics
   claim changes_only_the_latest(old self, self)
   claim if old @meetings.last() is some(before) and @meetings.last() is some(after) {
     result == before.entries.last()

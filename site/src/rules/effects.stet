@@ -48,6 +48,7 @@ pub spec fn is_recorded(
     and folds_only_what_carried(before.floor, after.floor, event, folding)
     and settles_only_the_top(before.floor, after.floor, event)
     and returns_to_what_was_amended(before.floor, after.floor, event)
+    and puts_off_as_voted(before.floor, after.floor, event)
 }
 
 // What was first moved, by whom and on which question, never changes.
@@ -98,6 +99,18 @@ spec fn returns_to_what_was_amended(before: Floor, after: Floor, event: Event) -
       and before.current() is some(settled)
       and settled.moved.kind == :amendment {
     after.top() == settled.parent
+  }
+}
+
+// Once a motion to postpone, refer or table carries, none of that business is left on the stack.
+spec fn puts_off_as_voted(before: Floor, after: Floor, event: Event) -> Bool {
+  if event is :voted(vote)
+      and vote.is_carried()
+      and before.current() is some(carried)
+      and carried.moved.kind is :postpone | :refer | :lay_on_table {
+    every question in after.questions {
+      question.root != carried.root or question.status != :pending
+    }
   }
 }
 

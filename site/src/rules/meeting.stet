@@ -125,6 +125,11 @@ pub fn Meeting.record(edit self, at: Moment, event: Event, folding: Folding = :o
       and question.seconder is none
   }
 
+  // One that doesn't stand alone belongs to the business that it interrupts.
+  claim if succeeds and event is :moved(proposal, _) and not proposal.kind.stands_alone {
+    @floor.current()?.root == (old @floor).current()?.root
+  }
+
   // Whether a vote is allowed depends on the second, the attendance and the phase. So each of those
   // changes only by its own events.
   claim if succeeds {
@@ -146,6 +151,11 @@ pub fn Meeting.record(edit self, at: Moment, event: Event, folding: Folding = :o
     @present == old @present
   }
 
+  // A quorum goes by how many are present, so an arrival counts once.
+  claim if succeeds and event is :attendance(arrived, left) {
+    @present.size == (old @present).count(name => not left.has(name)) + arrived.size
+  }
+
   claim if succeeds { @phase == phase_after(old self, event) }
 
   claim if (old self).is_adjourned() { fails and identical(self, old self) }
@@ -164,6 +174,7 @@ fn apply(
   folding: Folding,
 ) {
   claim if succeeds { returns_to_what_was_amended(old floor, floor, event) }
+  claim if succeeds { puts_off_as_voted(old floor, floor, event) }
 
   // A question only starts to wait by a vote, and a vote to put one off stands.
   claim every at, question in floor.questions {
