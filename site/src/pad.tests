@@ -1,5 +1,5 @@
 import test_tabs { BrowserTab, css, open_tab }
-import ./helpers { adjourn, decide, open_practice, stack, tap_word }
+import ./helpers { adjourn, decide, move, open_practice, stack, tap_word }
 
 with test_tabs
 
@@ -118,4 +118,21 @@ test "a name with no words isn't kept for the next motion" {
   tab = open_practice()
   for label in ["Postponed", "Hugo", "Back to the keys", "Postponed"] { tab.click(label) }
   expect tab.value("Moved by") == ""
+}
+
+test "the roll and the forms still work when the browser's storage is full" {
+  tab = open_practice()
+  adjourn(tab)
+  tab.click("Meeting")
+  tab.set_storage_full(true)
+  tab.type("Present", "Zed")
+  for label in ["+ Dev", "Call to order"] { tab.click(label) }
+  move(tab, "Buy a kettle.")
+  tab.click("Seconded")
+  expect tab.texts(css(".names button")) == ["Zed", "Dev"]
+  tab.click("Zed")
+  expect stack(tab) == ["Buy a kettle."] and tab.is_visible("Seconded by Zed.")
+  decide(tab, "Carried")
+  tab.click("Moved")
+  expect tab.value("Exact words") == ""
 }

@@ -2,8 +2,8 @@
 import icons { Icon }
 import text_search
 import widgets/combobox
-import ../keys { PadKey }
 import ../drafts { Filling }
+import ../keys { PadKey }
 import ../pad
 import ../rules/meeting { Meeting }
 import ../rules/wording { tidy }

@@ -55,7 +55,11 @@ view CallToOrder(club: Club) {
         <input value={club.secretary} on.input={desk.set_club(Club { ..club, secretary: value })}/>
       </label>
     </div>
-    <Roll present={@present} regulars={desk.book.regulars()} on.change={@roll.set(RollCall { present: value })}/>
+    <Roll
+      present={@present}
+      regulars={desk.book.regulars()}
+      on.change={@roll.set(RollCall { present: value })}
+    />
     quorum = desk.book.bylaws.quorum
     <small class="muted">
       if quorum == 0 {
