@@ -12,11 +12,12 @@ Press **Call to order**, or **Try a practice meeting** to join one in the middle
 
 - Tap **Moved**, **Seconded**, **Amended**, **Postponed** or **Voted** as things happen, or press the letter on the key. The keys that your rules allow are lit, and a dark one says why if you press it.
 - To amend, tap the words to change and type only the new ones.
-- **Undo** takes back one step at a time, even after a reload, and offers its words again so that you can mend a slip.
-- **Adjourn** writes the minutes, to copy, download or print. Unfinished motions wait for the next meeting, with their open amendments.
+- **Undo** takes back one step at a time, even after a reload, and fills in its words, taps and name again so that you can mend a slip. That offer, and Redo, last until the next reload or the next thing that's recorded.
+- A half-typed motion, point or note waits through an interruption or a reload, with its taps and name, until that tab is closed or the next meeting begins. The roll before a meeting outlasts a reload too. A half-entered count or change of attendance isn't kept.
+- **Adjourn** writes the minutes, to copy, download or print. Unfinished motions wait for the next meeting, with their open amendments. Practice minutes say that they're practice.
 - **Rules** sets which motions are allowed, what needs a second, what can be amended, the vote that each needs, and the quorum.
 - **Show the room** opens the question in large type for a projector, in a second tab of the same browser.
-- **Archive** searches past motions, and saves or restores a backup. Without one, the minute book exists only in this browser.
+- **Archive** searches past motions, and saves or restores a backup. Without one, the minute book exists only in this browser. If the saved book ever can't be read, Archive offers its text to save, and restores that once it's mended.
 
 ## The rules that it keeps
 
@@ -30,40 +31,42 @@ It's also proved that:
 
 - An event is recorded if the club's rules allow it and it fits the floor, and a refused one changes nothing. Recording, Undo and calling to order leave earlier meetings and the club's rules alone. ([book.stet](site/src/rules/book.stet))
 - Recording an event never loses a motion, settles any but the top one, or changes the outcome or the wording of one that's settled.
+- Once a motion to postpone, refer or table carries, none of the business that it interrupted is left on the stack.
 - The preview of an amendment, less its struck words, is the wording that a new vote adopts. So is the preview for an amendment and its own amendment both carrying. ([preview.stet](site/src/rules/preview.stet))
 - Each unfinished main motion is carried over once, and waits in the next meeting with the same wording, mover, seconder and open amendments. Nothing else arrives there. That it keeps its reason for waiting is only tested. ([business.stet](site/src/rules/business.stet))
 - Replaying a meeting's events gives the very same meeting. Undo puts it back just as it was before the last event, and recording that event again restores it. Writing the events as JSON, storing them, and the page's list of what to redo are only tested. ([replay.stet](site/src/rules/replay.stet))
 - A question that's waiting has the result "Unfinished. Not taken up." if its business never came up at that meeting. Otherwise that meeting itself voted to postpone, refer or table it. The words for those three are only tested.
 - A counted vote carries just when it meets the threshold that's recorded with it, and a tie never does. That the form supplies the club's threshold is only tested.
-- A vote is allowed just when there's a question, it has any second that it needs, nothing is interrupting, and there's a quorum. A recess or an adjournment needs no quorum.
+- A vote is allowed just when there's a question, it has any second that it needs, nothing is interrupting, and there's a quorum. A recess or an adjournment needs no quorum. The quorum counts the names that are recorded as present. That the form takes each name only once is only tested.
 - A kind of motion that the club has turned off can't be recorded, and no set of rules can keep the chair from adjourning once any point of order is ruled on.
 - The page only runs Discard or Restore after a yes in a dialog. Stet's claims about pages are experimental.
 
 Most of these say nothing about a call that panics or runs out of memory. Undo and calling to order are proved not to panic.
 
-The rest is only tested: which motion outranks which and when the other keys are lit, turning taps into the passage to strike, telling an abbreviation or a decimal point from the end of a sentence, backups, and all that the page draws.
+The rest is only tested: which motion outranks which and when the other keys are lit, turning taps into the passage to strike, telling an abbreviation or a decimal point from the end of a sentence, drafts, backups, and all that the page draws.
 
 - [model.tests](site/src/rules/model.tests) compares long random meetings with a plain model, which decides for itself what's in order and what carries. They have counts, quorums, points of order, changes of rules, Undo, Redo and reloads.
 - [periods.tests](site/src/rules/periods.tests) does the same for amendments among abbreviations.
 - No proof compares this version of the page with an earlier one. [replay.tests](site/src/rules/replay.tests) and [safekeeping.tests](site/src/views/safekeeping.tests) open books that earlier versions saved.
 - [document.tests](site/src/views/document.tests) checks that a printout has the whole minutes and nothing else. No test sees its page breaks or colors, or that Print opens the browser's dialog.
 
-A book is checked as it's read, by replaying each meeting. That doesn't ask the club's rules, or whether a backup that was edited by hand still has each meeting start with what the last one left.
+A book is checked as it's read, by replaying each meeting. That doesn't ask the club's rules, or whether a backup that was edited by hand still has each meeting start with what the last one left. An unfinished motion that such an edit drops from the next meeting is still in the old minutes, but not in Archive.
 
 ## Periods
 
 - Letters with two or more periods, such as "p.m." or "Ph.D.", are one word with their last period. So are "7p.m." and "non-U.S.". Any other period at the end of a word is punctuation, and is tapped by itself.
 - A main motion that ends in such an abbreviation still ends with a period once that's replaced, struck or added to, unless the new words end with "!" or "?".
-- Striking the words between two periods strikes the second period too.
+- Striking the words between a ".", "!" or "?" and a period strikes that period too. So do new words that end with "!" or "?" just before one.
+- New words that start with a period lose it just after a ".", "!" or "?".
 - A wording that an earlier version of the page adopted stays as it was, with any stray periods, even through Undo and Redo. An amendment that it left open still strikes the passage that was moved, which may be "p.m" without its period.
 
 The page goes by spelling, and not by sense, so check the preview in these cases:
 
 - The period of "Inc." or "St." counts as punctuation. Tap it too, to strike it or to insert after it.
 - If "p.m." ends a sentence in the middle of a motion, or inside a closing quote or bracket, that sentence's period goes with it. Type one after the new words.
-- New words that start with a period keep it, even just after "p.m.".
+- If an amendment is itself amended to start with a period, it keeps that even just after "p.m.". If it's amended to end with "!" or "?", a period after it stays.
 - A web address that ends a sentence, such as "club.org.", counts as an abbreviation.
-- With nothing tapped, words that start with a capital and end with a period are added as a new sentence, unless they're just an abbreviation. For "Tuesday at 7 p.m.", use Insert after.
+- With nothing tapped, words that start with a capital and end with ".", "!" or "?" are added as a new sentence, unless they're just an abbreviation. For "Tuesday at 7 p.m.", use Insert after.
 
 ## Where the brief was silent
 
@@ -76,11 +79,14 @@ The procedure is a small part of Robert's Rules, and isn't all of it.
 - Business that was brought forward and never taken up reads "Unfinished. Not taken up.", and so do its amendments. It's carried over as "Not taken up. At an earlier meeting: ", and then the old reason. The waiting list during a meeting gives just the old reason.
 - A motion about procedure that's pending at adjournment is marked unfinished, and isn't carried over. Closing debate applies to one question, and lapses at adjournment.
 - Names are optional, and nothing stops a mover from seconding. The club and its officers are fixed when a meeting is called to order.
-- Only the latest meeting can be reopened or discarded.
+- On the roll, a comma separates names, so type "Bob Smith Jr." without one. Two members with one name have to be told apart.
+- Without a quorum, a pending motion can still be withdrawn or marked as not seconded.
+- A time in the minutes gives its day if that isn't the day of the call to order.
+- Only the latest meeting can be reopened or discarded. Adjourning it afresh records a new time.
 
 ## The code
 
-In site/src, rules/ has the procedure, with no vars or views. A meeting is saved as its events, and the rest is replayed from those. desk.stet and pad.stet hold the page's state, views/ has its screens, and forms/ has what the keys open.
+In site/src, rules/ has the procedure, with no vars or views. A meeting is saved as its events, and the rest is replayed from those. desk.stet, pad.stet and drafts.stet hold the page's state, views/ has its screens, and forms/ has what the keys open.
 
 It uses Stet's look, icons, tabs, dialog, toasts, shortcuts, combobox, uploads and data_table. It leaves these parts:
 
