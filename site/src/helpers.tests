@@ -7,6 +7,17 @@ pub fn open_meeting() -> BrowserTab {
   tab
 }
 
+pub fn open_saved(backup: Str) -> BrowserTab {
+  tab = open_tab("/")
+  tab.store(:unsent, "minute-book", `{"own":` + backup + `}`)
+  tab.reload()
+  tab
+}
+
+// A backup from a version of the page that took "Jr." for a member, and let motions be dropped
+// without a quorum. Its quorum is 3, and both of its meetings are adjourned.
+pub const false_quorums: Str = embed "views/false_quorums.json"
+
 pub fn open_practice() -> BrowserTab {
   tab = open_tab("/")
   tab.click("Try a practice meeting")

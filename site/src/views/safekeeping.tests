@@ -1,5 +1,8 @@
 import test_tabs { BrowserTab, css, open_tab }
-import ../helpers { adjourn, amend, decide, move, open_meeting, open_practice, second, stack }
+import ../helpers {
+  adjourn, amend, decide, false_quorums, move, open_meeting, open_practice, open_saved, second,
+  stack,
+}
 
 with test_tabs
 
@@ -68,12 +71,7 @@ const old_wordings: List<Text> = [
   "That we meet at 7 a.m.. on Fridays.",
 ]
 
-fn open_old_book() -> BrowserTab {
-  tab = open_tab("/")
-  tab.store(:unsent, "minute-book", `{"own":` + old_backup + `}`)
-  tab.reload()
-  tab
-}
+fn open_old_book() -> BrowserTab { open_saved(old_backup) }
 
 fn archived_wordings(tab: BrowserTab) -> List<Text> {
   tab.reload()
@@ -87,6 +85,76 @@ test "an old book or backup opens with each wording as it was adopted" {
   choose_backup(phone, old_backup)
   phone.click("Restore")
   expect archived_wordings(phone) == old_wordings
+}
+
+fn copied_minutes(tab: BrowserTab, meeting: Str) -> Text? {
+  tab.click("Minutes")
+  tab.type("Which meeting", meeting)
+  tab.click("Copy")
+  tab.copied()
+}
+
+// The minutes are as the version that saved the book wrote them.
+test "an old book or backup keeps its minutes, though it holds what would now be refused" {
+  is_backup = each(false, true)
+  tab = if is_backup { open_tab("/") } else { open_saved(false_quorums) }
+  if is_backup {
+    choose_backup(tab, false_quorums)
+    tab.click("Restore")
+  }
+
+  expect copied_minutes(tab, "Mar 1, 2027, 9:00 AM") == """
+    Minutes
+    Monday, March 1, 2027
+
+    The meeting was called to order at 9:00 AM.
+
+    Present (3): Ana, Ben, Cy.
+
+    Motion 1: That we buy a shed.
+    Not seconded.
+
+    Ana left. (9:00 AM)
+
+    Di arrived. (9:00 AM)
+
+    Motion 2: That we buy a hoe.
+    Moved and seconded.
+    Withdrawn.
+
+    Ben left. (9:00 AM)
+
+    The meeting adjourned at 9:00 AM.
+
+    Business carried over: none.
+
+    """
+  expect copied_minutes(tab, "Mar 2, 2027, 9:00 AM") == """
+    Minutes
+    Tuesday, March 2, 2027
+
+    The meeting was called to order at 9:00 AM.
+
+    Present (3): Ana Ruiz, Bob Smith, Jr.
+
+    Motion 1: That we buy a rake.
+    Moved and seconded.
+    Carried by voice vote.
+
+    Motion 2: That we buy a hose.
+    Moved by Jr.
+    Unfinished.
+
+    Al Day arrived. III arrived. (9:00 AM)
+
+    The meeting adjourned at 9:00 AM.
+
+    Business carried over:
+
+    - That we buy a hose.
+      Left pending at adjournment.
+
+    """
 }
 
 test "Undo and Redo put an old vote back as it was" {
