@@ -7,6 +7,14 @@ pub fn open_meeting() -> BrowserTab {
   tab
 }
 
+pub fn open_with_quorum(quorum: Int) -> BrowserTab {
+  tab = open_tab("/")
+  tab.click("Rules")
+  tab.type("Quorum", "{quorum}")
+  tab.click("Meeting")
+  tab
+}
+
 pub fn open_saved(backup: Str) -> BrowserTab {
   tab = open_tab("/")
   tab.store(:unsent, "minute-book", `{"own":` + backup + `}`)
