@@ -3,15 +3,18 @@ import ../helpers { false_quorums, lit_keys, open_saved, open_with_quorum }
 
 with test_tabs
 
-fn complaints(tab: BrowserTab) -> List<Text> {
-  tab.screen().lines().filter(line => line.contains("by itself")).map(line => Text(line.trim()))
+// The texts of chips or toasts, without the button that removes each.
+fn labels(tab: BrowserTab, selector: Str) -> List<Text> {
+  tab.texts(css(selector)).map(text => text.replace("×", "").trim())
 }
+
+fn complaints(tab: BrowserTab) -> List<Text> { labels(tab, "[data-kind=error]") }
 
 fn complaint_about(entry: Str) -> Text {
   "“{entry}” isn’t a name by itself. Type it after the name, with no comma."
 }
 
-fn taken(tab: BrowserTab) -> List<Text> { tab.texts(css(".chip > :first-child")) }
+fn taken(tab: BrowserTab) -> List<Text> { labels(tab, ".chip") }
 fn offered(tab: BrowserTab) -> List<Text> { tab.texts(css(".names button")) }
 
 test "a “Jr.” after a comma doesn't make up a quorum, and nor does a late “iii”" {
@@ -48,4 +51,68 @@ test "a suffix that an earlier meeting recorded isn't offered, or added by Add a
   expect offered(tab) == members.map(name => "+ {name}") + ["Add all"]
   tab.click("Add all")
   expect taken(tab) == members and complaints(tab).is_empty()
+}
+
+// Every way to write a word in capitals and small letters, with and without a period.
+fn spellings(word: Str) -> List<Text> {
+  if word.is_empty() { return ["", "."] }
+  spellings(word[1..]).flat_map(rest => [word[..1] + rest, word[..1].upper_ascii() + rest])
+}
+
+// Each of these is a member, however much it looks like a suffix.
+const near_misses: List<Text> = [
+  "Ivy", "Sri", "Liv", "V", "I", "IIII", "J.R.", "Junior", "Esq.", "Jr Smith", "Al Day III",
+]
+
+test "wherever names are entered, just the members are recorded, and each suffix is reported" {
+  set_time_limit(120s)
+  suffixes = spellings(each("jr", "sr", "ii", "iii", "iv"))
+  tab = open_with_quorum(near_misses.size + 1)
+  is_late = each(false, true)
+  if is_late {
+    for label in ["Call to order", "Attendance"] { tab.click(label) }
+  }
+
+  // The last entry is only ended by the click that records the roll.
+  tab.paste("Present", (near_misses[1..6] + suffixes[2..] + near_misses[6..]).join(" ;\n") + "\n")
+  tab.type("Present", " {suffixes[0]} , {near_misses[0]}, {suffixes[1]}")
+  tab.click(if is_late { "Record who’s here" } else { "Call to order" })
+  expect complaints(tab).sorted() == suffixes.map(it => complaint_about(it)).sorted()
+  expect tab.is_visible("“We have no quorum: 11 present, and 12 needed.”")
+  tab.click("Attendance")
+  expect taken(tab) == near_misses[1..] + near_misses[..1]
+}
+
+test "a suffix on a roll that an earlier version left half taken is refused at the call to order" {
+  tab = open_with_quorum(3)
+  tab.store(:session, "roll", `{"present":["Ana Ruiz","Bob Smith","Jr."]}`)
+  tab.reload()
+  tab.click("Call to order")
+  expect complaints(tab) == [complaint_about("Jr.")]
+  expect tab.is_visible("“We have no quorum: 2 present, and 3 needed.”")
+}
+
+test "with no roll, a suffix that moved old business isn't offered as a mover" {
+  tab = open_saved(false_quorums.replace(`"quorum":3`, `"quorum":0`))
+  for label in ["Call to order", "Take up Motion 1", "Seconded"] { tab.click(label) }
+  expect offered(tab).is_empty()
+  tab.type("Seconded by", "Ana")
+  for label in ["Record the second", "Tabled"] { tab.click(label) }
+  expect offered(tab) == ["Ana"]
+}
+
+test "a suffix that's on the open meeting's roll stays until it's removed, but no more are taken" {
+  tab = open_saved(
+    false_quorums.replace(",\n  [\"2027-03-02T09:00:00.000252Z\",\"adjourned\"]", "")
+  )
+  tab.click("Attendance")
+  tab.type("Present", "Eve,")
+  expect complaints(tab).is_empty()
+  tab.type("Present", "Flo, Jr.")
+  tab.click("Record who’s here")
+  expect tab.is_visible("Eve arrived. Flo arrived.") and complaints(tab) == [complaint_about("Jr.")]
+  for label in ["Attendance", "Remove: III", "Record who’s here"] { tab.click(label) }
+  expect tab.is_visible("III left.")
+  tab.click("Attendance")
+  expect taken(tab) == ["Ana Ruiz", "Bob Smith", "Jr.", "Al Day", "Eve", "Flo"]
 }
