@@ -37,7 +37,7 @@ It's also proved that:
 - Replaying a meeting's events gives the very same meeting. Undo puts it back just as it was before the last event, and recording that event again restores it. Writing the events as JSON, storing them, and the page's list of what to redo are only tested. ([replay.stet](site/src/rules/replay.stet))
 - A question that's waiting has the result "Unfinished. Not taken up." if its business never came up at that meeting. Otherwise that meeting itself voted to postpone, refer or table it. The words for those three are only tested.
 - A counted vote carries just when it meets the threshold that's recorded with it, and a tie never does. That the form supplies the club's threshold is only tested.
-- A vote is allowed just when there's a question, it has any second that it needs, nothing is interrupting, and there's a quorum. A recess or an adjournment needs no quorum. The quorum counts the names that are recorded as present. That the form takes each name only once is only tested.
+- A vote is allowed just when there's a question, it has any second that it needs, nothing is interrupting, and there's a quorum. A recess or an adjournment needs no quorum. The quorum counts the names that are recorded as present. That the form takes each name only once, and refuses a "Jr." by itself, is only tested.
 - A kind of motion that the club has turned off can't be recorded, and no set of rules can keep the chair from adjourning once any point of order is ruled on.
 - The page only runs Discard or Restore after a yes in a dialog. Stet's claims about pages are experimental.
 
@@ -79,7 +79,8 @@ The procedure is a small part of Robert's Rules, and isn't all of it.
 - Business that was brought forward and never taken up reads "Unfinished. Not taken up.", and so do its amendments. It's carried over as "Not taken up. At an earlier meeting: ", and then the old reason. The waiting list during a meeting gives just the old reason.
 - A motion about procedure that's pending at adjournment is marked unfinished, and isn't carried over. Closing debate applies to one question, and lapses at adjournment.
 - Names are optional, and nothing stops a mover from seconding. The club and its officers are fixed when a meeting is called to order.
-- On the roll, a comma separates names, so type "Bob Smith Jr." without one. Two members with one name have to be told apart.
+- On the roll and under Attendance, a comma separates names, so type "Bob Smith Jr." without one. An entry that's only Jr, Sr, II, III or IV, in any capitals and with or without a period, is refused with a message, and the names around it are taken. One from an earlier meeting isn't offered to tap. A roll that's already recorded stays as it is, and counts as it did.
+- The page guesses at nothing else, so "Smith, Bob", "Ann Lee, PhD" and "Al Day, V" each count as two. Two members with one name have to be told apart: "Bob Smith, Jr., Bob Smith, Sr." leaves one Bob Smith.
 - Without a quorum, a pending motion can still be withdrawn or marked as not seconded.
 - A time in the minutes gives its day if that isn't the day of the call to order.
 - Only the latest meeting can be reopened or discarded. Adjourning it afresh records a new time.

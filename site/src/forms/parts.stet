@@ -6,6 +6,7 @@ import ../drafts { Filling }
 import ../keys { PadKey }
 import ../pad
 import ../rules/meeting { Meeting }
+import ../rules/names { is_suffix }
 import ../rules/wording { tidy }
 
 // A form takes the place of the keys, so it never hides the question.
@@ -96,7 +97,8 @@ pub view NamePicker(pressed: PadKey, label: Str, meeting: Meeting, on.pick) {
 fn known_names(meeting: Meeting) -> List<Text> {
   var names = Set.of(meeting.present)
   if names.is_empty() {
-    names = Set.of(meeting.floor.questions.flat_map(it => [it.mover, it.seconder else ""]))
+    named = meeting.floor.questions.flat_map(it => [it.mover, it.seconder else ""])
+    names = Set.of(named.filter(name => not is_suffix(name)))
   }
 
   names.keys().filter(name => not name.is_empty())

@@ -4,6 +4,7 @@ import ./business { Business, carried_over, holds_just }
 import ./bylaws { Bylaws }
 import ./event { Event }
 import ./meeting { Entry, Meeting, Opening, fits, is_recorded }
+import ./names { is_suffix }
 import ./procedure { Refusal, Step, step_for }
 import ./wording { Folding }
 
@@ -30,7 +31,8 @@ pub fn Book.carried_over(self) -> List<Business> {
 // Those who were at any recent meeting, so there's no list of members to keep up.
 pub fn Book.regulars(self) -> List<Text> {
   recent = @meetings[max(0, @meetings.size - meetings_remembered)..]
-  Set.of(recent.flat_map(meeting => meeting.opening.present + meeting.present)).keys()
+  entries = recent.flat_map(meeting => meeting.opening.present + meeting.present)
+  Set.of(entries.filter(entry => not is_suffix(entry))).keys()
 }
 
 // This does nothing if a meeting is already open.

@@ -7,7 +7,7 @@ import ../desk
 import ../rules/book { Club }
 import ../rules/meeting { Meeting }
 import ../rules/report { leftovers }
-import ./roll { Roll }
+import ./roll { Roll, admits }
 import ./shelf { BusinessSummary }
 import ./welcome { Welcome }
 
@@ -37,7 +37,8 @@ view CallToOrder(club: Club) {
   live present = @roll.value.present
 
   fn open_meeting() {
-    desk.call_to_order(@present)
+    // An earlier version of the page may have begun this roll.
+    desk.call_to_order(@present.filter(entry => admits(entry)))
     @roll.set(RollCall {})
   }
 
