@@ -1,4 +1,4 @@
-import test_tabs { BrowserTab, css }
+import test_tabs { BrowserTab, css, wait }
 import ../helpers { false_quorums, lit_keys, open_saved, open_with_quorum }
 
 with test_tabs
@@ -115,4 +115,15 @@ test "a suffix that's on the open meeting's roll stays until it's removed, but n
   expect tab.is_visible("III left.")
   tab.click("Attendance")
   expect taken(tab) == ["Ana Ruiz", "Bob Smith", "Jr.", "Al Day", "Eve", "Flo"]
+}
+
+test "on a phone, the complaint is in sight and leaves the keys free" {
+  set_time_limit(120s)
+  tab = open_with_quorum(3)
+  tab.resize(360, 740)
+  tab.type("Present", "Ana Ruiz, Bob Smith, Jr.")
+  tab.click("Call to order")
+  wait(1s)
+  toast = tab.bounding_box(css("[data-kind=error]"))
+  expect 0.0 <= toast.y and toast.y + toast.height < tab.bounding_box(css(".keypad")).y
 }
