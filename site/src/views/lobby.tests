@@ -1,5 +1,5 @@
-import test_tabs { css, open_tab }
-import ../helpers { adjourn, decide, open_practice, stack }
+import test_tabs { BrowserTab, css, open_tab, wait }
+import ../helpers { adjourn, decide, move, open_meeting, open_practice, stack }
 
 with test_tabs
 
@@ -47,6 +47,60 @@ test "a meeting that was adjourned by mistake can be reopened" {
   before = stack(tab)
   adjourn(tab)
   tab.click("Meeting")
-  tab.click("Reopen that meeting")
+  for label in ["Reopen that meeting", "Reopen"] { tab.click(label) }
   expect stack(tab) == before
+}
+
+fn ask_to_reopen(tab: BrowserTab) {
+  for label in ["Meeting", "Reopen that meeting"] { tab.click(label) }
+}
+
+fn closing_sentence(tab: BrowserTab) -> Text? {
+  tab.click("Minutes")
+  tab.texts(css("article > p")).last()
+}
+
+test "last month's meeting is only reopened by a yes, and Redo adjourns it at its first time" {
+  tab = open_meeting()
+  wait(1h)
+  adjourn(tab)
+  wait(24h * 30)
+  ask_to_reopen(tab)
+  expect tab.is_visible("Reopen the meeting of March 1, 2027?")
+  expect tab.is_visible("The meeting adjourned at 10:00 AM. Adjourning again records a new time.")
+  if each(true, false) { tab.click("Cancel") } else { tab.press("escape") }
+  tab.reload()
+  expect closing_sentence(tab) == "The meeting adjourned at 10:00 AM."
+  ask_to_reopen(tab)
+  tab.click("Reopen")
+  expect tab.is_visible("The floor is open")
+  tab.click("Redo")
+  expect closing_sentence(tab) == "The meeting adjourned at 10:00 AM."
+}
+
+test "a yes doesn't touch a meeting that another tab has since called to order" {
+  tab = open_meeting()
+  wait(1h)
+  adjourn(tab)
+  ask_to_reopen(tab)
+  other = open_meeting()
+  move(other, "That we buy a hoe.")
+  tab.click("Reopen")
+  tab.reload()
+  expect stack(tab) == ["That we buy a hoe."] and stack(other) == stack(tab)
+  tab.click("Minutes")
+  tab.type("Which meeting", "Mar 1, 2027, 9:00 AM")
+  expect tab.is_visible("The meeting adjourned at 10:00 AM.")
+}
+
+test "Undo in a tab that missed the adjournment doesn't reopen the meeting" {
+  tab = open_meeting()
+  move(tab, "That we buy a hoe.")
+  other = open_tab("/", browser: "other")
+  other.store(:unsent, "minute-book", tab.stored(:unsent, "minute-book"))
+  adjourn(tab)
+  other.store(:unsent, "minute-book", tab.stored(:unsent, "minute-book"), is_heard: false)
+  other.click("Undo")
+  other.reload()
+  expect closing_sentence(other) == "The meeting adjourned at 9:00 AM."
 }
