@@ -6,6 +6,7 @@ import widgets/toasts
 import ./desk
 import ./keyboard
 import ./pad
+import ./rules/meeting { Meeting }
 import ./screens { Screen }
 import ./views/document { MinutesScreen }
 import ./views/lobby { Lobby }
@@ -18,6 +19,9 @@ import ./views/session { Session }
 // A meeting is only discarded, or the book replaced by a backup, after a yes.
 claim before desk.discard(_) { dialog.confirm returned true }
 claim before desk.restore(_) { dialog.confirm returned true }
+
+// Whatever asks for it, an adjournment is only taken back after a yes.
+claim before Meeting.undo(undone) { not undone.is_adjourned() or dialog.confirm returned true }
 
 view Page() {
   if router.query("view") == "room" { <Room/> } else { <Workspace/> }

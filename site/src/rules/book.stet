@@ -122,6 +122,12 @@ pub fn Book.record(edit self, at: Moment, event: Event, folding: Folding = :one_
 pub fn Book.undo(edit self) -> Entry? {
   claim never panics
   claim changes_only_the_latest(old self, self)
+
+  // Undo never reopens a meeting.
+  claim if old @meetings.last() is some(latest) and latest.is_adjourned() {
+    result is none and identical(self, old self)
+  }
+
   claim if old @meetings.last() is some(before) and @meetings.last() is some(after) {
     result == before.entries.last()
       and after.opening == before.opening

@@ -55,7 +55,7 @@ fn ask_to_reopen(tab: BrowserTab) {
   for label in ["Meeting", "Reopen that meeting"] { tab.click(label) }
 }
 
-fn closing_sentence(tab: BrowserTab) -> Text? {
+fn how_it_ended(tab: BrowserTab) -> Text? {
   tab.click("Minutes")
   tab.texts(css("article > p")).last()
 }
@@ -70,12 +70,12 @@ test "last month's meeting is only reopened by a yes, and Redo adjourns it at it
   expect tab.is_visible("The meeting adjourned at 10:00 AM. Adjourning again records a new time.")
   if each(true, false) { tab.click("Cancel") } else { tab.press("escape") }
   tab.reload()
-  expect closing_sentence(tab) == "The meeting adjourned at 10:00 AM."
+  expect how_it_ended(tab) == "The meeting adjourned at 10:00 AM."
   ask_to_reopen(tab)
   tab.click("Reopen")
   expect tab.is_visible("The floor is open")
   tab.click("Redo")
-  expect closing_sentence(tab) == "The meeting adjourned at 10:00 AM."
+  expect how_it_ended(tab) == "The meeting adjourned at 10:00 AM."
 }
 
 test "a yes doesn't touch a meeting that another tab has since called to order" {
@@ -102,5 +102,83 @@ test "Undo in a tab that missed the adjournment doesn't reopen the meeting" {
   other.store(:unsent, "minute-book", tab.stored(:unsent, "minute-book"), is_heard: false)
   other.click("Undo")
   other.reload()
-  expect closing_sentence(other) == "The meeting adjourned at 9:00 AM."
+  expect how_it_ended(other) == "The meeting adjourned at 9:00 AM."
+}
+
+// What another tab does while this one is asking whether to reopen a meeting.
+type Meanwhile =
+  | nothing
+  | edits_the_club
+  | changes_books
+  | reopens_it
+  | adjourns_it_later
+  | opens_the_next
+  | holds_one_just_like_it
+  | starts_over
+
+fn carry_out(other: BrowserTab, meanwhile: Meanwhile, is_practice: Bool) {
+  match meanwhile {
+    :nothing => {}
+    :edits_the_club => other.type("Chair", "Ana")
+    :changes_books => {
+      other.click(if is_practice { "Leave practice" } else { "Try a practice meeting" })
+    }
+    :reopens_it | :adjourns_it_later => {
+      for label in ["Reopen that meeting", "Reopen"] { other.click(label) }
+      wait(1h)
+      if meanwhile == :adjourns_it_later { adjourn(other) }
+    }
+    :opens_the_next | :holds_one_just_like_it => {
+      other.click("Call to order")
+      if meanwhile == :holds_one_just_like_it { adjourn(other) }
+    }
+    :starts_over if is_practice => {
+      wait(1h)
+      for label in ["Leave practice", "Try a practice meeting"] { other.click(label) }
+      adjourn(other)
+    }
+    :starts_over => {
+      for label in ["Archive", "Discard the latest meeting", "Discard"] { other.click(label) }
+    }
+  }
+}
+
+data Books { own: book.Book, practice: book.Book? = none }
+Books is Json
+
+fn saved_books(tab: BrowserTab) -> Books {
+  json.decode<Books>(tab.stored(:unsent, "minute-book") else panic("nothing is saved"))
+}
+
+test "whatever another tab does, a yes reopens the meeting that was asked about, or does nothing" {
+  set_time_limit(120s)
+  is_practice = each(false, true)
+  meanwhile = Meanwhile.all[each(0..Meanwhile.all.size)]
+  tab = open_meeting()
+  adjourn(tab)
+  for label in ["Meeting", "Call to order"] { tab.click(label) }
+  adjourn(tab)
+  if is_practice {
+    for label in ["Meeting", "Try a practice meeting"] { tab.click(label) }
+    adjourn(tab)
+  }
+
+  ask_to_reopen(tab)
+  carry_out(open_tab("/"), meanwhile, is_practice)
+  var expected = saved_books(tab)
+  is_as_asked = meanwhile is :nothing | :edits_the_club
+  if is_practice and is_as_asked and edit expected.practice is some(practice) {
+    _ = practice.meetings[0].undo()
+  } else if not is_practice and (is_as_asked or meanwhile == :changes_books) {
+    _ = expected.own.meetings[1].undo()
+  }
+
+  was_reopened = expected != saved_books(tab)
+  tab.click("Reopen")
+  expect saved_books(tab) == expected
+  expect tab.is_visible("That meeting wasn’t reopened, since its book has changed.")
+    == not was_reopened
+
+  // Redo is only offered in the book that it belongs to.
+  expect tab.is_visible("Redo") == is_as_asked
 }
