@@ -29,7 +29,7 @@ These are proved, whatever the club's own rules say.
 
 It's also proved that:
 
-- An event is recorded if the club's rules allow it and it fits the floor, and a refused one changes nothing. Recording, Undo and calling to order leave earlier meetings and the club's rules alone. ([book.stet](site/src/rules/book.stet))
+- An event is recorded if the club's rules allow it and it fits the floor, and a refused one changes nothing. Recording, Undo, reopening and calling to order leave earlier meetings and the club's rules alone. ([book.stet](site/src/rules/book.stet))
 - Recording an event never loses a motion, settles any but the top one, or changes the outcome or the wording of one that's settled.
 - Once a motion to postpone, refer or table carries, none of the business that it interrupted is left on the stack.
 - The preview of an amendment, less its struck words, is the wording that a new vote adopts. So is the preview for an amendment and its own amendment both carrying. ([preview.stet](site/src/rules/preview.stet))
@@ -39,9 +39,10 @@ It's also proved that:
 - A counted vote carries just when it meets the threshold that's recorded with it, and a tie never does. That the form supplies the club's threshold is only tested.
 - A vote is allowed just when there's a question, it has any second that it needs, nothing is interrupting, and there's a quorum. A recess or an adjournment needs no quorum. The quorum counts the names that are recorded as present. That the form takes each name only once, and refuses a "Jr." by itself, is only tested.
 - A kind of motion that the club has turned off can't be recorded, and no set of rules can keep the chair from adjourning once any point of order is ruled on.
-- The page only runs Discard or Restore after a yes in a dialog. Stet's claims about pages are experimental.
+- Undo never reopens a meeting. Reopening takes back the adjournment and nothing else, just when the meeting that it's given is still the book's latest, unchanged and adjourned.
+- The page only runs Discard or Restore, or takes back an adjournment, after a yes in a dialog. That the dialog names the right meeting, and that the yes goes to the right book, are only tested. Stet's claims about pages are experimental.
 
-Most of these say nothing about a call that panics or runs out of memory. Undo and calling to order are proved not to panic.
+Most of these say nothing about a call that panics or runs out of memory. Undo, reopening and calling to order are proved not to panic.
 
 The rest is only tested: which motion outranks which and when the other keys are lit, turning taps into the passage to strike, telling an abbreviation or a decimal point from the end of a sentence, drafts, backups, and all that the page draws.
 
@@ -83,7 +84,9 @@ The procedure is a small part of Robert's Rules, and isn't all of it.
 - The page guesses at nothing else, so "Smith, Bob", "Ann Lee, PhD" and "Al Day, V" each count as two. Two members with one name have to be told apart: "Bob Smith, Jr., Bob Smith, Sr." leaves one Bob Smith.
 - Without a quorum, a pending motion can still be withdrawn or marked as not seconded.
 - A time in the minutes gives its day if that isn't the day of the call to order.
-- Only the latest meeting can be reopened or discarded. Adjourning it afresh records a new time.
+- Only the latest meeting can be reopened or discarded, and each asks first. Once it's reopened, Redo adjourns it at its first time, and adjourning afresh records a new one.
+- A yes reopens just the meeting that was asked about, in its own book. If another tab has since changed that meeting or called a newer one to order, nothing is reopened, and the page says so.
+- Restore replaces the whole book, so a backup from the middle of a meeting comes back with that meeting open.
 
 ## The code
 

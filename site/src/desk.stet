@@ -5,7 +5,7 @@ import storage
 import ./rules/book { Book, Club }
 import ./rules/bylaws { Bylaws, MotionRule }
 import ./rules/event { Event }
-import ./rules/meeting { Entry, Opening }
+import ./rules/meeting { Entry, Meeting, Opening }
 import ./rules/question { Kind }
 import ./rules/sample { practice_book }
 
@@ -57,6 +57,19 @@ pub fn record(event: Event) {
 
 pub fn undo() {
   if change(it => it.undo()) is some(entry) { @undone.push(entry) }
+}
+
+// The meeting and its book are named, since another tab may have moved on while this one was asking.
+// Returns whether it was reopened.
+pub fn reopen(position: Int, asked: Meeting, in_practice: Bool) -> Bool {
+  taken_back = @store.change(saved => {
+    if not in_practice { return saved.own.reopen(position, asked) }
+    if edit saved.practice is some(practice) { practice.reopen(position, asked) } else { none }
+  })
+
+  entry = taken_back else return false
+  if in_practice == @is_practice { @undone.push(entry) }
+  true
 }
 
 // Fails with a Refusal if the club's rules no longer allow the event.

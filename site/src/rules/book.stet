@@ -119,6 +119,13 @@ pub fn Book.record(edit self, at: Moment, event: Event, folding: Folding = :one_
   }
 }
 
+spec fn is_taken_back(before: Meeting, after: Meeting, entry: Entry?) -> Bool {
+  entry == before.entries.last()
+    and after.opening == before.opening
+    and after.entries == before.entries[..max(0, before.entries.size - 1)]
+}
+
+// Takes back the open meeting's last event.
 pub fn Book.undo(edit self) -> Entry? {
   claim never panics
   claim changes_only_the_latest(old self, self)
@@ -129,11 +136,30 @@ pub fn Book.undo(edit self) -> Entry? {
   }
 
   claim if old @meetings.last() is some(before) and @meetings.last() is some(after) {
-    result == before.entries.last()
-      and after.opening == before.opening
-      and after.entries == before.entries[..max(0, before.entries.size - 1)]
+    before.is_adjourned() or is_taken_back(before, after, result)
   }
 
-  if @meetings.is_empty() { return none }
+  if @open_meeting() is none { return none }
   @meetings[@meetings.size - 1].undo()
+}
+
+// Takes back the event that adjourned a meeting, if that meeting is still the latest, and is just
+// as it was when it was asked about.
+pub fn Book.reopen(edit self, position: Int, asked: Meeting) -> Entry? {
+  claim never panics
+  claim changes_only_the_latest(old self, self)
+  claim if asked.is_adjourned()
+      and old @meetings.get(position) == asked
+      and old @meetings.get(position + 1) is none {
+    result is not none
+      and @meetings.last() is some(after)
+      and not after.is_adjourned()
+      and is_taken_back(asked, after, result)
+  } else {
+    result is none and identical(self, old self)
+  }
+
+  is_latest = position == @meetings.size - 1 and @meetings.last() == asked
+  if not (is_latest and asked.is_adjourned()) { return none }
+  @meetings[position].undo()
 }

@@ -308,7 +308,14 @@ fn try_a_step(edit book: Book, edit model: Model, turn: Int) {
 fn undo_a_few(edit book: Book, edit model: Model, edit history: List<Model>) {
   var undone = List<(Entry, Model)>()
   for _ in 0..=Sim.below(4) {
-    entry = book.undo()
+    latest = book.meetings.size - 1
+    if model.stage == :over { expect book.undo() is none }
+    entry = if model.stage == :over {
+      book.reopen(latest, copy book.meetings[latest])
+    } else {
+      book.undo()
+    }
+
     expect (entry is none) == history.is_empty()
     earlier = history.pop() else break
     undone.push((entry else break, model))

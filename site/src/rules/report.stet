@@ -113,7 +113,7 @@ fn opening_sentences(opening: Opening) -> List<Text> {
   [call, sentence("Present ({opening.present.size}): {opening.present.join(", ")}")]
 }
 
-fn closing_sentence(meeting: Meeting) -> Text {
+pub fn closing_sentence(meeting: Meeting) -> Text {
   if meeting.is_adjourned() and meeting.entries.last() is some(last) {
     return sentence("The meeting adjourned at {time_of(meeting.opening, last.at)}")
   }

@@ -3,10 +3,12 @@ import icons { Icon }
 import json { Json }
 import locale
 import storage
+import widgets/dialog
+import widgets/toasts
 import ../desk
 import ../rules/book { Club }
 import ../rules/meeting { Meeting }
-import ../rules/report { leftovers }
+import ../rules/report { closing_sentence, leftovers }
 import ./roll { Roll, admits }
 import ./shelf { BusinessSummary }
 import ./welcome { Welcome }
@@ -79,7 +81,7 @@ view SinceLastTime(last: Meeting) {
   waiting = leftovers(last)
 
   <section class="stack">
-    <h2>"Carried over from {locale.moment_date(last.opening.at, :long, last.opening.zone)}"</h2>
+    <h2>"Carried over from {date_of(last)}"</h2>
     if waiting.is_empty() {
       <p class="paper muted">"Nothing. The next meeting starts with a clean slate."</p>
     }
@@ -90,7 +92,23 @@ view SinceLastTime(last: Meeting) {
     }
     <p class="muted">
       "Adjourned too soon? "
-      <button class="link" on.click={desk.undo()}>"Reopen that meeting"</button>
+      <button class="link" on.click={reopen(last)}>"Reopen that meeting"</button>
     </p>
   </section>
+}
+
+fn date_of(meeting: Meeting) -> Text {
+  locale.moment_date(meeting.opening.at, :long, meeting.opening.zone)
+}
+
+action reopen(latest: Meeting) {
+  skip if running
+
+  (position, in_practice) = (desk.book.meetings.size - 1, desk.is_practice)
+  title = "Reopen the meeting of {date_of(latest)}?"
+  detail = "{closing_sentence(latest)} Adjourning again records a new time."
+  if await dialog.confirm(title, detail: detail, accept: "Reopen", is_destructive: true)
+      and not desk.reopen(position, latest, in_practice) {
+    toasts.show("That meeting wasn’t reopened, since its book has changed.", kind: :error)
+  }
 }
