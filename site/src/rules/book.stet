@@ -103,6 +103,20 @@ pub fn Book.record(edit self, at: Moment, event: Event, folding: Folding = :one_
 
   claim changes_only_the_latest(old self, self)
 
+  // Without a quorum, no business is settled, except by the chair's ruling or by withdrawing what
+  // nobody has seconded.
+  claim if old @meetings.last() is some(before)
+      and @meetings.last() is some(after)
+      and before.present.size < @bylaws.quorum {
+    every position, question in before.floor.questions {
+      if before.floor.questions[question.root].kind() == :main and question.is_unfinished() {
+        after.floor.questions[position].is_unfinished()
+          or event is :ruled(:out_of_order) | :dropped(:ruled_out)
+          or (event == :dropped(:withdrawn) and question.seconder is none)
+      }
+    }
+  }
+
   // It's the club's own rules that are asked, and about this very event.
   claim if event is :moved(proposal, _) and not @bylaws.rule(proposal.kind).is_allowed { fails }
   claim if old @meetings.last() is some(latest) and latest.can_fold(folding) {

@@ -77,10 +77,10 @@ fn Model.allows_while_sitting(self, step: Step) -> Bool {
       and not lacks_second
       and @has_room_for(kind)
     :second => may_act and lacks_second
-    :lapse => lacks_second
+    :lapse => may_act and lacks_second
     :vote => may_act and not @stack.is_empty() and not lacks_second
-    :withdraw =>
-      @stack.last() is some(card) and (@rules.may_withdraw_after_second or not card.is_seconded)
+    :withdraw => @stack.last() is some(card)
+      and (not card.is_seconded or (may_act and @rules.may_withdraw_after_second))
     :take_up => may_act and @stack.is_empty() and not @shelf.is_empty()
     :give_ruling | :resume => false
     :raise_point | :declare_recess | :note | :take_attendance | :declare_adjourned => true

@@ -73,6 +73,23 @@ pub fn refusal(bylaws: Bylaws, meeting: Meeting, step: Step) -> Refusal? {
         and (question.seconder is not none or not bylaws.rule(question.kind()).needs_second))
   }
 
+  // Where a vote lacks its quorum, so does dropping the question, unless its mover withdraws it
+  // before any second. Nothing but that and the club's rules keeps it from being dropped.
+  claim if step is :lapse | :withdraw
+      and meeting.phase == :in_session
+      and meeting.floor.current() is some(question) {
+    is_seconded = question.seconder is not none
+    lacks_quorum = meeting.present.size < bylaws.quorum
+      and meeting.floor.questions[question.root].kind() == :main
+    if lacks_quorum and (step == :lapse or is_seconded) {
+      result == :no_quorum
+    } else if step == :lapse {
+      (result is none) == (not is_seconded and bylaws.rule(question.kind()).needs_second)
+    } else {
+      (result is none) == (not is_seconded or bylaws.may_withdraw_after_second)
+    }
+  }
+
   claim if step is :propose(kind) and not bylaws.rule(kind).is_allowed { result is not none }
 
   // No set of rules can trap a club in its meeting.
