@@ -38,6 +38,7 @@ It's also proved that:
 - A question that's waiting has the result "Unfinished. Not taken up." if its business never came up at that meeting. Otherwise that meeting itself voted to postpone, refer or table it. The words for those three are only tested.
 - A counted vote carries just when it meets the threshold that's recorded with it, and a tie never does. That the form supplies the club's threshold is only tested.
 - A vote is allowed just when there's a question, it has any second that it needs, nothing is interrupting, and there's a quorum. A recess or an adjournment needs no quorum. The quorum counts the names that are recorded as present. That the form takes each name only once, and refuses a "Jr." by itself, is only tested.
+- Without a quorum, no main motion is settled, nor any question about one, except by the chair's ruling or by withdrawing one that nobody has seconded. While a meeting is in session, only that and the club's rules on seconds and withdrawal keep the top question from being withdrawn or marked as not seconded.
 - A kind of motion that the club has turned off can't be recorded, and no set of rules can keep the chair from adjourning once any point of order is ruled on.
 - Undo never reopens a meeting. Reopening takes back the adjournment and nothing else, just when the meeting that it's given is still the book's latest, unchanged and adjourned.
 - The page only runs Discard or Restore, or takes back an adjournment, after a yes in a dialog. That the dialog names the right meeting, and that the yes goes to the right book, are only tested. Stet's claims about pages are experimental.
@@ -82,7 +83,7 @@ The procedure is a small part of Robert's Rules, and isn't all of it.
 - Names are optional, and nothing stops a mover from seconding. The club and its officers are fixed when a meeting is called to order.
 - On the roll and under Attendance, a comma separates names, so type "Bob Smith Jr." without one. An entry that's only Jr, Sr, II, III or IV, in any capitals and with or without a period, is refused with a message, and the names around it are taken. One from an earlier meeting isn't offered to tap. A roll that's already recorded stays as it is, and counts as it did.
 - The page guesses at nothing else, so "Smith, Bob", "Ann Lee, PhD" and "Al Day, V" each count as two. Two members with one name have to be told apart: "Bob Smith, Jr., Bob Smith, Sr." leaves one Bob Smith.
-- Without a quorum, a pending motion can still be withdrawn or marked as not seconded.
+- Without a quorum, a question whose vote would need one can't be marked as not seconded, or withdrawn once it's seconded. Until then its mover can withdraw it, and the chair can always rule it out of order. What an earlier version of the page recorded stands, though Redo is held to today's rules.
 - A time in the minutes gives its day if that isn't the day of the call to order.
 - Only the latest meeting can be reopened or discarded, and each asks first. Once it's reopened, Redo adjourns it at its first time, and adjourning afresh records a new one.
 - A yes reopens just the meeting that was asked about, in its own book. If another tab has since changed that meeting or called a newer one to order, nothing is reopened, and the page says so.

@@ -119,12 +119,14 @@ pub fn awaits_second(bylaws: Bylaws, question: Question) -> Bool {
   question.seconder is none and bylaws.rule(question.kind()).needs_second
 }
 
-// Without a quorum, a meeting can still decide to recess or adjourn.
+// Without a quorum, a meeting can still decide to recess or adjourn. A question is its mover's to
+// withdraw until it's seconded, and then it belongs to the meeting.
 fn needs_quorum(floor: Floor, step: Step) -> Bool {
   match step {
     :propose(:recess | :adjourn) => false
     :propose(:main) | :take_up => true
-    :propose(_) | :second | :vote => {
+    :withdraw if floor.current() is some(question) and question.seconder is none => false
+    :propose(_) | :second | :lapse | :vote | :withdraw => {
       floor.current() is some(question) and floor.questions[question.root].kind() == :main
     }
     else => false
