@@ -13,7 +13,7 @@ Press **Call to order**, or **Try a practice meeting** to join one in the middle
 - Tap **Moved**, **Seconded**, **Amended**, **Postponed** or **Voted** as things happen, or press the letter on the key. The keys that your rules allow are lit, and a dark one says why if you press it.
 - To amend, tap the words to change and type only the new ones.
 - **Undo** takes back one step at a time, even after a reload, and fills in its words, taps and name again so that you can mend a slip. That offer, and Redo, last until the next reload or the next thing that's recorded.
-- A half-typed motion, point or note waits through an interruption or a reload, with its taps and name, until that tab is closed or the next meeting begins. The roll before a meeting outlasts a reload too. A half-entered count or change of attendance isn't kept.
+- A half-typed motion, point or note waits through an interruption or a reload, with its taps and name, until that tab is closed or the next meeting begins. A half-typed amendment is never offered for another wording. The roll before a meeting outlasts a reload too. A half-entered count or change of attendance isn't kept.
 - **Adjourn** writes the minutes, to copy, download or print. Unfinished motions wait for the next meeting, with their open amendments. Practice minutes say that they're practice.
 - **Rules** sets which motions are allowed, what needs a second, what can be amended, the vote that each needs, and the quorum.
 - **Show the room** opens the question in large type for a projector, in a second tab of the same browser.

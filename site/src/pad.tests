@@ -1,5 +1,7 @@
 import test_tabs { BrowserTab, css, open_tab }
-import ./helpers { adjourn, decide, move, open_practice, stack, tap_word }
+import ./helpers {
+  adjourn, amend, decide, move, open_meeting, open_practice, second, stack, tap_word,
+}
 
 with test_tabs
 
@@ -112,6 +114,71 @@ test "a form comes back just as it was filled in" {
   leave(tab, Exit.all[each(0..Exit.all.size)])
   open(tab, form)
   expect contents(tab) == before
+}
+
+fn begin_amending(tab: BrowserTab, struck: Str, words: Str) {
+  tab.click("Amended")
+  tap_word(tab, struck)
+  tab.type("New words", words)
+  tab.click("Back to the keys")
+}
+
+// The words that the amendment's form opens with tapped, and those that it has typed.
+fn offered_amendment(tab: BrowserTab) -> (List<Text>, Text) {
+  tab.click("Amended")
+  offered = (tab.texts(css(".words [aria-pressed=true]")), tab.value("New words"))
+  tab.click("Back to the keys")
+  offered
+}
+
+fn undo(tab: BrowserTab, steps: Int) {
+  for _ in 0..steps { tab.click("Undo") }
+}
+
+test "a half-typed amendment isn't offered for the motion that takes its motion's place" {
+  tab = open_meeting()
+  move(tab, "That we buy a red shed.")
+  second(tab)
+  begin_amending(tab, "red", "blue")
+  undo(tab, 2)
+  move(tab, "That we sell the old mower.")
+  second(tab)
+  expect offered_amendment(tab) == ([], "")
+}
+
+// Each of these leaves another wording in the same place on the floor.
+type Rewording = motion_replaced | amendment_carried | amendment_replaced
+
+fn put_up(tab: BrowserTab, rewording: Rewording, color: Str) {
+  if rewording == :motion_replaced {
+    move(tab, "Buy a {color} shed.")
+    return second(tab)
+  }
+
+  amend(tab, "barn", "{color} shed")
+  if rewording == :amendment_carried { decide(tab, "Carried") }
+}
+
+test "a half-typed amendment is offered for its own wording, and for no other" {
+  set_time_limit(120s)
+  rewording = Rewording.all[each(0..Rewording.all.size)]
+  tab = open_meeting()
+  if rewording != :motion_replaced {
+    move(tab, "Buy a barn.")
+    second(tab)
+  }
+
+  put_up(tab, rewording, "red")
+  begin_amending(tab, "shed", "hut")
+
+  // Another tab makes the changes, so that this one's form isn't used.
+  other = open_tab("/")
+  for color in ["tan", "Red", "red"] {
+    undo(other, if rewording == :amendment_carried { 3 } else { 2 })
+    other.reload()
+    put_up(other, rewording, color)
+    expect offered_amendment(tab) == if color == "red" { (["shed"], "hut") } else { ([], "") }
+  }
 }
 
 test "a name with no words isn't kept for the next motion" {
