@@ -59,8 +59,8 @@ pub fn undo() {
   if change(it => it.undo()) is some(entry) { @undone.push(entry) }
 }
 
-// The meeting and its book are named, since another tab may have moved on while this one was asking.
-// Returns whether it was reopened.
+// The meeting and its book are named, since another tab may have moved on while this one was
+// asking. Returns whether it was reopened.
 pub fn reopen(position: Int, asked: Meeting, in_practice: Bool) -> Bool {
   taken_back = @store.change(saved => {
     if not in_practice { return saved.own.reopen(position, asked) }
