@@ -1,4 +1,4 @@
-import test_tabs { BrowserTab, css, wait }
+import test_tabs { BrowserTab, becomes_true, css, wait }
 import ../helpers { false_quorums, lit_keys, open_saved, open_with_quorum }
 
 with test_tabs
@@ -79,6 +79,10 @@ test "wherever names are entered, just the members are recorded, and each suffix
   tab.click(if is_late { "Record who’s here" } else { "Call to order" })
   expect complaints(tab).sorted() == suffixes.map(it => complaint_about(it)).sorted()
   expect tab.is_visible("“We have no quorum: 11 present, and 12 needed.”")
+
+  // So many toasts reach up over the keys, until they go by themselves.
+  tab.hover(css("h1"))
+  expect becomes_true(15s, () => complaints(tab).is_empty())
   tab.click("Attendance")
   expect taken(tab) == near_misses[1..] + near_misses[..1]
 }
