@@ -15,6 +15,8 @@ Press **Call to order**, or **Try a practice meeting** to join one in the middle
 - **Undo** takes back one step at a time, even after a reload, and fills in its words, taps and name again so that you can mend a slip. That offer, and Redo, last until the next reload or the next thing that's recorded.
 - A half-typed motion, point or note waits through an interruption or a reload, with its taps and name, until that tab is closed or the next meeting begins. A half-typed amendment is never offered for another wording. The roll before a meeting outlasts a reload too. A half-entered count or change of attendance isn't kept.
 - **Adjourn** writes the minutes, to copy, download or print. Unfinished motions wait for the next meeting, with their open amendments. Practice minutes say that they're practice.
+- **Correct**, under Minutes, mends any adjourned meeting's minutes until they're approved. Pick what's wrong, and edit it.
+- **Approve** is beside each earlier meeting's minutes that an open meeting lists as awaiting approval. The newest come first, and any beyond three are folded away.
 - **Rules** sets which motions are allowed, what needs a second, what can be amended, the vote that each needs, and the quorum.
 - **Show the room** opens the question in large type for a projector, in a second tab of the same browser.
 - **Archive** searches past motions, and saves or restores a backup. Without one, the minute book exists only in this browser. If the saved book ever can't be read, Archive offers its text to save, and restores that once it's mended.
@@ -53,6 +55,32 @@ The rest is only tested: which motion outranks which and when the other keys are
 - [document.tests](site/src/views/document.tests) checks that a printout has the whole minutes and nothing else. No test sees its page breaks or colors, or that Print opens the browser's dialog.
 
 A book is checked as it's read, by replaying each meeting. That doesn't ask the club's rules, or whether a backup that was edited by hand still has each meeting start with what the last one left. An unfinished motion that such an edit drops from the next meeting is still in the old minutes, but not in Archive.
+
+## Correcting and approving
+
+Only these can be corrected, and every refusal says why.
+
+| What | Limits |
+|-|-|
+| The club, chair or secretary, or who moved, seconded or raised something | It may be blank. A second is never added or removed. |
+| The words of a note or a point of order | Not to nothing. |
+| A member's spelling, wherever that meeting records the name | Not inside a wording, note or point. Not to a blank, a lone "Jr.", anything with a comma, or another member's name in any capitals. |
+| The opening roll | Its usual rules hold, and added names go last. Someone who arrived or left can't be added or removed. Votes stand, whatever the roll becomes. |
+| A count | It has to give the same result, under the threshold that's recorded with it. |
+| The wording of a main motion that this meeting settled | Not to nothing. Its history then ends with "As recorded: " and the wording that it was settled in, until that's typed back. |
+
+- Corrections leave no other mark in the minutes, and saving what's already there isn't one. A correction ends Redo.
+- Archive and the names offered for a roll follow the corrections. Carried-over business takes its names as they stand when the next meeting is called to order.
+- Reopening a meeting drops its corrections, and the question says so if it has any.
+- Approving needs no motion or vote. It's allowed in session, with an open floor and a quorum. Both meetings' minutes record it, "as corrected" if there's been a correction since the approving meeting was called to order, and otherwise "as read".
+- Minutes are approved once, and can't then be corrected. Undo takes an approval back, and so does discarding the meeting that gave it, whose question says so. The minutes then await approval again, and keep their corrections.
+- Older books open with the same minutes, all unapproved.
+
+These must always hold:
+
+- Approved minutes stay the same, word for word, for as long as their approval stands.
+- A correction never adds or loses a motion, or changes an outcome, the wording of unfinished business, or another meeting's minutes.
+- The wording that a main motion was settled in is always in its minutes, character for character.
 
 ## Periods
 
