@@ -26,6 +26,9 @@ pub fn open_saved(backup: Str) -> BrowserTab {
 // without a quorum. Its quorum is 3, and both of its meetings are adjourned.
 pub const false_quorums: Str = embed "views/false_quorums.json"
 
+// A backup from before minutes could be corrected or approved. Its meetings were on March 1 to 5.
+pub const five_meetings: Str = embed "views/five_meetings.json"
+
 pub fn open_practice() -> BrowserTab {
   tab = open_tab("/")
   tab.click("Try a practice meeting")
@@ -77,4 +80,11 @@ pub fn postpone(tab: BrowserTab, until: Str) {
 pub fn adjourn(tab: BrowserTab) {
   tab.click("Adjourn")
   tab.click("Adjourn, and write the minutes")
+}
+
+pub fn copied_minutes(tab: BrowserTab, meeting: Str) -> Text {
+  tab.click("Minutes")
+  tab.type("Which meeting", meeting)
+  tab.click("Copy")
+  tab.copied() else panic("nothing was copied")
 }

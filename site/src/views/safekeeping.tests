@@ -1,7 +1,7 @@
 import test_tabs { BrowserTab, css, open_tab }
 import ../helpers {
-  adjourn, amend, decide, false_quorums, move, open_meeting, open_practice, open_saved, second,
-  stack,
+  adjourn, amend, copied_minutes, decide, false_quorums, five_meetings, move, open_meeting,
+  open_practice, open_saved, second, stack,
 }
 
 with test_tabs
@@ -87,13 +87,6 @@ test "an old book or backup opens with each wording as it was adopted" {
   expect archived_wordings(phone) == old_wordings
 }
 
-fn copied_minutes(tab: BrowserTab, meeting: Str) -> Text? {
-  tab.click("Minutes")
-  tab.type("Which meeting", meeting)
-  tab.click("Copy")
-  tab.copied()
-}
-
 // The minutes are as the version that saved the book wrote them.
 test "an old book or backup keeps its minutes, though it holds what would now be refused" {
   is_backup = each(false, true)
@@ -155,6 +148,15 @@ test "an old book or backup keeps its minutes, though it holds what would now be
       Left pending at adjournment.
 
     """
+}
+
+// This is what the version that saved the book gave to copy.
+const five_sets_of_minutes: Str = embed "five_meetings.txt"
+
+test "a book from before minutes could be approved gives the same five sets" {
+  tab = open_saved(five_meetings)
+  sets = List.filled_by(5, index => copied_minutes(tab, "Mar {index + 1}, 2027, 9:00 AM"))
+  expect sets.join("\n") == five_sets_of_minutes
 }
 
 test "Undo and Redo put an old vote back as it was" {
