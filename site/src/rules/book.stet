@@ -2,6 +2,7 @@
 import json { Json }
 import ./business { Business, carried_over, holds_just }
 import ./bylaws { Bylaws }
+import ./corrections { Correction, Objection }
 import ./event { Event }
 import ./meeting { Entry, Meeting, Opening, fits, is_recorded }
 import ./names { is_suffix }
@@ -12,7 +13,7 @@ const meetings_remembered = 6
 
 pub data Club { name: Text = "", chair: Text = "", secretary: Text = "" }
 
-// The meetings are in the order that they were held, and only the latest is ever changed.
+// The meetings are in the order that they were held, and only the latest one's record ever changes.
 pub data Book { club: Club = Club {}, bylaws: Bylaws, meetings: List<Meeting> = [] }
 Book is Json
 
@@ -176,4 +177,27 @@ pub fn Book.reopen(edit self, position: Int, asked: Meeting) -> Entry? {
   is_latest = position == @meetings.size - 1 and @meetings.last() == asked
   if not (is_latest and asked.is_adjourned()) { return none }
   @meetings[position].undo()
+}
+
+// Corrects a meeting's minutes, if it still has the record that it had when they were looked at.
+// Returns false if they already read that way.
+pub fn Book.correct(edit self, position: Size, seen: Meeting, correction: Correction) -> Bool {
+  claim if fails or not result { identical(self, old self) }
+
+  // No meeting's record changes, and no other meeting's minutes do.
+  claim identical(self, Book { ..old self, meetings: @meetings })
+  claim @meetings.size == old @meetings.size and every at, was in old @meetings {
+    now = @meetings[at]
+    if at == position {
+      now.has_same_record(was) and now.floor == was.floor
+    } else {
+      identical(now, was)
+    }
+  }
+
+  if not (@meetings.get(position) is some(meeting) and meeting.has_same_record(seen)) {
+    fail Objection.has_changed
+  }
+
+  @meetings[position].correct(correction)
 }

@@ -1,13 +1,17 @@
-// A meeting is how it opened and the events since. All else follows from those, so they're all
-// that's saved, and Undo is the same meeting without its last event.
+// A meeting is how it opened, the events since, and any corrections to its minutes. All else
+// follows from those, so they're all that's saved, and Undo is the same meeting without its last
+// event.
 import json { Json }
 import ./business { Business, bring_forward }
+import ./corrections { Correction, Corrections, Objection, Spot }
 import ./event { Event, Point }
 import ./floor { Floor, OutOfOrder, has_decided }
-import ./question { Status }
+import ./question { Question, Status }
 import ./vote { Vote }
-import ./wording { Folding }
+import ./wording { Folding, tidy }
 
+part corrected
+part correcting
 part effects
 part replay
 
@@ -47,10 +51,12 @@ pub type Meeting {
   pub readonly present: List<Text>,
   pub readonly entries: List<Entry> = [],
   pub readonly phase: Phase = :in_session,
+  pub readonly corrections: Corrections = Corrections {},
 }
   // A meeting is always just what replaying its entries would give.
   claim replayed(@opening, @entries) == Standing { floor: @floor, present: @present, phase: @phase }
   claim has_old_votes_first(@entries)
+  claim can_hold(@phase, @corrections)
   // Business that has come up at this meeting only waits again if the meeting votes for that.
   claim every question in @floor.questions {
     if question.status is :waiting(delay)
@@ -58,6 +64,11 @@ pub type Meeting {
       has_decided(@floor, question.root, delay)
     }
   }
+
+// Only an adjourned meeting has corrections.
+fn can_hold(phase: Phase, corrections: Corrections) -> Bool {
+  phase == :adjourned or corrections == Corrections {}
+}
 
 pub fn Meeting.new(opening: Opening) -> Meeting {
   Meeting { opening, floor: bring_forward(opening.brought_forward), present: opening.present }
@@ -213,15 +224,17 @@ fn decide(edit floor: Floor, edit phase: Phase, vote: Vote, folding: Folding) {
   if vote.is_carried() and kind == :adjourn { phase = :adjourned }
 }
 
-// Takes back the last event, and returns its entry.
+// Takes back the last event, and returns its entry. Any corrections go with the adjournment.
 pub fn Meeting.undo(edit self) -> Entry? {
   claim never panics
   claim result == (old @entries).last()
   claim @opening == old @opening and @entries == (old @entries)[..max(0, old @entries.size - 1)]
+  claim @corrections == Corrections {}
 
   last = copy (try @entries.last())
   var log = @stand_in()
   log.events.pop()
+  log.corrections = Corrections {}
 
   // What's left is the log of the earlier entries, so it replays.
   prove is_log_of(log, @entries[..@entries.size - 1])
@@ -234,6 +247,7 @@ pub data MeetingLog {
   events: List<(Moment, Event)>,
   // The events before this position are folded verbatim. If there's none, they all are.
   one_period_from: Size? = none,
+  corrections: Corrections = Corrections {},
 }
 
 MeetingLog is Json
@@ -241,11 +255,13 @@ MeetingLog is Json
 pub Meeting is StandIn {
   fn stand_in(self) -> MeetingLog {
     claim result.opening == @opening and is_log_of(result, @entries)
+    claim result.corrections == @corrections
 
     MeetingLog {
       opening: @opening,
       events: @entries.map(entry => (entry.at, entry.event)),
       one_period_from: @entries.find_where(entry => entry.folding == :one_period),
+      corrections: @corrections,
     }
   }
 
@@ -255,6 +271,7 @@ pub Meeting is StandIn {
         result is some(meeting)
           and meeting.opening == (old log).opening
           and meeting.entries == entries
+          and meeting.corrections == (old log).corrections
       }
     }
 
@@ -282,6 +299,8 @@ pub Meeting is StandIn {
       meeting.record(at, event, folding: folding) catch _ { return none }
     }
 
+    if not can_hold(meeting.phase, log.corrections) { return none }
+    meeting.corrections = log.corrections
     meeting
   }
 }

@@ -29,10 +29,11 @@ pub fn outcome(status: Status) -> Outcome {
   }
 }
 
-// A motion is known by its position on the floor. A remark may be part of an item of business.
+// A motion is known by its position on the floor. A remark is known by its entry's step, and may be
+// part of an item of business.
 pub type Item =
   | motion(position: Size, outcome: Outcome)
-  | remark(at: Moment, text: Text, is_part: Bool)
+  | remark(step: Size, text: Text, is_part: Bool)
 
 pub fn Item.is_motion(self, wanted: Int) -> Bool {
   self is :motion(position, _) and position == wanted
@@ -75,13 +76,9 @@ pub fn items(meeting: Meeting) -> List<Item> {
 
     invariant every it in placed { is_on_the_floor(meeting, it.item) }
 
-    text = remark_for(meeting, entry) else continue
+    text = remark_for(meeting, meeting.corrected_entry(step)) else continue
     turn = business_of(meeting, entry).map(root => turn_of(meeting, root))
-    placed.push(Placed {
-      turn: turn else step,
-      step,
-      item: :remark(entry.at, text, turn is not none),
-    })
+    placed.push(Placed { turn: turn else step, step, item: :remark(step, text, turn is not none) })
   }
 
   placed.sort_by(it => (it.turn, it.step))

@@ -32,10 +32,10 @@ test "all that concerns a motion stays together, though other business came betw
   expect items(meeting) == [
     :motion(0, :unfinished),
     :motion(1, :carried),
-    :remark(now, "Motion 1 was taken up.", true),
+    :remark(6, "Motion 1 was taken up.", true),
     :motion(3, :defeated),
-    :remark(now, "Debate.", true),
-    :remark(now, "Tea.", false),
+    :remark(8, "Debate.", true),
+    :remark(3, "Tea.", false),
     :motion(2, :unseconded),
   ]
 }
@@ -46,7 +46,7 @@ test "old business goes where it was taken up, or last if it never was" {
   expect items(meeting) == [
     :motion(2, :carried),
     :motion(1, :withdrawn),
-    :remark(now, "Motion 2 was taken up.", true),
+    :remark(2, "Motion 2 was taken up.", true),
     :motion(0, :unfinished),
   ]
 }

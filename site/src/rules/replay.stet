@@ -40,7 +40,8 @@ spec fn has_old_votes_first(entries: [Entry]) -> Bool {
 // Whether a log holds these entries, and they could have happened.
 spec fn is_log_of(log: MeetingLog, entries: [Entry]) -> Bool {
   log.events.size == entries.size
-    and replayed(log.opening, entries) is not none
+    and replayed(log.opening, entries) is some(standing)
+    and can_hold(standing.phase, log.corrections)
     and every step, entry in entries {
       log.events[step] == (entry.at, entry.event)
         and (entry.folding == :one_period) == (log.one_period_from is some(from) and from <= step)
@@ -69,7 +70,8 @@ pub fn undo_restores(before: Meeting, at: Moment, event: Event, folding: Folding
   meeting == before
 }
 
-// Redo, which records the entry that Undo returned, puts it back as it was before the Undo.
+// Redo, which records the entry that Undo returned, puts it back as it was before the Undo, less
+// any corrections.
 pub fn redo_restores(before: Meeting) -> Bool {
   claim succeeds and result
 
@@ -78,5 +80,5 @@ pub fn redo_restores(before: Meeting) -> Bool {
     meeting.record(entry.at, entry.event, folding: entry.folding)
   }
 
-  meeting == before
+  meeting == Meeting { ..before, corrections: Corrections {} }
 }

@@ -19,7 +19,7 @@ pub data Report {
 
 // One that's part of an item of business is set in under it.
 pub data Paragraph { content: Content, is_part: Bool }
-pub type Content = motion(Account) | remark(Text)
+pub type Content = motion(Account) | remark(step: Size, text: Text)
 
 // What the minutes say of the question at one position on the floor.
 pub data Account {
@@ -54,7 +54,7 @@ pub fn write(meeting: Meeting) -> Report {
     counts_agree(listed, paragraphs, at)
   }
 
-  opening = meeting.opening
+  opening = meeting.corrected_opening()
   noun = if meeting.is_adjourned() { "Minutes" } else { "Draft minutes" }
   Report {
     title: if opening.club.is_empty() { noun } else { "{opening.club}: {noun}" },
@@ -79,7 +79,10 @@ spec fn is_true_of(meeting: Meeting, told: Account) -> Bool {
   opaque
 
   question = meeting.floor.questions.get(told.position) else return false
-  told.wording == phrases.statement(question)
+  tells_the_wording(question, told)
+    and if meeting.corrections.texts.get(:wording(told.position)) is none {
+      told.wording == phrases.statement(question)
+    }
     and told.outcome == minutes.outcome(question.status)
     and match question.status {
       :voted(vote) if vote.is_carried() => told.result == "Carried {phrases.vote_text(vote)}."
@@ -93,6 +96,15 @@ spec fn is_true_of(meeting: Meeting, told: Account) -> Bool {
       ) and is_sentence_of(told.result, "Unfinished. {phrases.delay_text(delay)}")
       :waiting(_) => told.result == "Unfinished. Not taken up."
     }
+}
+
+// Only a settled main motion can read otherwise than the meeting left it, and then its history ends
+// with the wording that it was settled in.
+spec fn tells_the_wording(question: Question, told: Account) -> Bool {
+  told.wording == phrases.statement(question)
+    or (question.moved.kind == :main
+      and question.status is :voted(_) | :dropped(_)
+      and told.history.ends_with("As recorded: {question.wording}"))
 }
 
 spec fn is_sentence_of(written: [u8], words: [u8]) -> Bool {
@@ -128,7 +140,7 @@ fn paragraph(meeting: Meeting, item: minutes.Item) -> Paragraph {
       and if outcome == minutes.outcome(meeting.floor.questions[at].status) {
         is_true_of(meeting, told)
       }
-    :remark(_, _, _) => result.content is :remark(_)
+    :remark(_, _, _) => result.content is :remark(_, _)
   }
 
   match item {
@@ -136,8 +148,8 @@ fn paragraph(meeting: Meeting, item: minutes.Item) -> Paragraph {
       content: :motion(account(meeting, at, outcome)),
       is_part: meeting.floor.questions[at].root != at,
     }
-    :remark(at, text, is_part) => Paragraph {
-      content: :remark("{text} ({time_of(meeting.opening, at)})"),
+    :remark(step, text, is_part) => Paragraph {
+      content: :remark(step, "{text} ({time_of(meeting.opening, meeting.entries[step].at)})"),
       is_part,
     }
   }
@@ -155,7 +167,7 @@ fn account(meeting: Meeting, at: Size, outcome: Outcome) -> Account {
     has_decided(meeting.floor, asked.root, delay) or result.result == "Unfinished. Not taken up."
   }
 
-  question = meeting.floor.questions[at]
+  question = meeting.corrected_question(at)
   is_old = is_brought_forward(meeting, at)
   var name = phrases.name(meeting.floor, at), history = phrases.credit(question)
   if question.kind() is :amendment | :close_debate and question.parent != question.root {
@@ -172,15 +184,16 @@ fn account(meeting: Meeting, at: Size, outcome: Outcome) -> Account {
     history.add(phrases.proposal_text(question.moved))
   }
 
-  result = sentence("{outcome.label}{detail(meeting, question)}")
-  Account {
-    position: at,
-    name,
-    wording: phrases.statement(question),
-    history: history.trim(),
-    outcome,
-    result,
+  history = history.trim()
+  recorded = phrases.statement(question)
+  wording = meeting.corrected_text(:wording(at)) else recorded
+  if wording != recorded {
+    if not history.is_empty() { history.add(" ") }
+    history.add("As recorded: {recorded}")
   }
+
+  result = sentence("{outcome.label}{detail(meeting, question)}")
+  Account { position: at, name, wording, history, outcome, result }
 }
 
 fn detail(meeting: Meeting, question: Question) -> Text {
@@ -245,11 +258,12 @@ fn paragraph_text(paragraph: Paragraph) -> Text {
   claim if paragraph.content is :motion(told) and not told.result.is_empty() {
     result.starts_with("{margin}{told.name}: {told.wording}\n")
       and result.ends_with("\n{margin}{told.result}")
+      and (told.history.is_empty() or result.ends_with("{told.history}\n{margin}{told.result}"))
   }
 
   lines: List<Text> = match paragraph.content {
     :motion(motion) => ["{motion.name}: {motion.wording}", motion.history, motion.result]
-    :remark(text) => [text]
+    :remark(_, text) => [text]
   }
 
   indent = if paragraph.is_part { "    " } else { "" }

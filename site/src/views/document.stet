@@ -74,7 +74,7 @@ view Document(report: Report) {
       <div class="paragraph" class.part={paragraph.is_part}>
         match paragraph.content {
           :motion(account) => <MotionAccount account={account}/>
-          :remark(text) => <p class="remark">{text}</p>
+          :remark(_, text) => <p class="remark">{text}</p>
         }
       </div>
     }

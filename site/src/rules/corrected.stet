@@ -1,0 +1,73 @@
+// A meeting as its minutes read, with the corrections laid over what was recorded.
+part of meeting
+
+// The text that was recorded at a spot, or none if there's nothing there that can be corrected.
+pub fn Meeting.recorded_text(self, spot: Spot) -> Text? {
+  match spot {
+    :club => @opening.club
+    :chair => @opening.chair
+    :secretary => @opening.secretary
+    :mover(at) => (try @floor.questions.get(at)).mover
+    :seconder(at) => (try @floor.questions.get(at)).seconder
+    :wording(at) => {
+      question = try @floor.questions.get(at)
+      if question.kind() == :main and not question.is_unfinished() {
+        question.wording
+      } else {
+        none
+      }
+    }
+    :raiser(step) => match (try @entries.get(step)).event {
+      :point_raised(point) => point.raised_by
+      else => none
+    }
+    :words(step) => match (try @entries.get(step)).event {
+      :point_raised(point) => point.words
+      :noted(words) => words
+      else => none
+    }
+  }
+}
+
+pub fn Meeting.corrected_text(self, spot: Spot) -> Text? {
+  @corrections.text(spot, try @recorded_text(spot))
+}
+
+pub fn Meeting.corrected_opening(self) -> Opening {
+  Opening {
+    ..@opening,
+    club: @corrections.text(:club, @opening.club),
+    chair: @corrections.text(:chair, @opening.chair),
+    secretary: @corrections.text(:secretary, @opening.secretary),
+  }
+}
+
+// This keeps the wording that the meeting itself gave the question.
+pub fn Meeting.corrected_question(self, at: Size) -> Question {
+  spec recorded = @floor.questions[at]
+  claim identical(result, Question { ..recorded, mover: result.mover, seconder: result.seconder })
+
+  // A second is never added or removed.
+  claim (result.seconder is none) == (recorded.seconder is none)
+
+  question = @floor.questions[at]
+  Question {
+    ..question,
+    mover: @corrections.text(:mover(at), question.mover),
+    seconder: question.seconder.map(name => @corrections.text(:seconder(at), name)),
+  }
+}
+
+pub fn Meeting.corrected_entry(self, step: Size) -> Entry {
+  entry = @entries[step]
+  event: Event = match entry.event {
+    :noted(words) => :noted(@corrections.text(:words(step), words))
+    :point_raised(point) => :point_raised(Point {
+      raised_by: @corrections.text(:raiser(step), point.raised_by),
+      words: @corrections.text(:words(step), point.words),
+    })
+    else => entry.event
+  }
+
+  Entry { ..entry, event }
+}

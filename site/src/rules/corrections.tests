@@ -1,0 +1,86 @@
+import json
+import messages
+import ./book { Book, Club }
+import ./event { Event, Point }
+import ./helpers { march_book, march_first }
+import ./question { Proposal }
+import ./report
+
+with Intl = messages.English {}
+
+fn correct(edit book: Book, correction: Correction) -> Bool {
+  book.correct(0, copy book.meetings[0], correction)
+}
+
+fn minutes(book: Book) -> Text { report.write(book.meetings[0]).plain_text() }
+
+// The lines that a correction gives the minutes, which they didn't have before.
+fn new_lines(edit book: Book, correction: Correction) -> List<Text> {
+  before = minutes(book)
+  expect correct(edit book, correction)
+  expect json.decode<Book>(json.encode(book)) == book
+  after = minutes(book)
+  after.lines().filter(line => not before.lines().has(line)).map(line => Text(line.trim()))
+}
+
+// These are at steps 12 to 15, and the motion is at position 4.
+fn a_point_and_a_lapse() -> List<Event> {
+  [
+    :point_raised(Point { raised_by: "Ben Okafer", words: "Ben Okafer had the floor" }),
+    :ruled(:well_taken),
+    :moved(Proposal { kind: :main, words: "Ban  tea. " }, ""),
+    :dropped(:unseconded),
+  ]
+}
+
+test "a name, a note or a point is corrected where it stands, and leaves no other mark" {
+  (spot, typed, line) = each(
+    (Spot.club, " Garden   Club", "Garden Club: Minutes"),
+    (Spot.chair, "Ana", "The meeting was called to order at 9:00 AM, with Ana in the chair."),
+    (Spot.secretary, "Cy Marsh", "Cy Marsh, Secretary"),
+    (Spot.mover(1), "Ana", "Moved by Ana, and seconded."),
+    (Spot.mover(2), "", "Seconded by Di Patel."),
+    (Spot.seconder(2), "", "Moved by Ben Okafer, and seconded."),
+    (Spot.seconder(3), "Ana", "Seconded by Ana."),
+    (Spot.words(0), "It was $1,240.", "It was $1,240. (9:00 AM)"),
+    (Spot.raiser(12), "", "A member raised a point of order: Ben Okafer had the floor. (9:00 AM)"),
+    (Spot.words(12), "No notice", "Ben Okafer raised a point of order: No notice. (9:00 AM)"),
+  )
+  var book = march_book(more: a_point_and_a_lapse())
+  expect new_lines(edit book, :text(spot, typed)) == [line]
+}
+
+test "nothing else can be corrected, and words can't be corrected to nothing" {
+  var book = march_book(more: a_point_and_a_lapse())
+  for spot in [Spot.seconder(4), :wording(1), :wording(2), :wording(3), :words(13), :raiser(0)] {
+    expect correct(edit book, :text(spot, "Ana")) fails Objection.not_correctable
+  }
+
+  for spot in [Spot.words(0), :words(12), :wording(0)] {
+    expect correct(edit book, :text(spot, " \n")) fails Objection.blank
+  }
+
+  expect book == march_book(more: a_point_and_a_lapse())
+}
+
+test "a motion keeps the wording that it was settled in, odd spaces and all, until it's typed back" {
+  var book = march_book(more: a_point_and_a_lapse())
+  at_first = minutes(book)
+  expect not correct(edit book, :text(:wording(4), "Ban  tea. "))
+  expect new_lines(edit book, :text(:wording(4), "Ban coffee.")).size == 2
+  expect minutes(book).contains("\nMotion 3: Ban coffee.\nAs recorded: Ban  tea. \nNot seconded.\n")
+  expect correct(edit book, :text(:wording(4), "Ban tea."))
+  expect minutes(book) == at_first and book.meetings[0].corrections == Corrections {}
+}
+
+test "a meeting that has been reopened, or isn't the one that was seen, isn't corrected" {
+  var book = march_book()
+  seen = copy book.meetings[0]
+  fix = Correction.text(:club, "Garden Club")
+  expect book.correct(1, seen, fix) fails Objection.has_changed
+  _ = book.reopen(0, seen)
+  expect book.correct(0, seen, fix) fails Objection.has_changed
+  expect correct(edit book, fix) fails Objection.not_correctable
+  book.record(march_first() + 1h, :adjourned)
+  expect book.correct(0, seen, fix) fails Objection.has_changed
+}
