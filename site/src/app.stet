@@ -4,6 +4,7 @@ import widgets/dialog
 import widgets/tabs
 import widgets/toasts
 import ./desk
+import ./forms/correcting { CorrectionDialog }
 import ./keyboard
 import ./pad
 import ./rules/meeting { Meeting }
@@ -29,9 +30,10 @@ view Page() {
 
 view Workspace() {
   // On a phone the keys stay put as the page scrolls, so each use brings the question back in
-  // sight.
+  // sight. A correction isn't such a use, and leaves the minutes where they're being read.
+  live latest = desk.book.meetings.last().map(meeting => (meeting.opening, meeting.entries))
   task return_to_top {
-    restart on screens.current, pad.open_form, desk.book.meetings.last()
+    restart on screens.current, pad.open_form, @latest
 
     Window.scroll_to("masthead")
   }
@@ -56,6 +58,7 @@ view Workspace() {
       </p>
     }
     <main><tabs.Panel id="screens"><CurrentScreen/></tabs.Panel></main>
+    <CorrectionDialog/>
     <dialog.ConfirmDialog/>
     <toasts.ToastList/>
   </div>

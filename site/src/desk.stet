@@ -4,6 +4,7 @@ import locale
 import storage
 import ./rules/book { Book, Club }
 import ./rules/bylaws { Bylaws, MotionRule }
+import ./rules/corrections { Correction }
 import ./rules/event { Event }
 import ./rules/meeting { Entry, Meeting, Opening }
 import ./rules/question { Kind }
@@ -77,6 +78,11 @@ pub fn redo() {
   entry = copy (@undone.last() else return)
   change(it => it.record(entry.at, entry.event, folding: entry.folding))
   @undone.pop()
+}
+
+// Fails with an Objection if the correction isn't allowed.
+pub fn correct(position: Size, seen: Meeting, correction: Correction) {
+  if change(it => it.correct(position, seen, correction)) { @undone.clear() }
 }
 
 // The text of a book that couldn't be read. The slot moves it to another key before saving over it.

@@ -1,5 +1,7 @@
 // What the page tests have in common.
-import test_tabs { BrowserTab, css, open_tab }
+import json
+import test_tabs { BrowserTab, css, open_tab, wait }
+import ./rules/helpers { march_book }
 
 pub fn open_meeting() -> BrowserTab {
   tab = open_tab("/")
@@ -88,3 +90,37 @@ pub fn copied_minutes(tab: BrowserTab, meeting: Str) -> Text {
   tab.click("Copy")
   tab.copied() else panic("nothing was copied")
 }
+
+pub const march = "Mar 1, 2027, 9:00 AM"
+
+// Opens a book with one adjourned meeting, at its minutes.
+pub fn open_march() -> BrowserTab {
+  tab = open_saved(json.encode(march_book()))
+  tab.click("Minutes")
+  tab
+}
+
+// Five weeks after March's meeting, it's April 5.
+pub fn meet_in(tab: BrowserTab, weeks: Int) {
+  wait(24h * 7 * weeks)
+  tab.click("Meeting")
+  tab.type("Present", "Ana Ruiz, Cy Marsh, Di Patel")
+  tab.click("Call to order")
+}
+
+// Opens the form for something in the minutes that are showing, such as "the note".
+pub fn pick(tab: BrowserTab, target: Str) {
+  if not tab.is_visible("Done") { tab.click("Correct") }
+  tab.click("Correct {target}")
+}
+
+pub fn correct(tab: BrowserTab, target: Str, typed: Str) {
+  pick(tab, target)
+  tab.type(css("dialog :is(input, textarea)"), typed)
+  tab.click("Save")
+}
+
+// Why the open form wasn't saved.
+pub fn objections(tab: BrowserTab) -> List<Text> { tab.texts(css("dialog [role=alert]")) }
+
+pub const mended_note = "Ben Okafer reported a balance of $1,240."

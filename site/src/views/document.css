@@ -1,5 +1,6 @@
 .minutes { max-width: 48rem; margin-inline: auto }
 .tools { --gap: 0.25rem; margin-bottom: 1rem }
+.hint { margin-bottom: 1rem }
 select { flex: none; width: auto; margin-inline-end: auto }
 
 article.paper {
@@ -22,7 +23,7 @@ header {
 h2 { font-size: clamp(1.5rem, 4vw, 2rem); font-weight: 400 }
 h3 { font-size: 1.25rem }
 
-.paragraph { break-inside: avoid }
+.paragraph { margin-top: 1.1rem; break-inside: avoid }
 
 .part {
   margin: 0 0 0 0.5rem;
@@ -58,6 +59,6 @@ footer {
 }
 
 @media print {
-  .tools { display: none }
+  .tools, .hint { display: none }
   article.paper { padding: 0; border: 0; background: none; box-shadow: none }
 }

@@ -1,15 +1,26 @@
-// The minutes as a document, to read, copy, download or print.
+// The minutes as a document, to read, correct, copy, download or print.
 import browser
 import icons { Icon }
 import locale
 import widgets/toasts
 import ../desk
+import ../forms/correcting { Picks }
+import ../pencil { Target }
 import ../rules/meeting { Meeting }
-import ../rules/report { Account, Report, write }
+import ../rules/report { Account, Content, Report, write }
 import ../screens
 import ./shelf { BusinessSummary }
 
 pub view MinutesScreen(meetings: [Meeting]) {
+  // The position of the meeting whose minutes have buttons to correct them.
+  var correcting: Int? = none
+
+  // The minutes stay in view, even if another tab calls a meeting to order.
+  fn start_correcting(position: Int) {
+    @correcting = position
+    screens.show_minutes(position)
+  }
+
   if meetings.is_empty() {
     <p class="empty">
       "There are no minutes yet. Call a meeting to order, and they’ll be written as you go."
@@ -24,6 +35,9 @@ pub view MinutesScreen(meetings: [Meeting]) {
     write(meetings[shown])
   }
 
+  can_correct = meetings[shown].is_adjourned()
+  is_correcting = can_correct and @correcting == shown
+
   <div class="minutes">
     <div class="row tools">
       <select aria-label="Which meeting" value={shown} on.change={screens.show_minutes(value)}>
@@ -33,6 +47,15 @@ pub view MinutesScreen(meetings: [Meeting]) {
           </option>
         }
       </select>
+      if can_correct {
+        <button
+          class="ghost"
+          on.click={if is_correcting { @correcting = none } else { start_correcting(shown) }}
+        >
+          <Icon name={if is_correcting { icons.check } else { icons.pencil }}/>
+          if is_correcting { "Done" } else { "Correct" }
+        </button>
+      }
       <button class="ghost" on.click={copy_text(report.plain_text())}>
         <Icon name={icons.copy_icon}/>"Copy"
       </button>
@@ -41,7 +64,16 @@ pub view MinutesScreen(meetings: [Meeting]) {
       </button>
       <button class="primary" on.click={Window.print()}><Icon name={icons.printer}/>"Print"</button>
     </div>
-    <Document report={report}/>
+    if is_correcting {
+      <p class="hint muted" role="status">"Pick what’s wrong in the minutes."</p>
+    }
+    <Document report={report}>
+      view picks(targets) {
+        if is_correcting {
+          <Picks position={shown} meeting={meetings[shown]} targets={targets}/>
+        }
+      }
+    </Document>
   </div>
 }
 
@@ -63,19 +95,21 @@ fn download(meeting: Meeting, report: Report) {
   )
 }
 
-view Document(report: Report) {
+view Document(report: Report, picks: view(List<Target>)) {
   <article class="paper">
     <header>
       <h2>{report.title}</h2>
       <p class="eyebrow">{report.date}</p>
     </header>
     for index, sentence in report.opening key index { <p>{sentence}</p> }
+    picks([:text(:club), :text(:chair), :text(:secretary)])
     for index, paragraph in report.paragraphs key index {
       <div class="paragraph" class.part={paragraph.is_part}>
         match paragraph.content {
           :motion(account) => <MotionAccount account={account}/>
           :remark(_, text) => <p class="remark">{text}</p>
         }
+        picks(targets_in(paragraph.content))
       </div>
     }
     <p>{report.closing}</p>
@@ -88,6 +122,16 @@ view Document(report: Report) {
     </section>
     if report.signature is some(signature) { <footer>{signature}</footer> }
   </article>
+}
+
+fn targets_in(content: Content) -> List<Target> {
+  match content {
+    :motion(account) => {
+      at = account.position
+      [:text(:wording(at)), :text(:mover(at)), :text(:seconder(at))]
+    }
+    :remark(step, _) => [:text(:words(step)), :text(:raiser(step))]
+  }
 }
 
 view MotionAccount(account: Account) {

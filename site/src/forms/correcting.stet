@@ -1,0 +1,100 @@
+// The buttons that pick what's wrong in the minutes, and the forms that they open.
+import icons { Icon }
+import widgets/dialog
+import ../pencil { Target }
+import ../rules/corrections { Spot }
+import ../rules/meeting { Meeting }
+import ../rules/phrases
+
+// A button for each of these targets that the meeting has, and that can be corrected.
+pub view Picks(position: Size, meeting: Meeting, targets: List<Target>) {
+  offered = targets.filter(target => can_pick(meeting, target))
+
+  if offered.is_empty() { return }
+
+  <div class="picks">
+    for index, target in offered key index {
+      <button
+        class="small"
+        aria-label={title(meeting, target)}
+        on.click={pencil.open_form(position, target)}
+      >
+        <Icon name={icons.pencil}/>{label(meeting, target)}
+      </button>
+    }
+  </div>
+}
+
+fn can_pick(meeting: Meeting, target: Target) -> Bool {
+  match target {
+    :text(spot) => meeting.recorded_text(spot) is not none
+  }
+}
+
+fn label(meeting: Meeting, target: Target) -> Text {
+  match target {
+    :text(:club) => "Club"
+    :text(:chair) => "Chair"
+    :text(:secretary) => "Secretary"
+    :text(:mover(_)) => "Mover"
+    :text(:seconder(_)) => "Seconder"
+    :text(:wording(_)) => "Wording"
+    :text(:raiser(_)) => "Raised by"
+    :text(:words(step)) => if meeting.entries[step].event is :noted(_) { "Note" } else { "Point" }
+  }
+}
+
+fn title(meeting: Meeting, target: Target) -> Text {
+  noun = label(meeting, target).lower_ascii()
+  match target {
+    :text(:mover(at) | :seconder(at) | :wording(at)) => {
+      "Correct the {noun} of {phrases.name(meeting.floor, at)}"
+    }
+    :text(:raiser(_)) => "Correct who raised the point"
+    else => "Correct the {noun}"
+  }
+}
+
+pub view CorrectionDialog() {
+  pick = pencil.picked else return
+
+  <dialog.Dialog aria-labelledby="correcting" on.close={pencil.close_form()}>
+    <h2 id="correcting">{title(pick.meeting, pick.target)}</h2>
+    match pick.target {
+      :text(spot) => <TextForm meeting={pick.meeting} spot={spot}/>
+    }
+  </dialog.Dialog>
+}
+
+view Form(on.submit, children: view()) {
+  <form on.submit={on.submit()}>
+    children()
+    if pencil.complaint is some(reason) { <p class="alert danger" role="alert">{reason}</p> }
+    <footer>
+      <button type="button" on.click={pencil.close_form()}>"Cancel"</button>
+      <button class="primary">"Save"</button>
+    </footer>
+  </form>
+}
+
+view TextForm(meeting: Meeting, spot: Spot) {
+  var typed = meeting.corrected_text(spot) else panic("that spot isn't offered")
+
+  fn submit() { pencil.save(:text(spot, @typed)) }
+
+  <Form on.submit={submit()}>
+    <label>
+      {label(meeting, :text(spot))}
+      if spot is :wording(_) | :words(_) {
+        <textarea
+          class="wording"
+          autofocus
+          value={edit @typed}
+          on.keydown.enter.prevent={submit()}
+        ></textarea>
+      } else {
+        <input autofocus value={edit @typed}/>
+      }
+    </label>
+  </Form>
+}

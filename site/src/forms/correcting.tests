@@ -1,0 +1,89 @@
+import test_tabs { BrowserTab, css, open_tab }
+import ../helpers {
+  adjourn, copied_minutes, correct, march, meet_in, mended_note, move, objections, open_march,
+  open_practice, pick,
+}
+
+with test_tabs
+
+test "a motion's wording is corrected, and shows what was recorded until that's typed back" {
+  tab = open_march()
+  at_first = copied_minutes(tab, march)
+  correct(tab, "the wording of Motion 1", "That we buy one green shed.")
+  correct(tab, "the wording of Motion 1", "That we buy a green shed.")
+  lines: List<Text> = [
+    "Motion 1, as amended: That we buy a green shed.",
+    "Moved by Ben Okafer, seconded by Cy Marsh. As first moved: That we by a red shed. As recorded: That we by a green shed.",
+  ]
+  expect lines.all(line => tab.is_visible(line))
+  expect copied_minutes(tab, march).contains(lines.join("\n"))
+  correct(tab, "the wording of Motion 1", "That we by a green shed.")
+  expect copied_minutes(tab, march) == at_first
+}
+
+test "just what can be corrected is offered, and only once a meeting has adjourned" {
+  tab = open_march()
+  expect tab.count(css(".picks")) == 0
+  tab.click("Correct")
+  expect tab.texts(css(".picks button")).join(", ")
+    == "Club, Chair, Secretary, Note, Wording, Mover, Seconder, "
+      + "Mover, Seconder, Mover, Seconder, Mover, Seconder"
+  meet_in(tab, 5)
+  tab.click("Minutes")
+  expect tab.is_visible("Draft minutes") and not tab.is_visible("Correct")
+}
+
+test "a note is corrected during a later meeting, but not to nothing" {
+  tab = open_march()
+  meet_in(tab, 5)
+  at_first = copied_minutes(tab, march)
+  correct(tab, "the note", " ")
+  expect objections(tab) == ["That can’t be left blank."]
+  tab.type(css("dialog textarea"), mended_note)
+  tab.press("enter")
+  tab.reload()
+  expect copied_minutes(tab, march) == at_first.replace("$1,420", "$1,240")
+}
+
+test "a correction ends Redo, but saving what's already there doesn't" {
+  tab = open_march()
+  meet_in(tab, 5)
+  move(tab, "That we buy a hoe.")
+  tab.click("Undo")
+  is_changed = each(false, true)
+  _ = copied_minutes(tab, march)
+  correct(tab, "the secretary", if is_changed { "Cy Marsh" } else { " Di  Patel" })
+  tab.click("Meeting")
+  expect tab.is_visible("Redo") == not is_changed
+}
+
+test "two tabs correct one meeting at once, and both corrections stay" {
+  tab = open_march()
+  pick(tab, "the note")
+  other = open_tab("/")
+  other.click("Minutes")
+  correct(other, "the club", "Garden Club")
+  tab.type(css("dialog textarea"), mended_note)
+  tab.click("Save")
+  minutes = copied_minutes(other, march)
+  expect minutes.starts_with("Garden Club: Minutes") and minutes.contains(mended_note)
+}
+
+test "a form saves nothing once another tab has taken its meeting away" {
+  tab = open_march()
+  pick(tab, "the note")
+  other = open_tab("/")
+  labels: List<Text> = match each(0..3) {
+    0 => ["Reopen that meeting", "Reopen"]
+    1 => ["Archive", "Discard the latest meeting", "Discard"]
+    else => ["Try a practice meeting", "Adjourn", "Adjourn, and write the minutes"]
+  }
+
+  for label in labels { other.click(label) }
+  before = tab.stored(:unsent, "minute-book")
+  tab.type(css("dialog textarea"), mended_note)
+  tab.click("Save")
+  expect objections(tab)
+    == ["These minutes have changed in another tab. Close this, and look at them again."]
+  expect tab.stored(:unsent, "minute-book") == before
+}
