@@ -3,6 +3,9 @@
 h2 { margin-bottom: 1rem; font-size: 1.3rem }
 textarea { font-size: 1.15rem }
 
+.counts { display: grid; grid-template-columns: repeat(3, minmax(0, 1fr)); gap: 0.5rem }
+.counts input { text-align: center }
+
 @media print {
   .picks { display: none }
 }

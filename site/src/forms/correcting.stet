@@ -5,6 +5,7 @@ import ../pencil { Target }
 import ../rules/corrections { Spot }
 import ../rules/meeting { Meeting }
 import ../rules/phrases
+import ../rules/vote { Tally }
 
 // A button for each of these targets that the meeting has, and that can be corrected.
 pub view Picks(position: Size, meeting: Meeting, targets: List<Target>) {
@@ -28,6 +29,7 @@ pub view Picks(position: Size, meeting: Meeting, targets: List<Target>) {
 fn can_pick(meeting: Meeting, target: Target) -> Bool {
   match target {
     :text(spot) => meeting.recorded_text(spot) is not none
+    :count(at) => meeting.corrected_count(at) is not none
   }
 }
 
@@ -41,13 +43,14 @@ fn label(meeting: Meeting, target: Target) -> Text {
     :text(:wording(_)) => "Wording"
     :text(:raiser(_)) => "Raised by"
     :text(:words(step)) => if meeting.entries[step].event is :noted(_) { "Note" } else { "Point" }
+    :count(_) => "Count"
   }
 }
 
 fn title(meeting: Meeting, target: Target) -> Text {
   noun = label(meeting, target).lower_ascii()
   match target {
-    :text(:mover(at) | :seconder(at) | :wording(at)) => {
+    :text(:mover(at) | :seconder(at) | :wording(at)) | :count(at) => {
       "Correct the {noun} of {phrases.name(meeting.floor, at)}"
     }
     :text(:raiser(_)) => "Correct who raised the point"
@@ -62,6 +65,7 @@ pub view CorrectionDialog() {
     <h2 id="correcting">{title(pick.meeting, pick.target)}</h2>
     match pick.target {
       :text(spot) => <TextForm meeting={pick.meeting} spot={spot}/>
+      :count(at) => <CountForm meeting={pick.meeting} at={at}/>
     }
   </dialog.Dialog>
 }
@@ -98,3 +102,36 @@ view TextForm(meeting: Meeting, spot: Spot) {
     </label>
   </Form>
 }
+
+view CountForm(meeting: Meeting, at: Size) {
+  live shown = meeting.corrected_count(at) else panic("that count isn't offered")
+  var ayes = "{@shown.ayes}"
+  var noes = "{@shown.noes}"
+  var abstentions = "{@shown.abstentions}"
+
+  fn submit() {
+    tally = read_tally(@ayes, @noes, @abstentions)
+      else return pencil.refuse("Type each count as a whole number.")
+    pencil.save(:count(at, tally))
+  }
+
+  <Form on.submit={submit()}>
+    <div class="counts">
+      <label>"For" <input autofocus inputmode="numeric" value={edit @ayes}/></label>
+      <label>"Against" <input inputmode="numeric" value={edit @noes}/></label>
+      <label>
+        "Abstaining" <input inputmode="numeric" placeholder="0" value={edit @abstentions}/>
+      </label>
+    </div>
+  </Form>
+}
+
+fn read_tally(ayes: Str, noes: Str, abstentions: Str) -> Tally? {
+  Tally {
+    ayes: try read_count(ayes),
+    noes: try read_count(noes),
+    abstentions: if abstentions.is_blank() { 0 } else { try read_count(abstentions) },
+  }
+}
+
+fn read_count(typed: Str) -> u32? { u32.of(try typed.trim().to_int()) }

@@ -26,7 +26,7 @@ test "just what can be corrected is offered, and only once a meeting has adjourn
   expect tab.count(css(".picks")) == 0
   tab.click("Correct")
   expect tab.texts(css(".picks button")).join(", ")
-    == "Club, Chair, Secretary, Note, Wording, Mover, Seconder, "
+    == "Club, Chair, Secretary, Note, Wording, Mover, Seconder, Count, "
       + "Mover, Seconder, Mover, Seconder, Mover, Seconder"
   meet_in(tab, 5)
   tab.click("Minutes")
@@ -86,4 +86,34 @@ test "a form saves nothing once another tab has taken its meeting away" {
   expect objections(tab)
     == ["These minutes have changed in another tab. Close this, and look at them again."]
   expect tab.stored(:unsent, "minute-book") == before
+}
+
+fn recount(tab: BrowserTab, ayes: Str, noes: Str, abstentions: Str = "") {
+  for (label, typed) in [("For", ayes), ("Against", noes), ("Abstaining", abstentions)] {
+    tab.type(label, typed)
+  }
+
+  tab.click("Save")
+}
+
+test "a count has to give the same result under the threshold of its day" {
+  tab = open_march()
+  tab.click("Rules")
+  tab.type("Motion is carried by", "Two thirds")
+  tab.click("Minutes")
+  pick(tab, "the count of Motion 1")
+  expect tab.value("For") == "4" and tab.value("Against") == "1"
+  recount(tab, "2", "2")
+  expect objections(tab) == ["That would change the result."]
+  for (ayes, abstentions) in [("", ""), ("-3", ""), ("3.5", ""), ("4294967296", ""), ("3", "one")] {
+    recount(tab, ayes, "2", abstentions: abstentions)
+    expect objections(tab) == ["Type each count as a whole number."]
+  }
+
+  recount(tab, "3", "2")
+  expect tab.is_visible("Carried with 3 for and 2 against.")
+  pick(tab, "the count of Motion 1")
+  recount(tab, "3", "1", abstentions: "1")
+  tab.reload()
+  expect copied_minutes(tab, march).contains("\nCarried with 3 for and 1 against, 1 abstaining.\n")
 }

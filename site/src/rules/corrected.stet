@@ -42,10 +42,28 @@ pub fn Meeting.corrected_opening(self) -> Opening {
   }
 }
 
+// A question's count as it now reads, or none if its votes weren't counted.
+pub fn Meeting.corrected_count(self, at: Size) -> Tally? {
+  :voted(:counted(recorded, _)) = (try @floor.questions.get(at)).status else return none
+  @corrections.counts.get(at) else recorded
+}
+
 // This keeps the wording that the meeting itself gave the question.
 pub fn Meeting.corrected_question(self, at: Size) -> Question {
   spec recorded = @floor.questions[at]
-  claim identical(result, Question { ..recorded, mover: result.mover, seconder: result.seconder })
+  claim identical(
+    result,
+    Question { ..recorded, mover: result.mover, seconder: result.seconder, status: result.status },
+  )
+
+  // Only a count's figures can differ, and they give the same result.
+  claim if recorded.status is :voted(:counted(was, threshold)) {
+    @corrected_count(at) is some(tally)
+      and result.status == :voted(:counted(tally, threshold))
+      and tally.meets(threshold) == was.meets(threshold)
+  } else {
+    result.status == recorded.status
+  }
 
   // A second is never added or removed.
   claim (result.seconder is none) == (recorded.seconder is none)
@@ -55,6 +73,10 @@ pub fn Meeting.corrected_question(self, at: Size) -> Question {
     ..question,
     mover: @corrections.text(:mover(at), question.mover),
     seconder: question.seconder.map(name => @corrections.text(:seconder(at), name)),
+    status: match (question.status, @corrections.counts.get(at)) {
+      (:voted(:counted(_, threshold)), some(tally)) => :voted(:counted(tally, threshold))
+      else => question.status
+    },
   }
 }
 

@@ -84,3 +84,21 @@ test "a meeting that has been reopened, or isn't the one that was seen, isn't co
   book.record(march_first() + 1h, :adjourned)
   expect book.correct(0, seen, fix) fails Objection.has_changed
 }
+
+test "a defeated count stays defeated, and a voice vote has no count" {
+  motion = Event.moved(Proposal { kind: :main, words: "Ban tea." }, "")
+  vote = Event.voted(:counted(Tally { ayes: 3, noes: 2 }, :two_thirds))
+  var book = march_book(more: [motion, :seconded(""), vote])
+  expect correct(edit book, :count(4, Tally { ayes: 4, noes: 2 })) fails Objection.changes_result
+  expect correct(edit book, :count(1, Tally { ayes: 4, noes: 0 })) fails Objection.not_correctable
+  expect not correct(edit book, :count(4, Tally { ayes: 3, noes: 2 }))
+  expect new_lines(edit book, :count(4, Tally { ayes: 5, noes: 3 }))
+    == ["Defeated with 5 for and 3 against (two thirds needed)."]
+}
+
+test "a backup that was edited by hand can't overturn a vote by a correction" {
+  var book = march_book()
+  _ = correct(edit book, :count(0, Tally { ayes: 3, noes: 2 }))
+  expect json.try_decode<Book>(json.encode(book).replace(`"ayes":3`, `"ayes":5`)) is not none
+  expect json.try_decode<Book>(json.encode(book).replace(`"ayes":3`, `"ayes":2`)) is none
+}

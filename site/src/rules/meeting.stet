@@ -7,7 +7,7 @@ import ./corrections { Correction, Corrections, Objection, Spot }
 import ./event { Event, Point }
 import ./floor { Floor, OutOfOrder, has_decided }
 import ./question { Question, Status }
-import ./vote { Vote }
+import ./vote { Tally, Vote }
 import ./wording { Folding, tidy }
 
 part corrected
@@ -56,7 +56,7 @@ pub type Meeting {
   // A meeting is always just what replaying its entries would give.
   claim replayed(@opening, @entries) == Standing { floor: @floor, present: @present, phase: @phase }
   claim has_old_votes_first(@entries)
-  claim can_hold(@phase, @corrections)
+  claim can_hold(@floor, @phase, @corrections)
   // Business that has come up at this meeting only waits again if the meeting votes for that.
   claim every question in @floor.questions {
     if question.status is :waiting(delay)
@@ -65,9 +65,10 @@ pub type Meeting {
     }
   }
 
-// Only an adjourned meeting has corrections.
-fn can_hold(phase: Phase, corrections: Corrections) -> Bool {
-  phase == :adjourned or corrections == Corrections {}
+// Only an adjourned meeting has corrections, and none of them overturns a vote.
+fn can_hold(floor: Floor, phase: Phase, corrections: Corrections) -> Bool {
+  if phase != :adjourned { return corrections == Corrections {} }
+  corrections.counts.all((at, tally) => keeps_result(floor, at, tally))
 }
 
 pub fn Meeting.new(opening: Opening) -> Meeting {
@@ -299,7 +300,7 @@ pub Meeting is StandIn {
       meeting.record(at, event, folding: folding) catch _ { return none }
     }
 
-    if not can_hold(meeting.phase, log.corrections) { return none }
+    if not can_hold(meeting.floor, meeting.phase, log.corrections) { return none }
     meeting.corrections = log.corrections
     meeting
   }

@@ -41,7 +41,7 @@ spec fn has_old_votes_first(entries: [Entry]) -> Bool {
 spec fn is_log_of(log: MeetingLog, entries: [Entry]) -> Bool {
   log.events.size == entries.size
     and replayed(log.opening, entries) is some(standing)
-    and can_hold(standing.phase, log.corrections)
+    and can_hold(standing.floor, standing.phase, log.corrections)
     and every step, entry in entries {
       log.events[step] == (entry.at, entry.event)
         and (entry.folding == :one_period) == (log.one_period_from is some(from) and from <= step)

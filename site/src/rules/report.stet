@@ -85,8 +85,12 @@ spec fn is_true_of(meeting: Meeting, told: Account) -> Bool {
     }
     and told.outcome == minutes.outcome(question.status)
     and match question.status {
-      :voted(vote) if vote.is_carried() => told.result == "Carried {phrases.vote_text(vote)}."
-      :voted(vote) => told.result == "Defeated {phrases.vote_text(vote)}."
+      :voted(vote) => meeting.corrected_question(told.position).status is :voted(corrected)
+        and if vote.is_carried() {
+          told.result == "Carried {phrases.vote_text(corrected)}."
+        } else {
+          told.result == "Defeated {phrases.vote_text(corrected)}."
+        }
       :dropped(:withdrawn) => told.result == "Withdrawn."
       :dropped(:unseconded) => told.result == "Not seconded."
       :dropped(:ruled_out) => told.result == "Ruled out of order."

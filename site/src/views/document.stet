@@ -128,7 +128,7 @@ fn targets_in(content: Content) -> List<Target> {
   match content {
     :motion(account) => {
       at = account.position
-      [:text(:wording(at)), :text(:mover(at)), :text(:seconder(at))]
+      [:text(:wording(at)), :text(:mover(at)), :text(:seconder(at)), :count(at)]
     }
     :remark(step, _) => [:text(:words(step)), :text(:raiser(step))]
   }
