@@ -4,7 +4,7 @@ import ./rules/corrections { Correction, Spot }
 import ./rules/meeting { Meeting }
 
 // What the secretary can pick as being wrong.
-pub type Target = text(Spot) | count(position: Size)
+pub type Target = text(Spot) | count(position: Size) | spelling | roll
 
 // The meeting is as it was when she picked, since another tab may move on while she types.
 pub data Pick { position: Size, meeting: Meeting, target: Target }

@@ -1,11 +1,14 @@
 // The buttons that pick what's wrong in the minutes, and the forms that they open.
 import icons { Icon }
 import widgets/dialog
+import ../desk
 import ../pencil { Target }
 import ../rules/corrections { Spot }
 import ../rules/meeting { Meeting }
+import ../rules/names { distinct, is_suffix }
 import ../rules/phrases
 import ../rules/vote { Tally }
+import ../views/roll { Roll }
 
 // A button for each of these targets that the meeting has, and that can be corrected.
 pub view Picks(position: Size, meeting: Meeting, targets: List<Target>) {
@@ -30,6 +33,8 @@ fn can_pick(meeting: Meeting, target: Target) -> Bool {
   match target {
     :text(spot) => meeting.recorded_text(spot) is not none
     :count(at) => meeting.corrected_count(at) is not none
+    :spelling => not meeting.members().is_empty()
+    :roll => true
   }
 }
 
@@ -44,6 +49,8 @@ fn label(meeting: Meeting, target: Target) -> Text {
     :text(:raiser(_)) => "Raised by"
     :text(:words(step)) => if meeting.entries[step].event is :noted(_) { "Note" } else { "Point" }
     :count(_) => "Count"
+    :spelling | :text(:attendee(_)) => "Spelling of a name"
+    :roll => "Roll"
   }
 }
 
@@ -66,6 +73,8 @@ pub view CorrectionDialog() {
     match pick.target {
       :text(spot) => <TextForm meeting={pick.meeting} spot={spot}/>
       :count(at) => <CountForm meeting={pick.meeting} at={at}/>
+      :spelling => <SpellingForm members={pick.meeting.members()}/>
+      :roll => <RollForm roll={pick.meeting.corrected_roll()}/>
     }
   </dialog.Dialog>
 }
@@ -135,3 +144,35 @@ fn read_tally(ayes: Str, noes: Str, abstentions: Str) -> Tally? {
 }
 
 fn read_count(typed: Str) -> u32? { u32.of(try typed.trim().to_int()) }
+
+view SpellingForm(members: List<Text>) {
+  var chosen = 0
+  var typed = members[0]
+
+  fn choose(index: Int) { (@chosen, @typed) = (index, members[index]) }
+
+  <Form on.submit={pencil.save(:spelling(members[@chosen], @typed))}>
+    <label>
+      "Member"
+      <select autofocus value={@chosen} on.change={choose(value)}>
+        for index, name in members key index { <option value={index}>{name}</option> }
+      </select>
+    </label>
+    <label>"Spelling" <input value={edit @typed}/></label>
+    <small class="muted">"This doesn’t change the name inside a wording, a note or a point."</small>
+  </Form>
+}
+
+view RollForm(roll: List<Text>) {
+  var present = roll
+  live regulars = distinct(roll + desk.book.regulars()).filter(name => not is_suffix(name))
+
+  fn submit() {
+    added = @present.filter(name => not roll.has(name))
+    pencil.save(:roll(added, roll.filter(name => not @present.has(name))))
+  }
+
+  <Form on.submit={submit()}>
+    <Roll id="corrected-roll" present={@present} regulars={@regulars} on.change={@present = value}/>
+  </Form>
+}

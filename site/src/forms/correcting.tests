@@ -26,7 +26,7 @@ test "just what can be corrected is offered, and only once a meeting has adjourn
   expect tab.count(css(".picks")) == 0
   tab.click("Correct")
   expect tab.texts(css(".picks button")).join(", ")
-    == "Club, Chair, Secretary, Note, Wording, Mover, Seconder, Count, "
+    == "Club, Chair, Secretary, Roll, Spelling of a name, Note, Wording, Mover, Seconder, Count, "
       + "Mover, Seconder, Mover, Seconder, Mover, Seconder"
   meet_in(tab, 5)
   tab.click("Minutes")
@@ -116,4 +116,51 @@ test "a count has to give the same result under the threshold of its day" {
   recount(tab, "3", "1", abstentions: "1")
   tab.reload()
   expect copied_minutes(tab, march).contains("\nCarried with 3 for and 1 against, 1 abstaining.\n")
+}
+
+fn respell(tab: BrowserTab, name: Str, typed: Str) {
+  tab.type("Member", name)
+  tab.type("Spelling", typed)
+  tab.click("Save")
+}
+
+test "a member is respelled on the roll and in both motions, but not in the note" {
+  tab = open_march()
+  at_first = copied_minutes(tab, march)
+  pick(tab, "the spelling of a name")
+  for (typed, reason) in [
+    ("cy marsh", "That’s another member’s name."),
+    ("Jr.", "That isn’t a name by itself. Type it after the name, with no comma."),
+    ("Okafor, Ben", "A name can’t have a comma, since commas separate names."),
+    ("", "That can’t be left blank."),
+  ] {
+    respell(tab, "Ben Okafer", typed)
+    expect objections(tab) == [reason]
+  }
+
+  respell(tab, "Ben Okafer", "Ben Okafor")
+  tab.reload()
+  expect copied_minutes(tab, march) == at_first.replace("Okafer,", "Okafor,")
+  expect tab.is_visible("Ben Okafer reported a balance of $1,420. (9:00 AM)")
+}
+
+test "the roll is corrected, except for someone who left, and the votes stand" {
+  tab = open_march()
+  pick(tab, "the roll")
+  tab.type("Present", "Flo Tan, ana ruiz, Jr.")
+  tab.click("Save")
+  expect tab.is_visible("“Jr.” isn’t a name by itself. Type it after the name, with no comma.")
+  expect tab.is_visible("Present (6): Ana Ruiz, Ben Okafer, Cy Marsh, Di Patel, Ed Lowe, Flo Tan.")
+  pick(tab, "the roll")
+  for label in ["Remove: Ed Lowe", "Save"] { tab.click(label) }
+  expect objections(tab)
+    == ["Someone who arrived or left can’t be added to the roll, or removed from it."]
+  tab.click("+ Ed Lowe")
+  for name in ["Ana Ruiz", "Cy Marsh", "Di Patel", "Flo Tan"] { tab.click("Remove: {name}") }
+  tab.click("Save")
+  minutes = copied_minutes(tab, march)
+  expect minutes.contains("\nPresent (2): Ben Okafer, Ed Lowe.\n")
+  expect minutes.contains(
+    "seconded by Cy Marsh. As first moved: That we by a red shed.\nCarried with 4 for and 1 against."
+  )
 }

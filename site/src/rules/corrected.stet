@@ -26,6 +26,7 @@ pub fn Meeting.recorded_text(self, spot: Spot) -> Text? {
       :noted(words) => words
       else => none
     }
+    :attendee(name) => name
   }
 }
 
@@ -39,7 +40,30 @@ pub fn Meeting.corrected_opening(self) -> Opening {
     club: @corrections.text(:club, @opening.club),
     chair: @corrections.text(:chair, @opening.chair),
     secretary: @corrections.text(:secretary, @opening.secretary),
+    present: @corrected_roll(),
   }
+}
+
+pub fn Meeting.corrected_roll(self) -> List<Text> { @corrections.roll else @opening.present }
+
+// Everyone whom the minutes name outside a wording, a note or a point.
+pub fn Meeting.members(self) -> List<Text> {
+  distinct(@corrected_roll() + @name_spots().filter_map(spot => @corrected_text(spot)))
+}
+
+// Where a member may be named, apart from the roll.
+fn Meeting.name_spots(self) -> List<Spot> {
+  var spots = @attendees() + [Spot.chair, :secretary]
+  for at in 0..@floor.questions.size { spots.extend([:mover(at), :seconder(at)]) }
+  for step in 0..@entries.size { spots.push(:raiser(step)) }
+  spots
+}
+
+fn Meeting.attendees(self) -> List<Spot> {
+  @entries.flat_map(entry => match entry.event {
+    :attendance(arrived, left) => (arrived + left).map(name => Spot.attendee(name))
+    else => []
+  })
 }
 
 // A question's count as it now reads, or none if its votes weren't counted.
@@ -88,6 +112,10 @@ pub fn Meeting.corrected_entry(self, step: Size) -> Entry {
       raised_by: @corrections.text(:raiser(step), point.raised_by),
       words: @corrections.text(:words(step), point.words),
     })
+    :attendance(arrived, left) => :attendance(
+      arrived.map(name => @corrections.text(:attendee(name), name)),
+      left.map(name => @corrections.text(:attendee(name), name)),
+    )
     else => entry.event
   }
 

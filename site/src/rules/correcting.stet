@@ -26,6 +26,8 @@ pub fn Meeting.correct(edit self, correction: Correction) -> Bool {
   corrections = match correction {
     :text(spot, typed) => @with_text(spot, tidy(typed))
     :count(at, tally) => @with_count(at, tally)
+    :spelling(name, typed) => @with_spelling(member_key(name), tidy(typed))
+    :roll(added, removed) => @with_roll(added.map(name => tidy(name)), removed)
   }
 
   if corrections == @corrections { return false }
@@ -35,12 +37,10 @@ pub fn Meeting.correct(edit self, correction: Correction) -> Bool {
 
 fn Meeting.with_text(self, spot: Spot, text: Str) -> Corrections {
   recorded = @recorded_text(spot) else fail Objection.not_correctable
+  if spot is :attendee(_) { fail Objection.not_correctable }
   if text.is_empty() and spot is :wording(_) | :words(_) { fail Objection.blank }
-
-  // What was recorded may have odd spaces, which typing can't give.
-  if text == tidy(@corrections.text(spot, recorded)) { return @corrections }
   var corrections = @corrections
-  corrections.set_text(spot, recorded, if text == tidy(recorded) { recorded } else { text })
+  corrections.retype(spot, recorded, text)
   corrections
 }
 
@@ -57,4 +57,45 @@ fn keeps_result(floor: Floor, at: Size, tally: Tally) -> Bool {
   floor.questions.get(at) is some(question)
     and question.status is :voted(:counted(recorded, threshold))
     and tally.meets(threshold) == recorded.meets(threshold)
+}
+
+fn Meeting.with_spelling(self, key: Str, spelling: Str) -> Corrections {
+  keys = @members().map(name => member_key(name))
+  if not keys.has(key) { fail Objection.has_changed }
+  check_name(spelling)
+  if member_key(spelling) != key and keys.has(member_key(spelling)) { fail Objection.name_is_taken }
+
+  var corrections = @corrections
+  for spot in @name_spots() {
+    recorded = @recorded_text(spot) else continue
+    if member_key(@corrections.text(spot, recorded)) == key {
+      corrections.retype(spot, recorded, spelling)
+    }
+  }
+
+  roll = @corrected_roll().map(name => if member_key(name) == key { Text(spelling) } else { name })
+  corrections.roll = @if_not_as_recorded(roll)
+  corrections
+}
+
+fn Meeting.with_roll(self, added: [Text], removed: [Text]) -> Corrections {
+  roll = @corrected_roll()
+  if not removed.all(name => roll.has(name)) { fail Objection.has_changed }
+  for name in added { check_name(name) }
+  kept = roll.filter(name => not removed.has(name))
+  kept_keys = Set.of(kept.map(name => member_key(name)))
+  newcomers = distinct(added).filter(name => not kept_keys.has(member_key(name)))
+  fixed = Set.of(@attendees().filter_map(spot => @corrected_text(spot)).map(it => member_key(it)))
+  if (newcomers + removed).any(name => fixed.has(member_key(name))) { fail Objection.came_or_went }
+  Corrections { ..@corrections, roll: @if_not_as_recorded(kept + newcomers) }
+}
+
+fn Meeting.if_not_as_recorded(self, roll: List<Text>) -> List<Text>? {
+  if roll == @opening.present { none } else { roll }
+}
+
+fn check_name(name: Str) {
+  if name.is_empty() { fail Objection.blank }
+  if name.has(',') { fail Objection.has_comma }
+  if is_suffix(name) { fail Objection.lone_suffix }
 }

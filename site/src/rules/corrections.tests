@@ -102,3 +102,44 @@ test "a backup that was edited by hand can't overturn a vote by a correction" {
   expect json.try_decode<Book>(json.encode(book).replace(`"ayes":3`, `"ayes":5`)) is not none
   expect json.try_decode<Book>(json.encode(book).replace(`"ayes":3`, `"ayes":2`)) is none
 }
+
+test "a member is respelled in every role and in any capitals, and can be spelled back" {
+  var book = march_book(
+    more: a_point_and_a_lapse() + [:attendance([], ["Ben Okafer"]), :attendance(["Ben Okafer"], [])]
+  )
+  _ = correct(edit book, :text(:chair, "BEN OKAFER"))
+  _ = correct(edit book, :text(:secretary, "ben okafer"))
+  _ = correct(edit book, :text(:seconder(3), "Ben Okafer"))
+  expect new_lines(edit book, :spelling("Ben Okafer", " Ben  Okafor")) == [
+    "The meeting was called to order at 9:00 AM, with Ben Okafor in the chair.",
+    "Present (5): Ana Ruiz, Ben Okafor, Cy Marsh, Di Patel, Ed Lowe.",
+    "Moved by Ben Okafor, seconded by Cy Marsh. As first moved: That we by a red shed.",
+    "Moved by Ben Okafor, seconded by Di Patel.",
+    "Seconded by Ben Okafor.",
+    "Ben Okafor raised a point of order: Ben Okafer had the floor. (9:00 AM)",
+    "Ben Okafor left. (9:00 AM)",
+    "Ben Okafor arrived. (9:00 AM)",
+    "Ben Okafor, Secretary",
+  ]
+  expect not correct(edit book, :spelling("Ben Okafor", "Ben Okafor"))
+  expect correct(edit book, :spelling("Ben Okafer", "Ben")) fails Objection.has_changed
+  expect correct(edit book, :spelling("Ben Okafor", "Ben okafor"))
+  expect correct(edit book, :spelling("Ben okafor", "Ben Okafer"))
+  expect book.meetings[0].corrections.texts.keys() == [:chair, :secretary, :seconder(3)]
+}
+
+test "a latecomer's name is taken, and stays off the roll under its new spelling" {
+  var book = march_book(more: [:attendance(["Gus"], [])])
+  _ = correct(edit book, :text(:mover(1), "Hal"))
+  for name in ["GUS", "hal"] {
+    expect correct(edit book, :spelling("Ana Ruiz", name)) fails Objection.name_is_taken
+  }
+
+  expect correct(edit book, :roll(["gus"], [])) fails Objection.came_or_went
+  expect new_lines(edit book, :spelling("Gus", "Guy")) == ["Guy arrived. (9:00 AM)"]
+  expect correct(edit book, :roll(["Guy"], [])) fails Objection.came_or_went
+  expect correct(edit book, :roll(["III"], [])) fails Objection.lone_suffix
+  expect correct(edit book, :roll([], ["Flo Tan"])) fails Objection.has_changed
+  expect new_lines(edit book, :roll(["Gus", "gus", "ED LOWE"], ["Ana Ruiz"]))
+    == ["Present (5): Ben Okafer, Cy Marsh, Di Patel, Ed Lowe, Gus."]
+}

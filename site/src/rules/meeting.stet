@@ -6,6 +6,7 @@ import ./business { Business, bring_forward }
 import ./corrections { Correction, Corrections, Objection, Spot }
 import ./event { Event, Point }
 import ./floor { Floor, OutOfOrder, has_decided }
+import ./names { distinct, is_suffix, member_key }
 import ./question { Question, Status }
 import ./vote { Tally, Vote }
 import ./wording { Folding, tidy }

@@ -102,7 +102,7 @@ view Document(report: Report, picks: view(List<Target>)) {
       <p class="eyebrow">{report.date}</p>
     </header>
     for index, sentence in report.opening key index { <p>{sentence}</p> }
-    picks([:text(:club), :text(:chair), :text(:secretary)])
+    picks([:text(:club), :text(:chair), :text(:secretary), :roll, :spelling])
     for index, paragraph in report.paragraphs key index {
       <div class="paragraph" class.part={paragraph.is_part}>
         match paragraph.content {

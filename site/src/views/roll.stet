@@ -1,11 +1,15 @@
 // Who is present. Names are typed once, and after that they're a tap away.
-import unicode
 import widgets/combobox { MultiSelect, Option }
 import widgets/toasts
-import ../rules/names { is_suffix }
+import ../rules/names { distinct, is_suffix }
 import ../rules/wording { tidy }
 
-pub view Roll(present: List<Text>, regulars: List<Text>, on.change: List<Text>) {
+pub view Roll(
+  present: List<Text>,
+  regulars: List<Text>,
+  id: HtmlName = "present",
+  on.change: List<Text>,
+) {
   live absent = regulars.filter(name => not present.has(name))
   live chosen = present.map(name => option_for(name))
 
@@ -15,9 +19,9 @@ pub view Roll(present: List<Text>, regulars: List<Text>, on.change: List<Text>) 
   }
 
   <div class="roll">
-    <label for="present">"Present"</label>
+    <label for={id}>"Present"</label>
     <MultiSelect
-      id="present"
+      id={id}
       placeholder="Names, with commas"
       allows_custom={true}
       options={[]}
@@ -52,14 +56,4 @@ pub fn admits(entry: Str) -> Bool {
   complaint = "“{entry}” isn’t a name by itself. Type it after the name, with no comma."
   toasts.show(complaint, kind: :error, duration: 10s)
   false
-}
-
-// "Ana" and "ana" are one member, and mustn't count twice toward a quorum.
-fn distinct(names: [Text]) -> List<Text> {
-  var by_key = Map<Text, Text>()
-  for name in names {
-    if not name.is_empty() { _ = by_key.get_or_insert(unicode.name_key(name), name) }
-  }
-
-  by_key.values()
 }
