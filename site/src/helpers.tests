@@ -92,6 +92,7 @@ pub fn copied_minutes(tab: BrowserTab, meeting: Str) -> Text {
 }
 
 pub const march = "Mar 1, 2027, 9:00 AM"
+pub const april = "Apr 5, 2027, 9:00 AM"
 
 // Opens a book with one adjourned meeting, at its minutes.
 pub fn open_march() -> BrowserTab {

@@ -1,7 +1,6 @@
-import test_tabs { BrowserTab, css, open_tab }
+import test_tabs { BrowserTab, css, open_tab, wait }
 import ../helpers {
-  adjourn, copied_minutes, correct, march, meet_in, mended_note, move, objections, open_march,
-  open_practice, pick,
+  april, copied_minutes, correct, march, meet_in, mended_note, move, objections, open_march, pick,
 }
 
 with test_tabs
@@ -163,4 +162,34 @@ test "the roll is corrected, except for someone who left, and the votes stand" {
   expect minutes.contains(
     "seconded by Cy Marsh. As first moved: That we by a red shed.\nCarried with 4 for and 1 against."
   )
+}
+
+fn archive(tab: BrowserTab) -> List<Text> { tab.texts(css("tbody :is(.wording, .brief)")) }
+
+test "Archive, the next roll and the next meeting follow a correction, but not once it has begun" {
+  tab = open_march()
+  correct(tab, "the wording of Motion 1", "That we buy a green shed.")
+  pick(tab, "the spelling of a name")
+  respell(tab, "Ben Okafer", "Ben Okafor")
+  pick(tab, "the roll")
+  tab.type("Present", "Flo Tan,")
+  for label in ["Remove: Cy Marsh", "Save", "Archive"] { tab.click(label) }
+  shed: List<Text> = ["That we buy a green shed.", "Ben Okafor", "Carried"]
+  expect archive(tab)
+    == ["That the plant sale be held on May 8.", "Ben Okafor", "Unfinished"] + shed
+  tab.type(css("input[type=search]"), "buy")
+  wait(1s)
+  expect archive(tab) == shed
+  tab.click("Meeting")
+  expect tab.texts(css(".names button"))
+    == ["+ Ana Ruiz", "+ Ben Okafor", "+ Di Patel", "+ Ed Lowe", "+ Flo Tan", "Add all"]
+  meet_in(tab, 5)
+  in_april = copied_minutes(tab, april)
+  expect tab.is_visible(
+    "Brought forward from the last meeting. Moved by Ben Okafor, seconded by Di Patel."
+  )
+  tab.type("Which meeting", march)
+  correct(tab, "the seconder of Motion 2", "Ana Ruiz")
+  expect tab.is_visible("Moved by Ben Okafor, seconded by Ana Ruiz.")
+  expect copied_minutes(tab, april) == in_april
 }

@@ -26,13 +26,13 @@ pub fn Book.open_meeting(self) -> read Meeting? {
 }
 
 pub fn Book.carried_over(self) -> List<Business> {
-  carried_over((@meetings.last() else return []).floor)
+  carried_over((@meetings.last() else return []).renamed_floor())
 }
 
 // Those who were at any recent meeting, so there's no list of members to keep up.
 pub fn Book.regulars(self) -> List<Text> {
   recent = @meetings[max(0, @meetings.size - meetings_remembered)..]
-  entries = recent.flat_map(meeting => meeting.opening.present + meeting.present)
+  entries = recent.flat_map(meeting => meeting.corrected_roll() + meeting.corrected_present())
   Set.of(entries.filter(entry => not is_suffix(entry))).keys()
 }
 
@@ -42,7 +42,8 @@ pub fn Book.call_to_order(edit self, at: Moment, zone: Str, present: [Text]) {
   claim identical(self, Book { ..old self, meetings: @meetings })
   claim every index, meeting in old @meetings { identical(@meetings[index], meeting) }
 
-  // The new meeting starts with just the business that the last one carried over.
+  // The new meeting starts with just the business that the last one carried over, under the
+  // names that its minutes give now.
   spec held = old @meetings
   claim if held.last() is some(last) and not last.is_adjourned() {
     @meetings.size == held.size
@@ -52,7 +53,7 @@ pub fn Book.call_to_order(edit self, at: Moment, zone: Str, present: [Text]) {
       and opened.phase == :in_session
       and opened.entries.is_empty()
       and if held.last() is some(last) {
-        holds_just(opened.floor, carried_over(last.floor))
+        holds_just(opened.floor, carried_over(last.renamed_floor()))
       } else {
         opened.floor.questions.is_empty()
       }
@@ -138,6 +139,7 @@ spec fn is_taken_back(before: Meeting, after: Meeting, entry: Entry?) -> Bool {
   entry == before.entries.last()
     and after.opening == before.opening
     and after.entries == before.entries[..max(0, before.entries.size - 1)]
+    and not after.has_corrections()
 }
 
 // Takes back the open meeting's last event.
@@ -158,7 +160,7 @@ pub fn Book.undo(edit self) -> Entry? {
   @meetings[@meetings.size - 1].undo()
 }
 
-// Takes back the event that adjourned a meeting, if that meeting is still the latest, and is just
+// Takes back the event that adjourned a meeting, and its corrections, if that meeting is still the latest, and is just
 // as it was when it was asked about.
 pub fn Book.reopen(edit self, position: Int, asked: Meeting) -> Entry? {
   claim never panics

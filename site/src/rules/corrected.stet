@@ -30,6 +30,8 @@ pub fn Meeting.recorded_text(self, spot: Spot) -> Text? {
   }
 }
 
+pub fn Meeting.has_corrections(self) -> Bool { @corrections != Corrections {} }
+
 pub fn Meeting.corrected_text(self, spot: Spot) -> Text? {
   @corrections.text(spot, try @recorded_text(spot))
 }
@@ -45,6 +47,18 @@ pub fn Meeting.corrected_opening(self) -> Opening {
 }
 
 pub fn Meeting.corrected_roll(self) -> List<Text> { @corrections.roll else @opening.present }
+
+// Who was there at the end, or is there now.
+pub fn Meeting.corrected_present(self) -> List<Text> {
+  var present = @corrected_roll()
+  for step in 0..@entries.size {
+    if @corrected_entry(step).event is :attendance(arrived, left) {
+      present = present.filter(name => not left.has(name)) + arrived
+    }
+  }
+
+  present
+}
 
 // Everyone whom the minutes name outside a wording, a note or a point.
 pub fn Meeting.members(self) -> List<Text> {
@@ -102,6 +116,22 @@ pub fn Meeting.corrected_question(self, at: Size) -> Question {
       else => question.status
     },
   }
+}
+
+// The floor with its names corrected, and nothing else.
+pub fn Meeting.renamed_floor(self) -> Floor {
+  claim result.questions.size == @floor.questions.size and every at, was in @floor.questions {
+    named = @corrected_question(at)
+    result.questions[at] == Question { ..was, mover: named.mover, seconder: named.seconder }
+  }
+
+  var floor = @floor
+  for at in 0..@floor.questions.size {
+    named = @corrected_question(at)
+    floor.credit(at, named.mover, named.seconder)
+  }
+
+  floor
 }
 
 pub fn Meeting.corrected_entry(self, step: Size) -> Entry {

@@ -3,8 +3,10 @@ import messages
 import ./book { Book, Club }
 import ./event { Event, Point }
 import ./helpers { march_book, march_first }
+import ./phrases
 import ./question { Proposal }
 import ./report
+import ./wording { Passage }
 
 with Intl = messages.English {}
 
@@ -142,4 +144,22 @@ test "a latecomer's name is taken, and stays off the roll under its new spelling
   expect correct(edit book, :roll([], ["Flo Tan"])) fails Objection.has_changed
   expect new_lines(edit book, :roll(["Gus", "gus", "ED LOWE"], ["Ana Ruiz"]))
     == ["Present (5): Ben Okafer, Cy Marsh, Di Patel, Ed Lowe, Gus."]
+}
+
+test "a latecomer is offered under a new spelling, and an open amendment takes its new names along" {
+  passage = Passage { before: "Ban ", struck: "tea", after: "." }
+  var book = march_book(more: [
+    :attendance(["Gus"], []),
+    :moved(Proposal { kind: :main, words: "Ban tea." }, ""),
+    :seconded("Gus"),
+    :moved(Proposal { kind: :amendment, words: "gin", passage }, "Gus"),
+  ])
+  for (name, typed) in [("Gus", "Guy"), ("Ed Lowe", "Ed Low")] {
+    _ = correct(edit book, :spelling(name, typed))
+  }
+
+  expect book.regulars() == ["Ana Ruiz", "Ben Okafer", "Cy Marsh", "Di Patel", "Ed Low", "Guy"]
+  book.call_to_order(march_first() + 24h, "UTC", [])
+  expect book.meetings[1].floor.questions.map(it => phrases.credit(it))
+    == ["Moved by Ben Okafer, seconded by Di Patel.", "Seconded by Guy.", "Moved by Guy."]
 }

@@ -144,6 +144,12 @@ pub fn Floor.second(edit self, seconder: Str) {
   @questions[top].seconder = seconder
 }
 
+// Changes who is named as a question's mover and seconder.
+pub fn Floor.credit(edit self, at: Size, mover: Str, seconder: Text?) {
+  @questions[at].mover = mover
+  @questions[at].seconder = seconder
+}
+
 pub fn Floor.dismiss(edit self, ending: Ending) {
   claim keeps_wordings(old self, self)
   claim if old @top() is some(top) { @questions[top].status == :dropped(ending) }

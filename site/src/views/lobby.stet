@@ -106,7 +106,8 @@ action reopen(latest: Meeting) {
 
   (position, in_practice) = (desk.book.meetings.size - 1, desk.is_practice)
   title = "Reopen the meeting of {date_of(latest)}?"
-  detail = "{closing_sentence(latest)} Adjourning again records a new time."
+  var detail = "{closing_sentence(latest)} Adjourning again records a new time."
+  if latest.has_corrections() { detail.add(" Its corrections will be dropped.") }
   if await dialog.confirm(title, detail: detail, accept: "Reopen", is_destructive: true)
       and not desk.reopen(position, latest, in_practice) {
     toasts.show("That meeting wasn’t reopened, since its book has changed.", kind: :error)

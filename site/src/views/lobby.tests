@@ -1,5 +1,8 @@
 import test_tabs { BrowserTab, css, open_tab, wait }
-import ../helpers { adjourn, decide, move, open_meeting, open_practice, stack }
+import ../helpers {
+  adjourn, copied_minutes, correct, decide, march, mended_note, move, open_march, open_meeting,
+  open_practice, stack,
+}
 
 with test_tabs
 
@@ -76,6 +79,34 @@ test "last month's meeting is only reopened by a yes, and Redo adjourns it at it
   expect tab.is_visible("The floor is open")
   tab.click("Redo")
   expect how_it_ended(tab) == "The meeting adjourned at 10:00 AM."
+}
+
+const drops_corrections = "Adjourning again records a new time. Its corrections will be dropped."
+
+test "reopening a meeting drops its corrections, and the question says so" {
+  tab = open_march()
+  at_first = copied_minutes(tab, march)
+  correct(tab, "the note", mended_note)
+  ask_to_reopen(tab)
+  expect tab.has_text(css("dialog"), drops_corrections)
+  tab.click("Cancel")
+  expect copied_minutes(tab, march).contains(mended_note)
+  ask_to_reopen(tab)
+  for label in ["Reopen", "Redo"] { tab.click(label) }
+  expect copied_minutes(tab, march) == at_first
+  ask_to_reopen(tab)
+  expect not tab.has_text(css("dialog"), drops_corrections)
+}
+
+test "a yes doesn't drop a correction that another tab made while it was asking" {
+  tab = open_march()
+  ask_to_reopen(tab)
+  other = open_tab("/")
+  other.click("Minutes")
+  correct(other, "the note", mended_note)
+  tab.click("Reopen")
+  expect tab.is_visible("That meeting wasn’t reopened, since its book has changed.")
+  expect copied_minutes(tab, march).contains(mended_note)
 }
 
 test "a yes doesn't touch a meeting that another tab has since called to order" {

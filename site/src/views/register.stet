@@ -62,8 +62,8 @@ fn motion_rows(meetings: [Meeting]) -> List<MotionRow> {
         position,
         date,
         day,
-        wording: question.wording,
-        mover: question.mover,
+        wording: meeting.corrected_text(:wording(position)) else question.wording,
+        mover: meeting.corrected_question(position).mover,
         outcome: outcome(question.status).label,
       })
     }
