@@ -3,18 +3,28 @@ import json { Json }
 import ./business { Business, carried_over, holds_just }
 import ./bylaws { Bylaws }
 import ./corrections { Correction, Objection }
-import ./event { Event }
+import ./event { Approval, Event }
 import ./meeting { Entry, Meeting, Opening, fits, is_recorded }
 import ./names { is_suffix }
 import ./procedure { Refusal, Step, step_for }
 import ./wording { Folding }
+
+part approving
 
 const meetings_remembered = 6
 
 pub data Club { name: Text = "", chair: Text = "", secretary: Text = "" }
 
 // The meetings are in the order that they were held, and only the latest one's record ever changes.
-pub data Book { club: Club = Club {}, bylaws: Bylaws, meetings: List<Meeting> = [] }
+pub data Book {
+  club: Club = Club {},
+  bylaws: Bylaws,
+  meetings: List<Meeting> = [],
+  // The position of the meeting that each correction was made to, in order. This tells which came
+  // after a call to order, whatever the clock said.
+  corrected: List<Size> = [],
+}
+
 Book is Json
 
 pub fn Book.new() -> Book { Book { bylaws: Bylaws.standard() } }
@@ -41,6 +51,7 @@ pub fn Book.call_to_order(edit self, at: Moment, zone: Str, present: [Text]) {
   claim never panics
   claim identical(self, Book { ..old self, meetings: @meetings })
   claim every index, meeting in old @meetings { identical(@meetings[index], meeting) }
+  claim keeps_approved_minutes(old self, self)
 
   // The new meeting starts with just the business that the last one carried over, under the
   // names that its minutes give now.
@@ -68,6 +79,7 @@ pub fn Book.call_to_order(edit self, at: Moment, zone: Str, present: [Text]) {
     secretary: @club.secretary.trim(),
     present,
     brought_forward: @carried_over(),
+    corrections_before: @corrected.size,
   }
 
   @meetings.push(Meeting(opening) catch _ { panic("business that was carried over didn't fit") })
@@ -94,7 +106,8 @@ pub fn Book.record(edit self, at: Moment, event: Event, folding: Folding = :one_
     == (old @refusal(step_for(event)) is none
       and old @meetings.last() is some(latest)
       and latest.can_fold(folding)
-      and fits(latest.floor, event))
+      and fits(latest.floor, event)
+      and not old @is_outdated(event))
   claim if fails {
     identical(self, old self)
   } else {
@@ -104,6 +117,7 @@ pub fn Book.record(edit self, at: Moment, event: Event, folding: Folding = :one_
   }
 
   claim changes_only_the_latest(old self, self)
+  claim keeps_approved_minutes(old self, self)
 
   // Without a quorum, no business is settled, except by the chair's ruling or by withdrawing what
   // nobody has seconded.
@@ -119,6 +133,14 @@ pub fn Book.record(edit self, at: Moment, event: Event, folding: Folding = :one_
     }
   }
 
+  // Minutes are approved once, by a later meeting, and under that meeting's date.
+  claim if succeeds and event is :approved(approval) {
+    opening = @meetings[@meetings.size - 1].opening
+    old @approval_of(approval.position) is none
+      and @approval_of(approval.position)
+        == Approved { at: opening.at, zone: opening.zone, is_corrected: approval.is_corrected }
+  }
+
   // It's the club's own rules that are asked, and about this very event.
   claim if event is :moved(proposal, _) and not @bylaws.rule(proposal.kind).is_allowed { fails }
   claim if old @meetings.last() is some(latest) and latest.can_fold(folding) {
@@ -130,6 +152,7 @@ pub fn Book.record(edit self, at: Moment, event: Event, folding: Folding = :one_
   }
 
   if @refusal(step_for(event)) is some(refusal) { fail refusal }
+  if @is_outdated(event) { fail Refusal.not_awaiting }
   @meetings[@meetings.size - 1].record(at, event, folding: folding) catch _ {
     fail Refusal.does_not_fit
   }
@@ -146,6 +169,7 @@ spec fn is_taken_back(before: Meeting, after: Meeting, entry: Entry?) -> Bool {
 pub fn Book.undo(edit self) -> Entry? {
   claim never panics
   claim changes_only_the_latest(old self, self)
+  claim keeps_approved_minutes(old self, self)
 
   // Undo never reopens a meeting.
   claim if old @meetings.last() is some(latest) and latest.is_adjourned() {
@@ -160,11 +184,12 @@ pub fn Book.undo(edit self) -> Entry? {
   @meetings[@meetings.size - 1].undo()
 }
 
-// Takes back the event that adjourned a meeting, and its corrections, if that meeting is still the latest, and is just
-// as it was when it was asked about.
+// Takes back the event that adjourned a meeting, and its corrections, if that meeting is still the
+// latest, and is just as it was when it was asked about.
 pub fn Book.reopen(edit self, position: Int, asked: Meeting) -> Entry? {
   claim never panics
   claim changes_only_the_latest(old self, self)
+  claim keeps_approved_minutes(old self, self)
   claim if asked.is_adjourned()
       and old @meetings.get(position) == asked
       and old @meetings.get(position + 1) is none {
@@ -185,9 +210,11 @@ pub fn Book.reopen(edit self, position: Int, asked: Meeting) -> Entry? {
 // Returns false if they already read that way.
 pub fn Book.correct(edit self, position: Size, seen: Meeting, correction: Correction) -> Bool {
   claim if fails or not result { identical(self, old self) }
+  claim if old @approval_of(position) is not none { fails }
+  claim keeps_approved_minutes(old self, self)
 
   // No meeting's record changes, and no other meeting's minutes do.
-  claim identical(self, Book { ..old self, meetings: @meetings })
+  claim identical(self, Book { ..old self, meetings: @meetings, corrected: @corrected })
   claim @meetings.size == old @meetings.size and every at, was in old @meetings {
     now = @meetings[at]
     if at == position {
@@ -201,5 +228,8 @@ pub fn Book.correct(edit self, position: Size, seen: Meeting, correction: Correc
     fail Objection.has_changed
   }
 
-  @meetings[position].correct(correction)
+  if @approval_of(position) is not none { fail Objection.approved }
+  if not @meetings[position].correct(correction) { return false }
+  @corrected.push(position)
+  true
 }

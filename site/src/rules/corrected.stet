@@ -89,10 +89,12 @@ pub fn Meeting.corrected_count(self, at: Size) -> Tally? {
 // This keeps the wording that the meeting itself gave the question.
 pub fn Meeting.corrected_question(self, at: Size) -> Question {
   spec recorded = @floor.questions[at]
-  claim identical(
-    result,
-    Question { ..recorded, mover: result.mover, seconder: result.seconder, status: result.status },
-  )
+  claim identical(result, Question {
+    ..recorded,
+    mover: result.mover,
+    seconder: result.seconder,
+    status: result.status,
+  })
 
   // Only a count's figures can differ, and they give the same result.
   claim if recorded.status is :voted(:counted(was, threshold)) {

@@ -49,7 +49,12 @@ fn Meeting.with_count(self, at: Size, tally: Tally) -> Corrections {
   :voted(:counted(recorded, _)) = question.status else fail Objection.not_correctable
   if not keeps_result(@floor, at, tally) { fail Objection.changes_result }
   var corrections = @corrections
-  if tally == recorded { _ = corrections.counts.swap_remove(at) } else { corrections.counts[at] = tally }
+  if tally == recorded {
+    _ = corrections.counts.swap_remove(at)
+  } else {
+    corrections.counts[at] = tally
+  }
+
   corrections
 }
 

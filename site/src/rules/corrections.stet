@@ -42,6 +42,7 @@ pub type Correction =
   | roll(added: List<Text>, removed: List<Text>)
 
 pub table Objection | reason: Str {
+  approved          | "These minutes have been approved, so they can’t be corrected."
   has_changed       | "These minutes have changed in another tab. Close this, and look at them again."
   not_correctable   | "That can’t be corrected."
   blank             | "That can’t be left blank."

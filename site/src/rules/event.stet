@@ -8,6 +8,10 @@ pub data Point { raised_by: Text, words: Text }
 // The chair's answer to a point of order. `out_of_order` also ends the question on the floor.
 pub type Ruling = well_taken | not_well_taken | out_of_order
 
+// The minutes are known by their meeting's position in the book. Its date is kept too, so that
+// the approving meeting's own minutes need nothing from outside it.
+pub data Approval { position: Size, held_at: Moment, zone: Text, is_corrected: Bool }
+
 // A name is empty if the secretary didn't take it down.
 pub type Event =
   | moved(proposal: Proposal, mover: Text)
@@ -22,5 +26,6 @@ pub type Event =
   | noted(words: Text)
   | attendance(arrived: List<Text>, left: List<Text>)
   | adjourned
+  | approved(Approval)
 
 Event is Json

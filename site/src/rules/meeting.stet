@@ -4,7 +4,7 @@
 import json { Json }
 import ./business { Business, bring_forward }
 import ./corrections { Correction, Corrections, Objection, Spot }
-import ./event { Event, Point }
+import ./event { Approval, Event, Point }
 import ./floor { Floor, OutOfOrder, has_decided }
 import ./names { distinct, is_suffix, member_key }
 import ./question { Question, Status }
@@ -25,6 +25,8 @@ pub data Opening {
   secretary: Text = "",
   present: List<Text> = [],
   brought_forward: List<Business> = [],
+  // How many corrections the book had had by then.
+  corrections_before: Size = 0,
 }
 
 Opening is Json
@@ -92,6 +94,15 @@ pub fn Meeting.has_reached(self, root: Size) -> Bool {
   }
 
   @entries.any(entry => entry.brings_up(root))
+}
+
+// The approvals that this meeting has given to earlier minutes.
+pub fn Meeting.approvals(self) -> List<Approval> {
+  @entries.filter_map(entry => if entry.event is :approved(approval) {
+    some(approval)
+  } else {
+    none
+  })
 }
 
 // The position of the question that the latest event settled, if it settled one.
@@ -213,7 +224,7 @@ fn apply(
     }
     :recessed => phase = :in_recess
     :resumed => phase = :in_session
-    :noted(_) => {}
+    :noted(_) | :approved(_) => {}
     :attendance(arrived, left) => present = present.filter(name => not left.has(name)) + arrived
     :adjourned => phase = :adjourned
   }

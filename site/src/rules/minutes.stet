@@ -1,4 +1,5 @@
 // What a meeting's minutes hold, and in what order.
+import locale
 import ./event { Ruling }
 import ./meeting { Entry, Meeting }
 import ./phrases { sentence }
@@ -123,6 +124,10 @@ pub fn remark_for(meeting: Meeting, entry: Entry) -> Text? {
     :noted(words) => words
     :attendance(arrived, left) => {
       (arrived.map(name => "{name} arrived.") + left.map(name => "{name} left.")).join(" ")
+    }
+    :approved(approval) => {
+      date = locale.moment_date(approval.held_at, :long, approval.zone)
+      "The minutes of {date} were approved {phrases.approval_text(approval.is_corrected)}."
     }
     :moved(_, _) | :seconded(_) | :voted(_) | :dropped(_) | :adjourned => none
   }

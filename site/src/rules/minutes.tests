@@ -1,7 +1,10 @@
+import messages
 import ./business { carried_over }
 import ./event { Event }
 import ./meeting { Opening }
 import ./question { Kind, Proposal }
+
+with Intl = messages.English {}
 
 const now = Moment.epoch()
 const carried = Event.voted(:consent)

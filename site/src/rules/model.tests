@@ -26,7 +26,7 @@ const precedence: List<Kind> = [
 
 const other_steps: List<Step> = [
   :second, :vote, :withdraw, :lapse, :take_up, :raise_point, :give_ruling, :declare_recess, :resume,
-  :note, :take_attendance, :declare_adjourned,
+  :note, :take_attendance, :declare_adjourned, :approve,
 ]
 
 // An amendment's words take the place of `first..=last` in the card beneath it. No two cards have
@@ -53,6 +53,8 @@ data Model {
   shelf: List<Pile> = [],
   // The mover and the result of each question that this meeting has settled.
   results: List<(Text, Text)> = [],
+  // Whether each earlier meeting's minutes are approved.
+  approved: List<Bool> = [],
 }
 
 fn Model.rule(self, kind: Kind) -> MotionRule {
@@ -82,6 +84,7 @@ fn Model.allows_while_sitting(self, step: Step) -> Bool {
     :withdraw => @stack.last() is some(card)
       and (not card.is_seconded or (may_act and @rules.may_withdraw_after_second))
     :take_up => may_act and @stack.is_empty() and not @shelf.is_empty()
+    :approve => may_act and @stack.is_empty()
     :give_ruling | :resume => false
     :raise_point | :declare_recess | :note | :take_attendance | :declare_adjourned => true
   }
@@ -131,7 +134,7 @@ fn Model.shelve(edit self, decision: Text?) {
 }
 
 fn Model.bring_forward(edit self) {
-  self = Model { rules: @rules, shelf: @shelf }
+  self = Model { rules: @rules, shelf: @shelf, approved: @approved + [false] }
   for edit pile in @shelf {
     pile.is_old = true
     if pile.cards.find_where(card => card.kind is not :main | :amendment) is some(end) {
@@ -226,6 +229,15 @@ fn try_taking_up(edit book: Book, edit model: Model) {
   }
 }
 
+fn try_approving(edit book: Book, edit model: Model) {
+  if model.approved.is_empty() { return }
+  position = Sim.below(model.approved.size)
+  expect (book.approval_for(position) is none) == model.approved[position]
+  if accepts(edit book, model, :approve, :approved(book.approval_for(position) else return)) {
+    model.approved[position] = true
+  }
+}
+
 fn try_interrupting(edit book: Book, edit model: Model) {
   point = Point { raised_by: "Cy", words: "No notice." }
   match Sim.below(6) {
@@ -287,7 +299,7 @@ fn try_a_step(edit book: Book, edit model: Model, turn: Int) {
     return
   }
 
-  match Sim.below(20) {
+  match Sim.below(21) {
     0..=1 => try_moving(edit book, edit model, :main, turn)
     2..=5 => try_moving(edit book, edit model, :amendment, turn)
     6..=9 => try_moving(edit book, edit model, sim.one_of(Kind.all), turn)
@@ -299,6 +311,7 @@ fn try_a_step(edit book: Book, edit model: Model, turn: Int) {
     15..=16 => try_taking_up(edit book, edit model)
     17 => try_interrupting(edit book, edit model)
     18 => try_a_roll_call(edit book, edit model)
+    19 => try_approving(edit book, edit model)
     else => change_the_rules(edit book, edit model)
   }
 }
@@ -347,6 +360,8 @@ fn expect_the_same_floor(book: Book, model: Model) {
   steps = Kind.all.map(kind => Step.propose(kind)) + other_steps
   expect steps.filter(step => book.refusal(step) is none)
     == steps.filter(step => model.allows(step))
+  approved = book.approved()
+  expect List.filled_by(book.meetings.size, at => approved.has(at)) == model.approved + [false]
 }
 
 // Each motion is found in the text by its mover, and its result is on the next line.

@@ -110,6 +110,11 @@ pub fn delay_text(delay: Delay) -> Text {
   }
 }
 
+// What follows "approved".
+pub fn approval_text(is_corrected: Bool) -> Str {
+  if is_corrected { "as corrected" } else { "as read" }
+}
+
 pub fn open_amendments(business: Business) -> List<Text> {
   List.filled_by(business.amendments.size, depth => {
     title = if depth == 0 { "With an amendment pending" } else { "And an amendment to that" }

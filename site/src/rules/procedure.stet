@@ -12,6 +12,7 @@ pub type Step =
   | withdraw
   | lapse
   | take_up
+  | approve
   | raise_point
   | give_ruling
   | declare_recess
@@ -29,6 +30,7 @@ pub fn step_for(event: Event) -> Step {
     :dropped(:unseconded) => :lapse
     :dropped(:ruled_out) | :ruled(_) => :give_ruling
     :taken_up(_) => :take_up
+    :approved(_) => :approve
     :point_raised(_) => :raise_point
     :recessed => :declare_recess
     :resumed => :resume
@@ -58,6 +60,7 @@ pub table Refusal  | reason: Str {
   debate_closed    | "Debate on this question is closed."
   outranked        | "A pending motion takes precedence."
   nothing_waiting  | "No business is waiting."
+  not_awaiting     | "Those minutes have been approved or changed in another tab."
   does_not_fit     | "That doesn’t fit the question on the floor."
 }
 
@@ -88,6 +91,13 @@ pub fn refusal(bylaws: Bylaws, meeting: Meeting, step: Step) -> Refusal? {
     } else {
       (result is none) == (not is_seconded or bylaws.may_withdraw_after_second)
     }
+  }
+
+  claim if step == :approve {
+    (result is none)
+      == (meeting.phase == :in_session
+        and meeting.floor.top() is none
+        and meeting.present.size >= bylaws.quorum)
   }
 
   claim if step is :propose(kind) and not bylaws.rule(kind).is_allowed { result is not none }
@@ -124,7 +134,7 @@ pub fn awaits_second(bylaws: Bylaws, question: Question) -> Bool {
 fn needs_quorum(floor: Floor, step: Step) -> Bool {
   match step {
     :propose(:recess | :adjourn) => false
-    :propose(:main) | :take_up => true
+    :propose(:main) | :take_up | :approve => true
     :withdraw if floor.current() is some(question) and question.seconder is none => false
     :propose(_) | :second | :lapse | :vote | :withdraw => {
       floor.current() is some(question) and floor.questions[question.root].kind() == :main
@@ -141,11 +151,11 @@ fn refusal_in_session(bylaws: Bylaws, floor: Floor, step: Step) -> Refusal? {
     }
     :take_up if not floor.questions.any(question => question.status is :waiting(_)) =>
       :nothing_waiting
-    :take_up if floor.top() is not none => :floor_is_taken
+    :take_up | :approve if floor.top() is not none => :floor_is_taken
     :give_ruling => :no_point
     :resume => :not_in_recess
-    :take_up | :raise_point | :declare_recess | :note | :take_attendance | :declare_adjourned =>
-      none
+    :take_up | :approve | :raise_point | :declare_recess | :note | :take_attendance
+      | :declare_adjourned => none
   }
 }
 

@@ -1,5 +1,6 @@
 // The minutes in words. The page and the plain text are both made from one Report.
 import locale
+import ./book { Approved }
 import ./business { Business, business_for, carried_over, is_carried_over }
 import ./floor { has_decided }
 import ./meeting { Meeting, Opening }
@@ -14,6 +15,7 @@ pub data Report {
   paragraphs: List<Paragraph>,
   closing: Text,
   carried_over: List<Leftover>,
+  approval: Text?,
   signature: Text?,
 }
 
@@ -34,7 +36,7 @@ pub data Account {
 // Business that's carried over, and why.
 pub data Leftover { business: Business, reason: Text }
 
-pub fn write(meeting: Meeting) -> Report {
+pub fn write(meeting: Meeting, approved: Approved? = none) -> Report {
   // Every motion has one paragraph, which gives its wording and its result, and none is made up.
   claim every at in 0..meeting.floor.questions.size {
     result.paragraphs.count(it => tells_of(it, at)) == 1
@@ -63,6 +65,7 @@ pub fn write(meeting: Meeting) -> Report {
     paragraphs,
     closing: closing_sentence(meeting),
     carried_over: leftovers(meeting),
+    approval: approved.map(approval_sentence),
     signature: if opening.secretary.is_empty() { none } else { "{opening.secretary}, Secretary" },
   }
 }
@@ -135,6 +138,11 @@ pub fn closing_sentence(meeting: Meeting) -> Text {
   }
 
   "The meeting has not yet adjourned."
+}
+
+fn approval_sentence(approved: Approved) -> Text {
+  date = locale.moment_date(approved.at, :long, approved.zone)
+  "Approved {phrases.approval_text(approved.is_corrected)} on {date}."
 }
 
 fn paragraph(meeting: Meeting, item: minutes.Item) -> Paragraph {
@@ -247,6 +255,7 @@ pub fn Report.plain_text(self) -> Text {
     if @carried_over.is_empty() { "Business carried over: none." } else { "Business carried over:" }
   )
   blocks.extend(@carried_over.map(business_text))
+  if @approval is some(approval) { blocks.push(approval) }
   if @signature is some(signature) { blocks.push(signature) }
   spec closing_at = 1 + @opening.size + @paragraphs.size
   prove blocks[..closing_at] == blocks[..1] + @opening + @paragraphs.map(paragraph_text)

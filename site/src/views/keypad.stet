@@ -61,7 +61,7 @@ view FormFor(pressed: PadKey, meeting: Meeting) {
     :note => <NoteForm/>
     :take_attendance => <AttendanceForm meeting={meeting}/>
     :declare_adjourned => <AdjournForm meeting={meeting}/>
-    :lapse | :resume | :take_up => {}
+    :lapse | :resume | :take_up | :approve => {}
   }
 }
 

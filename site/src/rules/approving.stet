@@ -1,0 +1,61 @@
+// Which minutes are approved. An approval is an event of the meeting that gave it, and is kept
+// nowhere else, so it goes when that event is undone or that meeting is discarded.
+part of book
+
+// When the approving meeting was called to order, and what it approved.
+pub data Approved { at: Moment, zone: Text, is_corrected: Bool }
+
+pub fn Book.approval_of(self, position: Size) -> Approved? {
+  for later in position + 1..@meetings.size {
+    if given_by(@meetings[later], position) is some(approved) { return approved }
+  }
+
+  none
+}
+
+fn given_by(meeting: Meeting, position: Size) -> Approved? {
+  approval = try meeting.approvals().first_where(it => it.position == position)
+  Approved {
+    at: meeting.opening.at,
+    zone: meeting.opening.zone,
+    is_corrected: approval.is_corrected,
+  }
+}
+
+// The positions of all the approved minutes, found in one pass.
+pub fn Book.approved(self) -> Set<Size> {
+  claim every position: Size { result.has(position) == (@approval_of(position) is not none) }
+
+  var found = Set<Size>()
+  for later, meeting in @meetings {
+    for approval in meeting.approvals() {
+      if approval.position < later { found.add(approval.position) }
+    }
+  }
+
+  found
+}
+
+// What the latest meeting would record by approving these minutes, if they await approval.
+pub fn Book.approval_for(self, position: Size) -> Approval? {
+  if position >= @meetings.size - 1 or @approval_of(position) is not none { return none }
+  opening = @meetings[position].opening
+  is_corrected = @corrected.find_last_where(it => it == position) is some(latest)
+    and latest >= @meetings[@meetings.size - 1].opening.corrections_before
+  Approval { position, held_at: opening.at, zone: opening.zone, is_corrected }
+}
+
+// An approval that Redo or another tab has been holding may no longer be the one to give.
+fn Book.is_outdated(self, event: Event) -> Bool {
+  event is :approved(approval) and @approval_for(approval.position) != approval
+}
+
+// Approved minutes stay the same for as long as their approval stands. They're written from just
+// their meeting and that approval.
+spec fn keeps_approved_minutes(before: Book, after: Book) -> Bool {
+  every position, meeting in before.meetings {
+    if before.approval_of(position) is some(was) and after.approval_of(position) is some(now) {
+      now == was and identical(after.meetings[position], meeting)
+    }
+  }
+}
