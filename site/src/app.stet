@@ -75,7 +75,7 @@ view CurrentScreen() {
   </div>
   match screens.current {
     :meeting => {}
-    :minutes => <MinutesScreen meetings={desk.book.meetings}/>
+    :minutes => <MinutesScreen book={desk.book}/>
     :archive => <div class="stack">
       <Register meetings={desk.book.meetings}/>
       if not desk.is_practice { <Safekeeping key={desk.is_unreadable} book={desk.book}/> }

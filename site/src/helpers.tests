@@ -125,3 +125,16 @@ pub fn correct(tab: BrowserTab, target: Str, typed: Str) {
 pub fn objections(tab: BrowserTab) -> List<Text> { tab.texts(css("dialog [role=alert]")) }
 
 pub const mended_note = "Ben Okafer reported a balance of $1,240."
+
+pub const approved_march = "Mar 1, 2027, 9:00 AM · Approved"
+
+pub fn approve(tab: BrowserTab, day: Str) {
+  tab.click("Meeting")
+  tab.click("Approve the minutes of {day}, 2027")
+}
+
+// The minutes that are shown as awaiting approval.
+pub fn awaiting(tab: BrowserTab) -> List<Text> {
+  tab.click("Meeting")
+  tab.texts(css(".unapproved .link"))
+}

@@ -40,10 +40,16 @@ pub fn record(event: Event) {
   if desk.book.open_meeting() is none { screens.show(:minutes) }
 }
 
-// This doesn't come from a form, so one that's open keeps its words.
+// These don't come from a form, so one that's open keeps its words.
 pub fn take_up(root: Size) {
   @open_form = none
   record(:taken_up(root))
+}
+
+pub fn approve(position: Size) {
+  approval = desk.book.approval_for(position) else return
+  @open_form = none
+  record(:approved(approval))
 }
 
 pub fn redo() {

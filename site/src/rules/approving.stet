@@ -36,6 +36,19 @@ pub fn Book.approved(self) -> Set<Size> {
   found
 }
 
+// The positions of the earlier minutes that aren't approved, newest first.
+pub fn Book.awaiting_approval(self) -> List<Size> {
+  claim every position: Size { result.has(position) == (@approval_for(position) is not none) }
+
+  approved = @approved()
+  var awaiting = List<Size>()
+  for position in reverse 0..@meetings.size - 1 {
+    if not approved.has(position) { awaiting.push(position) }
+  }
+
+  awaiting
+}
+
 // What the latest meeting would record by approving these minutes, if they await approval.
 pub fn Book.approval_for(self, position: Size) -> Approval? {
   if position >= @meetings.size - 1 or @approval_of(position) is not none { return none }

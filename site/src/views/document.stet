@@ -6,12 +6,13 @@ import widgets/toasts
 import ../desk
 import ../forms/correcting { Picks }
 import ../pencil { Target }
+import ../rules/book { Book }
 import ../rules/meeting { Meeting }
 import ../rules/report { Account, Content, Report, write }
 import ../screens
 import ./shelf { BusinessSummary }
 
-pub view MinutesScreen(meetings: [Meeting]) {
+pub view MinutesScreen(book: Book) {
   // The position of the meeting whose minutes have buttons to correct them.
   var correcting: Int? = none
 
@@ -21,6 +22,7 @@ pub view MinutesScreen(meetings: [Meeting]) {
     screens.show_minutes(position)
   }
 
+  meetings = book.meetings
   if meetings.is_empty() {
     <p class="empty">
       "There are no minutes yet. Call a meeting to order, and they’ll be written as you go."
@@ -29,22 +31,19 @@ pub view MinutesScreen(meetings: [Meeting]) {
   }
 
   shown = min(screens.chosen_meeting else meetings.size, meetings.size - 1)
-  report = if desk.is_practice {
-    write(meetings[shown]).as_practice()
-  } else {
-    write(meetings[shown])
-  }
-
-  can_correct = meetings[shown].is_adjourned()
+  written = write(meetings[shown], approved: book.approval_of(shown))
+  report = if desk.is_practice { written.as_practice() } else { written }
+  approved = book.approved()
+  can_correct = meetings[shown].is_adjourned() and not approved.has(shown)
   is_correcting = can_correct and @correcting == shown
 
   <div class="minutes">
     <div class="row tools">
       <select aria-label="Which meeting" value={shown} on.change={screens.show_minutes(value)}>
         for index, meeting in reverse meetings key index {
-          <option value={index}>
-            {locale.date_time(meeting.opening.at, zone: meeting.opening.zone)}
-          </option>
+          date = locale.date_time(meeting.opening.at, zone: meeting.opening.zone)
+          mark = if approved.has(index) { " · Approved" } else { "" }
+          <option value={index}>"{date}{mark}"</option>
         }
       </select>
       if can_correct {
@@ -120,6 +119,7 @@ view Document(report: Report, picks: view(List<Target>)) {
         <BusinessSummary business={leftover.business} caption={leftover.reason}/>
       }
     </section>
+    if report.approval is some(approval) { <p>{approval}</p> }
     if report.signature is some(signature) { <footer>{signature}</footer> }
   </article>
 }

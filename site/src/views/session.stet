@@ -6,11 +6,13 @@ import ./journal { Journal }
 import ./keypad { Keypad }
 import ./shelf { Shelf }
 import ./stack { Stack }
+import ./unapproved { Unapproved }
 
 pub view Session(meeting: Meeting) {
   <div class="session">
     <div class="floor">
       <Stack meeting={meeting} bylaws={desk.book.bylaws}/>
+      <Unapproved/>
       <Shelf meeting={meeting}/>
       <p class="wide-only muted">
         <Icon name={icons.projector}/>" "
