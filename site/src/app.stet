@@ -18,7 +18,7 @@ import ./views/safekeeping { Safekeeping }
 import ./views/session { Session }
 
 // A meeting is only discarded, or the book replaced by a backup, after a yes.
-claim before desk.discard(_) { dialog.confirm returned true }
+claim before desk.discard(_, _) { dialog.confirm returned true }
 claim before desk.restore(_) { dialog.confirm returned true }
 
 // Whatever asks for it, an adjournment is only taken back after a yes.

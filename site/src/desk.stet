@@ -5,7 +5,7 @@ import storage
 import ./rules/book { Book, Club }
 import ./rules/bylaws { Bylaws, MotionRule }
 import ./rules/corrections { Correction }
-import ./rules/event { Event }
+import ./rules/event { Approval, Event }
 import ./rules/meeting { Entry, Meeting, Opening }
 import ./rules/question { Kind }
 import ./rules/sample { practice_book }
@@ -102,12 +102,11 @@ pub fn restore(backup: Book) {
 }
 
 // The meeting is named, since another tab may have opened a newer one while this one was asking.
-pub fn discard(opening: Opening) {
-  @store.change(saved => {
-    if saved.own.meetings.last()?.opening == opening { saved.own.meetings.pop() }
-  })
-
+// Returns whether it was discarded.
+pub fn discard(opening: Opening, approvals: [Approval]) -> Bool {
+  is_discarded = @store.change(saved => saved.own.discard(opening, approvals))
   @undone.clear()
+  is_discarded
 }
 
 pub fn start_practice() {

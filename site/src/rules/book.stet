@@ -206,6 +206,23 @@ pub fn Book.reopen(edit self, position: Int, asked: Meeting) -> Entry? {
   @meetings[position].undo()
 }
 
+// Drops the latest meeting, if it's the one that was asked about and has given just the approvals
+// that were mentioned. Returns whether it did.
+pub fn Book.discard(edit self, opening: Opening, approvals: [Approval]) -> Bool {
+  claim keeps_approved_minutes(old self, self)
+  claim result
+    == (old @meetings.last() is some(latest)
+      and latest.opening == opening
+      and latest.approvals() == approvals)
+  claim identical(self, Book { ..old self, meetings: @meetings })
+  claim @meetings == (old @meetings)[..old @meetings.size - (if result { 1 } else { 0 })]
+
+  latest = @meetings.last() else return false
+  if latest.opening != opening or latest.approvals() != approvals { return false }
+  @meetings.pop()
+  true
+}
+
 // Corrects a meeting's minutes, if it still has the record that it had when they were looked at.
 // Returns false if they already read that way.
 pub fn Book.correct(edit self, position: Size, seen: Meeting, correction: Correction) -> Bool {

@@ -7,7 +7,7 @@ import widgets/dialog
 import widgets/toasts
 import ../desk
 import ../rules/book { Book }
-import ../rules/meeting { Opening }
+import ../rules/meeting { Meeting }
 
 pub view Safekeeping(book: Book) {
   var unreadable = desk.unreadable_text()
@@ -29,7 +29,7 @@ pub view Safekeeping(book: Book) {
         "Restore a backup"
       </uploads.FileButton>
       if book.meetings.last() is some(latest) {
-        <button class="end" on.click={discard(latest.opening)}>"Discard the latest meeting"</button>
+        <button class="end" on.click={discard(latest)}>"Discard the latest meeting"</button>
       }
     </div>
     if @unreadable is some(text) {
@@ -65,12 +65,19 @@ action restore(file: File) {
   }
 }
 
-action discard(opening: Opening) {
+action discard(latest: Meeting) {
   skip if running
 
+  (opening, approvals) = (latest.opening, latest.approvals())
   title = "Discard the meeting of {locale.date_time(opening.at, zone: opening.zone)}?"
-  detail = "Its motions and minutes will be gone for good. Business that was brought forward to it will wait for the next."
-  if await dialog.confirm(title, detail: detail, accept: "Discard", is_destructive: true) {
-    desk.discard(opening)
+  var detail = "Its motions and minutes will be gone for good. Business that was brought forward to it will wait for the next."
+  if not approvals.is_empty() {
+    dates = approvals.map(it => locale.moment_date(it.held_at, :long, it.zone)).join(" and ")
+    detail.add(" Its approval of the minutes of {dates} will be taken back.")
+  }
+
+  if await dialog.confirm(title, detail: detail, accept: "Discard", is_destructive: true)
+      and not desk.discard(opening, approvals) {
+    toasts.show("That meeting wasn’t discarded, since its book has changed.", kind: :error)
   }
 }

@@ -1,6 +1,7 @@
 import test_tabs { BrowserTab, css, open_tab }
 import ../helpers {
-  adjourn, amend, copied_minutes, decide, false_quorums, five_meetings, move, open_meeting,
+  adjourn, amend, approve, approved_march, april, awaiting, correct, march, meet_in, mended_note,
+  open_march, copied_minutes, decide, false_quorums, five_meetings, move, open_meeting,
   open_practice, open_saved, second, stack,
 }
 
@@ -52,6 +53,45 @@ test "discarding a meeting keeps the business that was brought forward to it" {
   tab.click("Discard")
   tab.click("Meeting")
   expect tab.texts(css(".business p")) == ["Buy a kettle."]
+}
+
+const takes_back_march = "Its approval of the minutes of March 1, 2027 will be taken back."
+
+test "corrections and approvals are backed up, and discarding a meeting takes back its approval" {
+  tab = open_march()
+  meet_in(tab, 5)
+  tab.click("Minutes of March 1, 2027")
+  correct(tab, "the note", mended_note)
+  unapproved = copied_minutes(tab, march)
+  approve(tab, "March 1")
+  for label in ["Archive", "Save a backup"] { tab.click(label) }
+  phone = open_tab("/", browser: "phone")
+  choose_backup(phone, tab.downloads()[0].body)
+  phone.click("Restore")
+  for meeting in [approved_march, april] {
+    expect copied_minutes(phone, meeting) == copied_minutes(tab, meeting)
+  }
+
+  for label in ["Archive", "Discard the latest meeting"] { tab.click(label) }
+  expect tab.has_text(css("dialog"), takes_back_march)
+  tab.click("Discard")
+  meet_in(tab, 4)
+  expect awaiting(tab) == ["Minutes of March 1, 2027"]
+  expect copied_minutes(tab, march) == unapproved and unapproved.contains("$1,240")
+  expect tab.is_visible("Correct")
+  approve(tab, "March 1")
+  expect copied_minutes(tab, approved_march).contains("Approved as read on May 3, 2027.")
+}
+
+test "a yes doesn't take back an approval that its question didn't mention" {
+  tab = open_march()
+  meet_in(tab, 5)
+  for label in ["Archive", "Discard the latest meeting"] { tab.click(label) }
+  expect not tab.has_text(css("dialog"), "approval")
+  approve(open_tab("/"), "March 1")
+  tab.click("Discard")
+  expect tab.is_visible("That meeting wasn’t discarded, since its book has changed.")
+  expect copied_minutes(tab, approved_march).contains("Approved as read on April 5, 2027.")
 }
 
 test "a saved book that can't be read is reported" {
