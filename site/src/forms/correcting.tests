@@ -193,3 +193,21 @@ test "Archive, the next roll and the next meeting follow a correction, but not o
   expect tab.is_visible("Moved by Ben Okafor, seconded by Ana Ruiz.")
   expect copied_minutes(tab, april) == in_april
 }
+
+test "on a phone, each form fits, and saving leaves the minutes where they were being read" {
+  set_time_limit(120s)
+  tab = open_march()
+  tab.resize(360, 740)
+  for target in ["the spelling of a name", "the count of Motion 1", "the note", "the roll"] {
+    pick(tab, target)
+    expect not tab.overflows_horizontally(css("html"))
+    expect not tab.overflows_horizontally(css("dialog"))
+    if target == "the roll" { tab.type("Present", "Florence Tan-Montgomery") }
+    tab.click("Save")
+  }
+
+  expect tab.has_text(css("article"), "Ed Lowe, Florence Tan-Montgomery.")
+  correct(tab, "the mover of Motion 2.1", "Ana Ruiz")
+  wait(1s)
+  expect tab.bounding_box(css(".masthead")).y < -200.0
+}

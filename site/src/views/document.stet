@@ -23,6 +23,7 @@ pub view MinutesScreen(book: Book) {
   }
 
   meetings = book.meetings
+
   if meetings.is_empty() {
     <p class="empty">
       "There are no minutes yet. Call a meeting to order, and they’ll be written as you go."

@@ -1,5 +1,8 @@
 import test_tabs { BrowserTab, css, open_blank_tab, open_tab, wait }
-import ../helpers { adjourn, amend, decide, move, open_meeting, open_practice, postpone, second }
+import ../helpers {
+  adjourn, amend, approve, approved_march, copied_minutes, decide, meet_in, open_march, move,
+  open_meeting, open_practice, postpone, second,
+}
 
 with test_tabs
 
@@ -219,6 +222,26 @@ test "a printout has all of the chosen minutes, and nothing else" {
   signature = tab.bounding_box(css("article footer"))
   boxes = tab.bounding_boxes(css("article, .page, .page :has(article)"))
   expect boxes.all(box => box.y + box.height > signature.y)
+}
+
+test "a printout has the approval, and none of the buttons for correcting" {
+  set_time_limit(120s)
+  tab = open_march()
+  tab.click("Correct")
+  tab.set_printing(true)
+  [_, unapproved] = tab.screen().lines() else panic("more than the minutes would be printed")
+  tab.set_printing(false)
+  meet_in(tab, 5)
+  approve(tab, "March 1")
+  _ = copied_minutes(tab, approved_march)
+  tab.set_printing(true)
+  expect tab.screen().lines() == [
+    "at /",
+    unapproved.replace(
+      "Di Patel, Secretary",
+      "Approved as read on April 5, 2027. Di Patel, Secretary",
+    ),
+  ]
 }
 
 const practice_notice = "This is practice, and not the record of a real meeting."

@@ -43,11 +43,10 @@ view Row(position: Size, at: Moment, zone: Str, is_dark: Bool) {
 
   <li class="paper">
     <button class="link" on.click={screens.show_minutes(position)}>"Minutes of {date}"</button>
-    // The second click of a double click would land on the row that moves up.
     <button
       aria-label="Approve the minutes of {date}"
       disabled={is_dark}
-      on.click={if event.click_count <= 1 { pad.approve(position) }}
+      on.click={pad.approve(position)}
     >
       "Approve"
     </button>

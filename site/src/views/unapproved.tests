@@ -159,3 +159,14 @@ test "practice minutes are corrected and approved, and the club's own aren't" {
   tab.click("Leave practice")
   expect copied_minutes(tab, march) == own
 }
+
+test "on a phone, a double click approves one set of minutes, and not the next as well" {
+  set_time_limit(120s)
+  tab = open_saved(five_meetings)
+  tab.resize(360, 740)
+  meet_in(tab, 5)
+  wait(1s)
+  expect not tab.overflows_horizontally(css("html"))
+  tab.double_click("Approve the minutes of March 5, 2027")
+  expect awaiting(tab) == in_march([4, 3, 2])
+}
