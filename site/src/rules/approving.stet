@@ -13,6 +13,10 @@ pub fn Book.approval_of(self, position: Size) -> Approved? {
   none
 }
 
+spec fn approves(meeting: Meeting, position: Size) -> Bool {
+  any entry in meeting.entries { entry.event is :approved(it) and it.position == position }
+}
+
 fn given_by(meeting: Meeting, position: Size) -> Approved? {
   approval = try meeting.approvals().first_where(it => it.position == position)
   Approved {
@@ -26,9 +30,28 @@ fn given_by(meeting: Meeting, position: Size) -> Approved? {
 pub fn Book.approved(self) -> Set<Size> {
   claim every position: Size { result.has(position) == (@approval_of(position) is not none) }
 
+  // Minutes are approved just while a later meeting's record says so.
+  claim every position: Size {
+    result.has(position)
+      == any later in position + 1..@meetings.size { approves(@meetings[later], position) }
+  }
+
   var found = Set<Size>()
   for later, meeting in @meetings {
-    for approval in meeting.approvals() {
+    invariant every position: Size {
+      found.has(position)
+        == any earlier in position + 1..later { approves(@meetings[earlier], position) }
+    }
+
+    spec before = found
+    approvals = meeting.approvals()
+    for done, approval in approvals {
+      invariant every position: Size {
+        found.has(position)
+          == (before.has(position)
+            or (position < later and approvals[..done].any(it => it.position == position)))
+      }
+
       if approval.position < later { found.add(approval.position) }
     }
   }
@@ -38,7 +61,9 @@ pub fn Book.approved(self) -> Set<Size> {
 
 // The positions of the earlier minutes that aren't approved, newest first.
 pub fn Book.awaiting_approval(self) -> List<Size> {
-  claim every position: Size { result.has(position) == (@approval_for(position) is not none) }
+  claim every position: Size {
+    result.has(position) == (@approval_for(position) is not none)
+  }
 
   approved = @approved()
   var awaiting = List<Size>()

@@ -235,11 +235,13 @@ pub fn Book.correct(edit self, position: Size, seen: Meeting, correction: Correc
   claim @meetings.size == old @meetings.size and every at, was in old @meetings {
     now = @meetings[at]
     if at == position {
-      now.has_same_record(was) and now.floor == was.floor
+      now.opening == was.opening and now.entries == was.entries and now.floor == was.floor
     } else {
       identical(now, was)
     }
   }
+
+  claim every at in 0..@meetings.size { @approval_of(at) == (old self).approval_of(at) }
 
   if not (@meetings.get(position) is some(meeting) and meeting.has_same_record(seen)) {
     fail Objection.has_changed
