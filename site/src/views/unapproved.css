@@ -14,3 +14,4 @@ li.paper {
 
 button:not(.link) { flex: none }
 .link { text-align: start; white-space: normal }
+.fold { justify-self: start }

@@ -7,35 +7,35 @@ import ../screens
 const max_unfolded = 3
 
 pub view Unapproved() {
+  var is_unfolded = false
   live awaiting = desk.book.awaiting_approval()
 
   if @awaiting.is_empty() { return }
 
   refusal = desk.book.refusal(:approve)
-  fold = min(@awaiting.size, max_unfolded)
+  shown = if @is_unfolded { @awaiting.size } else { min(@awaiting.size, max_unfolded) }
 
   <section class="unapproved">
     <header>
       <h2 class="eyebrow">"Minutes awaiting approval"</h2>
       if refusal is some(refused) { <small class="muted">{refused.reason}</small> }
     </header>
-    <Rows positions={@awaiting[..fold]} is_dark={refusal is not none}/>
-    if @awaiting.size > fold {
-      <details>
-        <summary>"{@awaiting.size - fold} more"</summary>
-        <Rows positions={@awaiting[fold..]} is_dark={refusal is not none}/>
-      </details>
+    <ul>
+      for position in @awaiting[..shown] key position {
+        opening = desk.book.meetings[position].opening
+        <Row position={position} at={opening.at} zone={opening.zone} is_dark={refusal is not none}/>
+      }
+    </ul>
+    if @awaiting.size > max_unfolded {
+      <button
+        class="ghost fold"
+        aria-expanded={@is_unfolded}
+        on.click={@is_unfolded = not @is_unfolded}
+      >
+        if @is_unfolded { "Show fewer" } else { "Show {@awaiting.size - shown} more" }
+      </button>
     }
   </section>
-}
-
-view Rows(positions: List<Size>, is_dark: Bool) {
-  <ul>
-    for position in positions key position {
-      opening = (desk.book.meetings.get(position) else continue).opening
-      <Row position={position} at={opening.at} zone={opening.zone} is_dark={is_dark}/>
-    }
-  </ul>
 }
 
 view Row(position: Size, at: Moment, zone: Str, is_dark: Bool) {

@@ -138,10 +138,10 @@ test "an old book's newest three await approval, and the other two can be unfold
   tab = open_saved(five_meetings)
   meet_in(tab, 5)
   expect awaiting(tab) == in_march([5, 4, 3])
-  tab.click("2 more")
+  tab.click("Show 2 more")
   expect awaiting(tab) == in_march([5, 4, 3, 2, 1])
   for day in ["March 1", "March 2"] { approve(tab, day) }
-  expect awaiting(tab) == in_march([5, 4, 3]) and tab.count(css("summary")) == 0
+  expect awaiting(tab) == in_march([5, 4, 3]) and tab.count(css(".fold")) == 0
 }
 
 test "practice minutes are corrected and approved, and the club's own aren't" {
