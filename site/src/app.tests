@@ -1,5 +1,7 @@
 import test_tabs { css, open_tab, wait }
-import ./helpers { adjourn, move, open_meeting, open_practice, stack }
+import ./helpers {
+  adjourn, five_meetings, meet_in, move, open_meeting, open_practice, open_saved, stack,
+}
 
 with test_tabs
 
@@ -56,4 +58,12 @@ test "practice leaves nothing behind in the club's own book" {
 test "nothing panics under random use" {
   set_time_limit(120s)
   expect open_practice().run_random_steps(120) succeeds
+}
+
+test "nothing panics under random use while minutes are being corrected" {
+  set_time_limit(120s)
+  tab = open_saved(five_meetings)
+  meet_in(tab, 5)
+  for label in ["Minutes of March 5, 2027", "Correct"] { tab.click(label) }
+  expect tab.run_random_steps(80) succeeds
 }
