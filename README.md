@@ -27,34 +27,37 @@ These are proved, whatever the club's own rules say.
 
 1. **An amendment is settled or withdrawn before its motion comes to a vote.** No question has a vote recorded while an amendment to it is open. Once an amendment is settled, the question is on the one that it amended. ([floor.stet](site/src/rules/floor.stet))
 2. **A defeated amendment leaves the wording unchanged, character for character.** Only a carried amendment changes any wording, and only that of the question that it amends. It keeps every character outside the passage that it strikes, and adds a space where its words would run into their neighbors. It adds a period only at the very end, if it's marked as ending the sentence and there's no ".", "!" or "?" there. Where its words end with a period and land just before one, that one period serves for both. A vote that an earlier version of the page recorded neither adds nor shares a period. ([effects.stet](site/src/rules/effects.stet), [wording.stet](site/src/rules/wording.stet))
-3. **Every motion appears in the minutes once, with its outcome or marked unfinished.** It has one paragraph, which gives its result and any votes for and against, and a main motion's exact wording. The text to copy or download has each paragraph once, in order, between its opening and its closing. The sentences that state an amendment or a motion about procedure are only tested. So are the numbering, names, times, remarks, the order of the paragraphs, and the text after the closing. ([minutes.stet](site/src/rules/minutes.stet), [report.stet](site/src/rules/report.stet))
+3. **Every motion appears in the minutes once, with its outcome or marked unfinished.** It has one paragraph, which gives its result and any votes for and against, and a main motion's exact wording. If that has been corrected, the paragraph's history ends with the wording that it was settled in. The text to copy or download has each paragraph once, in order, between its opening and its closing. The sentences that state an amendment or a motion about procedure are only tested. So are the numbering, names, times, remarks, the order of the paragraphs, and the text after the closing. ([minutes.stet](site/src/rules/minutes.stet), [report.stet](site/src/rules/report.stet))
 
 It's also proved that:
 
-- An event is recorded if the club's rules allow it and it fits the floor, and a refused one changes nothing. Recording, Undo, reopening and calling to order leave earlier meetings and the club's rules alone. ([book.stet](site/src/rules/book.stet))
+- An event is recorded if the club's rules allow it, it fits the floor and it isn't an approval that's out of date. A refused one changes nothing. Recording, Undo, reopening and calling to order leave earlier meetings and the club's rules alone. ([book.stet](site/src/rules/book.stet))
 - Recording an event never loses a motion, settles any but the top one, or changes the outcome or the wording of one that's settled.
 - Once a motion to postpone, refer or table carries, none of the business that it interrupted is left on the stack.
 - The preview of an amendment, less its struck words, is the wording that a new vote adopts. So is the preview for an amendment and its own amendment both carrying. ([preview.stet](site/src/rules/preview.stet))
-- Each unfinished main motion is carried over once, and waits in the next meeting with the same wording, mover, seconder and open amendments. Nothing else arrives there. That it keeps its reason for waiting is only tested. ([business.stet](site/src/rules/business.stet))
-- Replaying a meeting's events gives the very same meeting. Undo puts it back just as it was before the last event, and recording that event again restores it. Writing the events as JSON, storing them, and the page's list of what to redo are only tested. ([replay.stet](site/src/rules/replay.stet))
+- Each unfinished main motion is carried over once, and waits in the next meeting with the same wording and open amendments, and with its mover and seconder as they've been corrected. Nothing else arrives there. That it keeps its reason for waiting is only tested. ([business.stet](site/src/rules/business.stet))
+- Replaying a meeting's events gives the very same meeting. Undo puts it back just as it was before the last event, and recording that event again restores it, less any corrections. Writing the events as JSON, storing them, and the page's list of what to redo are only tested. ([replay.stet](site/src/rules/replay.stet))
 - A question that's waiting has the result "Unfinished. Not taken up." if its business never came up at that meeting. Otherwise that meeting itself voted to postpone, refer or table it. The words for those three are only tested.
 - A counted vote carries just when it meets the threshold that's recorded with it, and a tie never does. That the form supplies the club's threshold is only tested.
 - A vote is allowed just when there's a question, it has any second that it needs, nothing is interrupting, and there's a quorum. A recess or an adjournment needs no quorum. The quorum counts the names that are recorded as present. That the form takes each name only once, and refuses a "Jr." by itself, is only tested.
 - Without a quorum, no main motion is settled, nor any question about one, except by the chair's ruling or by withdrawing one that nobody has seconded. While a meeting is in session, only that and the club's rules on seconds and withdrawal keep the top question from being withdrawn or marked as not seconded.
 - A kind of motion that the club has turned off can't be recorded, and no set of rules can keep the chair from adjourning once any point of order is ruled on.
-- Undo never reopens a meeting. Reopening takes back the adjournment and nothing else, just when the meeting that it's given is still the book's latest, unchanged and adjourned.
+- Undo never reopens a meeting. Reopening takes back the adjournment and any corrections, and nothing else, just when the meeting that it's given is still the book's latest, unchanged and adjourned.
+- A correction changes no meeting's record, no other meeting and no approval, and a refused one changes nothing. So it never adds or loses a motion or a second, or changes an outcome or the wording of unfinished business. A count in minutes that can be corrected is taken just when it gives the same result. What the other corrections allow, and how they read, is only tested. ([correcting.stet](site/src/rules/correcting.stet), [corrected.stet](site/src/rules/corrected.stet))
+- Approving is in order just in session, with an open floor and a quorum. Minutes are approved just while a later meeting's record says so, and can't then be approved again or corrected. While that stands, no call to order, event, Undo, reopening, discarding or correction changes their meeting or their approval. Writing those two out in the same words each time is only tested, and so is the choice of "as read" or "as corrected". ([approving.stet](site/src/rules/approving.stet))
 - The page only runs Discard or Restore, or takes back an adjournment, after a yes in a dialog. That the dialog names the right meeting, and that the yes goes to the right book, are only tested. Stet's claims about pages are experimental.
 
 Most of these say nothing about a call that panics or runs out of memory. Undo, reopening and calling to order are proved not to panic.
 
 The rest is only tested: which motion outranks which and when the other keys are lit, turning taps into the passage to strike, telling an abbreviation or a decimal point from the end of a sentence, drafts, backups, and all that the page draws.
 
-- [model.tests](site/src/rules/model.tests) compares long random meetings with a plain model, which decides for itself what's in order and what carries. They have counts, quorums, points of order, changes of rules, Undo, Redo and reloads.
+- [model.tests](site/src/rules/model.tests) compares long random meetings with a plain model, which decides for itself what's in order and what carries. They have counts, quorums, points of order, changes of rules, Undo, Redo, approvals and reloads.
+- [rewriting.tests](site/src/rules/rewriting.tests) compares random corrections with a model that rewrites the meeting's own events.
 - [periods.tests](site/src/rules/periods.tests) does the same for amendments among abbreviations.
 - No proof compares this version of the page with an earlier one. [replay.tests](site/src/rules/replay.tests) and [safekeeping.tests](site/src/views/safekeeping.tests) open books that earlier versions saved.
 - [document.tests](site/src/views/document.tests) checks that a printout has the whole minutes and nothing else. No test sees its page breaks or colors, or that Print opens the browser's dialog.
 
-A book is checked as it's read, by replaying each meeting. That doesn't ask the club's rules, or whether a backup that was edited by hand still has each meeting start with what the last one left. An unfinished motion that such an edit drops from the next meeting is still in the old minutes, but not in Archive.
+A book is checked as it's read, by replaying each meeting. That doesn't ask the club's rules, or whether a backup that was edited by hand still has each meeting start with what the last one left. It does refuse a corrected count that would overturn a vote. An unfinished motion that such an edit drops from the next meeting is still in the old minutes, but not in Archive.
 
 ## Correcting and approving
 
@@ -74,7 +77,15 @@ Only these can be corrected, and every refusal says why.
 - Reopening a meeting drops its corrections, and the question says so if it has any.
 - Approving needs no motion or vote. It's allowed in session, with an open floor and a quorum. Both meetings' minutes record it, "as corrected" if there's been a correction since the approving meeting was called to order, and otherwise "as read".
 - Minutes are approved once, and can't then be corrected. Undo takes an approval back, and so does discarding the meeting that gave it, whose question says so. The minutes then await approval again, and keep their corrections.
-- Older books open with the same minutes, all unapproved.
+- Older books open with the same minutes, all unapproved. An older version of the page can't read a book that has an approval, and drops any corrections when it saves, so reload tabs that are still open.
+
+Where the rules left room:
+
+- A correction that's typed back still counts toward "as corrected". It leaves nothing for reopening to drop, so that question doesn't mention it.
+- For spelling, a meeting's members are all whom it names: on the roll, arriving or leaving, as chair or secretary, or as moving, seconding or raising something. One name in any capitals is one member. To make a stray "Ben Okafr" match the roll, correct that mover.
+- Correcting the club or an officer doesn't change what the next call to order is filled in with.
+- Two tabs can correct one meeting at once, and the later save wins if it's the same thing. A form saves nothing if its meeting has since been reopened or discarded. A half-typed correction isn't kept through a reload.
+- If another tab corrects a meeting while this one is asking whether to reopen it, a yes does nothing, and the page says so. The same goes for discarding a meeting whose approvals have changed.
 
 These must always hold:
 
@@ -108,8 +119,8 @@ The procedure is a small part of Robert's Rules, and isn't all of it.
 - Postponed, referred and tabled motions are unfinished. They're taken up without a vote whenever the floor is open, and are carried over until they're settled. Each appears once in the minutes of every meeting that it waits through.
 - Business that was brought forward and never taken up reads "Unfinished. Not taken up.", and so do its amendments. It's carried over as "Not taken up. At an earlier meeting: ", and then the old reason. The waiting list during a meeting gives just the old reason.
 - A motion about procedure that's pending at adjournment is marked unfinished, and isn't carried over. Closing debate applies to one question, and lapses at adjournment.
-- Names are optional, and nothing stops a mover from seconding. The club and its officers are fixed when a meeting is called to order.
-- On the roll and under Attendance, a comma separates names, so type "Bob Smith Jr." without one. An entry that's only Jr, Sr, II, III or IV, in any capitals and with or without a period, is refused with a message, and the names around it are taken. One from an earlier meeting isn't offered to tap. A roll that's already recorded stays as it is, and counts as it did.
+- Names are optional, and nothing stops a mover from seconding. The club and its officers are fixed when a meeting is called to order, until its minutes can be corrected.
+- On the roll and under Attendance, a comma separates names, so type "Bob Smith Jr." without one. An entry that's only Jr, Sr, II, III or IV, in any capitals and with or without a period, is refused with a message, and the names around it are taken. One from an earlier meeting isn't offered to tap. A roll that's already recorded stays as it is unless it's corrected, and counts as it did.
 - The page guesses at nothing else, so "Smith, Bob", "Ann Lee, PhD" and "Al Day, V" each count as two. Two members with one name have to be told apart: "Bob Smith, Jr., Bob Smith, Sr." leaves one Bob Smith.
 - Without a quorum, a question whose vote would need one can't be marked as not seconded, or withdrawn once it's seconded. Until then its mover can withdraw it, and the chair can always rule it out of order. What an earlier version of the page recorded stands, though Redo is held to today's rules.
 - A time in the minutes gives its day if that isn't the day of the call to order.
@@ -119,12 +130,12 @@ The procedure is a small part of Robert's Rules, and isn't all of it.
 
 ## The code
 
-In site/src, rules/ has the procedure, with no vars or views. A meeting is saved as its events, and the rest is replayed from those. desk.stet, pad.stet and drafts.stet hold the page's state, views/ has its screens, and forms/ has what the keys open.
+In site/src, rules/ has the procedure, with no vars or views. A meeting is saved as its events, and the rest is replayed from those. Its corrections are saved beside them, and laid over them as they're read. desk.stet, pad.stet, pencil.stet and drafts.stet hold the page's state, views/ has its screens, and forms/ has what the keys and Correct open.
 
 It uses Stet's look, icons, tabs, dialog, toasts, shortcuts, combobox, uploads and data_table. It leaves these parts:
 
 - **diff_view** works out a change from two texts. An amendment has to be marked exactly as it was moved.
 - **undo** keeps copies in memory. Dropping the last event does the same job, and outlasts a reload.
 - **tooltips** need a pointer or the focus, so a dark key's reason goes on the keypad's display, where a tap gets it too.
-- **dialog** is only used for confirmations. The keypad's forms aren't modal, so that the question stays in view.
+- **dialog** is only used for confirmations and corrections. The keypad's forms aren't modal, so that the question stays in view.
 - **sortable**, **tree_view**, **panes** and **menus** have no job here. The order of the stack is set by procedure, and every key is meant to be in sight.
