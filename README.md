@@ -44,7 +44,7 @@ It's also proved that:
 - A kind of motion that the club has turned off can't be recorded, and no set of rules can keep the chair from adjourning once any point of order is ruled on.
 - Undo never reopens a meeting. Reopening takes back the adjournment and any corrections, and nothing else, just when the meeting that it's given is still the book's latest, unchanged and adjourned.
 - A correction changes no meeting's record, no other meeting and no approval, and a refused one changes nothing. So it never adds or loses a motion or a second, or changes an outcome or the wording of unfinished business. A count in minutes that can be corrected is taken just when it gives the same result. What the other corrections allow, and how they read, is only tested. ([correcting.stet](site/src/rules/correcting.stet), [corrected.stet](site/src/rules/corrected.stet))
-- Approving is in order just in session, with an open floor and a quorum. Minutes are approved just while a later meeting's record says so, and can't then be approved again or corrected. While that stands, no call to order, event, Undo, reopening, discarding or correction changes their meeting or their approval. Writing those two out in the same words each time is only tested, and so is the choice of "as read" or "as corrected". ([approving.stet](site/src/rules/approving.stet))
+- Approving is in order just in session, with an open floor and a quorum. Minutes are approved just while a later meeting's record says so, and can't then be approved again or corrected. While that stands, no call to order, event, Undo, reopening, discarding or correction changes their meeting or their approval. Writing those two out in the same words each time is only tested, and so are the choice of "as read" or "as corrected", and telling that an approval is out of date. ([approving.stet](site/src/rules/approving.stet))
 - The page only runs Discard or Restore, or takes back an adjournment, after a yes in a dialog. That the dialog names the right meeting, and that the yes goes to the right book, are only tested. Stet's claims about pages are experimental.
 
 Most of these say nothing about a call that panics or runs out of memory. Undo, reopening and calling to order are proved not to panic.

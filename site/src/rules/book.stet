@@ -243,6 +243,16 @@ pub fn Book.correct(edit self, position: Size, seen: Meeting, correction: Correc
 
   claim every at in 0..@meetings.size { @approval_of(at) == (old self).approval_of(at) }
 
+  // Until the minutes are approved, a count is taken just when it gives the same result.
+  claim if correction is :count(at, tally)
+      and old @meetings.get(position) == seen
+      and seen.is_adjourned()
+      and old @approval_of(position) is none
+      and seen.floor.questions.get(at)?.status is some(:voted(:counted(recorded, threshold))) {
+    succeeds == (tally.meets(threshold) == recorded.meets(threshold))
+      and (fails or @meetings[position].corrected_count(at) == tally)
+  }
+
   if not (@meetings.get(position) is some(meeting) and meeting.has_same_record(seen)) {
     fail Objection.has_changed
   }
