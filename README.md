@@ -19,6 +19,7 @@ Press **Call to order**, or **Try a practice meeting** to join one in the middle
 - **Approve** is beside each earlier meeting's minutes that an open meeting lists as awaiting approval. The newest come first, and any beyond three are folded away.
 - **Rules** sets which motions are allowed, what needs a second, what can be amended, the vote that each needs, and the quorum.
 - **Show the room** opens the question in large type for a projector, in a second tab of the same browser.
+- **Respell a member**, under Archive, mends a name in all the minutes that aren't yet approved, and on the next roll.
 - **Archive** searches past motions, and saves or restores a backup. Without one, the minute book exists only in this browser. If the saved book ever can't be read, Archive offers its text to save, and restores that once it's mended.
 
 ## The rules that it keeps
@@ -92,6 +93,32 @@ These must always hold:
 - Approved minutes stay the same, word for word, for as long as their approval stands.
 - A correction never adds or loses a motion, or changes an outcome, the wording of unfinished business, or another meeting's minutes.
 - The wording that a main motion was settled in is always in its minutes, character for character.
+
+## Respelling a member
+
+**Approved minutes keep the old spelling.** Respelling was asked to go through the whole book, but approved minutes must stay the same, and that rule comes first. They're passed over and aren't counted, and the rest is done as usual. The form says so.
+
+- The members to pick from are all whom the book names, in alphabetical order. One name in any capitals is one member.
+- Saving respells that member wherever Spelling of a name would, in each meeting. It's a correction of each meeting that it changes, and of no other.
+- The next roll offers the new spelling and not the old, even where approved minutes still have the old. The chair or secretary for the next call to order follows too. A roll that's already begun stays as it is.
+- The page says "Respelled in 2 meetings.", counting those that changed, or "Nothing to respell." if nothing at all did.
+- A blank, a comma or a lone "Jr." is refused.
+- A spelling that the book already has joins the two. That's refused if one meeting names both as different members, with the date of the earliest that does.
+- It's dark while a meeting is open, and a form that's already open is refused.
+- In practice, it changes just the practice book.
+
+Where the rules left room:
+
+- The chair and secretary for the next call to order can be picked, even if no meeting names them. If only they or the names offered for a roll change, the page says "Respelled in 0 meetings."
+- A member whose old spelling stays in approved minutes is listed once, under the new one. Those minutes still keep two members from being joined, under either spelling.
+- If that approval is taken back, the minutes keep the old spelling and the roll keeps the new. The old one can then be picked again, to mend them.
+- A form goes by the book as it is when it's saved. If another tab has already respelled that member, there's nothing to respell. If another tab has started or left practice, it's refused.
+- An older version of the page offers the spellings in approved minutes again once it saves, so reload tabs that are still open.
+
+These must always hold:
+
+- Respelling never changes a wording, a count, an outcome, or how many were present at a meeting.
+- A respelling that's refused changes nothing anywhere.
 
 ## Periods
 
