@@ -4,12 +4,13 @@ import ./business { Business, carried_over, holds_just }
 import ./bylaws { Bylaws }
 import ./corrections { Correction, Objection }
 import ./event { Approval, Event }
-import ./meeting { Entry, Meeting, Opening, fits, is_recorded }
-import ./names { is_suffix }
+import ./meeting { Entry, Meeting, Opening, check_name, fits, is_recorded }
+import ./names { distinct, is_suffix, member_key }
 import ./procedure { Refusal, Step, step_for }
-import ./wording { Folding }
+import ./wording { Folding, tidy }
 
 part approving
+part respelling
 
 const meetings_remembered = 6
 

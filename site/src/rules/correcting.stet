@@ -99,7 +99,7 @@ fn Meeting.if_not_as_recorded(self, roll: List<Text>) -> List<Text>? {
   if roll == @opening.present { none } else { roll }
 }
 
-fn check_name(name: Str) {
+pub fn check_name(name: Str) {
   if name.is_empty() { fail Objection.blank }
   if name.has(',') { fail Objection.has_comma }
   if is_suffix(name) { fail Objection.lone_suffix }

@@ -51,4 +51,5 @@ pub table Objection | reason: Str {
   lone_suffix       | "That isn’t a name by itself. Type it after the name, with no comma."
   name_is_taken     | "That’s another member’s name."
   came_or_went      | "Someone who arrived or left can’t be added to the roll, or removed from it."
+  meeting_is_open   | "Adjourn the meeting first."
 }

@@ -1,7 +1,7 @@
 // A book to correct and approve minutes in.
 import time
 import ./book { Book, Club }
-import ./event { Event }
+import ./event { Approval, Event }
 import ./question { Proposal }
 import ./vote { Tally }
 import ./wording { Passage }
@@ -35,5 +35,45 @@ pub fn march_book(more: [Event] = []) -> Book {
     book.record(march_first(), event)
   }
 
+  book
+}
+
+fn hold(edit book: Book, weeks: Int, roll: Str, events: [Event]) {
+  at = march_first() + 24h * 7 * weeks
+  book.call_to_order(at, "UTC", roll.split_text(", ").list().map(name => Text(name)))
+  for event in events + [:adjourned] { book.record(at, event) }
+}
+
+// Meetings on March 1, April 5 and May 3. Ben is misspelled in the first two, and Ed is only at the
+// last, which approves the minutes at the given positions.
+pub fn spring_book(approving: [Size] = []) -> Book {
+  var book = Book { ..Book(), club: Club { secretary: "Di Patel" } }
+  book.bylaws.quorum = 3
+  hold(edit book, 0, "Ana Ruiz, Ben Okafer, Cy Marsh, Di Patel", [
+    :noted("Ben Okafer reported."),
+    :moved(Proposal { kind: :main, words: "That Ben Okafer buy a shed." }, "Ben Okafer"),
+    :seconded("Cy Marsh"),
+    :moved(Proposal { kind: :postpone, words: "the next meeting" }, ""),
+    :seconded(""),
+    :voted(:voice(true)),
+  ])
+  hold(edit book, 5, "Ana Ruiz, Cy Marsh, Di Patel", [
+    :attendance(["ben okafer"], []),
+    :taken_up(0),
+    :voted(:counted(Tally { ayes: 3, noes: 1 }, :majority)),
+  ])
+  approvals = approving.map(position => Event.approved(Approval {
+    position,
+    held_at: book.meetings[position].opening.at,
+    zone: "UTC",
+    is_corrected: false,
+  }))
+  hold(edit book, 9, "Ana Ruiz, Cy Marsh, Di Patel, Ed Lowe", approvals + [
+    :moved(Proposal { kind: :main, words: "That we sing." }, "Ed Lowe"),
+    :seconded("Ana Ruiz"),
+    :moved(Proposal { kind: :lay_on_table }, ""),
+    :seconded(""),
+    :voted(:voice(true)),
+  ])
   book
 }
