@@ -4,13 +4,14 @@ import widgets/dialog
 import widgets/tabs
 import widgets/toasts
 import ./desk
-import ./forms/correcting { CorrectionDialog }
+import ./forms/correcting { CorrectionDialog, RespellingDialog }
 import ./keyboard
 import ./pad
 import ./rules/meeting { Meeting }
 import ./screens { Screen }
 import ./views/document { MinutesScreen }
 import ./views/lobby { Lobby }
+import ./views/members { Members }
 import ./views/register { Register }
 import ./views/room { Room }
 import ./views/rulebook { Rulebook }
@@ -59,6 +60,7 @@ view Workspace() {
     }
     <main><tabs.Panel id="screens"><CurrentScreen/></tabs.Panel></main>
     <CorrectionDialog/>
+    <RespellingDialog/>
     <dialog.ConfirmDialog/>
     <toasts.ToastList/>
   </div>
@@ -78,6 +80,7 @@ view CurrentScreen() {
     :minutes => <MinutesScreen book={desk.book}/>
     :archive => <div class="stack">
       <Register meetings={desk.book.meetings}/>
+      <Members is_dark={desk.book.open_meeting() is not none}/>
       if not desk.is_practice { <Safekeeping key={desk.is_unreadable} book={desk.book}/> }
     </div>
     :rules => <Rulebook bylaws={desk.book.bylaws}/>

@@ -4,7 +4,7 @@ import locale
 import storage
 import ./rules/book { Book, Club }
 import ./rules/bylaws { Bylaws, MotionRule }
-import ./rules/corrections { Correction }
+import ./rules/corrections { Correction, Objection }
 import ./rules/event { Approval, Event }
 import ./rules/meeting { Entry, Meeting, Opening }
 import ./rules/question { Kind }
@@ -83,6 +83,19 @@ pub fn redo() {
 // Fails with an Objection if the correction isn't allowed.
 pub fn correct(position: Size, seen: Meeting, correction: Correction) {
   if change(it => it.correct(position, seen, correction)) { @undone.clear() }
+}
+
+// The book is named, since another tab may have started or left practice while she typed. Returns
+// how many meetings changed, or none if nothing did.
+pub fn respell(name: Str, typed: Str, in_practice: Bool) -> Size? {
+  changed = @store.change(saved => {
+    if in_practice != (saved.practice is not none) { fail Objection.other_book }
+    if edit saved.practice is some(practice) { return practice.respell(name, typed) }
+    saved.own.respell(name, typed)
+  })
+
+  if changed is not none { @undone.clear() }
+  changed
 }
 
 // The text of a book that couldn't be read. The slot moves it to another key before saving over it.

@@ -93,6 +93,7 @@ pub fn copied_minutes(tab: BrowserTab, meeting: Str) -> Text {
 
 pub const march = "Mar 1, 2027, 9:00 AM"
 pub const april = "Apr 5, 2027, 9:00 AM"
+pub const may = "May 3, 2027, 9:00 AM"
 
 // Opens a book with one adjourned meeting, at its minutes.
 pub fn open_march() -> BrowserTab {
@@ -118,6 +119,13 @@ pub fn pick(tab: BrowserTab, target: Str) {
 pub fn correct(tab: BrowserTab, target: Str, typed: Str) {
   pick(tab, target)
   tab.type(css("dialog :is(input, textarea)"), typed)
+  tab.click("Save")
+}
+
+// Fills in and saves a spelling form that's open.
+pub fn respell(tab: BrowserTab, name: Str, typed: Str) {
+  tab.type("Member", name)
+  tab.type("Spelling", typed)
   tab.click("Save")
 }
 

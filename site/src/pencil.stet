@@ -1,6 +1,9 @@
 // The state of correcting minutes: which form is open, and why it couldn't be saved.
+import locale
+import widgets/toasts
 import ./desk
-import ./rules/corrections { Correction, Spot }
+import ./rules/book { BothNamed }
+import ./rules/corrections { Correction, Objection, Spot }
 import ./rules/meeting { Meeting }
 
 // What the secretary can pick as being wrong.
@@ -9,7 +12,11 @@ pub type Target = text(Spot) | count(position: Size) | spelling | roll
 // The meeting is as it was when she picked, since another tab may move on while she types.
 pub data Pick { position: Size, meeting: Meeting, target: Target }
 
+// Whom she can respell through the book, and which book that was when she asked.
+pub data Roster { members: List<Text>, in_practice: Bool }
+
 pub var picked: Pick? = none
+pub var roster: Roster? = none
 pub var complaint: Text? = none
 
 pub fn open_form(position: Size, target: Target) {
@@ -17,7 +24,15 @@ pub fn open_form(position: Size, target: Target) {
   @complaint = none
 }
 
-pub fn close_form() { @picked = none }
+pub fn open_respelling() {
+  var members = desk.book.members()
+  if members.is_empty() { return report_respelling(none) }
+  locale.sort_by(edit members, name => name)
+  @roster = Roster { members, in_practice: desk.is_practice }
+  @complaint = none
+}
+
+pub fn close_form() { (@picked, @roster) = (none, none) }
 
 pub fn refuse(reason: Str) { @complaint = reason }
 
@@ -28,4 +43,24 @@ pub fn save(correction: Correction) {
   }
 
   close_form()
+}
+
+pub fn respell(name: Str, typed: Str) {
+  in_practice = @roster?.in_practice else return
+  changed = desk.respell(name, typed, in_practice) catch refusal {
+    return refuse(match refusal {
+      Objection(objection) => Text(objection.reason)
+      BothNamed(meeting) => {
+        "Both names are in the minutes of {locale.moment_date(meeting.at, :long, meeting.zone)}."
+      }
+    })
+  }
+
+  close_form()
+  report_respelling(changed)
+}
+
+fn report_respelling(changed: Size?) {
+  count = changed else return toasts.show("Nothing to respell.")
+  toasts.show("Respelled in {count.with_noun("meeting", "meetings")}.", kind: :success)
 }

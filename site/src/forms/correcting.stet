@@ -73,9 +73,26 @@ pub view CorrectionDialog() {
     match pick.target {
       :text(spot) => <TextForm meeting={pick.meeting} spot={spot}/>
       :count(at) => <CountForm meeting={pick.meeting} at={at}/>
-      :spelling => <SpellingForm members={pick.meeting.members()}/>
+      :spelling => <SpellingForm
+        members={pick.meeting.members()}
+        hint="This doesn’t change the name inside a wording, a note or a point."
+        on.save={pencil.save(:spelling(value.name, value.typed))}
+      />
       :roll => <RollForm roll={pick.meeting.corrected_roll()}/>
     }
+  </dialog.Dialog>
+}
+
+pub view RespellingDialog() {
+  roster = pencil.roster else return
+
+  <dialog.Dialog aria-labelledby="respelling" on.close={pencil.close_form()}>
+    <h2 id="respelling">"Respell a member"</h2>
+    <SpellingForm
+      members={roster.members}
+      hint="This doesn’t change approved minutes, or the name inside a wording, a note or a point."
+      on.save={pencil.respell(value.name, value.typed)}
+    />
   </dialog.Dialog>
 }
 
@@ -145,13 +162,15 @@ fn read_tally(ayes: Str, noes: Str, abstentions: Str) -> Tally? {
 
 fn read_count(typed: Str) -> u32? { u32.of(try typed.trim().to_int()) }
 
-view SpellingForm(members: List<Text>) {
+data Spelling { name: Text, typed: Text }
+
+view SpellingForm(members: List<Text>, hint: Str, on.save: Spelling) {
   var chosen = 0
   var typed = members[0]
 
   fn choose(index: Int) { (@chosen, @typed) = (index, members[index]) }
 
-  <Form on.submit={pencil.save(:spelling(members[@chosen], @typed))}>
+  <Form on.submit={on.save(Spelling { name: members[@chosen], typed: @typed })}>
     <label>
       "Member"
       <select autofocus value={@chosen} on.change={choose(value)}>
@@ -159,7 +178,7 @@ view SpellingForm(members: List<Text>) {
       </select>
     </label>
     <label>"Spelling" <input value={edit @typed}/></label>
-    <small class="muted">"This doesn’t change the name inside a wording, a note or a point."</small>
+    <small class="muted">{hint}</small>
   </Form>
 }
 

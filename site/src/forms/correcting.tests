@@ -1,6 +1,7 @@
 import test_tabs { BrowserTab, css, open_tab, wait }
 import ../helpers {
   april, copied_minutes, correct, march, meet_in, mended_note, move, objections, open_march, pick,
+  respell,
 }
 
 with test_tabs
@@ -115,12 +116,6 @@ test "a count has to give the same result under the threshold of its day" {
   recount(tab, "3", "1", abstentions: "1")
   tab.reload()
   expect copied_minutes(tab, march).contains("\nCarried with 3 for and 1 against, 1 abstaining.\n")
-}
-
-fn respell(tab: BrowserTab, name: Str, typed: Str) {
-  tab.type("Member", name)
-  tab.type("Spelling", typed)
-  tab.click("Save")
 }
 
 test "a member is respelled on the roll and in both motions, but not in the note" {

@@ -1,0 +1,182 @@
+import json
+import test_tabs { BrowserTab, css, open_tab }
+import ../helpers {
+  adjourn, april, copied_minutes, march, may, objections, open_saved, pick, respell,
+}
+import ../rules/helpers as books
+
+with test_tabs
+
+const five_members: List<Text> = ["Ana Ruiz", "Ben Okafer", "Cy Marsh", "Di Patel", "Ed Lowe"]
+
+fn open_spring() -> BrowserTab { open_saved(json.encode(books.spring_book())) }
+
+fn open_form(tab: BrowserTab) {
+  for label in ["Archive", "Respell a member"] { tab.click(label) }
+}
+
+fn respell_in_book(tab: BrowserTab, name: Str, typed: Str) {
+  open_form(tab)
+  respell(tab, name, typed)
+}
+
+fn to_pick_from(tab: BrowserTab) -> List<Text> {
+  open_form(tab)
+  members = tab.texts(css("dialog option"))
+  tab.click("Cancel")
+  members
+}
+
+fn all_minutes(tab: BrowserTab) -> List<Text> {
+  [march, april, may].map(meeting => copied_minutes(tab, meeting))
+}
+
+// The names that the next roll offers to tap.
+fn offered(tab: BrowserTab) -> Text {
+  tab.click("Meeting")
+  tab.texts(css(".roll .names button:not(.ghost)")).join(" ")
+}
+
+// The three sets of minutes, with just Ben's name mended by hand.
+fn with_okafor(minutes: [Text]) -> List<Text> {
+  [
+    minutes[0].replace("Okafer,", "Okafor,"),
+    minutes[1].replace("Okafer,", "Okafor,").replace("ben okafer arrived", "Ben Okafor arrived"),
+    minutes[2],
+  ]
+}
+
+const with_okafor_offered = "+ Ana Ruiz + Ben Okafor + Cy Marsh + Di Patel + Ed Lowe"
+
+test "a member is respelled in both of his meetings, in Archive and on the next roll" {
+  tab = open_spring()
+  at_first = all_minutes(tab)
+  expect to_pick_from(tab) == five_members
+  respell_in_book(tab, "Ben Okafer", "Ben Okafor")
+  expect tab.is_visible("Respelled in 2 meetings.") and tab.count(css("dialog")) == 0
+  tab.reload()
+  minutes = all_minutes(tab)
+  expect minutes == with_okafor(at_first)
+  for (at, words) in [
+    (0, "Present (4): Ana Ruiz, Ben Okafor, Cy Marsh, Di Patel."),
+    (0, "Ben Okafer reported."),
+    (1, "Ben Okafor arrived."),
+    (1, "Brought forward from the last meeting. Moved by Ben Okafor, seconded by Cy Marsh.\n"),
+    (1, "That Ben Okafer buy a shed."),
+  ] {
+    expect minutes[at].contains(words)
+  }
+
+  tab.click("Archive")
+  expect tab.texts(css("tbody :is(.wording, .brief)")).join(" | ")
+    == "That we sing. | Ed Lowe | Unfinished | That Ben Okafer buy a shed. | Ben Okafor | Carried"
+  expect offered(tab) == with_okafor_offered
+}
+
+test "a spelling that one meeting already has is joined, so Add all counts him once" {
+  tab = open_spring()
+  at_first = all_minutes(tab)
+  tab.type("Which meeting", march)
+  pick(tab, "the spelling of a name")
+  respell(tab, "Ben Okafer", "Ben Okafor")
+  other = open_tab("/")
+  other.click("Add all")
+  expect other.is_visible("6 present. A quorum is 3.")
+  expect to_pick_from(tab)[..3] == ["Ana Ruiz", "ben okafer", "Ben Okafor"]
+  respell_in_book(tab, "ben okafer", "Ben Okafor")
+  expect tab.is_visible("Respelled in 1 meeting.")
+  expect all_minutes(tab) == with_okafor(at_first)
+  for label in ["Meeting", "Add all"] { tab.click(label) }
+  expect tab.is_visible("5 present. A quorum is 3.")
+}
+
+test "the secretary is respelled in every signature, at the next call to order and in a backup" {
+  tab = open_spring()
+  respell_in_book(tab, "Di Patel", "Di Patil")
+  expect tab.is_visible("Respelled in 3 meetings.")
+  minutes = all_minutes(tab)
+  expect minutes.all(text => text.ends_with("\nDi Patil, Secretary\n"))
+  tab.click("Meeting")
+  expect tab.value("Secretary") == "Di Patil" and tab.value("Chair") == ""
+  for label in ["Archive", "Save a backup"] { tab.click(label) }
+  phone = open_tab("/", browser: "phone")
+  phone.click("Archive")
+  phone.add_file("book.json", "application/json", tab.downloads()[0].body)
+  phone.type(css("input[type=file]"), "book.json")
+  phone.click("Restore")
+  expect all_minutes(phone) == minutes
+}
+
+test "what isn't a name, or joins two who were at one meeting, is refused and changes nothing" {
+  tab = open_spring()
+  at_first = all_minutes(tab)
+  open_form(tab)
+  for (name, typed, reason) in [
+    ("Ben Okafer", "", "That can’t be left blank."),
+    ("Ben Okafer", "Okafor, Ben", "A name can’t have a comma, since commas separate names."),
+    ("Ben Okafer", "Jr.", "That isn’t a name by itself. Type it after the name, with no comma."),
+    ("Ben Okafer", "Cy Marsh", "Both names are in the minutes of March 1, 2027."),
+    ("Cy Marsh", "ed lowe", "Both names are in the minutes of May 3, 2027."),
+  ] {
+    respell(tab, name, typed)
+    expect objections(tab) == [reason]
+  }
+
+  respell(tab, "Ana Ruiz", "Ana Ruiz")
+  expect tab.is_visible("Nothing to respell.")
+  expect all_minutes(tab) == at_first
+}
+
+test "business goes forward under the new spelling, and an open meeting stops any more" {
+  tab = open_spring()
+  respell_in_book(tab, "Ed Lowe", "Ed Low")
+  expect tab.is_visible("Respelled in 1 meeting.")
+    and not tab.is_visible("Adjourn the meeting first.")
+  open_form(tab)
+  other = open_tab("/")
+  for label in ["Call to order", "Minutes"] { other.click(label) }
+  expect other.is_visible(
+    "Brought forward from the last meeting. Moved by Ed Low, seconded by Ana Ruiz."
+  )
+  other.click("Archive")
+  expect other.is_disabled("Respell a member") and other.is_visible("Adjourn the meeting first.")
+  before = tab.stored(:unsent, "minute-book")
+  respell(tab, "Ana Ruiz", "Ana Ruis")
+  expect objections(tab) == ["Adjourn the meeting first."]
+  expect tab.stored(:unsent, "minute-book") == before
+}
+
+fn reopening_drops_corrections(tab: BrowserTab) -> Bool {
+  for label in ["Meeting", "Reopen that meeting"] { tab.click(label) }
+  tab.has_text(css("dialog"), "Its corrections will be dropped.")
+}
+
+test "reopening drops a respelling from that meeting alone, and says so if there is one" {
+  tab = open_spring()
+  respell_in_book(tab, "Ben Okafer", "Ben Okafor")
+  expect not reopening_drops_corrections(tab)
+  tab.click("Cancel")
+  respell_in_book(tab, "Cy Marsh", "Cy March")
+  expect reopening_drops_corrections(tab)
+  for label in ["Reopen", "Redo"] { tab.click(label) }
+  expect all_minutes(tab).map(text => (text.contains("Cy March"), text.contains("Cy Marsh")))
+    == [(true, false), (true, false), (false, true)]
+}
+
+test "in practice, just the practice book is respelled" {
+  tab = open_spring()
+  at_first = all_minutes(tab)
+  for label in ["Meeting", "Try a practice meeting"] { tab.click(label) }
+  adjourn(tab)
+  respell_in_book(tab, "Ada", "Ida")
+  expect tab.is_visible("Respelled in 1 meeting.")
+  expect to_pick_from(tab).join(" ") == "Bruno Carmen Dev Edith Farid Grace Hugo Ida Imani"
+  tab.click("Leave practice")
+  expect all_minutes(tab) == at_first and to_pick_from(tab) == five_members
+}
+
+test "a book that names nobody has nothing to respell" {
+  tab = open_tab("/")
+  open_form(tab)
+  expect tab.is_visible("Nothing to respell.") and tab.count(css("dialog")) == 0
+}
