@@ -24,6 +24,9 @@ pub data Book {
   // The position of the meeting that each correction was made to, in order. This tells which came
   // after a call to order, whatever the clock said.
   corrected: List<Size> = [],
+  // Approved minutes can't be respelled. So this has what a roll offers in place of a name in them,
+  // by the meeting's position and that name.
+  roll_spellings: Map<(Size, Text), Text> = Map(),
 }
 
 Book is Json
@@ -42,8 +45,12 @@ pub fn Book.carried_over(self) -> List<Business> {
 
 // Those who were at any recent meeting, so there's no list of members to keep up.
 pub fn Book.regulars(self) -> List<Text> {
-  recent = @meetings[max(0, @meetings.size - meetings_remembered)..]
-  entries = recent.flat_map(meeting => meeting.corrected_roll() + meeting.corrected_present())
+  var entries = List<Text>()
+  for position in max(0, @meetings.size - meetings_remembered)..@meetings.size {
+    names = @meetings[position].corrected_roll() + @meetings[position].corrected_present()
+    entries.extend(names.map(name => @roll_spelling(position, name)))
+  }
+
   Set.of(entries.filter(entry => not is_suffix(entry))).keys()
 }
 
@@ -215,12 +222,23 @@ pub fn Book.discard(edit self, opening: Opening, approvals: [Approval]) -> Bool 
     == (old @meetings.last() is some(latest)
       and latest.opening == opening
       and latest.approvals() == approvals)
-  claim identical(self, Book { ..old self, meetings: @meetings })
+  claim identical(self, Book { ..old self, meetings: @meetings, roll_spellings: @roll_spellings })
   claim @meetings == (old @meetings)[..old @meetings.size - (if result { 1 } else { 0 })]
+
+  // Just that meeting's spellings go with it, so the next one doesn't inherit them.
+  claim if not result { identical(self, old self) }
+  claim if result {
+    every place: (Size, Text) {
+      @roll_spellings.get(place)
+        == if place.0 == @meetings.size { none } else { (old @roll_spellings).get(place) }
+    }
+  }
 
   latest = @meetings.last() else return false
   if latest.opening != opening or latest.approvals() != approvals { return false }
   @meetings.pop()
+  discarded = @meetings.size
+  @roll_spellings.retain((place, _) => place.0 != discarded)
   true
 }
 

@@ -4,10 +4,23 @@ part of book
 // Two members can't be joined, since the meeting that was called to order then names both.
 pub data BothNamed { at: Moment, zone: Text }
 
-// Everyone whom the book names, once each.
+// How a roll spells someone whom a meeting's minutes name.
+fn Book.roll_spelling(self, position: Size, name: Text) -> Text {
+  @roll_spellings.get((position, name)) else name
+}
+
+// Everyone whom the book names, once each. A spelling that only approved minutes have kept can't be
+// mended any further, so its member goes by the new one.
 pub fn Book.members(self) -> List<Text> {
-  officers = [tidy(@club.chair), tidy(@club.secretary)]
-  distinct(@meetings.flat_map(meeting => meeting.members()) + officers)
+  approved = @approved()
+  var names = List<Text>()
+  for position, meeting in @meetings {
+    for name in meeting.members() {
+      names.push(if approved.has(position) { @roll_spelling(position, name) } else { name })
+    }
+  }
+
+  distinct(names + [tidy(@club.chair), tidy(@club.secretary)])
 }
 
 // Returns how many meetings' minutes changed, or none if nothing at all did.
@@ -15,12 +28,14 @@ pub fn Book.respell(edit self, name: Str, typed: Str) -> Size? {
   if @open_meeting() is not none { fail Objection.meeting_is_open }
   (key, spelling) = (member_key(name), tidy(typed))
   check_name(spelling)
-  if @meetings.first_where(it => names_both(it, key, member_key(spelling))) is some(meeting) {
-    fail BothNamed { at: meeting.opening.at, zone: meeting.opening.zone }
+  for position, meeting in @meetings {
+    if @names_both(position, key, member_key(spelling)) {
+      fail BothNamed { at: meeting.opening.at, zone: meeting.opening.zone }
+    }
   }
 
   // This works on a copy, so that a meeting which objects leaves the others as they were.
-  var book = copy self
+  var book = Book { ..self, roll_spellings: @with_roll_spelling(key, spelling) }
   approved = @approved()
   for position, meeting in @meetings {
     if approved.has(position) or not meeting.members().any(it => member_key(it) == key) { continue }
@@ -35,9 +50,31 @@ pub fn Book.respell(edit self, name: Str, typed: Str) -> Size? {
   changed
 }
 
-fn names_both(meeting: Meeting, key: Str, other_key: Str) -> Bool {
-  keys = meeting.members().map(name => member_key(name))
-  key != other_key and keys.has(key) and keys.has(other_key)
+// A member is known by the spelling in the minutes, and by the one on the roll.
+fn Book.names_both(self, position: Size, key: Str, other_key: Str) -> Bool {
+  if key == other_key { return false }
+  members = @meetings[position].members()
+    .map(name => [member_key(name), member_key(@roll_spelling(position, name))])
+  members.any(one => one.has(key) and members.any(other => other != one and other.has(other_key)))
+}
+
+// The roll's spellings once a member is respelled. Minutes that will have the new one need none.
+fn Book.with_roll_spelling(self, key: Str, spelling: Str) -> Map<(Size, Text), Text> {
+  approved = @approved()
+  var spellings = @roll_spellings
+  for position, meeting in @meetings {
+    for name in Set.of(meeting.members() + meeting.corrected_roll() + meeting.corrected_present()) {
+      is_mended = not approved.has(position) and member_key(name) == key
+      if not is_mended and member_key(@roll_spelling(position, name)) != key { continue }
+      if is_mended or name == spelling {
+        _ = spellings.swap_remove((position, name))
+      } else {
+        spellings[(position, name)] = spelling
+      }
+    }
+  }
+
+  spellings
 }
 
 // An officer's name is kept as it was typed, so spaces alone don't make it another spelling.

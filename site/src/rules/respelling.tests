@@ -65,3 +65,51 @@ test "a meeting that's reopened approves just the respelled minutes as corrected
   _ = book.reopen(3, copy book.meetings[3])
   expect [0, 1, 2].map(at => book.approval_for(at)?.is_corrected) == [false, true, false]
 }
+
+fn spellings_of_ben(names: [Text]) -> List<Text> {
+  names.filter(name => name.lower_ascii().starts_with("ben"))
+}
+
+test "the roll follows each respelling of a member whom only approved minutes name" {
+  var book = spring_book(approving: [0, 1])
+  expect book.respell("Ana Ruiz", "Ana Ruiz") is none
+  for (name, typed) in [("Ben Okafer", "Ben Okafur"), ("Ben Okafur", "Ben Okafor")] {
+    expect book.respell(name, typed) == 0 and book.respell(name, typed) is none
+    expect spellings_of_ben(book.regulars()) == [typed]
+    expect spellings_of_ben(book.members()) == [typed]
+  }
+
+  expect book.respell("Ben Okafor", "Ben Okafer") == 0
+  expect spellings_of_ben(book.regulars()) == ["Ben Okafer"]
+  expect book.meetings == spring_book(approving: [0, 1]).meetings and book.corrected.is_empty()
+}
+
+test "approved minutes keep two members apart under the old spelling and the new" {
+  var book = spring_book(approving: [0, 1])
+  _ = book.respell("Ben Okafer", "Ben Okafor")
+  (name, typed) =
+    each(("Ben Okafor", "Cy Marsh"), ("Cy Marsh", "Ben Okafor"), ("Cy Marsh", "Ben Okafer"))
+  expect book.respell(name, typed) fails BothNamed { at: march_first(), zone: "UTC" }
+}
+
+fn discard_latest(edit book: Book) {
+  latest = copy (book.meetings.last() else panic("there's no meeting"))
+  expect book.discard(latest.opening, latest.approvals())
+}
+
+test "minutes whose approval is taken back can be respelled, and the roll never goes back" {
+  var book = spring_book(approving: [0])
+  _ = book.respell("Ben Okafer", "Ben Okafor")
+  discard_latest(edit book)
+  expect spellings_of_ben(book.regulars()) == ["Ben Okafor"]
+  expect spellings_of_ben(book.members()) == ["Ben Okafer", "Ben Okafor"]
+  expect book.respell("Ben Okafer", "Ben Okafor") == 1 and book.roll_spellings.is_empty()
+}
+
+test "a meeting doesn't inherit the spellings of one that was discarded" {
+  var book = spring_book(approving: [0])
+  _ = book.respell("Ben Okafer", "Ben Okafor")
+  for _ in 0..3 { discard_latest(edit book) }
+  book.call_to_order(march_first(), "UTC", ["Ben Okafer"])
+  expect book.regulars() == ["Ben Okafer"]
+}

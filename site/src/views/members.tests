@@ -1,7 +1,7 @@
 import json
 import test_tabs { BrowserTab, css, open_tab }
 import ../helpers {
-  adjourn, april, copied_minutes, march, may, objections, open_saved, pick, respell,
+  adjourn, approved_march, april, copied_minutes, march, may, objections, open_saved, pick, respell,
 }
 import ../rules/helpers as books
 
@@ -179,4 +179,19 @@ test "a book that names nobody has nothing to respell" {
   tab = open_tab("/")
   open_form(tab)
   expect tab.is_visible("Nothing to respell.") and tab.count(css("dialog")) == 0
+}
+
+test "approved minutes stay word for word, and the next roll still has just the new spelling" {
+  tab = open_saved(json.encode(books.spring_book(approving: [0])))
+  (in_march, in_april) = (copied_minutes(tab, approved_march), copied_minutes(tab, april))
+  respell_in_book(tab, "Ben Okafer", "Ben Okafor")
+  expect tab.is_visible("Respelled in 1 meeting.")
+  tab.reload()
+  expect copied_minutes(tab, approved_march) == in_march
+    and in_march.contains("Moved by Ben Okafer")
+  expect copied_minutes(tab, april) == with_okafor([in_march, in_april, ""])[1]
+  expect to_pick_from(tab) == ["Ana Ruiz", "Ben Okafor", "Cy Marsh", "Di Patel", "Ed Lowe"]
+  expect offered(tab) == with_okafor_offered
+  tab.click("Add all")
+  expect tab.is_visible("5 present. A quorum is 3.")
 }
