@@ -3,10 +3,10 @@
 import json
 import messages
 import sim
-import ./book { Book }
-import ./corrections { Correction }
+import ./book { Book, BothNamed }
+import ./corrections { Correction, Objection }
 import ./event { Event, Point }
-import ./helpers { march_book, march_first }
+import ./helpers { march_book, march_first, spring_book }
 import ./meeting { Meeting, Opening }
 import ./report
 import ./vote { Tally }
@@ -24,7 +24,7 @@ data Model { opening: Opening, events: List<Event>, shed: Text = settled_shed }
 
 fn Model.minutes(self) -> Text {
   var meeting = Meeting(@opening)
-  for event in @events { meeting.record(march_first(), event) }
+  for event in @events { meeting.record(@opening.at, event) }
   text = report.write(meeting).plain_text()
   if @shed == settled_shed { return text }
   text
@@ -39,6 +39,11 @@ fn is_a_name(name: Str) -> Bool { name is not "" | "Jr." | "Tan, Flo" }
 fn Model.rename(edit self, renamed: fn(Text) -> Text) {
   @opening.present = @opening.present.map(name => renamed(name))
   (@opening.chair, @opening.secretary) = (renamed(@opening.chair), renamed(@opening.secretary))
+  for edit business in @opening.brought_forward {
+    business.motion.mover = renamed(business.motion.mover)
+    business.motion.seconder = business.motion.seconder.map(name => renamed(name))
+  }
+
   @events = @events.map(event => match event {
     :moved(proposal, mover) => Event.moved(proposal, renamed(mover))
     :seconded(name) => :seconded(renamed(name))
@@ -167,5 +172,67 @@ test "corrected minutes read as if the meeting had gone that way, until they're 
     book = json.decode<Book>(json.encode(book))
     expect report.write(book.meetings[0], approved: book.approval_of(0)).plain_text()
       == model.minutes().replace(signature, "{approval}{signature}")
+  }
+}
+
+// A meeting as its minutes have it, and as it would be if approval didn't stop a respelling.
+data Held { written: Model, meant: Model, is_approved: Bool }
+
+fn Held.names_both(self, name: Str, typed: Str) -> Bool {
+  @seat_of(name) is some(one) and @seat_of(typed) is some(other) and one != other
+}
+
+fn Held.seat_of(self, name: Str) -> Size? {
+  @meant.attendance().find_where(it => is_same(it, name))
+    else @written.attendance().find_where(it => is_same(it, name))
+}
+
+// In the spring's meetings, this is everyone who's named.
+fn Model.attendance(self) -> List<Text> {
+  @opening.present
+    + @events.flat_map(event => if event is :attendance(came, _) { came } else { [] })
+}
+
+test "a respelling rewrites each meeting that isn't approved, and every roll" (_: u16) {
+  approving = [Size(0), 1].filter(_ => Sim.below(2) == 0)
+  var book = spring_book(approving: approving), secretary = "Di Patel"
+  var held = List<Held>()
+  for position, meeting in book.meetings {
+    model = Model { opening: meeting.opening, events: meeting.entries.map(entry => entry.event) }
+    held.push(Held { written: model, meant: model, is_approved: approving.has(position) })
+  }
+
+  for _ in 0..12 {
+    (name, typed) = (sim.one_of(book.members()), sim.one_of(names))
+    before = copy book
+    if not is_a_name(typed) {
+      expect book.respell(name, typed) fails Objection(_)
+      expect book == before
+      continue
+    }
+
+    if held.first_where(it => it.names_both(name, typed)) is some(both) {
+      expect book.respell(name, typed) fails BothNamed { at: both.written.opening.at, zone: "UTC" }
+      expect book == before
+      continue
+    }
+
+    was = copy held
+    for edit it in held {
+      it.meant.rename(other => if is_same(other, name) { typed } else { other })
+      if not it.is_approved { it.written = it.meant }
+    }
+
+    if is_same(secretary, name) { secretary = typed }
+    changed = [Size(0), 1, 2].filter(at => held[at].written != was[at].written)
+    expect book.respell(name, typed) == if held == was { none } else { some(changed.size) }
+    book = json.decode<Book>(json.encode(book))
+    expect book.corrected == before.corrected + changed and book.club.secretary == secretary
+    expect book.meetings.map(it => report.write(it).plain_text())
+      == held.map(it => it.written.minutes())
+    everyone = held.flat_map(it => it.meant.attendance())
+    expect book.regulars() == Set.of(everyone).keys()
+    expect book.members().map(it => it.lower_ascii())
+      == Set.of(everyone.map(it => it.lower_ascii())).keys()
   }
 }
