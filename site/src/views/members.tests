@@ -195,3 +195,72 @@ test "approved minutes stay word for word, and the next roll still has just the 
   tab.click("Add all")
   expect tab.is_visible("5 present. A quorum is 3.")
 }
+
+test "a roll that's begun stays as it is" {
+  tab = open_spring()
+  for label in ["+ Ben Okafer", "+ Cy Marsh"] { tab.click(label) }
+  respell_in_book(tab, "Ben Okafer", "Ben Okafor")
+  for label in ["Meeting", "Call to order", "Minutes"] { tab.click(label) }
+  expect tab.is_visible("Present (2): Ben Okafer, Cy Marsh.")
+}
+
+test "two tabs respell at once, and each goes by the book as it is when it saves" {
+  tab = open_spring()
+  other = open_tab("/")
+  open_form(tab)
+  respell_in_book(other, "Cy Marsh", "Cy March")
+  respell(tab, "Ed Lowe", "Cy March")
+  expect objections(tab) == ["Both names are in the minutes of May 3, 2027."]
+  respell(tab, "Ben Okafer", "Ben Okafor")
+  open_form(tab)
+  respell_in_book(other, "Ed Lowe", "Ed Low")
+  respell(tab, "Ed Lowe", "Ed Loe")
+  expect tab.is_visible("Nothing to respell.")
+  expect offered(other) == "+ Ana Ruiz + Ben Okafor + Cy March + Di Patel + Ed Low"
+}
+
+test "a tab that hasn't heard of a call to order is refused too" {
+  tab = open_spring()
+  open_form(tab)
+  var book = books.spring_book()
+  book.call_to_order(books.march_first() + 24h * 98, "UTC", [])
+  saved = `{"own":` + json.encode(book) + `}`
+  tab.store(:unsent, "minute-book", saved, is_heard: false)
+  respell(tab, "Ana Ruiz", "Ana Ruis")
+  expect objections(tab) == ["Adjourn the meeting first."]
+  expect tab.stored(:unsent, "minute-book") == saved
+}
+
+test "a form never respells the other book, though both have the member" {
+  tab = open_spring()
+  respell_in_book(tab, "Ana Ruiz", "Ada")
+  in_practice = each(false, true)
+  other = open_tab("/")
+  if not in_practice { open_form(tab) }
+  other.click("Try a practice meeting")
+  adjourn(other)
+  if in_practice {
+    open_form(tab)
+    other.click("Leave practice")
+  }
+
+  before = tab.stored(:unsent, "minute-book")
+  respell(tab, "Ada", "Ida")
+  expect objections(tab) == ["Another tab has started or left practice. Close this, and try again."]
+  expect tab.stored(:unsent, "minute-book") == before
+}
+
+test "on a phone, a long name with an accent is respelled, and sorts among the others" {
+  set_time_limit(120s)
+  tab = open_spring()
+  tab.resize(360, 740)
+  long_name = "Álvaro Maximiliano de Montgomery-Featherstonehaugh y Villanueva"
+  respell_in_book(tab, "Ed Lowe", long_name)
+  expect tab.is_visible("Respelled in 1 meeting.")
+  open_form(tab)
+  expect tab.texts(css("dialog option")) == [long_name] + five_members[..4]
+  expect not tab.overflows_horizontally(css("html"))
+  expect not tab.overflows_horizontally(css("dialog"))
+  form = tab.bounding_box(css("dialog"))
+  expect 0.0 <= form.x and form.x + form.width <= 360.0
+}
