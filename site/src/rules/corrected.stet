@@ -67,6 +67,8 @@ pub fn Meeting.members(self) -> List<Text> {
 
 // Where a member may be named, apart from the roll.
 fn Meeting.name_spots(self) -> List<Spot> {
+  claim every spot in result { spot is not :wording(_) | :words(_) }
+
   var spots = @attendees() + [Spot.chair, :secretary]
   for at in 0..@floor.questions.size { spots.extend([:mover(at), :seconder(at)]) }
   for step in 0..@entries.size { spots.push(:raiser(step)) }

@@ -6,10 +6,24 @@ pub fn Meeting.has_same_record(self, other: Meeting) -> Bool {
   @opening == other.opening and @entries == other.entries
 }
 
+// Whether two meetings have the same record, wordings, notes, points and counts, and as many on the
+// roll.
+pub spec fn differs_only_in_names(before: Meeting, after: Meeting) -> Bool {
+  identical(after, Meeting { ..before, corrections: after.corrections })
+    and after.corrected_roll().size == before.corrected_roll().size
+    and every at: Size {
+      after.corrected_text(:wording(at)) == before.corrected_text(:wording(at))
+        and after.corrected_text(:words(at)) == before.corrected_text(:words(at))
+        and after.corrected_count(at) == before.corrected_count(at)
+    }
+}
+
 // Returns false if the minutes already read that way.
 pub fn Meeting.correct(edit self, correction: Correction) -> Bool {
   claim identical(self, Meeting { ..old self, corrections: @corrections })
   claim if fails or not result { identical(self, old self) }
+  claim if succeeds and result { self != old self }
+  claim if correction is :spelling(_, _) { differs_only_in_names(old self, self) }
 
   // A count is taken just when it gives the same result, under the threshold recorded with it.
   claim if correction is :count(at, tally)
@@ -72,6 +86,11 @@ fn Meeting.with_spelling(self, key: Str, spelling: Str) -> Corrections {
 
   var corrections = @corrections
   for spot in @name_spots() {
+    invariant every at: Size {
+      corrections.texts.get(:wording(at)) == @corrections.texts.get(:wording(at))
+        and corrections.texts.get(:words(at)) == @corrections.texts.get(:words(at))
+    }
+
     recorded = @recorded_text(spot) else continue
     if member_key(@corrections.text(spot, recorded)) == key {
       corrections.retype(spot, recorded, spelling)

@@ -68,12 +68,18 @@ pub fn spring_book(approving: [Size] = []) -> Book {
     zone: "UTC",
     is_corrected: false,
   }))
-  hold(edit book, 9, "Ana Ruiz, Cy Marsh, Di Patel, Ed Lowe", approvals + [
-    :moved(Proposal { kind: :main, words: "That we sing." }, "Ed Lowe"),
-    :seconded("Ana Ruiz"),
-    :moved(Proposal { kind: :lay_on_table }, ""),
-    :seconded(""),
-    :voted(:voice(true)),
-  ])
+
+  hold(
+    edit book,
+    9,
+    "Ana Ruiz, Cy Marsh, Di Patel, Ed Lowe",
+    approvals + [
+      :moved(Proposal { kind: :main, words: "That we sing." }, "Ed Lowe"),
+      :seconded("Ana Ruiz"),
+      :moved(Proposal { kind: :lay_on_table }, ""),
+      :seconded(""),
+      :voted(:voice(true)),
+    ],
+  )
   book
 }

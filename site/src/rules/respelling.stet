@@ -25,6 +25,28 @@ pub fn Book.members(self) -> List<Text> {
 
 // Returns how many meetings' minutes changed, or none if nothing at all did.
 pub fn Book.respell(edit self, name: Str, typed: Str) -> Size? {
+  claim if fails or result is none { identical(self, old self) }
+  claim if old @open_meeting() is not none { fails }
+
+  // No wording, count or outcome changes, nor how many were present.
+  claim @meetings.size == old @meetings.size
+    and every at, was in old @meetings { differs_only_in_names(was, @meetings[at]) }
+
+  claim @bylaws == old @bylaws and @club.name == old @club.name
+  claim keeps_approved_minutes(old self, self)
+  claim every at in 0..@meetings.size { @approval_of(at) == (old self).approval_of(at) }
+
+  // It's a correction of each meeting that it changes and of no other, and those are what it
+  // counts.
+  claim if succeeds and result is some(count) {
+    @corrected.size == old @corrected.size + count
+      and @corrected[..old @corrected.size] == old @corrected
+      and every at: Size {
+        @corrected.count(it => it == at) - (old @corrected).count(it => it == at)
+          == if @meetings.get(at) == (old @meetings).get(at) { 0 } else { 1 }
+      }
+  }
+
   if @open_meeting() is not none { fail Objection.meeting_is_open }
   (key, spelling) = (member_key(name), tidy(typed))
   check_name(spelling)
@@ -38,6 +60,12 @@ pub fn Book.respell(edit self, name: Str, typed: Str) -> Size? {
   var book = Book { ..self, roll_spellings: @with_roll_spelling(key, spelling) }
   approved = @approved()
   for position, meeting in @meetings {
+    invariant every at in position..@meetings.size { identical(book.meetings[at], @meetings[at]) }
+    invariant every at: Size {
+      book.corrected.count(it => it == at) - @corrected.count(it => it == at)
+        == if book.meetings.get(at) == @meetings.get(at) { 0 } else { 1 }
+    }
+
     if approved.has(position) or not meeting.members().any(it => member_key(it) == key) { continue }
     if book.meetings[position].correct(:spelling(name, spelling)) { book.corrected.push(position) }
   }
