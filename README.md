@@ -45,6 +45,7 @@ It's also proved that:
 - A kind of motion that the club has turned off can't be recorded, and no set of rules can keep the chair from adjourning once any point of order is ruled on.
 - Undo never reopens a meeting. Reopening takes back the adjournment and any corrections, and nothing else, just when the meeting that it's given is still the book's latest, unchanged and adjourned.
 - A correction changes no meeting's record, no other meeting and no approval, and a refused one changes nothing. So it never adds or loses a motion or a second, or changes an outcome or the wording of unfinished business. A count in minutes that can be corrected is taken just when it gives the same result. What the other corrections allow, and how they read, is only tested. ([correcting.stet](site/src/rules/correcting.stet), [corrected.stet](site/src/rules/corrected.stet))
+- Respelling a member changes no meeting's record, wording, note, point, count or outcome, nor how many are on its roll. It changes no approval and no approved minutes. One that's refused, or has nothing to respell, changes nothing, and it's always refused while a meeting is open. It's one correction of each meeting that it changes, and of no other, and those are the ones that it counts. Which names it changes, when else it's taken or refused, what the next roll offers, and that it goes to the right book are only tested. ([respelling.stet](site/src/rules/respelling.stet))
 - Approving is in order just in session, with an open floor and a quorum. Minutes are approved just while a later meeting's record says so, and can't then be approved again or corrected. While that stands, no call to order, event, Undo, reopening, discarding or correction changes their meeting or their approval. Writing those two out in the same words each time is only tested, and so are the choice of "as read" or "as corrected", and telling that an approval is out of date. ([approving.stet](site/src/rules/approving.stet))
 - The page only runs Discard or Restore, or takes back an adjournment, after a yes in a dialog. That the dialog names the right meeting, and that the yes goes to the right book, are only tested. Stet's claims about pages are experimental.
 
@@ -53,7 +54,7 @@ Most of these say nothing about a call that panics or runs out of memory. Undo, 
 The rest is only tested: which motion outranks which and when the other keys are lit, turning taps into the passage to strike, telling an abbreviation or a decimal point from the end of a sentence, drafts, backups, and all that the page draws.
 
 - [model.tests](site/src/rules/model.tests) compares long random meetings with a plain model, which decides for itself what's in order and what carries. They have counts, quorums, points of order, changes of rules, Undo, Redo, approvals and reloads.
-- [rewriting.tests](site/src/rules/rewriting.tests) compares random corrections with a model that rewrites the meeting's own events.
+- [rewriting.tests](site/src/rules/rewriting.tests) compares random corrections and respellings with a model that rewrites the meetings' own events.
 - [periods.tests](site/src/rules/periods.tests) does the same for amendments among abbreviations.
 - No proof compares this version of the page with an earlier one. [replay.tests](site/src/rules/replay.tests) and [safekeeping.tests](site/src/views/safekeeping.tests) open books that earlier versions saved.
 - [document.tests](site/src/views/document.tests) checks that a printout has the whole minutes and nothing else. No test sees its page breaks or colors, or that Print opens the browser's dialog.
@@ -157,7 +158,7 @@ The procedure is a small part of Robert's Rules, and isn't all of it.
 
 ## The code
 
-In site/src, rules/ has the procedure, with no vars or views. A meeting is saved as its events, and the rest is replayed from those. Its corrections are saved beside them, and laid over them as they're read. desk.stet, pad.stet, pencil.stet and drafts.stet hold the page's state, views/ has its screens, and forms/ has what the keys and Correct open.
+In site/src, rules/ has the procedure, with no vars or views. A meeting is saved as its events, and the rest is replayed from those. Its corrections are saved beside them, and laid over them as they're read. A respelling that approved minutes can't take is saved in the book, for the roll to use. desk.stet, pad.stet, pencil.stet and drafts.stet hold the page's state, views/ has its screens, and forms/ has what the keys and Correct open.
 
 It uses Stet's look, icons, tabs, dialog, toasts, shortcuts, combobox, uploads and data_table. It leaves these parts:
 
