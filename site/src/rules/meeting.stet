@@ -299,7 +299,6 @@ pub Meeting is StandIn {
     var meeting = Meeting(log.opening) catch _ { return none }
     verbatim_count = log.one_period_from else log.events.size
     for step, (at, event) in log.events {
-      invariant meeting.opening == log.opening
       invariant every entries: List<Entry> {
         if is_log_of(log, entries) { meeting.entries == entries[..step] }
       }

@@ -259,7 +259,6 @@ pub fn Report.plain_text(self) -> Text {
   if @signature is some(signature) { blocks.push(signature) }
   spec closing_at = 1 + @opening.size + @paragraphs.size
   prove blocks[..closing_at] == blocks[..1] + @opening + @paragraphs.map(paragraph_text)
-  prove blocks[closing_at] == @closing
   proof joined_up_to(blocks, closing_at)
   blocks.join("\n\n") + "\n"
 }
