@@ -24,34 +24,62 @@ Press **Call to order**, or **Try a practice meeting** to join one in the middle
 
 ## The rules that it keeps
 
-These are proved, whatever the club's own rules say.
+These three are proved, whatever the club's own rules say.
 
-1. **An amendment is settled or withdrawn before its motion comes to a vote.** No question has a vote recorded while an amendment to it is open. Once an amendment is settled, the question is on the one that it amended. ([floor.stet](site/src/rules/floor.stet))
-2. **A defeated amendment leaves the wording unchanged, character for character.** Only a carried amendment changes any wording, and only that of the question that it amends. It keeps every character outside the passage that it strikes, and adds a space where its words would run into their neighbors. It adds a period only at the very end, if it's marked as ending the sentence and there's no ".", "!" or "?" there. Where its words end with a period and land just before one, that one period serves for both. A vote that an earlier version of the page recorded neither adds nor shares a period. ([effects.stet](site/src/rules/effects.stet), [wording.stet](site/src/rules/wording.stet))
-3. **Every motion appears in the minutes once, with its outcome or marked unfinished.** It has one paragraph, which gives its result and any votes for and against, and a main motion's exact wording. If that has been corrected, the paragraph's history ends with the wording that it was settled in. The text to copy or download has each paragraph once, in order, between its opening and its closing. The sentences that state an amendment or a motion about procedure are only tested. So are the numbering, names, times, remarks, the order of the paragraphs, and the text after the closing. ([minutes.stet](site/src/rules/minutes.stet), [report.stet](site/src/rules/report.stet))
+1. **An amendment is settled or withdrawn before its motion comes to a vote.** Once an amendment is settled, the question is on the one that it amended. ([floor.stet](site/src/rules/floor.stet))
+2. **A defeated amendment leaves the wording unchanged, character for character.** Only a carried amendment changes a wording, and only that of the question that it amends. It keeps every character outside the passage that it strikes, and adds a space where its words would run into their neighbors. It can add a period only at the very end, and only if there's no ".", "!" or "?" there. Where its words end with a period just before another, one serves for both. A vote that an earlier version of the page recorded does neither. ([effects.stet](site/src/rules/effects.stet), [wording.stet](site/src/rules/wording.stet))
+3. **Every motion appears in the minutes once, with its outcome or marked unfinished.** Its paragraph gives its result, any votes for and against, and a main motion's exact wording. If that wording has been corrected, the paragraph also gives the one that it was settled in. The text to copy or download has each paragraph once. ([minutes.stet](site/src/rules/minutes.stet), [report.stet](site/src/rules/report.stet))
 
-It's also proved that:
+The rules below are proved too, apart from what's marked as only tested. [What's only tested](#whats-only-tested) has the gaps that they share.
 
-- An event is recorded if the club's rules allow it, it fits the floor and it isn't an approval that's out of date. A refused one changes nothing. Recording, Undo, reopening and calling to order leave earlier meetings and the club's rules alone. ([book.stet](site/src/rules/book.stet))
-- Recording an event never loses a motion, settles any but the top one, or changes the outcome or the wording of one that's settled.
+### During a meeting
+
+- A step is recorded if it's in order and fits the question on the floor. A refused one changes nothing. ([book.stet](site/src/rules/book.stet))
+- No step loses a motion, settles any but the top one, or changes the outcome or the wording of one that's settled.
+- A vote is allowed just when there's a question, it has any second that it needs, nothing is interrupting, and there's a quorum. A vote to recess or adjourn needs no quorum. ([procedure.stet](site/src/rules/procedure.stet))
+- A counted vote carries just when it meets the threshold that's recorded with it, and a tie never does.
+- Without a quorum, no main motion is settled, nor any question about one. The exceptions are the chair's ruling, and withdrawing one that nobody has seconded.
+- While a meeting is in session, the top question can be withdrawn or marked as not seconded, unless the quorum or the club's rules on seconds and withdrawal forbid it.
+- A kind of motion that the club has turned off can't be recorded. When the other kinds can be moved, and which outranks which, is only tested.
+- No set of rules can keep the chair from adjourning, once any point of order is ruled on.
+- The preview of an amendment, less its struck words, is the wording that the vote adopts. So is the preview for an amendment and its own amendment both carrying. ([preview.stet](site/src/rules/preview.stet))
+
+### Unfinished business
+
 - Once a motion to postpone, refer or table carries, none of the business that it interrupted is left on the stack.
-- The preview of an amendment, less its struck words, is the wording that a new vote adopts. So is the preview for an amendment and its own amendment both carrying. ([preview.stet](site/src/rules/preview.stet))
-- Each unfinished main motion is carried over once, and waits in the next meeting with the same wording and open amendments, and with its mover and seconder as they've been corrected. Nothing else arrives there. That it keeps its reason for waiting is only tested. ([business.stet](site/src/rules/business.stet))
-- Replaying a meeting's events gives the very same meeting. Undo puts it back just as it was before the last event, and recording that event again restores it, less any corrections. Writing the events as JSON, storing them, and the page's list of what to redo are only tested. ([replay.stet](site/src/rules/replay.stet))
-- A question that's waiting has the result "Unfinished. Not taken up." if its business never came up at that meeting. Otherwise that meeting itself voted to postpone, refer or table it. The words for those three are only tested.
-- A counted vote carries just when it meets the threshold that's recorded with it, and a tie never does. That the form supplies the club's threshold is only tested.
-- A vote is allowed just when there's a question, it has any second that it needs, nothing is interrupting, and there's a quorum. A recess or an adjournment needs no quorum. The quorum counts the names that are recorded as present. That the form takes each name only once, and refuses a "Jr." by itself, is only tested.
-- Without a quorum, no main motion is settled, nor any question about one, except by the chair's ruling or by withdrawing one that nobody has seconded. While a meeting is in session, only that and the club's rules on seconds and withdrawal keep the top question from being withdrawn or marked as not seconded.
-- A kind of motion that the club has turned off can't be recorded, and no set of rules can keep the chair from adjourning once any point of order is ruled on.
-- Undo never reopens a meeting. Reopening takes back the adjournment and any corrections, and nothing else, just when the meeting that it's given is still the book's latest, unchanged and adjourned.
-- A correction changes no meeting's record, no other meeting and no approval, and a refused one changes nothing. So it never adds or loses a motion or a second, or changes an outcome or the wording of unfinished business. A count in minutes that can be corrected is taken just when it gives the same result. What the other corrections allow, and how they read, is only tested. ([correcting.stet](site/src/rules/correcting.stet), [corrected.stet](site/src/rules/corrected.stet))
-- Respelling a member changes no meeting's record, wording, note, point, count or outcome, nor how many are on its roll. It changes no approval and no approved minutes. One that's refused, or has nothing to respell, changes nothing, and it's always refused while a meeting is open. It's one correction of each meeting that it changes, and of no other, and those are the ones that it counts. Which names it changes, when else it's taken or refused, what the next roll offers, and that it goes to the right book are only tested. ([respelling.stet](site/src/rules/respelling.stet))
-- Approving is in order just in session, with an open floor and a quorum. Minutes are approved just while a later meeting's record says so, and can't then be approved again or corrected. While that stands, no call to order, event, Undo, reopening, discarding or correction changes their meeting or their approval. Writing those two out in the same words each time is only tested, and so are the choice of "as read" or "as corrected", and telling that an approval is out of date. ([approving.stet](site/src/rules/approving.stet))
-- The page only runs Discard or Restore, or takes back an adjournment, after a yes in a dialog. That the dialog names the right meeting, and that the yes goes to the right book, are only tested. Stet's claims about pages are experimental.
+- Each unfinished main motion is carried over once, and waits in the next meeting with the same wording and open amendments. Nothing else arrives there. That it keeps its mover, its seconder and its reason for waiting is only tested. ([business.stet](site/src/rules/business.stet))
+- A question's result only says that it was postponed, referred or tabled if that meeting voted so. Business that never came up reads "Unfinished. Not taken up."
 
-Most of these say nothing about a call that panics or runs out of memory. Undo, reopening and calling to order are proved not to panic.
+### Undo and reopening
 
-The rest is only tested: which motion outranks which and when the other keys are lit, turning taps into the passage to strike, telling an abbreviation or a decimal point from the end of a sentence, drafts, backups, and all that the page draws.
+- Replaying a meeting's steps gives the very same meeting. Undo puts it back just as it was before the last step, and recording that step again restores it, less any corrections. ([replay.stet](site/src/rules/replay.stet))
+- Undo never reopens a meeting. Reopening takes back the adjournment and any corrections, and nothing else. It does so just when the meeting is still the latest, and hasn't changed since the page asked.
+- Recording, Undo, reopening and calling to order leave earlier meetings and the club's rules alone.
+- The page only discards a meeting, restores a backup or takes back an adjournment after a yes in a dialog. That the dialog names the right meeting is only tested, and Stet's proofs about pages are experimental.
+
+### Changing and approving minutes
+
+- A correction never adds or loses a motion or a second, or changes an outcome or the wording of unfinished business. It changes no other meeting and no approval, and a refused one changes nothing. ([correcting.stet](site/src/rules/correcting.stet), [corrected.stet](site/src/rules/corrected.stet))
+- A corrected count is taken just when it gives the same result. What the other corrections allow is only tested.
+- Respelling a member changes no wording, note, point, count or outcome, no approval and no approved minutes. Each opening roll keeps its size. That as many arrive and leave as before is only tested. ([respelling.stet](site/src/rules/respelling.stet))
+- A respelling is one correction of each meeting that it changes, and the number that it reports is of those. One that's refused changes nothing, and it's always refused while a meeting is open. Which names it changes, and its other refusals, are only tested.
+- Approving is in order just in session, with an open floor and a quorum. ([approving.stet](site/src/rules/approving.stet))
+- Minutes are approved just while a later meeting's record says so. They can't then be approved again or corrected, and no call to order, step, Undo, reopening or discarding changes what they record. The choice of "as read" or "as corrected" is only tested, and so is refusing an approval that another tab has made out of date.
+
+### What's only tested
+
+The proofs begin with what's recorded in the book. These parts have none:
+
+- **Keys and forms.** That they record what was tapped and typed, in the right book, with the club's threshold. That includes which passage the taps strike, and telling an abbreviation or a decimal point from the end of a sentence.
+- **The club's rules.** That the rule which is used for a kind of motion is the one that's set under Rules.
+- **Who's present.** The quorum is proved to count the names that are recorded. It's only tested that those are the roll that was taken, with each member once and no lone "Jr.", and that the next roll offers the right names.
+- **The rest of the minutes.** Names, numbering, dates, times, notes and other remarks, the order of the paragraphs, and all that follows the adjournment. So too the sentences that state an amendment or a motion about procedure, the words for how something was put off, and how corrected text reads. Dates and times follow the browser's regional format, even in approved minutes.
+- **Saving.** Storing the book and reading it back, backups, drafts, and the list of what to redo.
+- **All that the page draws.**
+
+Most of the proofs say nothing about a step that panics (stops on an internal error) or runs out of memory. Undo, reopening and calling to order are proved not to panic.
+
+### The tests
 
 - [model.tests](site/src/rules/model.tests) compares long random meetings with a plain model, which decides for itself what's in order and what carries. They have counts, quorums, points of order, changes of rules, Undo, Redo, approvals and reloads.
 - [rewriting.tests](site/src/rules/rewriting.tests) compares random corrections and respellings with a model that rewrites the meetings' own events.
