@@ -43,3 +43,57 @@ Each of these was seen, and README.md or the ticket allows it or can be read tha
 - **Should a doubtful name on the roll get a warning?** `Ann Lee, PhD` counts as two toward the quorum, and `Bob Smith, Jr., Bob Smith, Sr.` as one.
 - **Should a sentence in the middle of a motion keep its period?** In `That we meet at 7 p.m. Members bring food.`, replacing `p.m.` with `sharp` gives `That we meet at 7 sharp Members bring food.`
 - **Should a book be refused if carried-over business doesn't match?** With the saved text edited by hand, April carries `That Ben buy a yacht.` as "Brought forward from the last meeting", though March postponed a shed. Nothing warns of it.
+
+## January 8, 2027, a second look
+
+Four more bugs. One loses a meeting, though it takes two tabs, and one puts a false line in the minutes. None breaks one of SPEC.md's three rules. The three bugs above weren't tried again, since the code hasn't changed.
+
+I read the rules, forms and views, and used the built page in Chromium with keys, a mouse and touch, where the review above didn't:
+
+- The roll's field: pasted lists, quotes, editing a name in place, a name left half typed, and members who come and go.
+- Typing on after a form opens or closes, a held Enter, Japanese input, and counts that aren't whole numbers.
+- Drafts beside interruptions, reloads and Undo.
+- A stack of 12 questions that was tabled, taken up, postponed and finished at the next meeting.
+- Archive's search, sorting and pages, over 40 meetings. The room's screen with long motions, and small and sideways phones.
+- A killed browser, a frozen tab, the Back button, storage that was really full, and a backup from an unknown time zone.
+- Amending a motion of 5,000 words, which kept up with typing.
+
+### Bugs
+
+**1. Restore erases a meeting that its question didn't count.**
+
+- Input: with one adjourned meeting in the book, choose a backup of it under Restore a backup, and leave the question open. In a second tab, call a meeting to order and record a motion. Go back to the first tab, and press Restore.
+- Right: the question counts both meetings, or the yes does nothing and the page says so, as it does for Reopen and Discard. She agreed to replace one meeting, which the backup has.
+- Seen: the question still says `The backup has 1 meeting. It will replace the 1 here`. The new meeting and its motion are then gone for good.
+
+**2. Mending a name under Attendance records that one member left and another arrived.**
+
+- Input: call to order with `Ana Ruiz, Ben Okafer, Cy Marsh`. Press Attendance, and click Ben's name, which opens it for editing. Make it `Ben Okafor`, press Record who's here, and adjourn.
+- Right: the name is respelled, or the edit is refused. Nobody came or went.
+- Seen: the minutes say `Ben Okafor arrived. Ben Okafer left.` At the next roll, Add all gives four names for three members. Spelling of a name, Correct the roll and Respell a member each refuse to mend it, since the meeting now names both.
+
+**3. A member who arrives late and leaves early isn't offered again.**
+
+- Input: call to order with `Ana Ruiz, Ben Okafer, Cy Marsh`. Under Attendance, record that `Ed Lowe` arrives, and later that Ed and Cy leave. Adjourn, and press Add all on the next roll.
+- Right: four names. Ed was at the meeting, and both a latecomer who stays and a member who leaves early are offered.
+- Seen: Ana, Ben and Cy, with no Ed, though Respell a member lists him. Attendance doesn't offer him either, if he comes back to the same meeting.
+
+**4. Some half-entered motions don't wait through a reload or an interruption.**
+
+- Input: move and second `That we buy a red shed.` Press Amended, tap `red` to strike it, and tap a mover. The form is now ready to record. Reload, and press Amended.
+- Right: the tap and the mover are still there. README.md says that a half-typed motion "waits through an interruption or a reload, with its taps and name".
+- Seen: both are gone. A point of order loses them too.
+- Likewise, type `the finance comm` under Referred, go back to the keys, and carry an amendment to that motion. Referred then opens empty. README.md only ties a half-typed amendment to one wording.
+
+### For the owner to decide
+
+Each of these was seen, and README.md allows it or doesn't say.
+
+- **Should ordinary typing be able to record things?** Press S, type `Ben Okafer` and press Enter, without first clicking the name's field. That records a second with no name, and then an amendment, `To insert “fer” at the end.` Press V and type `2 5`, and the motion is `Carried by voice vote.` In a note, pressing Enter and going on with `Visitors gave a talk.` moves to table the pending motion. Each shows under "So far", and can be undone.
+- **Should the page keep warning while it can't save?** With storage full, it says `Your changes couldn't be saved on this device.` Once that's dismissed, it records votes and writes the minutes with no further word, and a reload loses all of that. Meanwhile the room's screen goes on showing a question that has been settled.
+- **Should a starting point under Rules ask first?** One click on Standard replaces the club's own rules for motions, such as two thirds to carry, with no question and no way back.
+- **Should Undo or a draft fill in the form?** Record a note, begin a second, go back to the keys and undo the first. Note opens with the second's words, and recording those ends Redo, so the first has to be retyped. README.md promises both.
+- **Should a motion keep its line breaks?** Pasted as a numbered list, one becomes `That dues be: 1. Adults 20 2. Children 5 3. Families 30`.
+- **Should a stray quote on the roll get a warning?** `Ana Ruiz, Robert "Bob Smith, Cy Marsh, Di Patel` counts as two, since the commas after the quote don't separate names.
+- **Should two meetings on one day be told apart?** Both await approval as `Minutes of January 8, 2027`, with no time.
+- **Should the room's screen shrink a long motion to fit?** At 1920 by 1080, the end of a motion of 228 words is off the screen until someone scrolls that tab.
