@@ -146,3 +146,20 @@ pub fn awaiting(tab: BrowserTab) -> List<Text> {
   tab.click("Meeting")
   tab.texts(css(".unapproved .link"))
 }
+
+// A meeting of three, at which the shed has been moved.
+pub fn open_with_shed() -> BrowserTab {
+  tab = open_tab("/")
+  tab.type("Present", "Ana Ruiz, Ben Okafer, Cy Marsh")
+  tab.click("Call to order")
+  move(tab, "That we buy a red shed.")
+  tab
+}
+
+// What "So far" lists, from the call to order on.
+pub fn so_far(tab: BrowserTab) -> List<Text> { tab.texts(css(".journal li p")).reversed() }
+
+// Types wherever the focus is, without going to a field first.
+pub fn type_on(tab: BrowserTab, text: Str) {
+  for key in text.char_list() { tab.press(if key == ' ' { "space" } else { "{key}" }) }
+}
