@@ -1,5 +1,6 @@
-import test_tabs
-import ./helpers { move, open_meeting, open_with_shed, second, so_far, stack, type_on }
+import sim
+import test_tabs { BrowserTab, css }
+import ./helpers { decide, move, open_meeting, open_with_shed, second, so_far, stack, type_on }
 
 with test_tabs
 
@@ -62,4 +63,77 @@ test "stray typing takes no vote, withdraws nothing and doesn't adjourn" {
   tab.click("Undo")
   for key in ["v", "enter"] { tab.press(key) }
   expect so_far(tab) == before + ["Motion 1: Carried by voice vote."]
+}
+
+// Opens a key's form, with the meeting at a stage that allows it.
+fn open_form(key: PadKey, is_clicked: Bool) -> BrowserTab {
+  tab = open_with_shed()
+  if key != :seconded { second(tab) }
+  if key == :moved { decide(tab, "Carried") }
+  if key == :ruled {
+    type_on(tab, "oLouder")
+    tab.press("enter")
+  }
+
+  if is_clicked { tab.click(key.label) } else { tab.press(key.letter) }
+  tab
+}
+
+// The field that comes first in the open form, if it has any.
+fn first_field(tab: BrowserTab) -> Text? {
+  ["form textarea", "form .counts label:first-child input", "form input"]
+    .map(selector => css(selector))
+    .first_where(field => tab.count(field) == 1)
+}
+
+fn expect_only_typing(tab: BrowserTab) {
+  before = so_far(tab)
+  var typed = ""
+  for _ in 0..8 {
+    typed.add(sim.one_of([" ", " ", " ", "2", "0", "x", "b", "s", "J", "é"]))
+  }
+
+  type_on(tab, " {typed} x")
+  expect so_far(tab) == before and tab.count(css("form")) == 1
+  if first_field(tab) is some(field) { expect tab.value(field).trim() == "{typed} x".trim() }
+}
+
+test "in any form, letters, digits and spaces record nothing, and fill its first field" {
+  set_time_limit(120s)
+  with_forms = PadKey.all.filter(key => key is not :no_second | :resumed)
+  tab = open_form(with_forms[each(0..with_forms.size)], each(false, true))
+  expect_only_typing(tab)
+}
+
+test "typing is as safe in a form that another opened, or after a look elsewhere" {
+  set_time_limit(120s)
+  tab = open_form(each(PadKey.recess, PadKey.adjourn), false)
+  for key in ["tab", "space"] { tab.press(key) }
+  expect tab.is_visible("Record the motion")
+  match each(0..4) {
+    0 => {}
+    1 => tab.click(css("h1"))
+    // This is all that the page hears when she goes to another window.
+    2 => tab.fire_event(css("form :focus"), "focusout")
+    else => for label in ["Minutes", "Meeting"] { tab.click(label) }
+  }
+
+  expect_only_typing(tab)
+}
+
+test "Space presses a button that she has moved to, even the one that had the focus at first" {
+  (keys, verdict) =
+    each(("tab", "Defeated"), ("tab shift+tab", "Carried"), ("space tab", "Defeated"))
+  tab = open_form(:voted, false)
+  for key in keys.split(' ') { tab.press(key) }
+  tab.press("space")
+  expect so_far(tab).last() == "Motion 1: {verdict} by voice vote."
+}
+
+test "a tapped key puts no field in focus, so a phone's keyboard stays down" {
+  tab = open_with_shed()
+  tab.tap("Seconded")
+  expect tab.is_focused("Record the second")
+  tab.tap("Cy Marsh")
+  expect so_far(tab).last() == "Cy Marsh seconded Motion 1."
 }
