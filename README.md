@@ -11,6 +11,7 @@ A keypad for a club's secretary. It follows motions, amendments and interruption
 Press **Call to order**, or **Try a practice meeting** to join one in the middle of an amendment.
 
 - Tap **Moved**, **Seconded**, **Amended**, **Postponed** or **Voted** as things happen, or press the letter on the key. The keys that your rules allow are lit, and a dark one says why if you press it.
+- While a form is open, what you type goes to its first field, unless you're in another. Enter records it, and Space only presses a button that you've moved to. **Once a form closes, letters are keys again,** so words that you type after Enter can open another form or record something. Check "So far", and Undo any slip.
 - To amend, tap the words to change and type only the new ones.
 - **Undo** takes back one step at a time, even after a reload, and fills in its words, taps and name again so that you can mend a slip. That offer, and Redo, last until the next reload or the next thing that's recorded.
 - A half-typed motion, point or note waits through an interruption or a reload, with its taps and name, until that tab is closed or the next meeting begins. A half-typed amendment is never offered for another wording. The roll before a meeting outlasts a reload too. A half-entered count or change of attendance isn't kept.
@@ -70,7 +71,7 @@ The rules below are proved too, apart from what's marked as only tested. [What's
 
 The proofs begin with what's recorded in the book. These parts have none:
 
-- **Keys and forms.** That they record what was tapped and typed, in the right book, with the club's threshold. That includes which passage the taps strike, and telling an abbreviation or a decimal point from the end of a sentence.
+- **Keys and forms.** That they record what was tapped and typed, in the right book, with the club's threshold, and that typing in a form records nothing. That includes which passage the taps strike, and telling an abbreviation or a decimal point from the end of a sentence.
 - **The club's rules.** That the rule which is used for a kind of motion is the one that's set under Rules.
 - **Who's present.** The quorum is proved to count the names that are recorded. It's only tested that those are the roll that was taken, with each member once and no lone "Jr.", and that the next roll offers the right names.
 - **The rest of the minutes.** Names, numbering, dates, times, notes and other remarks, the order of the paragraphs, and all that follows the adjournment. So too the sentences that state an amendment or a motion about procedure, the words for how something was put off, and how corrected text reads. Dates and times follow the browser's regional format, even in approved minutes.
@@ -88,6 +89,16 @@ Most of the proofs say nothing about a step that panics (stops on an internal er
 - [document.tests](site/src/views/document.tests) checks that a printout has the whole minutes and nothing else. No test sees its page breaks or colors, or that Print opens the browser's dialog.
 
 A book is checked as it's read, by replaying each meeting. That doesn't ask the club's rules, or whether a backup that was edited by hand still has each meeting start with what the last one left. It does refuse a corrected count that would overturn a vote. An unfinished motion that such an edit drops from the next meeting is still in the old minutes, but not in Archive.
+
+## Typing, attendance and saving
+
+These must always hold:
+
+- While a form is open, letters, digits and spaces never record anything, unless she has moved to a button and presses Space.
+
+Where the rules left room:
+
+- Punctuation goes to a form's first field too, as letters and digits do. A space that comes before any of those is ignored.
 
 ## Correcting and approving
 

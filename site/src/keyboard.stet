@@ -1,4 +1,5 @@
-// A letter for each key of the keypad, and the usual shortcuts for Undo and Redo.
+// A letter for each key of the keypad, and the usual shortcuts for Undo and Redo. While a form is
+// open, letters are for its fields.
 import widgets/shortcuts { Command, Listener }
 import ./desk
 import ./keys { PadKey, keys_during }
@@ -10,7 +11,8 @@ type Shortcut = press(PadKey) | undo | redo
 var listener = Listener()
 
 pub fn press(event: KeyEvent) {
-  if screens.current != :meeting or pad.open_form is not none { return }
+  if screens.current != :meeting { return }
+  if pad.open_form is not none { return steer_to_field(event) }
   phase = (desk.book.open_meeting() else return).phase
   var commands = keys_during(phase)
     .map(key => Command { id: Shortcut.press(key), label: key.label, keys: key.letter })
@@ -22,4 +24,18 @@ pub fn press(event: KeyEvent) {
     :undo => desk.undo()
     :redo => pad.redo()
   }
+}
+
+// Many forms open with the focus on a button, so that Enter is enough and a phone's keyboard stays
+// down. The focus moves as the key goes down, and the browser then types it there.
+fn steer_to_field(event: KeyEvent) {
+  if is_typing(event) and not event.in_text_field {
+    Window.focus_match(".pad-form :is(input, textarea)", 0)
+  }
+}
+
+// An accent may come as a dead key before its letter, and Windows reports AltGr as Ctrl with Alt.
+fn is_typing(event: KeyEvent) -> Bool {
+  is_shortcut = event.meta or (event.ctrl and not event.alt)
+  not is_shortcut and (event.key == "Dead" or (event.key.char_count() == 1 and event.key != " "))
 }

@@ -11,11 +11,20 @@ import ../rules/wording { tidy }
 
 // A form takes the place of the keys, so it never hides the question.
 pub view Form(title: Str, on.submit, children: view()) {
+  // Until she moves the focus from where the form put it, a space is only part of what she's typing.
+  var has_moved = false
+
+  fn ignore_stray_space(event: KeyEvent) {
+    if event.key == " " and not event.in_text_field and not @has_moved { event.prevent_default() }
+  }
+
   <form
     class="pad-form"
     aria-label={title}
     on.submit={on.submit()}
     on.keydown.escape={pad.close_form()}
+    on.keydown={ignore_stray_space(event)}
+    on.focusout={if not is_on_a_button() { @has_moved = true }}
   >
     <header>
       <h2>{title}</h2>
@@ -30,6 +39,11 @@ pub view Form(title: Str, on.submit, children: view()) {
     </header>
     children()
   </form>
+}
+
+// A button is told that it has lost the focus when she goes to another window, but it still has it.
+fn is_on_a_button() -> Bool {
+  Window.find(".pad-form button", "").any(((_, has_focus)) => has_focus)
 }
 
 pub fn words_for(pressed: PadKey) -> Text { tidy(drafts.get(pressed).words) }
