@@ -1,5 +1,7 @@
-import test_tabs { BrowserTab, becomes_true, css, wait }
-import ../helpers { false_quorums, lit_keys, open_saved, open_with_quorum }
+import test_tabs { BrowserTab, becomes_true, css, role, wait }
+import ../helpers {
+  adjourn, false_quorums, lit_keys, open_saved, open_with_quorum, open_with_shed, so_far,
+}
 
 with test_tabs
 
@@ -130,4 +132,36 @@ test "on a phone, the complaint is in sight and leaves the keys free" {
   wait(1s)
   toast = tab.bounding_box(css("[data-kind=error]"))
   expect 0.0 <= toast.y and toast.y + toast.height < tab.bounding_box(css(".keypad")).y
+}
+
+const spelling_comes_later = "Spelling is corrected under Minutes, after the meeting."
+
+fn edit_name(tab: BrowserTab, name: Str, typed: Str) {
+  tab.click(role(:button, name))
+  tab.type("Present", typed)
+  tab.press("enter")
+}
+
+test "mending a name under Attendance has nobody arrive or leave" {
+  tab = open_with_shed()
+  before = so_far(tab)
+  tab.click("Attendance")
+  edit_name(tab, "Ben Okafer", "Ben Okafor")
+  expect complaints(tab) == [spelling_comes_later]
+  expect taken(tab) == ["Ana Ruiz", "Ben Okafer", "Cy Marsh"]
+  for label in ["Record who’s here", "Attendance", "Remove: Ben Okafer"] { tab.click(label) }
+  tab.type("Present", "ben okafer")
+  tab.click("Record who’s here")
+  expect so_far(tab) == before
+
+  tab.click("Attendance")
+  tab.type("Present", "Ed Low,")
+  edit_name(tab, "Ed Low", "Ed Lowe")
+  for label in ["Remove: Cy Marsh", "Record who’s here"] { tab.click(label) }
+  adjourn(tab)
+  comings_and_goings =
+    tab.texts(css("article p")).filter(line => line.contains("arrived") or line.contains("left"))
+  expect comings_and_goings == ["Ed Lowe arrived. Cy Marsh left. (9:00 AM)"]
+  for label in ["Meeting", "Add all"] { tab.click(label) }
+  expect taken(tab) == ["Ana Ruiz", "Ben Okafer", "Cy Marsh", "Ed Lowe"]
 }
