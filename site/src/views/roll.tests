@@ -1,3 +1,4 @@
+import sim
 import test_tabs { BrowserTab, becomes_true, css, role, wait }
 import ../helpers {
   adjourn, false_quorums, lit_keys, open_saved, open_with_quorum, open_with_shed, so_far,
@@ -164,4 +165,76 @@ test "mending a name under Attendance has nobody arrive or leave" {
   expect comings_and_goings == ["Ed Lowe arrived. Cy Marsh left. (9:00 AM)"]
   for label in ["Meeting", "Add all"] { tab.click(label) }
   expect taken(tab) == ["Ana Ruiz", "Ben Okafer", "Cy Marsh", "Ed Lowe"]
+}
+
+const called_to_order: List<Text> = ["Ana Ruiz", "Ben Okafer", "Cy Marsh"]
+
+const typed_names: List<Text> = [
+  "Ana Ruiz", "Ben Okafer", "ben okafer", "Ben Okafor", "CY MARSH", "Ed Low", "Ed Lowe",
+]
+
+fn names_one_of(names: [Text], name: Str) -> Bool {
+  names.any(other => other.lower_ascii() == name.lower_ascii())
+}
+
+// Takes one step at random under Attendance, and returns the names that should then be shown.
+fn after_a_step(tab: BrowserTab, shown: [Text]) -> List<Text> {
+  typed = sim.one_of(typed_names)
+  if shown.is_empty() or Sim.below(4) == 0 {
+    tab.type("Present", "{typed},")
+    return if names_one_of(shown, typed) { shown } else { shown + [typed] }
+  }
+
+  name = sim.one_of(shown)
+  others = shown.filter(other => other != name)
+  match Sim.below(6) {
+    0 => tab.click("Remove: {name}")
+    1 => edit_name(tab, name, "")
+    else => {
+      edit_name(tab, name, typed)
+      if typed == name { return shown }
+      if names_one_of(called_to_order, name) {
+        expect complaints(tab).has(spelling_comes_later)
+        return shown
+      }
+
+      if not names_one_of(others, typed) { return others + [typed] }
+    }
+  }
+
+  others
+}
+
+test "whatever is edited, only a member who's removed leaves, and only a new one arrives" {
+  set_time_limit(120s)
+  tab = open_with_shed()
+  for _ in 0..20 {
+    before = so_far(tab)
+    tab.click("Attendance")
+    var shown = called_to_order
+    for _ in 0..5 {
+      shown = after_a_step(tab, shown)
+      expect taken(tab).size == shown.size and taken(tab).all(name => names_one_of(shown, name))
+      shown = taken(tab)
+    }
+
+    arrived = shown.filter(name => not names_one_of(called_to_order, name))
+    left = called_to_order.filter(name => not names_one_of(shown, name))
+    line = (arrived.map(name => "{name} arrived.") + left.map(name => "{name} left.")).join(" ")
+    tab.click("Record who’s here")
+    expect so_far(tab) == if line.is_empty() { before } else { before + [line] }
+    if not line.is_empty() { tab.click("Undo") }
+    tab.reload()
+  }
+}
+
+test "however an edit of a recorded name ends, it's refused" {
+  typed = each("Ben Okafor", "BEN OKAFER", "Cy Marsh", "Jr.")
+  tab = open_with_shed()
+  before = so_far(tab)
+  for label in ["Attendance", role(:button, "Ben Okafer")] { tab.click(label) }
+  tab.type("Present", typed)
+  if each(some("enter"), some("tab"), some(","), none) is some(key) { tab.press(key) }
+  tab.click("Record who’s here")
+  expect complaints(tab) == [spelling_comes_later] and so_far(tab) == before
 }
