@@ -13,6 +13,7 @@ Press **Call to order**, or **Try a practice meeting** to join one in the middle
 - Tap **Moved**, **Seconded**, **Amended**, **Postponed** or **Voted** as things happen, or press the letter on the key. The keys that your rules allow are lit, and a dark one says why if you press it.
 - While a form is open, what you type goes to its first field, unless you're in another. Enter records it, and Space only presses a button that you've moved to. **Once a form closes, letters are keys again,** so words that you type after Enter can open another form or record something. Check "So far", and Undo any slip.
 - To amend, tap the words to change and type only the new ones.
+- **Attendance** records who arrives and leaves. A name that's recorded as present can be removed there but not edited, since spelling is corrected under Minutes, after the meeting. Removing one and typing it again in other capitals records nothing, and typing a different one is a departure and an arrival.
 - **Undo** takes back one step at a time, even after a reload, and fills in its words, taps and name again so that you can mend a slip. That offer, and Redo, last until the next reload or the next thing that's recorded.
 - A half-typed motion, point or note waits through an interruption or a reload, with its taps and name, until that tab is closed or the next meeting begins. A half-typed amendment is never offered for another wording. The roll before a meeting outlasts a reload too. A half-entered count or change of attendance isn't kept.
 - **Adjourn** writes the minutes, to copy, download or print. Unfinished motions wait for the next meeting, with their open amendments. Practice minutes say that they're practice.
@@ -73,7 +74,7 @@ The proofs begin with what's recorded in the book. These parts have none:
 
 - **Keys and forms.** That they record what was tapped and typed, in the right book, with the club's threshold, and that typing in a form records nothing. That includes which passage the taps strike, and telling an abbreviation or a decimal point from the end of a sentence.
 - **The club's rules.** That the rule which is used for a kind of motion is the one that's set under Rules.
-- **Who's present.** The quorum is proved to count the names that are recorded. It's only tested that those are the roll that was taken, with each member once and no lone "Jr.", and that the next roll offers the right names.
+- **Who's present.** The quorum is proved to count the names that are recorded. It's only tested that those are the roll that was taken, with each member once and no lone "Jr.", that editing a name has nobody arrive or leave, and that the next roll offers the right names.
 - **The rest of the minutes.** Names, numbering, dates, times, notes and other remarks, the order of the paragraphs, and all that follows the adjournment. So too the sentences that state an amendment or a motion about procedure, the words for how something was put off, and how corrected text reads. Dates and times follow the browser's regional format, even in approved minutes.
 - **Saving.** Storing the book and reading it back, backups, drafts, and the list of what to redo.
 - **All that the page draws.**
@@ -99,6 +100,7 @@ These must always hold:
 Where the rules left room:
 
 - Punctuation goes to a form's first field too, as letters and digits do. A space that comes before any of those is ignored.
+- Under Attendance, erasing all of a name removes it. Any other edit of a recorded name is refused, even one that only changes its capitals.
 
 ## Correcting and approving
 

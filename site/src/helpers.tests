@@ -161,5 +161,7 @@ pub fn so_far(tab: BrowserTab) -> List<Text> { tab.texts(css(".journal li p")).r
 
 // Types wherever the focus is, without going to a field first.
 pub fn type_on(tab: BrowserTab, text: Str) {
-  for key in text.char_list() { tab.press(if key == ' ' { "space" } else { "{key}" }) }
+  for key in text.char_list() {
+    tab.press(if key == ' ' { "space" } else { "{key}" })
+  }
 }

@@ -12,6 +12,12 @@ pub fn is_suffix(entry: Str) -> Bool {
 // "Ana" and "ana" are one member, and mustn't count twice toward a quorum.
 pub fn member_key(name: Str) -> Text { unicode.name_key(tidy(name)) }
 
+// Those of `names` who aren't among `others`, in any capitals.
+pub fn members_not_in(names: [Text], others: [Text]) -> List<Text> {
+  keys = Set.of(others.map(name => member_key(name)))
+  names.filter(name => not keys.has(member_key(name)))
+}
+
 pub fn distinct(names: [Text]) -> List<Text> {
   var by_key = Map<Text, Text>()
   for name in names {

@@ -1,19 +1,38 @@
 // Who is present. Names are typed once, and after that they're a tap away.
 import widgets/combobox { MultiSelect, Option }
 import widgets/toasts
-import ../rules/names { distinct, is_suffix }
+import ../rules/names { distinct, is_suffix, member_key }
 import ../rules/wording { tidy }
 
+// A `recorded` name can be removed but not edited, since that would read as coming and going.
 pub view Roll(
   present: List<Text>,
   regulars: List<Text>,
+  recorded: List<Text> = [],
   id: HtmlName = "present",
   on.change: List<Text>,
 ) {
   live absent = regulars.filter(name => not present.has(name))
   live chosen = present.map(name => option_for(name))
 
+  // The field is emptied just before it reports an entry, so `entered` keeps its previous text.
+  var typed = ""
+  var entered = ""
+
+  // The field doesn't say that a change is an edit. One takes a name's chip away while it's typed,
+  // and then swaps that name for another, which may be on the roll already.
+  fn edits_a_recorded_name(options: [Option]) -> Bool {
+    dropped = @chosen.first_where(option => not options.has(option)) else return false
+    is_being_typed = Window.find(".roll .chip", "").size < @chosen.size and not @entered.is_blank()
+    (is_being_typed or options.any(option => not @chosen.has(option)))
+      and recorded.any(name => member_key(name) == member_key(dropped.label))
+  }
+
   fn choose(options: [Option]) {
+    if edits_a_recorded_name(options) {
+      return complain("Spelling is corrected under Minutes, after the meeting.")
+    }
+
     admitted = options.filter(option => @chosen.has(option) or admits(tidy(option.label)))
     on.change(distinct(admitted.map(option => tidy(option.label))))
   }
@@ -26,6 +45,7 @@ pub view Roll(
       allows_custom={true}
       options={[]}
       chosen={@chosen}
+      on.search={(@entered, @typed) = (@typed, value)}
       on.change={choose(value)}
     />
     if not @absent.is_empty() {
@@ -49,11 +69,12 @@ fn option_for(name: Str) -> Option {
   Option { value: if is_suffix(name) { "recorded {name}" } else { name }, label: name }
 }
 
-// Whether a new entry can go on the roll. If not, a toast says why, since the press that ends an
-// entry may also close its form.
+// Whether a new entry can go on the roll. If not, she's told why.
 pub fn admits(entry: Str) -> Bool {
   if not is_suffix(entry) { return true }
-  complaint = "“{entry}” isn’t a name by itself. Type it after the name, with no comma."
-  toasts.show(complaint, kind: :error, duration: 10s)
+  complain("“{entry}” isn’t a name by itself. Type it after the name, with no comma.")
   false
 }
+
+// It's a toast, since the press that ends an entry may also close its form.
+fn complain(complaint: Str) { toasts.show(complaint, kind: :error, duration: 10s) }

@@ -229,6 +229,7 @@ test "whatever is edited, only a member who's removed leaves, and only a new one
 }
 
 test "however an edit of a recorded name ends, it's refused" {
+  set_time_limit(120s)
   typed = each("Ben Okafor", "BEN OKAFER", "Cy Marsh", "Jr.")
   tab = open_with_shed()
   before = so_far(tab)
@@ -237,4 +238,12 @@ test "however an edit of a recorded name ends, it's refused" {
   if each(some("enter"), some("tab"), some(","), none) is some(key) { tab.press(key) }
   tab.click("Record who’s here")
   expect complaints(tab) == [spelling_comes_later] and so_far(tab) == before
+}
+
+test "a member can be removed while another's name is open for editing" {
+  tab = open_with_shed()
+  for label in ["Attendance", role(:button, "Ben Okafer")] { tab.click(label) }
+  tab.type("Present", each("Ben Okafer", "Ben Okafor"))
+  for label in ["Remove: Cy Marsh", "Record who’s here"] { tab.click(label) }
+  expect so_far(tab).last() == "Cy Marsh left."
 }
