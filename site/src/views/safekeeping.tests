@@ -1,8 +1,8 @@
-import test_tabs { BrowserTab, css, open_tab }
+import test_tabs { BrowserTab, css, open_tab, wait }
 import ../helpers {
   adjourn, amend, approve, approved_march, april, awaiting, correct, march, meet_in, mended_note,
   open_march, copied_minutes, decide, false_quorums, five_meetings, move, open_meeting,
-  open_practice, open_saved, second, stack,
+  open_practice, open_saved, open_with_shed, second, stack,
 }
 
 with test_tabs
@@ -294,4 +294,38 @@ test "whatever is done next, an unreadable book can be saved, mended and restore
   phone.click("Restore")
   expect archived_wordings(phone) == old_wordings
   expect not phone.is_visible("Save the unreadable book")
+}
+
+const not_restored = "The backup wasn’t restored, since the book has changed."
+
+fn saved_backup(tab: BrowserTab) -> List<u8> {
+  for label in ["Archive", "Save a backup"] { tab.click(label) }
+  (tab.downloads().last() else panic("nothing was downloaded")).body
+}
+
+fn meeting_count(tab: BrowserTab) -> Int {
+  tab.click("Minutes")
+  tab.count(css("select option"))
+}
+
+test "a yes doesn't restore a backup over a meeting that its question didn't count" {
+  tab = open_with_shed()
+  adjourn(tab)
+  backup = saved_backup(tab)
+  choose_backup(tab, backup)
+  other = open_meeting()
+  move(other, "That we sing.")
+  tab.click("Restore")
+  expect tab.is_visible(not_restored) and meeting_count(tab) == 2
+
+  wait(10s)
+  choose_backup(tab, backup)
+  second(other)
+  tab.click("Restore")
+  expect tab.is_visible(not_restored) and meeting_count(tab) == 2
+  expect other.is_visible("Up for a vote")
+
+  choose_backup(tab, backup)
+  tab.click("Restore")
+  expect tab.is_visible("The backup is restored.") and meeting_count(tab) == 1
 }
