@@ -329,3 +329,61 @@ test "a yes doesn't restore a backup over a meeting that its question didn't cou
   tab.click("Restore")
   expect tab.is_visible("The backup is restored.") and meeting_count(tab) == 1
 }
+
+// What another tab can do while Restore is asking. Only the last two leave the club's book alone.
+type Meanwhile = club | rules | meeting | correction | reopening | discarding | practice | nothing
+
+fn act(tab: BrowserTab, meanwhile: Meanwhile) {
+  match meanwhile {
+    :club => tab.type("Club", "Tea Club")
+    :rules => for label in ["Rules", "Small board"] { tab.click(label) }
+    :meeting => tab.click("Call to order")
+    :correction => {
+      tab.click("Minutes")
+      correct(tab, "the note", mended_note)
+    }
+    :reopening => for label in ["Reopen that meeting", "Reopen"] { tab.click(label) }
+    :discarding => for label in ["Archive", "Discard the latest meeting", "Discard"] {
+      tab.click(label)
+    }
+    :practice => {
+      tab.click("Try a practice meeting")
+      decide(tab, "Carried")
+    }
+    :nothing => {}
+  }
+}
+
+fn stored_book(tab: BrowserTab) -> Text {
+  tab.stored(:unsent, "minute-book") else panic("no book is stored")
+}
+
+test "a yes replaces the club's book just if it's as it was, even in a tab that wasn't told" {
+  set_time_limit(120s)
+  meanwhile = Meanwhile.all[each(0..Meanwhile.all.size)]
+  tab = open_march()
+  choose_backup(tab, old_backup)
+  other = open_tab("/", browser: "phone")
+  other.store(:unsent, "minute-book", stored_book(tab))
+  other.reload()
+  act(other, meanwhile)
+  tab.store(:unsent, "minute-book", stored_book(other), is_heard: each(true, false))
+  tab.click("Restore")
+  if meanwhile is not :practice | :nothing {
+    expect tab.is_visible(not_restored) and stored_book(tab) == stored_book(other)
+    choose_backup(tab, old_backup)
+    tab.click("Restore")
+  }
+
+  expect tab.is_visible("The backup is restored.")
+  if meanwhile == :practice { tab.click("Leave practice") }
+  expect archived_wordings(tab) == old_wordings
+}
+
+test "a yes leaves a book that has since been saved in a form that can't be read" {
+  tab = open_march()
+  choose_backup(tab, old_backup)
+  tab.store(:unsent, "minute-book", "from a later version")
+  tab.click("Restore")
+  expect tab.is_visible(not_restored) and stored_book(tab) == "from a later version"
+}
