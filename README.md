@@ -57,6 +57,7 @@ The rules below are proved too, apart from what's marked as only tested. [What's
 - Replaying a meeting's steps gives the very same meeting. Undo puts it back just as it was before the last step, and recording that step again restores it, less any corrections. ([replay.stet](site/src/rules/replay.stet))
 - Undo never reopens a meeting. Reopening takes back the adjournment and any corrections, and nothing else. It does so just when the meeting is still the latest, and hasn't changed since the page asked.
 - Recording, Undo, reopening and calling to order leave earlier meetings and the club's rules alone.
+- A backup replaces the book just when that's the same as the one that was asked about, and otherwise nothing changes. That the page notes the club's own book as it asks is only tested.
 - The page only discards a meeting, restores a backup or takes back an adjournment after a yes in a dialog. That the dialog names the right meeting is only tested, and Stet's proofs about pages are experimental.
 
 ### Changing and approving minutes
@@ -96,6 +97,7 @@ A book is checked as it's read, by replaying each meeting. That doesn't ask the 
 These must always hold:
 
 - While a form is open, letters, digits and spaces never record anything, unless she has moved to a button and presses Space.
+- Restore replaces only the book that she was asked about.
 
 Where the rules left room:
 
@@ -195,7 +197,7 @@ The procedure is a small part of Robert's Rules, and isn't all of it.
 - A time in the minutes gives its day if that isn't the day of the call to order.
 - Only the latest meeting can be reopened or discarded, and each asks first. Once it's reopened, Redo adjourns it at its first time, and adjourning afresh records a new one.
 - A yes reopens just the meeting that was asked about, in its own book. If another tab has since changed that meeting or called a newer one to order, nothing is reopened, and the page says so.
-- Restore replaces the whole book, so a backup from the middle of a meeting comes back with that meeting open.
+- Restore replaces the whole book, so a backup from the middle of a meeting comes back with that meeting open. If the club's book has changed at all since Restore asked, a yes does nothing, and the page says so. Practice isn't such a change, and nor is one that has been undone.
 
 ## The code
 

@@ -20,7 +20,7 @@ import ./views/session { Session }
 
 // A meeting is only discarded, or the book replaced by a backup, after a yes.
 claim before desk.discard(_, _) { dialog.confirm returned true }
-claim before desk.restore(_) { dialog.confirm returned true }
+claim before desk.restore(_, _) { dialog.confirm returned true }
 
 // Whatever asks for it, an adjournment is only taken back after a yes.
 claim before Meeting.undo(undone) { not undone.is_adjourned() or dialog.confirm returned true }

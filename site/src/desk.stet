@@ -108,10 +108,22 @@ pub fn read_backup(text: Str) -> Book? {
   json.try_decode<Book>(text) else json.try_decode<Saved>(text)?.own
 }
 
+// The club's own book as it stands. If another tab has saved text that can't be read here, the slot
+// keeps the last book that it could read, so that text counts too.
+pub data Snapshot { book: Book, unreadable: Text? }
+
+pub fn snapshot() -> Snapshot {
+  @store.read_again()
+  Snapshot { book: @store.value.own, unreadable: unreadable_text() }
+}
+
 // This and `discard` are about the club's own book, even if another tab has since started practice.
-pub fn restore(backup: Book) {
-  @store.change(saved => saved.own = copy backup)
+// Returns whether it was restored.
+pub fn restore(asked: Snapshot, backup: Book) -> Bool {
+  if snapshot().unreadable != asked.unreadable { return false }
+  @store.change(saved => saved.own.restore(asked.book, backup)) catch _ { return false }
   @undone.clear()
+  true
 }
 
 // The meeting is named, since another tab may have opened a newer one while this one was asking.

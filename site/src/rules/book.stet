@@ -242,6 +242,15 @@ pub fn Book.discard(edit self, opening: Opening, approvals: [Approval]) -> Bool 
   true
 }
 
+// Puts a backup in the book's place, if the book is just as it was when it was asked about.
+pub fn Book.restore(edit self, asked: Book, backup: Book) {
+  claim succeeds == (old self == asked)
+  claim identical(self, if succeeds { backup } else { old self })
+
+  if self != asked { fail Objection.has_changed }
+  self = backup
+}
+
 // Corrects a meeting's minutes, if it still has the record that it had when they were looked at.
 // Returns false if they already read that way.
 pub fn Book.correct(edit self, position: Size, seen: Meeting, correction: Correction) -> Bool {

@@ -52,16 +52,20 @@ action restore(file: File) {
   book = desk.read_backup(text else "")
     else return toasts.show("That file isn’t a backup of a minute book.", kind: :error)
 
+  asked = desk.snapshot()
   detail = "The backup has {book.meetings.size.with_noun("meeting", "meetings")}. "
-    + "It will replace the {desk.book.meetings.size} here, and the club’s rules."
+    + "It will replace the {asked.book.meetings.size} here, and the club’s rules."
   if await dialog.confirm(
     "Restore this backup?",
     detail: detail,
     accept: "Restore",
     is_destructive: true,
   ) {
-    desk.restore(book)
-    toasts.show("The backup is restored.", kind: :success)
+    if desk.restore(asked, book) {
+      toasts.show("The backup is restored.", kind: :success)
+    } else {
+      toasts.show("The backup wasn’t restored, since the book has changed.", kind: :error)
+    }
   }
 }
 

@@ -383,7 +383,7 @@ test "a yes replaces the club's book just if it's as it was, even in a tab that 
 test "a yes leaves a book that has since been saved in a form that can't be read" {
   tab = open_march()
   choose_backup(tab, old_backup)
-  tab.store(:unsent, "minute-book", "from a later version")
+  tab.store(:unsent, "minute-book", "from a later version", is_heard: each(true, false))
   tab.click("Restore")
   expect tab.is_visible(not_restored) and stored_book(tab) == "from a later version"
 }
