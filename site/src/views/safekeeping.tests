@@ -387,3 +387,35 @@ test "a yes leaves a book that has since been saved in a form that can't be read
   tab.click("Restore")
   expect tab.is_visible(not_restored) and stored_book(tab) == "from a later version"
 }
+
+const not_saved = "Not saved on this device. Save a backup under Archive before closing this page."
+
+test "while storage is full, every screen warns of it, and a backup has what was recorded" {
+  tab = open_with_shed()
+  second(tab)
+  tab.set_storage_full(true)
+  expect not tab.is_visible(not_saved)
+  decide(tab, "Carried")
+  expect tab.is_visible(not_saved)
+  move(tab, "That we sing.")
+  adjourn(tab)
+  for screen in ["Meeting", "Minutes", "Archive", "Rules"] {
+    tab.click(screen)
+    tab.press("escape")
+    wait(1m)
+    expect tab.is_visible(not_saved) and not tab.screen().contains("Dismiss")
+  }
+
+  minutes = copied_minutes(tab, march)
+  expect minutes.contains("That we sing.") and not minutes.contains("Not saved")
+  phone = open_tab("/", browser: "phone")
+  choose_backup(phone, saved_backup(tab))
+  phone.click("Restore")
+  expect copied_minutes(phone, march) == minutes
+
+  tab.set_storage_full(false)
+  for label in ["Meeting", "Call to order"] { tab.click(label) }
+  expect not tab.is_visible(not_saved)
+  tab.reload()
+  expect meeting_count(tab) == 2
+}
