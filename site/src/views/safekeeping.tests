@@ -1,3 +1,4 @@
+import sim
 import test_tabs { BrowserTab, css, open_tab, wait }
 import ../helpers {
   adjourn, amend, approve, approved_march, april, awaiting, correct, march, meet_in, mended_note,
@@ -418,4 +419,77 @@ test "while storage is full, every screen warns of it, and a backup has what was
   expect not tab.is_visible(not_saved)
   tab.reload()
   expect meeting_count(tab) == 2
+}
+
+fn note(tab: BrowserTab, words: Str) {
+  for label in ["Meeting", "Note"] { tab.click(label) }
+  tab.type("For the minutes", words)
+  tab.press("enter")
+}
+
+test "whatever two tabs do as storage fills and frees, one whose book isn't stored warns of it" {
+  set_time_limit(120s)
+  tab = open_with_shed()
+  empty = json.encode(Book())
+  for step in 0..each(6, 9, 12, 15) {
+    tab.set_storage_full(Sim.below(2) == 0)
+    match Sim.below(5) {
+      0 => for label in ["Meeting", "Undo"] { tab.click(label) }
+      1 => {
+        tab.click("Rules")
+        tab.type("Quorum", "{step % 3}")
+      }
+      2 => {
+        choose_backup(tab, empty)
+        tab.click("Cancel")
+      }
+      3 if step > 4 => note(open_tab("/"), "From another tab.")
+      else => note(tab, "Note {step}.")
+    }
+
+    is_stored = stored_book(tab).bytes.contains(saved_backup(tab))
+    expect is_stored or tab.is_visible(not_saved)
+  }
+}
+
+test "unsaved changes outlast practice, a question and another tab's save, and so does the warning" {
+  tab = open_march()
+  tab.set_storage_full(true)
+  correct(tab, "the note", mended_note)
+  tab.set_storage_full(false)
+  open_tab("/").click("Call to order")
+  choose_backup(tab, old_backup)
+  for label in ["Cancel", "Meeting", "Try a practice meeting", "Leave practice"] {
+    tab.click(label)
+    expect tab.is_visible(not_saved)
+  }
+
+  expect saved_backup(tab).contains(mended_note)
+  tab.reload()
+  expect meeting_count(tab) == 2 and not tab.is_visible(not_saved)
+}
+
+test "the warning stays in sight and clear of the keypad at any size, and isn't printed" {
+  set_time_limit(120s)
+  (width, height) = each((1280, 800), (844, 390), (740, 360), (320, 568))
+  tab = open_practice()
+  tab.resize(width, height)
+  tab.set_storage_full(true)
+  decide(tab, "Carried")
+  for label in ["Meeting", "Amended", "Back to the keys", "Minutes", "Archive", "Rules"] {
+    tab.click(label)
+    for distance in [-2000.0, 200.0] {
+      tab.scroll_by(not_saved, 0.0, distance)
+      wait(1s)
+      warning = tab.bounding_box(not_saved)
+      expect 0.0 <= warning.y and warning.y + warning.height <= F64(height)
+      expect 0.0 <= warning.x and warning.x + warning.width <= F64(width)
+      if tab.is_visible(css(".keypad")) {
+        expect not warning.overlaps(tab.bounding_box(css(".controls")))
+      }
+    }
+  }
+
+  tab.set_printing(true)
+  expect not tab.is_visible(not_saved)
 }
