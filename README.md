@@ -23,6 +23,7 @@ Press **Call to order**, or **Try a practice meeting** to join one in the middle
 - **Show the room** opens the question in large type for a projector, in a second tab of the same browser.
 - **Respell a member**, under Archive, mends a name in all the minutes that aren't yet approved, and on the next roll.
 - **Archive** searches past motions, and saves or restores a backup. Without one, the minute book exists only in this browser. If the saved book ever can't be read, Archive offers its text to save, and restores that once it's mended.
+- If the book can't be saved, as when storage is full, every screen of that tab says "Not saved on this device. Save a backup under Archive before closing this page." Recording carries on, and a backup has all of it. The warning can't be dismissed, isn't printed, and goes once the book is saved, which is tried again at each change.
 
 ## The rules that it keeps
 
@@ -77,7 +78,7 @@ The proofs begin with what's recorded in the book. These parts have none:
 - **The club's rules.** That the rule which is used for a kind of motion is the one that's set under Rules.
 - **Who's present.** The quorum is proved to count the names that are recorded. It's only tested that those are the roll that was taken, with each member once and no lone "Jr.", that editing a name has nobody arrive or leave, and that the next roll offers the right names.
 - **The rest of the minutes.** Names, numbering, dates, times, notes and other remarks, the order of the paragraphs, and all that follows the adjournment. So too the sentences that state an amendment or a motion about procedure, the words for how something was put off, and how corrected text reads. Dates and times follow the browser's regional format, even in approved minutes.
-- **Saving.** Storing the book and reading it back, backups, drafts, and the list of what to redo.
+- **Saving.** Storing the book and reading it back, the warning that it isn't saved, backups, drafts, and the list of what to redo.
 - **All that the page draws.**
 
 Most of the proofs say nothing about a step that panics (stops on an internal error) or runs out of memory. Undo, reopening and calling to order are proved not to panic.
@@ -97,12 +98,15 @@ A book is checked as it's read, by replaying each meeting. That doesn't ask the 
 These must always hold:
 
 - While a form is open, letters, digits and spaces never record anything, unless she has moved to a button and presses Space.
-- Restore replaces only the book that she was asked about.
+- Restore replaces only the book that she was asked about, and unsaved changes always have a warning showing.
 
 Where the rules left room:
 
 - Punctuation goes to a form's first field too, as letters and digits do. A space that comes before any of those is ignored.
 - Under Attendance, erasing all of a name removes it. Any other edit of a recorded name is refused, even one that only changes its capitals.
+- Unsaved practice gets the warning too. Archive only offers a backup once practice has been left.
+- A half-typed form or roll that can't be saved gets no warning, and is lost at a reload.
+- If another tab saves while this one has unsaved changes, this one keeps its own and never saves over the other's, so its warning stays. Save a backup, and then reload. The room's screen only shows what has been saved.
 
 ## Correcting and approving
 

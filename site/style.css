@@ -76,5 +76,7 @@ html:has(.room) { font-size: max(1rem, min(2vw, 3.2vh)) }
 
 /* On a phone the keypad is at the bottom, where a toast would cover its keys. */
 @media (max-width: 52rem) {
-  html:has(:not([hidden]) > .session) .toasts { --toasts-inset: -0.25rem 1rem auto auto }
+  html:has(:not([hidden]) > .session) .toasts {
+    --toasts-inset: calc(var(--warning-height, 0rem) - 0.25rem) 1rem auto auto;
+  }
 }

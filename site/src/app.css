@@ -36,10 +36,35 @@ main :global([role="tabpanel"]) { outline: none }
   font-size: 0.875rem;
 }
 
+/* This stays in sight, in a part of the window that the keypad doesn't use. */
+.unsaved {
+  position: fixed;
+  inset: auto auto 0.75rem var(--gutter);
+  z-index: 2;
+  max-width: calc(100vw - 30rem - 2 * var(--gutter));
+  padding: 0.4rem 0.75rem;
+  border-radius: 0.5rem;
+  background: var(--red-ink);
+  color: var(--paper);
+  font-size: 0.875rem;
+  font-weight: 600;
+  line-height: 1.3;
+}
+
+@media (max-width: 52rem) {
+  .unsaved { max-width: calc(50vw - 2 * var(--gutter)) }
+}
+
+@media (max-width: 52rem) and (height > 30rem), (max-width: 52rem) and (orientation: portrait) {
+  .unsaved { position: sticky; inset: 0 auto auto; max-width: none; border-radius: 0 }
+  .page:has(.unsaved) { --warning-height: 3.25rem }
+}
+
 @media screen {
   main { padding: clamp(0.75rem, 2vw, 1.5rem) var(--gutter) }
+  .unsaved ~ main { padding-bottom: 6rem }
 }
 
 @media print {
-  .masthead, .practice { display: none }
+  .masthead, .practice, .unsaved { display: none }
 }

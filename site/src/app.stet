@@ -36,11 +36,16 @@ view Workspace() {
   task return_to_top {
     restart on screens.current, pad.open_form, @latest
 
-    Window.scroll_to("masthead")
+    Window.scroll_to("page")
   }
 
-  <div class="page" on.keydown={keyboard.press(event)}>
-    <header id="masthead" class="masthead">
+  <div id="page" class="page" on.keydown={keyboard.press(event)}>
+    if desk.is_unsaved {
+      <p class="unsaved" role="alert">
+        "Not saved on this device. Save a backup under Archive before closing this page."
+      </p>
+    }
+    <header class="masthead">
       <h1><Icon name={icons.gavel}/>"Motions and Minutes"</h1>
       <tabs.Tabs
         id="screens"

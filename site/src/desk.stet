@@ -20,11 +20,13 @@ live store = storage.slot(
   storage_key,
   Saved { own: Book() },
   area: :unsent,
+  shows_notice: false,
   on.outside_change: @undone.clear(),
 )
 
 pub live book = @store.value.practice else @store.value.own
 pub live is_unreadable = @store.is_unreadable
+pub live is_unsaved = @store.has_failed
 pub live is_practice = @store.value.practice is not none
 
 // What Undo has taken back and Redo can restore, with the next one last.

@@ -23,7 +23,8 @@ pub Subject is Json
 data Drafts { kept: Map<Subject, Filling> = Map() }
 Drafts is Json
 
-live store = storage.slot("drafts", Drafts {}, area: :session)
+// Stet's own notice of a failed save would cover a phone's keys. The book has a warning of its own.
+live store = storage.slot("drafts", Drafts {}, area: :session, shows_notice: false)
 
 // What a key's form would be about now.
 pub fn subject_of(key: PadKey) -> Subject? {

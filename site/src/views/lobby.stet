@@ -35,6 +35,7 @@ view CallToOrder(club: Club) {
     if desk.is_practice { "practice-roll" } else { "roll" },
     RollCall {},
     area: :session,
+    shows_notice: false,
   )
   live present = @roll.value.present
 

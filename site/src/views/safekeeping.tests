@@ -447,8 +447,9 @@ test "whatever two tabs do as storage fills and frees, one whose book isn't stor
       else => note(tab, "Note {step}.")
     }
 
-    is_stored = stored_book(tab).bytes.contains(saved_backup(tab))
-    expect is_stored or tab.is_visible(not_saved)
+    wait(1s)  // A browser drops downloads that come too quickly.
+    backup = saved_backup(tab)
+    expect stored_book(tab).bytes.contains(backup) or tab.is_visible(not_saved)
   }
 }
 
@@ -479,9 +480,9 @@ test "the warning stays in sight and clear of the keypad at any size, and isn't 
   for label in ["Meeting", "Amended", "Back to the keys", "Minutes", "Archive", "Rules"] {
     tab.click(label)
     for distance in [-2000.0, 200.0] {
-      tab.scroll_by(not_saved, 0.0, distance)
+      tab.scroll_by(css(".unsaved"), 0.0, distance)
       wait(1s)
-      warning = tab.bounding_box(not_saved)
+      warning = tab.bounding_box(css(".unsaved"))
       expect 0.0 <= warning.y and warning.y + warning.height <= F64(height)
       expect 0.0 <= warning.x and warning.x + warning.width <= F64(width)
       if tab.is_visible(css(".keypad")) {
