@@ -1,6 +1,6 @@
 import test_tabs { BrowserTab, css }
 import ../helpers {
-  amend, decide, lit_keys, move, open_meeting, open_practice, second, stack, tap_word,
+  amend, decide, lit_keys, move, open_meeting, open_practice, open_saved, second, stack, tap_word,
 }
 
 with test_tabs
@@ -195,4 +195,64 @@ test "a postponement's amended time gets no period of its own" {
   expect propose(tab, ["9", "p.m."], "dusk") == "dusk"
   for _ in 0..2 { decide(tab, "Carried") }
   expect tab.is_visible("Motion 1 · Postponed until dusk")
+}
+
+// Taps pieces by their positions, since two of them may look alike.
+fn carry(motion: Str, first: Int, last: Int, typed: Str, placement: Str = "Replace") -> List<Text> {
+  tab = with_motion(motion)
+  tab.click("Amended")
+  for at in Set.of([first, last]) { tab.click(css(".words button:nth-child({at})")) }
+  tab.click(placement)
+  tab.type("New words", typed)
+  shown = as_adopted(tab, ".preview")
+  tab.press("enter")
+  second(tab)
+  amendment = stack(tab)[0]
+  decide(tab, "Carried")
+  tab.reload()
+  expect stack(tab) == [shown]
+  [amendment, shown]
+}
+
+test "the mark that follows a bracket, a quote or a period is kept" {
+  expect carry("That we paint the shed (in red).", 6, 9, "")
+    == ["To strike “(in red)”.", "That we paint the shed."]
+  expect carry("That we rename the sale “Spring Fair”.", 6, 9, "“May Fair”")[1]
+    == "That we rename the sale “May Fair”."
+  expect carry("That we hire Acme Inc., and pay them.", 4, 6, "Bolt")[1]
+    == "That we hire Bolt, and pay them."
+}
+
+test "straight quotes are kept, with no space inside them" {
+  named = `That we call it "The Trowel".`
+  expect carry(named, 7, 7, "Spade")[1] == `That we call it "The Spade".`
+  expect carry(named, 6, 6, "Our")[1] == `That we call it "Our Trowel".`
+  expect carry(named, 6, 6, "")[1] == `That we call it "Trowel".`
+  expect carry("That we hold the sale in May.", 5, 5, `"May Fair"`, placement: "Insert after")[1]
+    == `That we hold the sale "May Fair" in May.`
+}
+
+test "each mark is a piece to tap, but not an abbreviation's period or an apostrophe" {
+  tab = with_motion("That the members' fund buy pots... (at 9 a.m.).")
+  tab.click("Amended")
+  expect tab.texts(css(".words button")).join("|")
+    == "That|the|members'|fund|buy|pots|...|(|at|9|a.m.|)|."
+}
+
+// A backup from a version of the page that tapped ")." as one piece, and put a space before a lone
+// straight quote. It has adopted one such quote, and another has been moved.
+const joined_marks: Str = embed "joined_marks.json"
+
+test "what an earlier version adopted or moved keeps its wording, through Undo and Redo" {
+  tab = open_saved(joined_marks)
+  steps = each(0, 10)
+  for label in ["Undo", "Redo"] {
+    for _ in 0..steps { tab.click(label) }
+  }
+
+  decide(tab, "Carried")
+  tab.reload()
+  tab.click("Archive")
+  expect tab.texts(css("tbody .wording")).sorted()
+    == [`That we hang a "Trowel " sign on a 6 " post.`, "That we paint the shed"]
 }
