@@ -87,8 +87,8 @@ Most of the proofs say nothing about a step that panics (stops on an internal er
 
 - [model.tests](site/src/rules/model.tests) compares long random meetings with a plain model, which decides for itself what's in order and what carries. They have counts, quorums, points of order, changes of rules, Undo, Redo, approvals and reloads.
 - [rewriting.tests](site/src/rules/rewriting.tests) compares random corrections and respellings with a model that rewrites the meetings' own events.
-- [periods.tests](site/src/rules/periods.tests) does the same for amendments among abbreviations.
-- No proof compares this version of the page with an earlier one. [replay.tests](site/src/rules/replay.tests) and [safekeeping.tests](site/src/views/safekeeping.tests) open books that earlier versions saved.
+- [periods.tests](site/src/rules/periods.tests) does the same for amendments among abbreviations, and [marks.tests](site/src/rules/marks.tests) among commas, brackets and quotes.
+- No proof compares this version of the page with an earlier one. [replay.tests](site/src/rules/replay.tests), [amending.tests](site/src/forms/amending.tests) and [safekeeping.tests](site/src/views/safekeeping.tests) open books that earlier versions saved.
 - [document.tests](site/src/views/document.tests) checks that a printout has the whole minutes and nothing else. No test sees its page breaks or colors, or that Print opens the browser's dialog.
 
 A book is checked as it's read, by replaying each meeting. That doesn't ask the club's rules, or whether a backup that was edited by hand still has each meeting start with what the last one left. It does refuse a corrected count that would overturn a vote. An unfinished motion that such an edit drops from the next meeting is still in the old minutes, but not in Archive.
@@ -168,7 +168,19 @@ These must always hold:
 - Respelling never changes a wording, a count, an outcome, or how many were present at a meeting.
 - A respelling that's refused changes nothing anywhere.
 
-## Periods
+## Punctuation
+
+This must always hold:
+
+- An amendment never strikes a comma, bracket or quote that she didn't pick.
+
+Marks and spaces:
+
+- Each of `. , ; : ! ? ( ) [ ] “ ” "` at either end of a word is tapped by itself. "..." is one piece, and ".5" is one word. Any other character is part of its word, as in "members'", and that includes single quotes and braces.
+- An amendment leaves no space just inside a bracket or a quote. A straight quote opens if it starts a word, and closes if it ends one. One that's typed by itself goes on the piece that was tapped.
+- Wordings that an earlier version of the page adopted, and amendments that it moved, stay as they were. An older version may space a newer amendment's straight quotes differently, and saves it that way, so reload tabs that are still open.
+
+Periods:
 
 - Letters with two or more periods, such as "p.m." or "Ph.D.", are one word with their last period. So are "7p.m." and "non-U.S.". Any other period at the end of a word is punctuation, and is tapped by itself.
 - A main motion that ends in such an abbreviation still ends with a period once that's replaced, struck or added to, unless the new words end with "!" or "?".
@@ -181,6 +193,8 @@ The page goes by spelling, and not by sense, so check the preview in these cases
 - The period of "Inc." or "St." counts as punctuation. Tap it too, to strike it or to insert after it.
 - If "p.m." ends a sentence in the middle of a motion, or inside a closing quote or bracket, that sentence's period goes with it. Type one after the new words.
 - If an amendment is itself amended to start with a period, it keeps that even just after "p.m.". If it's amended to end with "!" or "?", a period after it stays.
+- If an amendment is itself amended to start with a closing mark, or to end with an opening one, the motion keeps its own space beside that.
+- Striking just the marks and the space between two words, such as ") (", runs the words together. Strike each mark by itself.
 - A web address that ends a sentence, such as "club.org.", counts as an abbreviation.
 - With nothing tapped, words that start with a capital and end with ".", "!" or "?" are added as a new sentence, unless they're just an abbreviation. For "Tuesday at 7 p.m.", use Insert after.
 

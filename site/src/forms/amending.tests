@@ -197,21 +197,23 @@ test "a postponement's amended time gets no period of its own" {
   expect tab.is_visible("Motion 1 · Postponed until dusk")
 }
 
-// Taps pieces by their positions, since two of them may look alike.
+// Carries an amendment in a meeting of its own, and returns how it and the motion then read. Pieces
+// are tapped by their positions, since two of them may look alike.
 fn carry(motion: Str, first: Int, last: Int, typed: Str, placement: Str = "Replace") -> List<Text> {
   tab = with_motion(motion)
   tab.click("Amended")
   for at in Set.of([first, last]) { tab.click(css(".words button:nth-child({at})")) }
   tab.click(placement)
   tab.type("New words", typed)
-  shown = as_adopted(tab, ".preview")
   tab.press("enter")
   second(tab)
   amendment = stack(tab)[0]
   decide(tab, "Carried")
   tab.reload()
-  expect stack(tab) == [shown]
-  [amendment, shown]
+  read_back = [amendment] + stack(tab)
+  tab.store(:unsent, "minute-book", none)
+  tab.close()
+  read_back
 }
 
 test "the mark that follows a bracket, a quote or a period is kept" {

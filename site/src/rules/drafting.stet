@@ -4,6 +4,7 @@ import unicode
 import ./question { Kind }
 import ./wording {
   Passage, clings_to_the_left, has_final_mark, is_closing_mark, is_opening_mark, needs_space, tidy,
+  closes_quote, opens_quote, words_close_quote,
 }
 
 // An amendment as it's moved: where it applies, and the words that go there.
@@ -12,16 +13,16 @@ Change is Json
 
 pub fn Change.outcome(self) -> Text { @passage.replaced_by(@words) }
 
-// A word or a run of punctuation that can be tapped, by its byte offsets in the wording.
+// A word or a punctuation mark that can be tapped, by its byte offsets in the wording.
 pub data Token { from: Int, to: Int }
 
-// Punctuation is split from the ends of a word, so that "$200" can be struck from "$200.".
+// Each mark is split from the ends of a word, so that "$200" can be struck from "($200).".
 pub fn tokens(text: Str) -> List<Token> {
   var found = List<Token>(), at = 0
   for word in text.split(' ') {
-    (opening, rest) = unicode.split_prefix_where(word, is_opening_mark)
+    (opening, rest) = split_opening(word)
     (middle, closing) = split_closing(rest)
-    for part in [opening, middle, closing] {
+    for part in each_mark(opening) + [middle] + each_mark(closing) {
       if not part.is_empty() { found.push(Token { from: at, to: at + part.size }) }
       at += part.size
     }
@@ -32,9 +33,35 @@ pub fn tokens(text: Str) -> List<Token> {
   found
 }
 
+fn is_mark(mark: Char) -> Bool {
+  is_opening_mark(mark) or is_closing_mark(mark) or mark == '"'
+}
+
+// "..." counts as one.
+fn each_mark(run: Str) -> List<Str> {
+  var marks = List<Str>(), rest = run
+  while not rest.is_empty() {
+    mark = rest.first_chars(if rest.starts_with("...") { 3 } else { 1 })
+    marks.push(mark)
+    rest = rest[mark.size..]
+  }
+
+  marks
+}
+
+// ".5" keeps its point.
+fn split_opening(word: Str) -> (Str, Str) {
+  (opening, rest) = unicode.split_prefix_where(word, is_mark)
+  if rest.is_empty() or not opening.ends_with(".") or opening.ends_with("..") {
+    return (opening, rest)
+  }
+
+  (word[..opening.size - 1], word[opening.size - 1..])
+}
+
 // An abbreviation keeps its last period.
 fn split_closing(word: Str) -> (Str, Str) {
-  (middle, closing) = unicode.split_suffix_where(word, is_closing_mark)
+  (middle, closing) = unicode.split_suffix_where(word, is_mark)
   end = middle.size + 1
   if closing.starts_with(".") and is_abbreviation(word[..end]) { return (word[..end], word[end..]) }
   (middle, closing)
@@ -89,6 +116,13 @@ pub fn draft(
   // Whatever was tapped, the amendment fits that wording, so it can be moved.
   claim result.passage.before + result.passage.struck + result.passage.after == text
 
+  // Beyond what she picked to replace, it only ever strikes spaces and periods.
+  claim every at in result.passage.before.size..text.size - result.passage.after.size {
+    text[at].is_space()
+      or text[at] == '.'
+      or (placement == :instead and span(text, selection) is some((from, to)) and from <= at < to)
+  }
+
   words = tidy(typed)
   var change = placed(text, selection, placement, words)
 
@@ -113,7 +147,9 @@ pub fn draft(
 
 // That's not so of "..." or ".5".
 fn starts_with_a_period(text: Str) -> Bool {
-  text.starts_with(".") and not text.starts_with("..") and clings_to_the_left(text)
+  text.starts_with(".")
+    and not text.starts_with("..")
+    and (clings_to_the_left(text) or closes_quote(text))
 }
 
 // The taps that give this amendment, so that it can be opened again and mended.
@@ -135,21 +171,50 @@ pub fn taps_for(change: Change) -> (Selection?, Placement) {
 
   previous = all.find_last_where(token => token.to <= from)
     else return (Selection { first: 0, last: 0 }, :before)
+  if change.passage.before.ends_with(" ") {
+    return (Selection { first: previous + 1, last: previous + 1 }, :before)
+  }
+
   (Selection { first: previous, last: previous }, :after)
 }
 
 // With nothing selected, the words are added at the end.
 fn placed(text: Str, selection: Selection?, placement: Placement, words: Str) -> Change {
   (from, to) = span(text, selection) else return addition(text, words)
+  sides = sides_of(words, is_opening: placement == :before or ends_open(text[..to]))
   passage = match placement {
     :instead if words.is_empty() => removal(text, from, to)
-    :instead if clings_to_the_left(words) => cut(text, skip_space_before(text, from), to)
-    :instead => cut(text, from, to)
-    :before => cut(text, skip_space_before(text, from), skip_space_before(text, from))
-    :after => cut(text, to, to)
+    :instead => replacement(text, from, to, sides)
+    :before => insertion(text, from, sides)
+    :after => insertion(text, to, sides)
   }
 
   Change { passage, words }
+}
+
+// The sides on which new words take no space, as ", and" takes none on its left.
+data Sides { left: Bool, right: Bool }
+
+// A straight quote by itself could face either way, so the taps say whether it's an opening one.
+fn sides_of(words: Str, is_opening: Bool) -> Sides {
+  if words == `"` { return Sides { left: not is_opening, right: is_opening } }
+  Sides { left: clings_to_the_left(words) or words_close_quote(words), right: ends_open(words) }
+}
+
+fn ends_open(text: Str) -> Bool {
+  opens_quote(text) or (text.char_list().last() is some(last) and is_opening_mark(last))
+}
+
+fn replacement(text: Str, from: Int, to: Int, sides: Sides) -> Passage {
+  start = if sides.left { skip_space_before(text, from) } else { from }
+  cut(text, start, if sides.right { skip_space_after(text, to) } else { to })
+}
+
+// The wording's own space follows the new words, unless they take none there.
+fn insertion(text: Str, at: Int, sides: Sides) -> Passage {
+  (start, end) = (skip_space_before(text, at), skip_space_after(text, at))
+  if not sides.right { return cut(text, start, start) }
+  cut(text, if sides.left { start } else { end }, end)
 }
 
 fn span(text: Str, selection: Selection?) -> (Int, Int)? {
@@ -178,9 +243,12 @@ fn addition(text: Str, words: Str) -> Change {
 // that would be left just after a final mark.
 fn removal(text: Str, from: Int, to: Int) -> Passage {
   start = skip_space_before(text, from)
-  end = text.size - text[to..].trim_start().size
-  if not needs_space(text[..start], text[end..]) {
-    joins_marks = has_final_mark(text[..start]) and text[end..].starts_with(".")
+  end = skip_space_after(text, to)
+  is_inside_quote = opens_quote(text[..from]) or closes_quote(text[to..])
+  if is_inside_quote or not needs_space(text[..start], text[end..]) {
+    joins_marks = has_final_mark(text[..start])
+      and text[end..].starts_with(".")
+      and not text[end..].starts_with("...")
     return cut(text, start, if joins_marks { end + 1 } else { end })
   }
 
@@ -188,7 +256,8 @@ fn removal(text: Str, from: Int, to: Int) -> Passage {
 }
 
 fn skip_space_before(text: Str, at: Int) -> Int { text[..at].trim_end().size }
+fn skip_space_after(text: Str, at: Int) -> Int { text.size - text[at..].trim_start().size }
 
 fn cut(text: Str, from: Int, to: Int) -> Passage {
-  Passage { before: text[..from], struck: text[from..to], after: text[to..] }
+  Passage { before: text[..from], struck: text[from..to], after: text[to..], knows_quotes: true }
 }

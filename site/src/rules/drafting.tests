@@ -18,8 +18,9 @@ fn tappable(text: Str) -> Text {
 }
 
 test tappable {
-  "9 a.m., (U.S.) [Ph.D.]."           => "9|a.m.|,|(|U.S.|)|[|Ph.D.|]."
+  "9 a.m., (U.S.) [Ph.D.]."           => "9|a.m.|,|(|U.S.|)|[|Ph.D.|]|."
   "7:30p.m. non-U.S."                 => "7:30p.m.|non-U.S."
+  `"(no)?!" "...and .5 6" wait....`   => `"|(|no|)|?|!|"|"|...|and|.5|6|"|wait|...|.`
   "7 p.m.."                           => "7|p.m.|."
   "Inc. $2.50. wait... ana@club.org." => "Inc|.|$2.50|.|wait|...|ana@club.org|."
 }

@@ -80,9 +80,13 @@ test "each mark is tapped by itself, and an amendment changes just what was pick
     (selection, placed) = taps_for(change)
     expect draft(text, selection, placed, change.words) == change
 
-    // Striking ") (" takes the only space there with it.
-    takes_the_space = inserted.is_empty() and closes(pieces[first]) and opens(pieces[last])
-    if not takes_the_space {
+    // Striking ") (" takes the only space there with it, and a lone quote brings none.
+    takes_the_space =
+      written(inserted) is "" | `"` and closes(pieces[first]) and opens(pieces[last])
+
+    // Where new words end with a period just before another, one serves for both.
+    shares_a_period = inserted.last() == "..." and pieces.get(to) == "..."
+    if not takes_the_space and not shares_a_period {
       expect change.outcome() == written(pieces[..from] + inserted + pieces[to..])
     }
   }

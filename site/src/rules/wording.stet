@@ -9,6 +9,9 @@ pub data Passage {
   after: Text,
   // Whether the wording has to end with a period here, whatever the new words are amended to.
   ends_sentence: Bool = false,
+  // Whether spaces are kept out of straight quotes, as they are of curly ones. An amendment that an
+  // earlier version of the page moved takes them for letters, and is still folded in that way.
+  knows_quotes: Bool = false,
 }
 
 Passage is Json
@@ -21,11 +24,13 @@ pub type Folding = one_period | verbatim
 
 // The wording with `words` in place of what's struck.
 pub fn Passage.replaced_by(self, words: Str, folding: Folding = :one_period) -> Text {
-  spec start = @before + gap(@before, words) + words + gap(words, @after)
+  spec lead = if @has_quote_before(words) { "" } else { gap(@before, words) }
+  spec trail = if @has_quote_after(words) { "" } else { gap(words, @after) }
+  spec start = @before + lead + words + trail
   spec shares_a_period = folding == :one_period
     and words.ends_with(".")
     and @after.starts_with(".")
-    and clings_to_the_left(@after)
+    and (clings_to_the_left(@after) or @has_quote_after(words))
   spec gains_a_period = folding == :one_period
     and @ends_sentence
     and @after.is_empty()
@@ -69,14 +74,46 @@ spec fn gap(left: Str, right: Str) -> Str {
 // What follows the new words in the amended wording.
 pub fn Passage.rest_after(self, words: Str) -> Text {
   if @ends_sentence and @after.is_empty() and not has_final_mark(@before + words) { return "." }
-  if words.ends_with(".") and clings_to_the_left(@after) { @after.trim_prefix(".") } else { @after }
+  is_close = clings_to_the_left(@after) or @has_quote_after(words)
+  if words.ends_with(".") and is_close { @after.trim_prefix(".") } else { @after }
 }
 
 // The new words, with the spaces that keep them from running into their neighbors.
 pub fn Passage.padded(self, words: Str) -> Text {
-  lead = if needs_space(@before, words) { " " } else { "" }
-  trail = if needs_space(words, @after) { " " } else { "" }
+  lead = if needs_space(@before, words) and not @has_quote_before(words) { " " } else { "" }
+  trail = if needs_space(words, @after) and not @has_quote_after(words) { " " } else { "" }
   lead + words + trail
+}
+
+// Whether a space before the new words would be just inside a straight quote.
+fn Passage.has_quote_before(self, words: Str) -> Bool {
+  claim if not @knows_quotes { not result }
+
+  @knows_quotes and (opens_quote(@before) or words_close_quote(words))
+}
+
+// The same for a space after them.
+fn Passage.has_quote_after(self, words: Str) -> Bool {
+  claim if not @knows_quotes { not result }
+
+  @knows_quotes and (opens_quote(words) or closes_quote(@after))
+}
+
+// Whether text ends with a straight quote that starts a word.
+pub fn opens_quote(text: Str) -> Bool {
+  last = (text.strip_suffix(`"`) else return false).char_list().last() else return true
+  last == ' ' or is_opening_mark(last)
+}
+
+// Whether text starts with a straight quote that ends a word, perhaps among other closing marks.
+pub fn closes_quote(text: Str) -> Bool {
+  (before, some(after)) = text.cut(' ').0.cut('"') else return false
+  clings_to_the_left(before) and clings_to_the_left(after)
+}
+
+// New words that start with a quote and "..." are a quotation that starts in mid-sentence.
+pub fn words_close_quote(words: Str) -> Bool {
+  closes_quote(words) and not words.starts_with(`"...`)
 }
 
 pub fn needs_space(left: Str, right: Str) -> Bool {
