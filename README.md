@@ -178,7 +178,7 @@ Marks and spaces:
 
 - Each of `. , ; : ! ? ( ) [ ] “ ” "` at either end of a word is tapped by itself. "..." is one piece, and ".5" is one word. Any other character is part of its word, as in "members'", and that includes single quotes and braces.
 - An amendment leaves no space just inside a bracket or a quote. A straight quote opens if it starts a word, and closes if it ends one. One that's typed by itself goes on the piece that was tapped.
-- Wordings that an earlier version of the page adopted, and amendments that it moved, stay as they were. An older version may space a newer amendment's straight quotes differently, and saves it that way, so reload tabs that are still open.
+- Wordings that an earlier version of the page adopted, and amendments that it moved, stay as they were. An older version may space a newer amendment's straight quotes differently, and saves it that way, so reload tabs that are still open. An amendment that was half typed in such a tab keeps its words, but has to be tapped again if its taps came after a mark.
 
 Periods:
 

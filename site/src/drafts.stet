@@ -4,7 +4,7 @@ import json { Json }
 import storage
 import ./desk
 import ./keys { PadKey }
-import ./rules/drafting { Change, Placement, Selection, taps_for }
+import ./rules/drafting { Change, Placement, Selection, taps_for, tokens }
 import ./rules/procedure { step_for }
 
 // What has been typed and tapped in a form.
@@ -13,6 +13,8 @@ pub data Filling {
   name: Text = "",
   selection: Selection? = none,
   placement: Placement = :instead,
+  // Earlier versions of the page counted a run of marks as one piece, and a straight quote as none.
+  counts_each_mark: Bool = false,
 }
 
 // Words that were meant for one question mustn't be offered for another, nor taps for another
@@ -39,10 +41,22 @@ pub fn subject_of(key: PadKey) -> Subject? {
 
 pub fn get(key: PadKey) -> Filling {
   if subject_of(key) is some(subject) and @store.value.kept.get(subject) is some(filling) {
-    return filling
+    return Filling { ..filling, selection: sure_taps(filling, subject) }
   }
 
   undone_filling(key) else Filling {}
+}
+
+// Taps that an earlier version kept only stand if they come before the wording's first mark.
+fn sure_taps(filling: Filling, subject: Subject) -> Selection? {
+  picked = try filling.selection
+  if filling.counts_each_mark { return picked }
+  pieces = tokens((try subject.question).1)
+  for at in 1..min(picked.last + 1, pieces.size) {
+    if pieces[at - 1].to == pieces[at].from { return none }
+  }
+
+  picked
 }
 
 // After an Undo, its form is filled in again, so that a slip can be mended without retyping.
@@ -66,7 +80,7 @@ pub fn set(key: PadKey, filling: Filling) {
   subject = subject_of(key) else return
   @store.change(it => {
     it.kept.retain((other, _) => other.meeting == subject.meeting)
-    it.kept[subject] = copy filling
+    it.kept[subject] = Filling { ..filling, counts_each_mark: true }
   })
 }
 

@@ -203,3 +203,21 @@ test "the roll and the forms still work when the browser's storage is full" {
   tab.click("Moved")
   expect tab.value("Exact words") == ""
 }
+
+test "taps that an earlier version kept are dropped if they might now fall on another piece" {
+  (at, offered) = each((1, "it"), (4, ""))
+  tab = open_meeting()
+  move(tab, `Call it "Spade", please.`)
+  second(tab)
+  begin_amending(tab, "please", "now")
+  subject = (tab.stored(:session, "drafts") else panic("no draft")).cut_text(`{"words"`).0
+  taps = `"selection":{"first":` + "{at}" + `,"last":` + "{at}" + `},"placement":"instead"`
+  tab.store(:session, "drafts", subject + `{"words":"now","name":"",` + taps + `}]]}`)
+  tab.reload()
+  (tapped, words) = offered_amendment(tab)
+  expect tapped.join(" ") == offered and words == "now"
+
+  begin_amending(tab, ",", "now")
+  tab.reload()
+  expect offered_amendment(tab).0.last() == ","
+}
