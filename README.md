@@ -14,13 +14,13 @@ Press **Call to order**, or **Try a practice meeting** to join one in the middle
 - While a form is open, what you type goes to its first field, unless you're in another. Enter records it, and Space only presses a button that you've moved to. **Once a form closes, letters are keys again,** so words that you type after Enter can open another form or record something. Check "So far", and Undo any slip.
 - To amend, tap the words to change and type only the new ones.
 - **Attendance** records who arrives and leaves. A name that's recorded as present can be removed there but not edited, since spelling is corrected under Minutes, after the meeting. Removing one and typing it again in other capitals records nothing, and typing a different one is a departure and an arrival.
-- **Undo** takes back one step at a time, even after a reload, and fills in its words, taps and name again so that you can mend a slip. That offer, and Redo, last until the next reload or the next thing that's recorded.
-- A half-typed motion, point or note waits through an interruption or a reload, with its taps and name, until that tab is closed or the next meeting begins. A half-typed amendment is never offered for another wording. The roll before a meeting outlasts a reload too. A half-entered count or change of attendance isn't kept.
+- **Undo** takes back one step at a time, even after a reload, and fills in its words, taps and name again so that you can mend a slip. That offer, and Redo, last until the next reload or the next thing that's recorded. A seconder's name isn't filled in again, and a form that has half-typed words opens with those instead.
+- A half-typed motion, point or note waits through an interruption or a reload, with its taps and name, until that tab is closed or the next meeting begins. That takes some typed words, so an amendment that only strikes loses its taps and mover. A half-typed amendment is never offered for another wording, and nor is a referral, a postponement or a point, so one is lost if an amendment to its question carries. The roll before a meeting outlasts a reload too. A half-entered count or change of attendance isn't kept.
 - **Adjourn** writes the minutes, to copy, download or print. Unfinished motions wait for the next meeting, with their open amendments. Practice minutes say that they're practice.
 - **Correct**, under Minutes, mends any adjourned meeting's minutes until they're approved. Pick what's wrong, and edit it.
-- **Approve** is beside each earlier meeting's minutes that an open meeting lists as awaiting approval. The newest come first, and any beyond three are folded away.
-- **Rules** sets which motions are allowed, what needs a second, what can be amended, the vote that each needs, and the quorum.
-- **Show the room** opens the question in large type for a projector, in a second tab of the same browser.
+- **Approve** is beside each earlier meeting's minutes that an open meeting lists as awaiting approval. The newest come first, and any beyond three are folded away. They're listed by date, so two meetings on one day look alike.
+- **Rules** sets which motions are allowed, what needs a second, what can be amended, the vote that each needs, and the quorum. Picking a starting point there replaces the rules for motions at once, without asking.
+- **Show the room** opens the question in large type for a projector, in a second tab of the same browser. A very long motion isn't shrunk to fit, and has to be scrolled.
 - **Respell a member**, under Archive, mends a name in all the minutes that aren't yet approved, and on the next roll.
 - **Archive** searches past motions, and saves or restores a backup. Without one, the minute book exists only in this browser. If the saved book ever can't be read, Archive offers its text to save, and restores that once it's mended.
 - If the book can't be saved, as when storage is full, every screen of that tab says "Not saved on this device. Save a backup under Archive before closing this page." Recording carries on, and a backup has all of it. The warning can't be dismissed, isn't printed, and goes once the book is saved, which is tried again at each change.
@@ -30,7 +30,7 @@ Press **Call to order**, or **Try a practice meeting** to join one in the middle
 These three are proved, whatever the club's own rules say.
 
 1. **An amendment is settled or withdrawn before its motion comes to a vote.** Once an amendment is settled, the question is on the one that it amended. ([floor.stet](site/src/rules/floor.stet))
-2. **A defeated amendment leaves the wording unchanged, character for character.** Only a carried amendment changes a wording, and only that of the question that it amends. It keeps every character outside the passage that it strikes, and adds a space where its words would run into their neighbors. It can add a period only at the very end, and only if there's no ".", "!" or "?" there. Where its words end with a period just before another, one serves for both. A vote that an earlier version of the page recorded does neither. ([effects.stet](site/src/rules/effects.stet), [wording.stet](site/src/rules/wording.stet))
+2. **A defeated amendment leaves the wording unchanged, character for character.** Only a carried amendment changes a wording, and only that of the question that it amends. It keeps every character outside the passage that it strikes, and adds a space where its words would run into their neighbors, apart from just inside a straight quote. It can add a period only at the very end, and only if there's no ".", "!" or "?" there. Where its words end with a period just before another, one serves for both. A vote that an earlier version of the page recorded does neither. ([effects.stet](site/src/rules/effects.stet), [wording.stet](site/src/rules/wording.stet))
 3. **Every motion appears in the minutes once, with its outcome or marked unfinished.** Its paragraph gives its result, any votes for and against, and a main motion's exact wording. If that wording has been corrected, the paragraph also gives the one that it was settled in. The text to copy or download has each paragraph once. ([minutes.stet](site/src/rules/minutes.stet), [report.stet](site/src/rules/report.stet))
 
 The rules below are proved too, apart from what's marked as only tested. [What's only tested](#whats-only-tested) has the gaps that they share.
@@ -45,6 +45,7 @@ The rules below are proved too, apart from what's marked as only tested. [What's
 - While a meeting is in session, the top question can be withdrawn or marked as not seconded, unless the quorum or the club's rules on seconds and withdrawal forbid it.
 - A kind of motion that the club has turned off can't be recorded. When the other kinds can be moved, and which outranks which, is only tested.
 - No set of rules can keep the chair from adjourning, once any point of order is ruled on.
+- Beyond the pieces that were picked to replace, a drafted amendment strikes nothing but spaces and periods. Where each piece starts and ends is only tested. ([drafting.stet](site/src/rules/drafting.stet))
 - The preview of an amendment, less its struck words, is the wording that the vote adopts. So is the preview for an amendment and its own amendment both carrying. ([preview.stet](site/src/rules/preview.stet))
 
 ### Unfinished business
@@ -74,7 +75,7 @@ The rules below are proved too, apart from what's marked as only tested. [What's
 
 The proofs begin with what's recorded in the book. These parts have none:
 
-- **Keys and forms.** That they record what was tapped and typed, in the right book, with the club's threshold, and that typing in a form records nothing. That includes which passage the taps strike, and telling an abbreviation or a decimal point from the end of a sentence.
+- **Keys and forms.** That they record what was tapped and typed, in the right book, with the club's threshold, and that typing in a form records nothing. That includes splitting a wording into pieces to tap, telling which way a straight quote faces, and telling an abbreviation or a decimal point from the end of a sentence.
 - **The club's rules.** That the rule which is used for a kind of motion is the one that's set under Rules.
 - **Who's present.** The quorum is proved to count the names that are recorded. It's only tested that those are the roll that was taken, with each member once and no lone "Jr.", that editing a name has nobody arrive or leave, and that the next roll offers the right names.
 - **The rest of the minutes.** Names, numbering, dates, times, notes and other remarks, the order of the paragraphs, and all that follows the adjournment. So too the sentences that state an amendment or a motion about procedure, the words for how something was put off, and how corrected text reads. Dates and times follow the browser's regional format, even in approved minutes.
@@ -138,7 +139,7 @@ Where the rules left room:
 
 These must always hold:
 
-- Approved minutes stay the same, word for word, for as long as their approval stands.
+- Approved minutes stay the same, word for word, for as long as their approval stands. The one limit is that dates and times are written in the browser's own format, so another browser may give "1 March 2027" for "March 1, 2027".
 - A correction never adds or loses a motion, or changes an outcome, the wording of unfinished business, or another meeting's minutes.
 - The wording that a main motion was settled in is always in its minutes, character for character.
 
@@ -148,10 +149,10 @@ These must always hold:
 
 - The members to pick from are all whom the book names, in alphabetical order. One name in any capitals is one member.
 - Saving respells that member wherever Spelling of a name would, in each meeting. It's a correction of each meeting that it changes, and of no other.
-- The next roll offers the new spelling and not the old, even where approved minutes still have the old. The chair or secretary for the next call to order follows too. A roll that's already begun stays as it is.
+- The next roll offers the new spelling and not the old, even where approved minutes still have the old. The chair or secretary for the next call to order follows too. A roll that's already begun stays as it is, so Add all can then count that member twice. The same goes for the next roll, if a respelled meeting is reopened, since that drops its corrections.
 - The page says "Respelled in 2 meetings.", counting those that changed, or "Nothing to respell." if nothing at all did.
 - A blank, a comma or a lone "Jr." is refused.
-- A spelling that the book already has joins the two. That's refused if one meeting names both as different members, with the date of the earliest that does.
+- A spelling that the book already has joins the two. That's refused if one meeting names both as different members, with the date of the earliest that does. That's so even if its minutes are approved and can't be mended, and the roll then offers both until six more meetings have been held.
 - It's dark while a meeting is open, and a form that's already open is refused.
 - In practice, it changes just the practice book.
 
@@ -203,6 +204,7 @@ The page goes by spelling, and not by sense, so check the preview in these cases
 The procedure is a small part of Robert's Rules, and isn't all of it.
 
 - An amendment that gets no second, or is ruled out of order, counts as settled.
+- A wording is kept on one line, with single spaces, so a pasted list loses its line breaks.
 - Only the top question can be withdrawn. An amendment can be amended, in the words that it inserts, but no deeper.
 - A voice vote is recorded as the chair declares it. In a count, abstentions aren't votes cast. More votes than members present gets a warning, and isn't refused.
 - Postponed, referred and tabled motions are unfinished. They're taken up without a vote whenever the floor is open, and are carried over until they're settled. Each appears once in the minutes of every meeting that it waits through.
@@ -210,8 +212,9 @@ The procedure is a small part of Robert's Rules, and isn't all of it.
 - A motion about procedure that's pending at adjournment is marked unfinished, and isn't carried over. Closing debate applies to one question, and lapses at adjournment.
 - Names are optional, and nothing stops a mover from seconding. The club and its officers are fixed when a meeting is called to order, until its minutes can be corrected.
 - On the roll and under Attendance, a comma separates names, so type "Bob Smith Jr." without one. An entry that's only Jr, Sr, II, III or IV, in any capitals and with or without a period, is refused with a message, and the names around it are taken. One from an earlier meeting isn't offered to tap. A roll that's already recorded stays as it is unless it's corrected, and counts as it did.
-- The page guesses at nothing else, so "Smith, Bob", "Ann Lee, PhD" and "Al Day, V" each count as two. Two members with one name have to be told apart: "Bob Smith, Jr., Bob Smith, Sr." leaves one Bob Smith.
-- Without a quorum, a question whose vote would need one can't be marked as not seconded, or withdrawn once it's seconded. Until then its mover can withdraw it, and the chair can always rule it out of order. What an earlier version of the page recorded stands, though Redo is held to today's rules.
+- A roll offers those who were at the start or the end of any of the last six meetings. Someone who both arrived late and left early has to be typed again.
+- The page guesses at nothing else, so "Smith, Bob", "Ann Lee, PhD" and "Al Day, V" each count as two. Two members with one name have to be told apart: "Bob Smith, Jr., Bob Smith, Sr." leaves one Bob Smith. A comma after a double quote that hasn't been closed separates nothing.
+- Without a quorum, a question whose vote would need one can't be marked as not seconded, or withdrawn once it's seconded. Until then its mover can withdraw it, and the chair can always rule it out of order. What an earlier version of the page recorded stands, though Redo is held to today's rules on what's in order. A count that's redone keeps the threshold that it was recorded with.
 - A time in the minutes gives its day if that isn't the day of the call to order.
 - Only the latest meeting can be reopened or discarded, and each asks first. Once it's reopened, Redo adjourns it at its first time, and adjourning afresh records a new one.
 - A yes reopens just the meeting that was asked about, in its own book. If another tab has since changed that meeting or called a newer one to order, nothing is reopened, and the page says so.
