@@ -11,8 +11,7 @@ import ../rules/wording { tidy }
 
 // A form takes the place of the keys, so it never hides the question.
 pub view Form(title: Str, on.submit, children: view()) {
-  // Until she moves the focus from where the form put it, a space is only part of what she's
-  // typing.
+  // Until she moves the focus from where the form put it, a space is just stray typing.
   var has_moved = false
 
   fn ignore_stray_space(event: KeyEvent) {

@@ -3,8 +3,8 @@ import json { Json }
 import unicode
 import ./question { Kind }
 import ./wording {
-  Passage, clings_to_the_left, has_final_mark, is_closing_mark, is_opening_mark, needs_space, tidy,
-  closes_quote, opens_quote, words_close_quote,
+  Passage, clings_to_the_left, closes_quote, has_final_mark, is_closing_mark, is_opening_mark,
+  needs_space, opens_quote, tidy, words_close_quote,
 }
 
 // An amendment as it's moved: where it applies, and the words that go there.
