@@ -165,3 +165,16 @@ pub fn type_on(tab: BrowserTab, text: Str) {
     tab.press(if key == ' ' { "space" } else { "{key}" })
   }
 }
+
+// The same, with Ben's name spelled right and the shed seconded.
+pub fn open_with_seconded_shed() -> BrowserTab {
+  tab = open_tab("/")
+  tab.type("Present", "Ana Ruiz, Ben Okafor, Cy Marsh")
+  tab.click("Call to order")
+  move(tab, "That we buy a red shed.")
+  second(tab)
+  tab
+}
+
+// What the keypad's display says.
+pub fn display(tab: BrowserTab) -> Text { tab.texts(css(".display"))[0] }

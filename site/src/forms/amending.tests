@@ -1,6 +1,7 @@
 import test_tabs { BrowserTab, css }
 import ../helpers {
-  amend, decide, lit_keys, move, open_meeting, open_practice, open_saved, second, stack, tap_word,
+  amend, decide, display, lit_keys, move, open_meeting, open_practice, open_saved,
+  open_with_seconded_shed, second, so_far, stack, tap_word,
 }
 
 with test_tabs
@@ -257,4 +258,23 @@ test "what an earlier version adopted or moved keeps its wording, through Undo a
   tab.click("Archive")
   expect tab.texts(css("tbody .wording")).sorted()
     == [`That we hang a "Trowel " sign on a 6 " post.`, "That we paint the shed"]
+}
+
+// Presses a key that's dark, and returns what the display then says.
+fn refusal_of(tab: BrowserTab, letter: Str) -> Text {
+  before = so_far(tab)
+  tab.press(letter)
+  expect so_far(tab) == before and tab.count(css("form")) == 0
+  display(tab)
+}
+
+test "there's no third amendment, and nothing amends or outranks a motion to table" {
+  tab = open_with_seconded_shed()
+  amend(tab, "red", "pale blue")
+  amend(tab, "blue", "green")
+  expect refusal_of(tab, "a") == "Amended: An amendment to an amendment can’t be amended."
+  for label in ["Tabled", "Record the motion"] { tab.click(label) }
+  second(tab)
+  expect refusal_of(tab, "a") == "Amended: This question has no words of its own to amend."
+  expect refusal_of(tab, "p") == "Postponed: A pending motion takes precedence."
 }

@@ -1,7 +1,7 @@
-import test_tabs { BrowserTab, css, open_tab, wait }
+import test_tabs { BrowserTab, css, open_tab, role, wait }
 import ../helpers {
-  april, copied_minutes, correct, march, meet_in, mended_note, move, objections, open_march, pick,
-  respell,
+  adjourn, april, copied_minutes, correct, decide, march, meet_in, mended_note, move, objections,
+  open_march, open_with_seconded_shed, pick, respell,
 }
 
 with test_tabs
@@ -205,4 +205,34 @@ test "on a phone, each form fits, and saving leaves the minutes where they were 
   correct(tab, "the mover of Motion 2.1", "Ana Ruiz")
   wait(1s)
   expect tab.bounding_box(css(".masthead")).y < -200.0
+}
+
+test "a fraction quietly keeps a count from being recorded, and is refused in a correction" {
+  tab = open_with_seconded_shed()
+  tab.click("Voted")
+  tab.type("For", "2.5")
+  tab.type("Against", "1")
+  expect tab.is_disabled("Record the count")
+  expect tab.count(css(".verdict, .alert, .toast")) == 0
+  tab.type("For", "2")
+  tab.click("Record the count")
+  adjourn(tab)
+  expect tab.is_visible("Carried with 2 for and 1 against.")
+  pick(tab, "the count of Motion 1")
+  expect tab.value("Abstaining") == "0"
+  recount(tab, "2.5", "1", abstentions: "0")
+  expect objections(tab) == ["Type each count as a whole number."]
+  recount(tab, "3", "1")
+  expect tab.is_visible("Carried with 3 for and 1 against.")
+}
+
+test "a name on the roll can be edited in a correction, as it can't under Attendance" {
+  tab = open_with_seconded_shed()
+  decide(tab, "Carried")
+  adjourn(tab)
+  pick(tab, "the roll")
+  tab.click(role(:button, "Ana Ruiz"))
+  tab.type("Present", "ana ruiz")
+  tab.click("Save")
+  expect tab.is_visible("Present (3): Ben Okafor, Cy Marsh, ana ruiz.")
 }

@@ -1,5 +1,8 @@
-import test_tabs
-import ../helpers { amend, decide, lit_keys, open_practice, second, stack }
+import test_tabs { wait }
+import ../helpers {
+  amend, copied_minutes, decide, display, lit_keys, march, open_practice, open_with_seconded_shed,
+  second, stack,
+}
 
 with test_tabs
 
@@ -55,4 +58,35 @@ test "a motion to adjourn ends the meeting only if it carries" {
   expect stack(tab)[0] == "To adjourn."
   decide(tab, outcome)
   expect tab.is_visible("Larkspur Garden Club: Minutes") == (outcome == "Carried")
+}
+
+test "debate stays closed through a recess, and the minutes say when that began and ended" {
+  tab = open_with_seconded_shed()
+  expect display(tab) == "“Are you ready for the question?”"
+  for label in ["Close debate", "Record the motion"] { tab.click(label) }
+  second(tab)
+  decide(tab, "Carried")
+  expect display(tab) == "“Debate is closed. All in favor?”"
+  tab.press("a")
+  expect display(tab) == "Amended: Debate on this question is closed."
+
+  for label in ["Recess", "A member moves it"] { tab.click(label) }
+  tab.type("Recess for", "ten minutes")
+  tab.click("Record the motion")
+  second(tab)
+  decide(tab, "Carried")
+  expect display(tab) == "“The meeting stands in recess.”"
+  wait(10m)
+  tab.click("Resumed")
+  expect display(tab) == "“Debate is closed. All in favor?”"
+  recess = """
+    Motion 2: To recess for ten minutes.
+    Moved and seconded.
+    Carried by voice vote.
+
+    The meeting went into recess. (9:00 AM)
+
+    The meeting resumed. (9:10 AM)
+    """
+  expect copied_minutes(tab, march).contains(recess)
 }

@@ -1,5 +1,5 @@
-import test_tabs { css, open_tab }
-import ../helpers { lit_keys, move, open_meeting, open_practice, stack }
+import test_tabs { css, open_tab, role }
+import ../helpers { lit_keys, move, open_meeting, open_practice, so_far, stack }
 
 with test_tabs
 
@@ -53,4 +53,18 @@ test "a form closes when another tab settles its question" {
   other.click("Withdrawn")
   other.click("Withdraw Amendment 3.1")
   expect tab.count(css("form")) == 0 and stack(tab).size == 1
+}
+
+test "just fifteen names have buttons, and the others are found by typing" {
+  first_fifteen = "ABCDEFGHIJKLMNO".char_list().map(letter => "Member {letter}")
+  tab = open_tab("/")
+  tab.type("Present", "{first_fifteen.join(", ")}, Zoe Park")
+  tab.click("Call to order")
+  move(tab, "That we sing.")
+  tab.click("Seconded")
+  expect tab.texts(css(".names button")) == first_fifteen
+  tab.type("Seconded by", "zoe")
+  expect tab.texts(role(:option)) == ["Zoe Park"]
+  tab.click(role(:option, "Zoe Park"))
+  expect so_far(tab).last() == "Zoe Park seconded Motion 1."
 }

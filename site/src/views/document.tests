@@ -1,7 +1,7 @@
 import test_tabs { BrowserTab, css, open_blank_tab, open_tab, wait }
 import ../helpers {
-  adjourn, amend, approve, approved_march, copied_minutes, decide, meet_in, open_march, move,
-  open_meeting, open_practice, postpone, second,
+  adjourn, amend, approve, approved_march, copied_minutes, decide, march, meet_in, move, open_march,
+  open_meeting, open_practice, open_with_seconded_shed, postpone, second,
 }
 
 with test_tabs
@@ -257,4 +257,21 @@ test "wherever they go, practice minutes say that they're practice, and real one
   }
 
   expect file.name.starts_with("practice-") == is_practice
+}
+
+test "a motion is carried over with both of its open amendments" {
+  tab = open_with_seconded_shed()
+  amend(tab, "red", "pale blue")
+  amend(tab, "blue", "green")
+  adjourn(tab)
+  ending = """
+    Business carried over:
+
+    - That we buy a red shed.
+      Left pending at adjournment.
+      With an amendment pending: To strike “red” and insert “pale blue”.
+      And an amendment to that: To strike “blue” and insert “green”.
+
+    """
+  expect copied_minutes(tab, march).ends_with(ending)
 }

@@ -264,3 +264,20 @@ test "on a phone, a long name with an accent is respelled, and sorts among the o
   form = tab.bounding_box(css("dialog"))
   expect 0.0 <= form.x and form.x + form.width <= 360.0
 }
+
+fn hold_a_meeting(tab: BrowserTab, present: Str) {
+  tab.click("Meeting")
+  tab.type("Present", present)
+  tab.click("Call to order")
+  adjourn(tab)
+}
+
+test "a roll forgets a member after six meetings without him, but he can still be respelled" {
+  tab = open_tab("/")
+  hold_a_meeting(tab, "Ana Ruiz, Ed Lowe")
+  for _ in 0..5 { hold_a_meeting(tab, "Ana Ruiz") }
+  expect offered(tab) == "+ Ana Ruiz + Ed Lowe"
+  hold_a_meeting(tab, "Ana Ruiz")
+  expect offered(tab) == "+ Ana Ruiz"
+  expect to_pick_from(tab) == ["Ana Ruiz", "Ed Lowe"]
+}
