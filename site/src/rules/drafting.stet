@@ -1,11 +1,11 @@
 // Turns the words that the secretary taps and types into an amendment.
 import json { Json }
 import unicode
-import ./question { Kind }
-import ./wording {
-  Passage, clings_to_the_left, closes_quote, has_final_mark, is_closing_mark, is_opening_mark,
-  needs_space, opens_quote, tidy, words_close_quote,
+import ./punctuation {
+  end_of, has_final_mark, is_mark, needs_space, start_of, start_of_new, starts_with_a_period,
 }
+import ./question { Kind }
+import ./wording { Passage, tidy }
 
 // An amendment as it's moved: where it applies, and the words that go there.
 pub data Change { passage: Passage, words: Text }
@@ -31,10 +31,6 @@ pub fn tokens(text: Str) -> List<Token> {
   }
 
   found
-}
-
-fn is_mark(mark: Char) -> Bool {
-  is_opening_mark(mark) or is_closing_mark(mark) or mark == '"'
 }
 
 // "..." counts as one.
@@ -145,13 +141,6 @@ pub fn draft(
   change
 }
 
-// That's not so of "..." or ".5".
-fn starts_with_a_period(text: Str) -> Bool {
-  text.starts_with(".")
-    and not text.starts_with("..")
-    and (clings_to_the_left(text) or closes_quote(text))
-}
-
 // The taps that give this amendment, so that it can be opened again and mended.
 pub fn taps_for(change: Change) -> (Selection?, Placement) {
   text = change.passage.whole()
@@ -181,7 +170,7 @@ pub fn taps_for(change: Change) -> (Selection?, Placement) {
 // With nothing selected, the words are added at the end.
 fn placed(text: Str, selection: Selection?, placement: Placement, words: Str) -> Change {
   (from, to) = span(text, selection) else return addition(text, words)
-  sides = sides_of(words, is_opening: placement == :before or ends_open(text[..to]))
+  sides = sides_of(words, is_opening: placement == :before or end_of(text[..to]).clings)
   passage = match placement {
     :instead if words.is_empty() => removal(text, from, to)
     :instead => replacement(text, from, to, sides)
@@ -198,11 +187,7 @@ data Sides { left: Bool, right: Bool }
 // A straight quote by itself could face either way, so the taps say whether it's an opening one.
 fn sides_of(words: Str, is_opening: Bool) -> Sides {
   if words == `"` { return Sides { left: not is_opening, right: is_opening } }
-  Sides { left: clings_to_the_left(words) or words_close_quote(words), right: ends_open(words) }
-}
-
-fn ends_open(text: Str) -> Bool {
-  opens_quote(text) or (text.char_list().last() is some(last) and is_opening_mark(last))
+  Sides { left: start_of_new(words).clings, right: end_of(words).clings }
 }
 
 fn replacement(text: Str, from: Int, to: Int, sides: Sides) -> Passage {
@@ -244,8 +229,10 @@ fn addition(text: Str, words: Str) -> Change {
 fn removal(text: Str, from: Int, to: Int) -> Passage {
   start = skip_space_before(text, from)
   end = skip_space_after(text, to)
-  is_inside_quote = opens_quote(text[..from]) or closes_quote(text[to..])
-  if is_inside_quote or not needs_space(text[..start], text[end..]) {
+
+  // A straight quote with a space on each side could face either way, so it's left that way.
+  touches_a_quote = [end_of(text[..from]), start_of(text[to..])].has(:straight_quote)
+  if not needs_space(end_of(text[..start]), start_of(text[end..]), touches_a_quote) {
     joins_marks = has_final_mark(text[..start])
       and text[end..].starts_with(".")
       and not text[end..].starts_with("...")

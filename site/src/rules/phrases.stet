@@ -1,9 +1,10 @@
 // Questions and their outcomes in plain English, for the screen and for the minutes.
 import ./business { Business }
 import ./floor { Floor }
+import ./punctuation { has_final_mark }
 import ./question { Delay, Proposal, Question }
 import ./vote { Vote }
-import ./wording { Passage, has_final_mark }
+import ./wording { Passage }
 
 // Items of business are numbered 1, 2 and so on, and what's moved about item 2 is 2.1 and 2.2.
 pub fn number(floor: Floor, at: Size) -> Text {

@@ -1,6 +1,7 @@
 // How an amendment's words are folded into the wording that it amends.
 import json { Json }
 import unicode
+import ./punctuation { end_of, has_final_mark, needs_space, start_of, start_of_new }
 
 // A wording, cut around the place that an amendment changes. An insertion strikes nothing.
 pub data Passage {
@@ -24,13 +25,15 @@ pub type Folding = one_period | verbatim
 
 // The wording with `words` in place of what's struck.
 pub fn Passage.replaced_by(self, words: Str, folding: Folding = :one_period) -> Text {
-  spec lead = if @has_quote_before(words) { "" } else { gap(@before, words) }
-  spec trail = if @has_quote_after(words) { "" } else { gap(words, @after) }
+  // The one exception to `gap` needs a straight quote there, which the space would be just inside.
+  spec is_quote_before = ends_by_opening_a_quote(@before)
+    or (starts_by_closing_a_quote(words) and not words.starts_with(`"...`))
+  spec is_quote_after = ends_by_opening_a_quote(words) or starts_by_closing_a_quote(@after)
+  spec lead = if @knows_quotes and is_quote_before { "" } else { gap(@before, words) }
+  spec trail = if @knows_quotes and is_quote_after { "" } else { gap(words, @after) }
   spec start = @before + lead + words + trail
-  spec shares_a_period = folding == :one_period
-    and words.ends_with(".")
-    and @after.starts_with(".")
-    and (clings_to_the_left(@after) or @has_quote_after(words))
+  spec shares_a_period =
+    folding == :one_period and words.ends_with(".") and @after.starts_with(".") and trail.is_empty()
   spec gains_a_period = folding == :one_period
     and @ends_sentence
     and @after.is_empty()
@@ -62,81 +65,57 @@ pub fn Passage.replaced_by(self, words: Str, folding: Folding = :one_period) -> 
   }
 }
 
-spec fn is_finished(text: [u8]) -> Bool { text.last() is some('.' | '!' | '?') }
-
-// A space goes between two pieces, unless one is missing, there's a space already, the first ends
-// by opening a bracket or a quote, or the second clings to it.
-spec fn gap(left: Str, right: Str) -> Str {
-  is_open = left.char_list().last() is none | some(' ' | '(' | '[' | '“')
-  if is_open or clings_to_the_left(right) { "" } else { " " }
-}
-
 // What follows the new words in the amended wording.
 pub fn Passage.rest_after(self, words: Str) -> Text {
   if @ends_sentence and @after.is_empty() and not has_final_mark(@before + words) { return "." }
-  is_close = clings_to_the_left(@after) or @has_quote_after(words)
-  if words.ends_with(".") and is_close { @after.trim_prefix(".") } else { @after }
+  if words.ends_with(".") and not @needs_space_after(words) {
+    @after.trim_prefix(".")
+  } else {
+    @after
+  }
 }
 
 // The new words, with the spaces that keep them from running into their neighbors.
 pub fn Passage.padded(self, words: Str) -> Text {
-  lead = if needs_space(@before, words) and not @has_quote_before(words) { " " } else { "" }
-  trail = if needs_space(words, @after) and not @has_quote_after(words) { " " } else { "" }
+  lead = if @needs_space_before(words) { " " } else { "" }
+  trail = if @needs_space_after(words) { " " } else { "" }
   lead + words + trail
 }
 
-// Whether a space before the new words would be just inside a straight quote.
-fn Passage.has_quote_before(self, words: Str) -> Bool {
-  claim if not @knows_quotes { not result }
-
-  @knows_quotes and (opens_quote(@before) or words_close_quote(words))
+fn Passage.needs_space_before(self, words: Str) -> Bool {
+  needs_space(end_of(@before), start_of_new(words), @knows_quotes)
 }
 
-// The same for a space after them.
-fn Passage.has_quote_after(self, words: Str) -> Bool {
-  claim if not @knows_quotes { not result }
-
-  @knows_quotes and (opens_quote(words) or closes_quote(@after))
-}
-
-// Whether text ends with a straight quote that starts a word.
-pub fn opens_quote(text: Str) -> Bool {
-  last = (text.strip_suffix(`"`) else return false).char_list().last() else return true
-  last == ' ' or is_opening_mark(last)
-}
-
-// Whether text starts with a straight quote that ends a word, perhaps among other closing marks.
-pub fn closes_quote(text: Str) -> Bool {
-  (before, some(after)) = text.cut(' ').0.cut('"') else return false
-  clings_to_the_left(before) and clings_to_the_left(after)
-}
-
-// New words that start with a quote and "..." are a quotation that starts in mid-sentence.
-pub fn words_close_quote(words: Str) -> Bool {
-  closes_quote(words) and not words.starts_with(`"...`)
-}
-
-pub fn needs_space(left: Str, right: Str) -> Bool {
-  last = left.char_list().last() else return false
-  last != ' ' and not is_opening_mark(last) and not clings_to_the_left(right)
-}
-
-// Whether text takes no space before it. That's so of ", and", but not of ".5 acres".
-pub fn clings_to_the_left(text: Str) -> Bool {
-  claim result == every mark in text.cut(' ').0.char_list() {
-    mark is '.' | ',' | ';' | ':' | '!' | '?' | ')' | ']' | '”'
-  }
-
-  text.cut(' ').0.char_list().all(is_closing_mark)
-}
-
-pub fn has_final_mark(text: Str) -> Bool { [".", "!", "?"].any(mark => text.ends_with(mark)) }
-
-pub fn is_opening_mark(mark: Char) -> Bool { mark is '(' | '[' | '“' }
-
-pub fn is_closing_mark(mark: Char) -> Bool {
-  mark is '.' | ',' | ';' | ':' | '!' | '?' | ')' | ']' | '”'
+fn Passage.needs_space_after(self, words: Str) -> Bool {
+  needs_space(end_of(words), start_of(@after), @knows_quotes)
 }
 
 // What was typed, on one line and with single spaces. Wording is tidied once, as it's entered.
 pub fn tidy(typed: Str) -> Text { unicode.words(typed).join(" ") }
+
+// The rest is what the claims above mean. It lists the marks for itself and calls nothing in
+// punctuation.stet, so that a slip there can't change both the code and its claim.
+
+spec fn is_finished(text: [u8]) -> Bool { text.last() is some('.' | '!' | '?') }
+
+// A space goes between two pieces, unless one is missing, there's a space already, the first ends
+// by opening a bracket or a quote, or the second starts with nothing but closing marks.
+spec fn gap(left: Str, right: Str) -> Str {
+  if is_open(left) or is_closing(right.cut(' ').0) { "" } else { " " }
+}
+
+spec fn ends_by_opening_a_quote(text: Str) -> Bool {
+  text.strip_suffix(`"`) is some(rest) and is_open(rest)
+}
+
+spec fn starts_by_closing_a_quote(text: Str) -> Bool {
+  text.cut(' ').0.cut('"') is (marks, some(more)) and is_closing(marks) and is_closing(more)
+}
+
+spec fn is_open(text: Str) -> Bool {
+  text.char_list().last() is none | some(' ' | '(' | '[' | '“')
+}
+
+spec fn is_closing(marks: Str) -> Bool {
+  every mark in marks.char_list() { mark is '.' | ',' | ';' | ':' | '!' | '?' | ')' | ']' | '”' }
+}
