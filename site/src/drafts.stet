@@ -4,8 +4,11 @@ import json { Json }
 import storage
 import ./desk
 import ./keys { PadKey }
-import ./rules/drafting { Change, Placement, Selection, taps_for, tokens }
+import ./rules/drafting { Change }
+import ./rules/pieces { pieces_in }
 import ./rules/procedure { step_for }
+import ./rules/retracing { taps_for }
+import ./rules/taps { Placement, Selection }
 
 // What has been typed and tapped in a form.
 pub data Filling {
@@ -51,7 +54,7 @@ pub fn get(key: PadKey) -> Filling {
 fn sure_taps(filling: Filling, subject: Subject) -> Selection? {
   picked = try filling.selection
   if filling.counts_each_mark { return picked }
-  pieces = tokens((try subject.question).1)
+  pieces = pieces_in((try subject.question).1)
   for at in 1..min(picked.last + 1, pieces.size) {
     if pieces[at - 1].to == pieces[at].from { return none }
   }

@@ -1,10 +1,12 @@
 // The form for an amendment. The secretary taps the words to change, and types only the new ones.
 import ../drafts { Filling }
 import ../pad
-import ../rules/drafting { Change, Placement, Selection, after_tap, draft, tokens }
+import ../rules/drafting { Change, draft }
 import ../rules/meeting { Meeting }
+import ../rules/pieces { pieces_in }
 import ../rules/preview { mark_up }
 import ../rules/question { Kind, Proposal }
+import ../rules/taps { Placement, Selection, after_tap }
 import ../views/redline { Redline }
 import ./parts { Form, NamePicker, WordsField, name_for, words_for }
 
@@ -67,7 +69,7 @@ pub view AmendForm(meeting: Meeting) {
 // A press on a word leaves the focus in the field, so that she can tap and go on typing.
 view WordPicker(text: Str, selection: Selection?, is_striking: Bool, on.tap: Size) {
   <div class="words wording" class.striking={is_striking} role="group" aria-label="Words to change">
-    for index, token in tokens(text) key index {
+    for index, piece in pieces_in(text) key index {
       <button
         type="button"
         class="plain"
@@ -75,7 +77,7 @@ view WordPicker(text: Str, selection: Selection?, is_striking: Bool, on.tap: Siz
         on.mousedown={event.prevent_default()}
         on.click={on.tap(index)}
       >
-        {text[token.from..token.to]}
+        {text[piece.from..piece.to]}
       </button>
     }
   </div>

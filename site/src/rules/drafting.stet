@@ -1,10 +1,12 @@
 // Turns the words that the secretary taps and types into an amendment.
 import json { Json }
 import unicode
+import ./pieces { ends_in_abbreviation, is_abbreviation }
 import ./punctuation {
-  end_of, has_final_mark, is_mark, needs_space, start_of, start_of_new, starts_with_a_period,
+  end_of, has_final_mark, needs_space, start_of, start_of_new, starts_with_a_period,
 }
 import ./question { Kind }
+import ./taps { Placement, Selection, span }
 import ./wording { Passage, tidy }
 
 // An amendment as it's moved: where it applies, and the words that go there.
@@ -12,94 +14,6 @@ pub data Change { passage: Passage, words: Text }
 Change is Json
 
 pub fn Change.outcome(self) -> Text { @passage.replaced_by(@words) }
-
-// A word or a punctuation mark that can be tapped, by its byte offsets in the wording.
-pub data Token { from: Int, to: Int }
-
-// Each mark is split from the ends of a word, so that "$200" can be struck from "($200).".
-pub fn tokens(text: Str) -> List<Token> {
-  var found = List<Token>(), at = 0
-  for word in text.split(' ') {
-    (opening, rest) = split_opening(word)
-    (middle, closing) = split_closing(rest)
-    for part in each_mark(opening) + [middle] + each_mark(closing) {
-      if not part.is_empty() { found.push(Token { from: at, to: at + part.size }) }
-      at += part.size
-    }
-
-    at += 1
-  }
-
-  found
-}
-
-// "..." counts as one.
-fn each_mark(run: Str) -> List<Str> {
-  var marks = List<Str>(), rest = run
-  while not rest.is_empty() {
-    mark = rest.first_chars(if rest.starts_with("...") { 3 } else { 1 })
-    marks.push(mark)
-    rest = rest[mark.size..]
-  }
-
-  marks
-}
-
-// ".5" keeps its point.
-fn split_opening(word: Str) -> (Str, Str) {
-  (opening, rest) = unicode.split_prefix_where(word, is_mark)
-  if rest.is_empty() or not opening.ends_with(".") or opening.ends_with("..") {
-    return (opening, rest)
-  }
-
-  (word[..opening.size - 1], word[opening.size - 1..])
-}
-
-// An abbreviation keeps its last period.
-fn split_closing(word: Str) -> (Str, Str) {
-  (middle, closing) = unicode.split_suffix_where(word, is_mark)
-  end = middle.size + 1
-  if closing.starts_with(".") and is_abbreviation(word[..end]) { return (word[..end], word[end..]) }
-  (middle, closing)
-}
-
-// That's letters with two or more periods, as in "p.m." or "Ph.D.". Single letters count even if
-// they're joined to something else, as in "7p.m." or "non-U.S.".
-fn is_abbreviation(word: Str) -> Bool {
-  if word.char_list().reversed() is ['.', last, '.', previous, ..]
-      and unicode.is_letter(last)
-      and unicode.is_letter(previous) {
-    return true
-  }
-
-  parts = (word.strip_suffix(".") else return false).split_text(".")
-  parts.size > 1
-    and parts.all(part => not part.is_empty() and part.char_list().all(unicode.is_letter))
-}
-
-fn ends_in_abbreviation(text: Str) -> Bool { is_abbreviation(text.cut_last(' ').1 else text) }
-
-// A run of tokens, which includes both of its ends.
-pub data Selection { first: Size, last: Size } where first <= last
-
-pub fn Selection.has(self, index: Int) -> Bool { @first <= index <= @last }
-
-// One tap picks a word, and a second stretches the pick or lets it go. A third starts again.
-pub fn after_tap(selection: Selection?, index: Size) -> Selection? {
-  if selection is some(picked) and picked.first == picked.last {
-    if picked.first == index { return none }
-    return Selection { first: min(picked.first, index), last: max(picked.first, index) }
-  }
-
-  Selection { first: index, last: index }
-}
-
-// Where the new words go, relative to the selected ones.
-pub table Placement | label: Str {
-  instead           | "Replace"
-  before            | "Insert before"
-  after             | "Insert after"
-}
 
 // Drafts an amendment to a question of this kind, whose wording is `text`.
 pub fn draft(
@@ -141,32 +55,6 @@ pub fn draft(
   change
 }
 
-// The taps that give this amendment, so that it can be opened again and mended.
-pub fn taps_for(change: Change) -> (Selection?, Placement) {
-  text = change.passage.whole()
-  from = change.passage.before.size
-  to = from + change.passage.struck.size
-  all = tokens(text)
-  if all.find_where(token => token.from >= from) is some(first)
-      and all.find_last_where(token => token.to <= to) is some(last)
-      and first <= last {
-    return (Selection { first, last }, :instead)
-  }
-
-  untapped = addition(text, change.words)
-  if untapped.passage.before.size == from and untapped.words == change.words {
-    return (none, :instead)
-  }
-
-  previous = all.find_last_where(token => token.to <= from)
-    else return (Selection { first: 0, last: 0 }, :before)
-  if change.passage.before.ends_with(" ") {
-    return (Selection { first: previous + 1, last: previous + 1 }, :before)
-  }
-
-  (Selection { first: previous, last: previous }, :after)
-}
-
 // With nothing selected, the words are added at the end.
 fn placed(text: Str, selection: Selection?, placement: Placement, words: Str) -> Change {
   (from, to) = span(text, selection) else return addition(text, words)
@@ -202,15 +90,9 @@ fn insertion(text: Str, at: Int, sides: Sides) -> Passage {
   cut(text, if sides.left { start } else { end }, end)
 }
 
-fn span(text: Str, selection: Selection?) -> (Int, Int)? {
-  picked = try selection
-  all = tokens(text)
-  ((try all.get(picked.first)).from, (try all.get(picked.last)).to)
-}
-
 // A whole new sentence follows the final period, and anything else goes inside it, unless the
 // period belongs to "..." or to an abbreviation such as "p.m.".
-fn addition(text: Str, words: Str) -> Change {
+pub fn addition(text: Str, words: Str) -> Change {
   starts_upper = words.first_chars(1).char_list().any(unicode.is_upper)
   is_lone_abbreviation = not words.has(' ') and is_abbreviation(words)
   is_sentence = starts_upper and has_final_mark(words) and not is_lone_abbreviation

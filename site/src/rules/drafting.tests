@@ -1,28 +1,11 @@
 import sim
+import ./pieces { pieces_in }
+import ./retracing { taps_for }
 
 const motion = "Buy a (small) shed, for $200."
 
 fn amended(first: Size, last: Size, placement: Placement, typed: Str) -> Text {
   draft(motion, Selection { first, last }, placement, typed).outcome()
-}
-
-test "punctuation is tapped apart from its word" {
-  expect tokens(motion).map(token => motion[token.from..token.to]).join("|")
-    == "Buy|a|(|small|)|shed|,|for|$200|."
-  expect tokens("").is_empty()
-  expect tokens("“café” 1,000.50").size == 4
-}
-
-fn tappable(text: Str) -> Text {
-  tokens(text).map(token => text[token.from..token.to]).join("|")
-}
-
-test tappable {
-  "9 a.m., (U.S.) [Ph.D.]."           => "9|a.m.|,|(|U.S.|)|[|Ph.D.|]|."
-  "7:30p.m. non-U.S."                 => "7:30p.m.|non-U.S."
-  `"(no)?!" "...and .5 6" wait....`   => `"|(|no|)|?|!|"|"|...|and|.5|6|"|wait|...|.`
-  "7 p.m.."                           => "7|p.m.|."
-  "Inc. $2.50. wait... ana@club.org." => "Inc|.|$2.50|.|wait|...|ana@club.org|."
 }
 
 test "replacing words keeps the spaces and punctuation around them" {
@@ -74,15 +57,9 @@ test "a stray period can be struck" {
     == "At 8 p.m. today."
 }
 
-test "taps pick a word, stretch the pick in either direction, and start again" {
-  expect after_tap(after_tap(none, 4), 1) == Selection { first: 1, last: 4 }
-  expect after_tap(after_tap(none, 4), 4) is none
-  expect after_tap(Selection { first: 1, last: 4 }, 2) == Selection { first: 2, last: 2 }
-}
-
 test "a draft always fits its wording, and leaves it tidy" (typed: Text, placement: Placement) {
   text = tidy("{motion} {typed} “né” !")
-  count = tokens(text).size
+  count = pieces_in(text).size
   first = Sim.below(count)
   last = first + Sim.below(count - first)
   for words in [typed[..], "", ", and", "("] {
@@ -101,7 +78,7 @@ const wordings: List<Text> = [
 ]
 
 fn some_selection(text: Str) -> Selection? {
-  count = tokens(text).size
+  count = pieces_in(text).size
   first = Sim.below(count + 1)
   if first == count { return none }
   Selection { first, last: first + Sim.below(min(3, count - first)) }

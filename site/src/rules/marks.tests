@@ -1,7 +1,10 @@
 // Random amendments among commas, brackets and quotes, compared with a plain model. It keeps a list
 // of pieces, and knows which way each straight quote faces, where the page has to work that out.
 import sim
-import ./drafting { Placement, Selection, draft, taps_for, tokens }
+import ./drafting { draft }
+import ./pieces { pieces_in }
+import ./retracing { taps_for }
+import ./taps { Placement, Selection }
 
 // In the model, "<" is a straight quote that opens, and ">" is one that closes.
 fn opens(piece: Str) -> Bool { piece is "(" | "[" | "“" | "<" }
@@ -24,20 +27,20 @@ fn written(pieces: [Text]) -> Text {
   text
 }
 
-fn pieces_of(spaced: Str) -> List<Text> { spaced.split(' ').list().map(piece => Text(piece)) }
+fn listed(spaced: Str) -> List<Text> { spaced.split(' ').list().map(piece => Text(piece)) }
 
 // A few words, with marks after some, and brackets or quotes around others.
 fn some_phrase(may_quote: Bool = true, depth: Int = 2) -> List<Text> {
   var pieces = List<Text>()
   for _ in 0..=Sim.below(2) {
     if depth > 0 and Sim.below(2) == 0 {
-      pair = pieces_of(sim.one_of(["( )", "[ ]", "“ ”", if may_quote { "< >" } else { "( )" }]))
+      pair = listed(sim.one_of(["( )", "[ ]", "“ ”", if may_quote { "< >" } else { "( )" }]))
       pieces += [pair[0]] + some_phrase(may_quote and pair[0] != "<", depth - 1) + [pair[1]]
     } else {
       pieces.push(sim.one_of(["shed", "café", "members'", "$2.50", "1,000", ".5"]))
     }
 
-    if Sim.below(3) == 0 { pieces += pieces_of(sim.one_of([",", ";", "? !", "..."])) }
+    if Sim.below(3) == 0 { pieces += listed(sim.one_of([",", ";", "? !", "..."])) }
   }
 
   pieces
@@ -46,7 +49,7 @@ fn some_phrase(may_quote: Bool = true, depth: Int = 2) -> List<Text> {
 // New words may also open or close a bracket or a quote, and leave the rest to another amendment.
 fn some_new_pieces(lone_quote: Str) -> List<Text> {
   if Sim.below(2) == 0 { return some_phrase() }
-  pieces_of(sim.one_of([
+  listed(sim.one_of([
     ", and", "(", ")", "“", "”", "< new", "new >", "or (", "or <", "> , or", ") or (", "> or <",
     "< ... or so >", lone_quote,
   ]))
@@ -58,7 +61,7 @@ test "each mark is tapped by itself, and an amendment changes just what was pick
   for _ in 0..20 {
     pieces = some_phrase()
     text = written(pieces)
-    expect tokens(text).map(token => Text(text[token.from..token.to]))
+    expect pieces_in(text).map(piece => Text(text[piece.from..piece.to]))
       == pieces.map(it => shown(it))
 
     first = Sim.below(pieces.size)

@@ -5,13 +5,14 @@ import messages
 import sim
 import ./book { Book }
 import ./bylaws { Bylaws, MotionRule, Preset }
-import ./drafting { Selection, draft }
+import ./drafting { draft }
 import ./event { Event, Point, Ruling }
 import ./floor { Floor }
 import ./meeting { Entry }
 import ./procedure { Refusal, Step, step_for }
 import ./question { Kind, Proposal }
 import ./report
+import ./taps { Selection }
 import ./vote { Tally, Threshold }
 
 with Intl = messages.English {}

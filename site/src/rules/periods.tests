@@ -1,9 +1,11 @@
 // Random amendments to wordings that are full of abbreviations, compared with a plain model. It
 // keeps a list of words and marks, and only thinks of the final period when it writes them out.
 import sim
-import ./drafting { Placement, Selection, draft, tokens }
+import ./drafting { draft }
 import ./floor { Floor }
+import ./pieces { pieces_in }
 import ./question { Proposal }
+import ./taps { Placement, Selection }
 
 const runs: List<Text> = [
   "noon", "7", "$2.50", "p.m.", "U.S.", "Ph.D.", "7p.m.", "é.g.", "a.m. , sharp", "( U.K. )",
@@ -42,7 +44,7 @@ fn word_positions(pieces: [Text]) -> List<Size> {
 fn amended(edit floor: Floor, pieces: [Text]) -> List<Text> {
   question = copy (floor.current() else panic("nothing was pending"))
   text = question.wording
-  buttons: List<Text> = tokens(text).map(token => Text(text[token.from..token.to]))
+  buttons: List<Text> = pieces_in(text).map(piece => Text(text[piece.from..piece.to]))
   (words, taps) = (word_positions(pieces), word_positions(buttons))
   expect taps.map(at => buttons[at]) == words.map(at => pieces[at])
 
