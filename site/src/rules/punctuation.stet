@@ -47,6 +47,21 @@ pub fn start_of_new(words: Str) -> Edge {
   if words.starts_with(`"...`) { :word } else { start_of(words) }
 }
 
+pub data Edges { start: Edge, end: Edge }
+
+// A straight quote that's typed by itself either opens or closes, and only its caller knows which.
+pub fn edges_of_new(words: Str, lone_quote_opens: Bool) -> Edges {
+  if words != `"` {
+    return Edges { start: start_of_new(words), end: end_of(words) }
+  }
+
+  if lone_quote_opens {
+    Edges { start: :word, end: :straight_quote }
+  } else {
+    Edges { start: :straight_quote, end: :word }
+  }
+}
+
 // That's not so of "..." or ".5".
 pub fn starts_with_a_period(text: Str) -> Bool {
   text.starts_with(".") and not text.starts_with("..") and start_of(text).clings

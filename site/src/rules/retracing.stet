@@ -1,5 +1,5 @@
 // The reverse of drafting, so that an amendment that's undone can be opened again and mended.
-import ./drafting { Change, addition }
+import ./drafting { Change }
 import ./pieces { pieces_in }
 import ./taps { Placement, Selection }
 
@@ -15,11 +15,7 @@ pub fn taps_for(change: Change) -> (Selection?, Placement) {
     return (Selection { first, last }, :instead)
   }
 
-  untapped = addition(text, change.words)
-  if untapped.passage.before.size == from and untapped.words == change.words {
-    return (none, :instead)
-  }
-
+  if change.is_addition() { return (none, :instead) }
   previous = all.find_last_where(piece => piece.to <= from)
     else return (Selection { first: 0, last: 0 }, :before)
   if change.passage.before.ends_with(" ") {
