@@ -5,7 +5,7 @@ import storage
 import ./desk
 import ./keys { PadKey }
 import ./rules/drafting { Change }
-import ./rules/pieces { pieces_in }
+import ./rules/earlier_versions { surviving_taps }
 import ./rules/procedure { step_for }
 import ./rules/retracing { taps_for }
 import ./rules/taps { Placement, Selection }
@@ -16,7 +16,7 @@ pub data Filling {
   name: Text = "",
   selection: Selection? = none,
   placement: Placement = :instead,
-  // Earlier versions of the page counted a run of marks as one piece, and a straight quote as none.
+  // Whether the taps count pieces as they're split today. See rules/earlier_versions.stet.
   counts_each_mark: Bool = false,
 }
 
@@ -50,16 +50,9 @@ pub fn get(key: PadKey) -> Filling {
   undone_filling(key) else Filling {}
 }
 
-// Taps that an earlier version kept only stand if they come before the wording's first mark.
 fn sure_taps(filling: Filling, subject: Subject) -> Selection? {
-  picked = try filling.selection
-  if filling.counts_each_mark { return picked }
-  pieces = pieces_in((try subject.question).1)
-  for at in 1..min(picked.last + 1, pieces.size) {
-    if pieces[at - 1].to == pieces[at].from { return none }
-  }
-
-  picked
+  if filling.counts_each_mark { return filling.selection }
+  surviving_taps(try filling.selection, (try subject.question).1)
 }
 
 // After an Undo, its form is filled in again, so that a slip can be mended without retyping.

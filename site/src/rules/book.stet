@@ -3,11 +3,12 @@ import json { Json }
 import ./business { Business, carried_over, holds_just }
 import ./bylaws { Bylaws }
 import ./corrections { Correction, Objection }
+import ./earlier_versions { Folding }
 import ./event { Approval, Event }
 import ./meeting { Entry, Meeting, Opening, check_name, differs_only_in_names, fits, is_recorded }
 import ./names { distinct, is_suffix, member_key }
 import ./procedure { Refusal, Step, step_for }
-import ./wording { Folding, tidy }
+import ./wording { tidy }
 
 part approving
 part respelling

@@ -1,8 +1,8 @@
 // Every question that has been moved at a meeting. Those that are pending make a stack, and only
 // the top one can be seconded, voted on or dropped. The rules here hold whatever a club's own say.
+import ./earlier_versions { Folding }
 import ./question { Delay, Ending, Proposal, Question, Status }
 import ./vote { Vote }
-import ./wording { Folding }
 
 pub data OutOfOrder {}
 

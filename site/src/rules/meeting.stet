@@ -4,12 +4,13 @@
 import json { Json }
 import ./business { Business, bring_forward }
 import ./corrections { Correction, Corrections, Objection, Spot }
+import ./earlier_versions { Folding }
 import ./event { Approval, Event, Point }
 import ./floor { Floor, OutOfOrder, has_decided }
 import ./names { distinct, is_suffix, member_key }
 import ./question { Question, Status }
 import ./vote { Tally, Vote }
-import ./wording { Folding, tidy }
+import ./wording { tidy }
 
 part corrected
 part correcting

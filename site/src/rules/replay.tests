@@ -1,5 +1,6 @@
 // A book is saved as its events, so a change to how any event is recorded would rewrite minutes
-// that have been signed. If this test fails, keep the old behavior for old events, as Folding does.
+// that have been signed. If this test fails, keep the old behavior for old events, and list it in
+// earlier_versions.stet.
 import json
 import messages
 import ./book { Book }

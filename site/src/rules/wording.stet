@@ -1,6 +1,7 @@
 // How an amendment's words are folded into the wording that it amends.
 import json { Json }
 import unicode
+import ./earlier_versions { Folding }
 import ./punctuation { end_of, has_final_mark, needs_space, start_of, start_of_new }
 
 // A wording, cut around the place that an amendment changes. An insertion strikes nothing.
@@ -10,18 +11,14 @@ pub data Passage {
   after: Text,
   // Whether the wording has to end with a period here, whatever the new words are amended to.
   ends_sentence: Bool = false,
-  // Whether spaces are kept out of straight quotes, as they are of curly ones. An amendment that an
-  // earlier version of the page moved takes them for letters, and is still folded in that way.
+  // Whether spaces are kept out of straight quotes, as they are of curly ones. See
+  // earlier_versions.stet.
   knows_quotes: Bool = false,
 }
 
 Passage is Json
 
 pub fn Passage.whole(self) -> Text { @before + @struck + @after }
-
-// Earlier versions of the page folded words in verbatim, even where that doubled a period. A vote
-// that they recorded is still replayed their way, since that's the wording which it adopted.
-pub type Folding = one_period | verbatim
 
 // The wording with `words` in place of what's struck.
 pub fn Passage.replaced_by(self, words: Str, folding: Folding = :one_period) -> Text {
