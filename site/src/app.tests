@@ -1,7 +1,7 @@
 import test_tabs { css, open_tab, wait }
-import ./helpers {
-  adjourn, five_meetings, meet_in, move, open_meeting, open_practice, open_saved, stack,
-}
+import ./testing/keypad { adjourn, move, stack }
+import ./testing/old_books { five_meetings }
+import ./testing/opening { meet_in, open_meeting, open_practice, open_saved }
 
 with test_tabs
 

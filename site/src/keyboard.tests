@@ -1,6 +1,7 @@
 import sim
 import test_tabs { BrowserTab, css }
-import ./helpers { decide, move, open_meeting, open_with_shed, second, so_far, stack, type_on }
+import ./testing/keypad { decide, move, second, so_far, stack, type_on }
+import ./testing/opening { open_meeting, open_with_shed }
 
 with test_tabs
 

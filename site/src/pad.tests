@@ -1,7 +1,6 @@
 import test_tabs { BrowserTab, css, open_tab }
-import ./helpers {
-  adjourn, amend, decide, move, open_meeting, open_practice, second, stack, tap_word,
-}
+import ./testing/keypad { adjourn, amend, decide, move, second, stack, tap_word }
+import ./testing/opening { open_meeting, open_practice }
 
 with test_tabs
 

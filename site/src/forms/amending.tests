@@ -1,8 +1,7 @@
 import test_tabs { BrowserTab, css }
-import ../helpers {
-  amend, decide, display, lit_keys, move, open_meeting, open_practice, open_saved,
-  open_with_seconded_shed, second, so_far, stack, tap_word,
-}
+import ../testing/keypad { amend, decide, display, lit_keys, move, second, so_far, stack, tap_word }
+import ../testing/opening { open_meeting, open_practice, open_saved, open_with_seconded_shed }
+import ../testing/saving { store_book }
 
 with test_tabs
 
@@ -212,7 +211,7 @@ fn carry(motion: Str, first: Int, last: Int, typed: Str, placement: Str = "Repla
   decide(tab, "Carried")
   tab.reload()
   read_back = [amendment] + stack(tab)
-  tab.store(:unsent, "minute-book", none)
+  store_book(tab, none)
   tab.close()
   read_back
 }

@@ -1,8 +1,10 @@
 import test_tabs { BrowserTab, css, open_tab, role, wait }
-import ../helpers {
-  adjourn, april, copied_minutes, correct, decide, march, meet_in, mended_note, move, objections,
-  open_march, open_with_seconded_shed, pick, respell,
+import ../testing/keypad { adjourn, decide, move }
+import ../testing/minutes {
+  april, copied_minutes, correct, march, mended_note, objections, pick, respell,
 }
+import ../testing/opening { meet_in, open_march, open_with_seconded_shed }
+import ../testing/saving { stored_book }
 
 with test_tabs
 
@@ -80,12 +82,12 @@ test "a form saves nothing once another tab has taken its meeting away" {
   }
 
   for label in labels { other.click(label) }
-  before = tab.stored(:unsent, "minute-book")
+  before = stored_book(tab)
   tab.type(css("dialog textarea"), mended_note)
   tab.click("Save")
   expect objections(tab)
     == ["These minutes have changed in another tab. Close this, and look at them again."]
-  expect tab.stored(:unsent, "minute-book") == before
+  expect stored_book(tab) == before
 }
 
 fn recount(tab: BrowserTab, ayes: Str, noes: Str, abstentions: Str = "") {

@@ -1,8 +1,7 @@
 import test_tabs { wait }
-import ../helpers {
-  amend, copied_minutes, decide, display, lit_keys, march, open_practice, open_with_seconded_shed,
-  second, stack,
-}
+import ../testing/keypad { amend, decide, display, lit_keys, second, stack }
+import ../testing/minutes { copied_minutes, march }
+import ../testing/opening { open_practice, open_with_seconded_shed }
 
 with test_tabs
 

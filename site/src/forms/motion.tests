@@ -1,5 +1,6 @@
 import test_tabs { css, open_tab, role }
-import ../helpers { lit_keys, move, open_meeting, open_practice, so_far, stack }
+import ../testing/keypad { lit_keys, move, so_far, stack }
+import ../testing/opening { open_meeting, open_practice }
 
 with test_tabs
 

@@ -1,5 +1,6 @@
 import test_tabs { css }
-import ../helpers { decide, lit_keys, open_practice, second, stack }
+import ../testing/keypad { decide, lit_keys, second, stack }
+import ../testing/opening { open_practice }
 
 with test_tabs
 

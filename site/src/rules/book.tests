@@ -1,5 +1,5 @@
+import ../testing/books { march_book, march_first }
 import ./bylaws { Preset }
-import ./helpers { march_book, march_first }
 import ./question { Proposal }
 
 const now = Moment.epoch()

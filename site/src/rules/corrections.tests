@@ -1,8 +1,8 @@
 import json
 import messages
+import ../testing/books { march_book, march_first }
 import ./book { Book, Club }
 import ./event { Event, Point }
-import ./helpers { march_book, march_first }
 import ./phrases
 import ./question { Proposal }
 import ./report

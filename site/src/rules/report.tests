@@ -1,7 +1,7 @@
 import messages
+import ../testing/books { march_book, march_first }
 import ./book { Book }
 import ./event { Event, Point }
-import ./helpers { march_book, march_first }
 import ./sample { practice_book }
 
 with Intl = messages.English {}

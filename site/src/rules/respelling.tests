@@ -1,5 +1,5 @@
 import messages
-import ./helpers { march_first, spring_book }
+import ../testing/books { march_first, spring_book }
 import ./report
 
 with Intl = messages.English {}

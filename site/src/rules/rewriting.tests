@@ -3,10 +3,10 @@
 import json
 import messages
 import sim
+import ../testing/books { march_book, march_first, spring_book }
 import ./book { Book, BothNamed }
 import ./corrections { Correction, Objection }
 import ./event { Event, Point }
-import ./helpers { march_book, march_first, spring_book }
 import ./meeting { Meeting, Opening }
 import ./report
 import ./vote { Tally }

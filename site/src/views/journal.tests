@@ -1,5 +1,6 @@
 import test_tabs { css, open_tab, wait }
-import ../helpers { decide, move, open_meeting, open_practice, second, stack }
+import ../testing/keypad { decide, move, second, stack }
+import ../testing/opening { open_meeting, open_practice }
 
 with test_tabs
 

@@ -1,8 +1,8 @@
 import test_tabs { BrowserTab, css, open_tab, wait }
-import ../helpers {
-  adjourn, copied_minutes, correct, decide, march, mended_note, move, open_march, open_meeting,
-  open_practice, stack,
-}
+import ../testing/keypad { adjourn, decide, move, stack }
+import ../testing/minutes { copied_minutes, correct, march, mended_note }
+import ../testing/opening { open_march, open_meeting, open_practice }
+import ../testing/saving { store_book, stored_book }
 
 with test_tabs
 
@@ -128,9 +128,9 @@ test "Undo in a tab that missed the adjournment doesn't reopen the meeting" {
   tab = open_meeting()
   move(tab, "That we buy a hoe.")
   other = open_tab("/", browser: "other")
-  other.store(:unsent, "minute-book", tab.stored(:unsent, "minute-book"))
+  store_book(other, stored_book(tab))
   adjourn(tab)
-  other.store(:unsent, "minute-book", tab.stored(:unsent, "minute-book"), is_heard: false)
+  store_book(other, stored_book(tab), is_heard: false)
   other.click("Undo")
   other.reload()
   expect how_it_ended(other) == "The meeting adjourned at 9:00 AM."
@@ -177,9 +177,7 @@ fn carry_out(other: BrowserTab, meanwhile: Meanwhile, is_practice: Bool) {
 data Books { own: book.Book, practice: book.Book? = none }
 Books is Json
 
-fn saved_books(tab: BrowserTab) -> Books {
-  json.decode<Books>(tab.stored(:unsent, "minute-book") else panic("nothing is saved"))
-}
+fn saved_books(tab: BrowserTab) -> Books { json.decode<Books>(stored_book(tab)) }
 
 test "whatever another tab does, a yes reopens the meeting that was asked about, or does nothing" {
   set_time_limit(120s)

@@ -1,15 +1,18 @@
 import json
 import test_tabs { BrowserTab, css, open_tab }
-import ../helpers {
-  adjourn, approved_march, april, copied_minutes, march, may, objections, open_saved, pick, respell,
+import ../testing/books { march_first, spring_book }
+import ../testing/keypad { adjourn }
+import ../testing/minutes {
+  approved_march, april, copied_minutes, march, may, objections, pick, respell,
 }
-import ../rules/helpers as books
+import ../testing/opening { open_saved }
+import ../testing/saving { as_stored, restored_on_a_phone, saved_backup, store_book, stored_book }
 
 with test_tabs
 
 const five_members: List<Text> = ["Ana Ruiz", "Ben Okafer", "Cy Marsh", "Di Patel", "Ed Lowe"]
 
-fn open_spring() -> BrowserTab { open_saved(json.encode(books.spring_book())) }
+fn open_spring() -> BrowserTab { open_saved(json.encode(spring_book())) }
 
 fn open_form(tab: BrowserTab) {
   for label in ["Archive", "Respell a member"] { tab.click(label) }
@@ -98,13 +101,7 @@ test "the secretary is respelled in every signature, at the next call to order a
   expect minutes.all(text => text.ends_with("\nDi Patil, Secretary\n"))
   tab.click("Meeting")
   expect tab.value("Secretary") == "Di Patil" and tab.value("Chair") == ""
-  for label in ["Archive", "Save a backup"] { tab.click(label) }
-  phone = open_tab("/", browser: "phone")
-  phone.click("Archive")
-  phone.add_file("book.json", "application/json", tab.downloads()[0].body)
-  phone.type(css("input[type=file]"), "book.json")
-  phone.click("Restore")
-  expect all_minutes(phone) == minutes
+  expect all_minutes(restored_on_a_phone(saved_backup(tab))) == minutes
 }
 
 test "what isn't a name, or joins two who were at one meeting, is refused and changes nothing" {
@@ -140,10 +137,10 @@ test "business goes forward under the new spelling, and an open meeting stops an
   )
   other.click("Archive")
   expect other.is_disabled("Respell a member") and other.is_visible("Adjourn the meeting first.")
-  before = tab.stored(:unsent, "minute-book")
+  before = stored_book(tab)
   respell(tab, "Ana Ruiz", "Ana Ruis")
   expect objections(tab) == ["Adjourn the meeting first."]
-  expect tab.stored(:unsent, "minute-book") == before
+  expect stored_book(tab) == before
 }
 
 fn reopening_drops_corrections(tab: BrowserTab) -> Bool {
@@ -182,7 +179,7 @@ test "a book that names nobody has nothing to respell" {
 }
 
 test "approved minutes stay word for word, and the next roll still has just the new spelling" {
-  tab = open_saved(json.encode(books.spring_book(approving: [0])))
+  tab = open_saved(json.encode(spring_book(approving: [0])))
   (in_march, in_april) = (copied_minutes(tab, approved_march), copied_minutes(tab, april))
   respell_in_book(tab, "Ben Okafer", "Ben Okafor")
   expect tab.is_visible("Respelled in 1 meeting.")
@@ -222,13 +219,13 @@ test "two tabs respell at once, and each goes by the book as it is when it saves
 test "a tab that hasn't heard of a call to order is refused too" {
   tab = open_spring()
   open_form(tab)
-  var book = books.spring_book()
-  book.call_to_order(books.march_first() + 24h * 98, "UTC", [])
-  saved = `{"own":` + json.encode(book) + `}`
-  tab.store(:unsent, "minute-book", saved, is_heard: false)
+  var book = spring_book()
+  book.call_to_order(march_first() + 24h * 98, "UTC", [])
+  saved = as_stored(json.encode(book))
+  store_book(tab, saved, is_heard: false)
   respell(tab, "Ana Ruiz", "Ana Ruis")
   expect objections(tab) == ["Adjourn the meeting first."]
-  expect tab.stored(:unsent, "minute-book") == saved
+  expect stored_book(tab) == saved
 }
 
 test "a form never respells the other book, though both have the member" {
@@ -244,10 +241,10 @@ test "a form never respells the other book, though both have the member" {
     other.click("Leave practice")
   }
 
-  before = tab.stored(:unsent, "minute-book")
+  before = stored_book(tab)
   respell(tab, "Ada", "Ida")
   expect objections(tab) == ["Another tab has started or left practice. Close this, and try again."]
-  expect tab.stored(:unsent, "minute-book") == before
+  expect stored_book(tab) == before
 }
 
 test "on a phone, a long name with an accent is respelled, and sorts among the others" {

@@ -1,5 +1,6 @@
 import test_tabs { css, wait }
-import ../helpers { adjourn, decide, open_practice }
+import ../testing/keypad { adjourn, decide }
+import ../testing/opening { open_practice }
 
 with test_tabs
 

@@ -1,8 +1,8 @@
 import sim
 import test_tabs { BrowserTab, becomes_true, css, role, wait }
-import ../helpers {
-  adjourn, false_quorums, lit_keys, open_saved, open_with_quorum, open_with_shed, so_far,
-}
+import ../testing/keypad { adjourn, lit_keys, so_far }
+import ../testing/old_books { false_quorums }
+import ../testing/opening { open_saved, open_with_quorum, open_with_shed }
 
 with test_tabs
 

@@ -1,5 +1,6 @@
 import test_tabs { css, open_tab }
-import ../helpers { adjourn, decide, open_practice, stack }
+import ../testing/keypad { adjourn, decide, stack }
+import ../testing/opening { open_practice }
 
 with test_tabs
 

@@ -1,7 +1,6 @@
 import test_tabs { BrowserTab, css }
-import ../helpers {
-  decide, lit_keys, move, open_meeting, open_practice, open_with_quorum, second, stack,
-}
+import ../testing/keypad { decide, lit_keys, move, second, stack }
+import ../testing/opening { open_meeting, open_practice, open_with_quorum }
 
 with test_tabs
 

@@ -1,18 +1,19 @@
 import sim
 import test_tabs { BrowserTab, css, open_tab, wait }
-import ../helpers {
-  adjourn, amend, approve, approved_march, april, awaiting, correct, march, meet_in, mended_note,
-  open_march, copied_minutes, decide, false_quorums, five_meetings, move, open_meeting,
-  open_practice, open_saved, open_with_shed, second, stack,
+import ../testing/keypad { adjourn, amend, decide, move, second, stack }
+import ../testing/minutes {
+  approve, approved_march, april, archived_wordings, awaiting, copied_minutes, correct, march,
+  meeting_count, mended_note,
+}
+import ../testing/old_books { false_quorums, five_meetings }
+import ../testing/opening {
+  meet_in, open_march, open_meeting, open_practice, open_saved, open_with_shed,
+}
+import ../testing/saving {
+  as_stored, choose_backup, restored_on_a_phone, saved_backup, store_book, stored_book,
 }
 
 with test_tabs
-
-fn choose_backup(tab: BrowserTab, bytes: [u8]) {
-  tab.click("Archive")
-  tab.add_file("book.json", "application/json", bytes)
-  tab.type(css("input[type=file]"), "book.json")
-}
 
 test "a backup moves a meeting to another browser, in the middle of an amendment" {
   tab = open_meeting()
@@ -20,11 +21,7 @@ test "a backup moves a meeting to another browser, in the middle of an amendment
   second(tab)
   amend(tab, "red", "blue")
   before = stack(tab)
-  tab.click("Archive")
-  tab.click("Save a backup")
-  phone = open_tab("/", browser: "phone")
-  choose_backup(phone, tab.downloads()[0].body)
-  phone.click("Restore")
+  phone = restored_on_a_phone(saved_backup(tab))
   phone.click("Meeting")
   expect stack(phone) == before
 }
@@ -65,10 +62,7 @@ test "corrections and approvals are backed up, and discarding a meeting takes ba
   correct(tab, "the note", mended_note)
   unapproved = copied_minutes(tab, march)
   approve(tab, "March 1")
-  for label in ["Archive", "Save a backup"] { tab.click(label) }
-  phone = open_tab("/", browser: "phone")
-  choose_backup(phone, tab.downloads()[0].body)
-  phone.click("Restore")
+  phone = restored_on_a_phone(saved_backup(tab))
   for meeting in [approved_march, april] {
     expect copied_minutes(phone, meeting) == copied_minutes(tab, meeting)
   }
@@ -97,7 +91,7 @@ test "a yes doesn't take back an approval that its question didn't mention" {
 
 test "a saved book that can't be read is reported" {
   tab = open_tab("/")
-  tab.store(:unsent, "minute-book", "damaged")
+  store_book(tab, "damaged")
   tab.reload()
   expect tab.has_text(css(".alert"), "can’t be read")
 }
@@ -114,17 +108,9 @@ const old_wordings: List<Text> = [
 
 fn open_old_book() -> BrowserTab { open_saved(old_backup) }
 
-fn archived_wordings(tab: BrowserTab) -> List<Text> {
-  tab.reload()
-  tab.click("Archive")
-  tab.texts(css("tbody .wording"))
-}
-
 test "an old book or backup opens with each wording as it was adopted" {
   expect archived_wordings(open_old_book()) == old_wordings
-  phone = open_tab("/", browser: "phone")
-  choose_backup(phone, old_backup)
-  phone.click("Restore")
+  phone = restored_on_a_phone(old_backup)
   expect archived_wordings(phone) == old_wordings
 }
 
@@ -263,16 +249,16 @@ test "whatever another tab does about practice, a yes changes the club's book an
 
 test "a book that can't be read can still be saved after a spell of practice" {
   tab = open_tab("/")
-  tab.store(:unsent, "minute-book", "damaged")
+  store_book(tab, "damaged")
   tab.reload()
   for label in ["Try a practice meeting", "Leave practice", "Archive"] { tab.click(label) }
   expect tab.is_visible("Save the unreadable book")
 }
 
 test "whatever is done next, an unreadable book can be saved, mended and restored" {
-  damaged = `{"own":` + old_backup.replace_first(`"seconded"`, `"secnoded"`) + `}`
+  damaged = as_stored(old_backup.replace_first(`"seconded"`, `"secnoded"`))
   tab = open_tab("/")
-  tab.store(:unsent, "minute-book", damaged)
+  store_book(tab, damaged)
   tab.reload()
   match each(0..4) {
     0 => {}
@@ -290,24 +276,12 @@ test "whatever is done next, an unreadable book can be saved, mended and restore
   saved = tab.downloads()[0].body.utf8_lossy()
   expect saved == damaged
 
-  phone = open_tab("/", browser: "phone")
-  choose_backup(phone, saved.replace("secnoded", "seconded"))
-  phone.click("Restore")
+  phone = restored_on_a_phone(saved.replace("secnoded", "seconded"))
   expect archived_wordings(phone) == old_wordings
   expect not phone.is_visible("Save the unreadable book")
 }
 
 const not_restored = "The backup wasn’t restored, since the book has changed."
-
-fn saved_backup(tab: BrowserTab) -> List<u8> {
-  for label in ["Archive", "Save a backup"] { tab.click(label) }
-  (tab.downloads().last() else panic("nothing was downloaded")).body
-}
-
-fn meeting_count(tab: BrowserTab) -> Int {
-  tab.click("Minutes")
-  tab.count(css("select option"))
-}
 
 test "a yes doesn't restore a backup over a meeting that its question didn't count" {
   tab = open_with_shed()
@@ -355,20 +329,16 @@ fn act(tab: BrowserTab, meanwhile: Meanwhile) {
   }
 }
 
-fn stored_book(tab: BrowserTab) -> Text {
-  tab.stored(:unsent, "minute-book") else panic("no book is stored")
-}
-
 test "a yes replaces the club's book just if it's as it was, even in a tab that wasn't told" {
   set_time_limit(120s)
   meanwhile = Meanwhile.all[each(0..Meanwhile.all.size)]
   tab = open_march()
   choose_backup(tab, old_backup)
   other = open_tab("/", browser: "phone")
-  other.store(:unsent, "minute-book", stored_book(tab))
+  store_book(other, stored_book(tab))
   other.reload()
   act(other, meanwhile)
-  tab.store(:unsent, "minute-book", stored_book(other), is_heard: each(true, false))
+  store_book(tab, stored_book(other), is_heard: each(true, false))
   tab.click("Restore")
   if meanwhile is not :practice | :nothing {
     expect tab.is_visible(not_restored) and stored_book(tab) == stored_book(other)
@@ -384,7 +354,7 @@ test "a yes replaces the club's book just if it's as it was, even in a tab that 
 test "a yes leaves a book that has since been saved in a form that can't be read" {
   tab = open_march()
   choose_backup(tab, old_backup)
-  tab.store(:unsent, "minute-book", "from a later version", is_heard: each(true, false))
+  store_book(tab, "from a later version", is_heard: each(true, false))
   tab.click("Restore")
   expect tab.is_visible(not_restored) and stored_book(tab) == "from a later version"
 }
@@ -409,9 +379,7 @@ test "while storage is full, every screen warns of it, and a backup has what was
 
   minutes = copied_minutes(tab, march)
   expect minutes.contains("That we sing.") and not minutes.contains("Not saved")
-  phone = open_tab("/", browser: "phone")
-  choose_backup(phone, saved_backup(tab))
-  phone.click("Restore")
+  phone = restored_on_a_phone(saved_backup(tab))
   expect copied_minutes(phone, march) == minutes
 
   tab.set_storage_full(false)

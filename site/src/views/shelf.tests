@@ -1,5 +1,6 @@
 import test_tabs { css }
-import ../helpers { decide, open_practice, postpone, second, stack }
+import ../testing/keypad { decide, postpone, second, stack }
+import ../testing/opening { open_practice }
 
 with test_tabs
 

@@ -1,8 +1,12 @@
 import test_tabs { BrowserTab, css, open_tab, wait }
-import ../helpers {
-  adjourn, approve, approved_march, april, awaiting, copied_minutes, correct, five_meetings, march,
-  meet_in, mended_note, move, objections, open_march, open_saved, pick,
+import ../testing/keypad { adjourn, move }
+import ../testing/minutes {
+  approve, approved_march, april, awaiting, copied_minutes, correct, march, mended_note, objections,
+  pick,
 }
+import ../testing/old_books { five_meetings }
+import ../testing/opening { meet_in, open_march, open_saved }
+import ../testing/saving { store_book, stored_book }
 
 with test_tabs
 
@@ -95,9 +99,9 @@ test "minutes that one meeting passed over are approved at a later one" {
 // Has a second tab do something that the first may not hear of.
 fn behind_its_back(tab: BrowserTab, is_heard: Bool, act: fn(BrowserTab)) {
   other = open_tab("/", browser: "other")
-  other.store(:unsent, "minute-book", tab.stored(:unsent, "minute-book"))
+  store_book(other, stored_book(tab))
   act(other)
-  tab.store(:unsent, "minute-book", other.stored(:unsent, "minute-book"), is_heard: is_heard)
+  store_book(tab, stored_book(other), is_heard: is_heard)
 }
 
 test "a form that was open while another tab approved saves nothing, and says why" {
@@ -126,10 +130,10 @@ test "a tab that missed an approval or a correction doesn't approve the minutes 
     if is_corrected { correct(other, "the note", mended_note) }
   })
 
-  before = tab.stored(:unsent, "minute-book")
+  before = stored_book(tab)
   tab.click(if is_redo { "Redo" } else { approve_march })
   expect tab.is_visible("Those minutes have been approved or changed in another tab.")
-  expect tab.stored(:unsent, "minute-book") == before
+  expect stored_book(tab) == before
 }
 
 fn in_march(days: [Int]) -> List<Text> { days.map(day => "Minutes of March {day}, 2027") }

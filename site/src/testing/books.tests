@@ -1,10 +1,10 @@
-// A book to correct and approve minutes in.
+// Books to correct, approve and respell minutes in, for tests of the rules and of the page.
 import time
-import ./book { Book, Club }
-import ./event { Approval, Event }
-import ./question { Proposal }
-import ./vote { Tally }
-import ./wording { Passage }
+import ../rules/book { Book, Club }
+import ../rules/event { Approval, Event }
+import ../rules/question { Proposal }
+import ../rules/vote { Tally }
+import ../rules/wording { Passage }
 
 // This is when a page test begins.
 pub fn march_first() -> Moment { time.parse("2027-03-01T09:00:00Z") else panic("not a time") }
