@@ -1,9 +1,7 @@
 import test_tabs { BrowserTab, css, open_blank_tab, open_tab, wait }
 import ../testing/keypad { adjourn, amend, decide, move, postpone, second }
 import ../testing/minutes { approve, approved_march, copied_minutes, march }
-import ../testing/opening {
-  meet_in, open_march, open_meeting, open_practice, open_with_seconded_shed,
-}
+import ../testing/opening { meet_in, open_march, open_meeting, open_practice, open_with_seconded_shed }
 
 with test_tabs
 

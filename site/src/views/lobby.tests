@@ -2,7 +2,8 @@ import test_tabs { BrowserTab, css, open_tab, wait }
 import ../testing/keypad { adjourn, decide, move, stack }
 import ../testing/minutes { copied_minutes, correct, march, mended_note }
 import ../testing/opening { open_march, open_meeting, open_practice }
-import ../testing/saving { store_book, stored_book }
+import ../testing/other_tab { Meanwhile, behind_its_back, carry_out }
+import ../testing/saving { stored_book }
 
 with test_tabs
 
@@ -127,51 +128,10 @@ test "a yes doesn't touch a meeting that another tab has since called to order" 
 test "Undo in a tab that missed the adjournment doesn't reopen the meeting" {
   tab = open_meeting()
   move(tab, "That we buy a hoe.")
-  other = open_tab("/", browser: "other")
-  store_book(other, stored_book(tab))
-  adjourn(tab)
-  store_book(other, stored_book(tab), is_heard: false)
-  other.click("Undo")
-  other.reload()
-  expect how_it_ended(other) == "The meeting adjourned at 9:00 AM."
-}
-
-// What another tab does while this one is asking whether to reopen a meeting.
-type Meanwhile =
-  | nothing
-  | edits_the_club
-  | changes_books
-  | reopens_it
-  | adjourns_it_later
-  | opens_the_next
-  | holds_one_just_like_it
-  | starts_over
-
-fn carry_out(other: BrowserTab, meanwhile: Meanwhile, is_practice: Bool) {
-  match meanwhile {
-    :nothing => {}
-    :edits_the_club => other.type("Chair", "Ana")
-    :changes_books => {
-      other.click(if is_practice { "Leave practice" } else { "Try a practice meeting" })
-    }
-    :reopens_it | :adjourns_it_later => {
-      for label in ["Reopen that meeting", "Reopen"] { other.click(label) }
-      wait(1h)
-      if meanwhile == :adjourns_it_later { adjourn(other) }
-    }
-    :opens_the_next | :holds_one_just_like_it => {
-      other.click("Call to order")
-      if meanwhile == :holds_one_just_like_it { adjourn(other) }
-    }
-    :starts_over if is_practice => {
-      wait(1h)
-      for label in ["Leave practice", "Try a practice meeting"] { other.click(label) }
-      adjourn(other)
-    }
-    :starts_over => {
-      for label in ["Archive", "Discard the latest meeting", "Discard"] { other.click(label) }
-    }
-  }
+  behind_its_back(tab, false, other => adjourn(other))
+  tab.click("Undo")
+  tab.reload()
+  expect how_it_ended(tab) == "The meeting adjourned at 9:00 AM."
 }
 
 data Books { own: book.Book, practice: book.Book? = none }
@@ -193,9 +153,9 @@ test "whatever another tab does, a yes reopens the meeting that was asked about,
   }
 
   ask_to_reopen(tab)
-  carry_out(open_tab("/"), meanwhile, is_practice)
+  carry_out(open_tab("/"), meanwhile)
   var expected = saved_books(tab)
-  is_as_asked = meanwhile is :nothing | :edits_the_club
+  is_as_asked = meanwhile is :nothing | :edits_the_club | :changes_the_rules
   if is_practice and is_as_asked and edit expected.practice is some(practice) {
     _ = practice.meetings[0].undo()
   } else if not is_practice and (is_as_asked or meanwhile == :changes_books) {

@@ -2,9 +2,7 @@ import json
 import test_tabs { BrowserTab, css, open_tab }
 import ../testing/books { march_first, spring_book }
 import ../testing/keypad { adjourn }
-import ../testing/minutes {
-  approved_march, april, copied_minutes, march, may, objections, pick, respell,
-}
+import ../testing/minutes { approved_march, april, copied_minutes, march, may, objections, pick, respell }
 import ../testing/opening { open_saved }
 import ../testing/saving { as_stored, restored_on_a_phone, saved_backup, store_book, stored_book }
 

@@ -9,6 +9,7 @@ import ../testing/old_books { false_quorums, five_meetings }
 import ../testing/opening {
   meet_in, open_march, open_meeting, open_practice, open_saved, open_with_shed,
 }
+import ../testing/other_tab { Meanwhile, behind_its_back, carry_out }
 import ../testing/saving {
   as_stored, choose_backup, restored_on_a_phone, saved_backup, store_book, stored_book,
 }
@@ -305,49 +306,22 @@ test "a yes doesn't restore a backup over a meeting that its question didn't cou
   expect tab.is_visible("The backup is restored.") and meeting_count(tab) == 1
 }
 
-// What another tab can do while Restore is asking. Only the last two leave the club's book alone.
-type Meanwhile = club | rules | meeting | correction | reopening | discarding | practice | nothing
-
-fn act(tab: BrowserTab, meanwhile: Meanwhile) {
-  match meanwhile {
-    :club => tab.type("Club", "Tea Club")
-    :rules => for label in ["Rules", "Small board"] { tab.click(label) }
-    :meeting => tab.click("Call to order")
-    :correction => {
-      tab.click("Minutes")
-      correct(tab, "the note", mended_note)
-    }
-    :reopening => for label in ["Reopen that meeting", "Reopen"] { tab.click(label) }
-    :discarding => for label in ["Archive", "Discard the latest meeting", "Discard"] {
-      tab.click(label)
-    }
-    :practice => {
-      tab.click("Try a practice meeting")
-      decide(tab, "Carried")
-    }
-    :nothing => {}
-  }
-}
-
 test "a yes replaces the club's book just if it's as it was, even in a tab that wasn't told" {
   set_time_limit(120s)
   meanwhile = Meanwhile.all[each(0..Meanwhile.all.size)]
   tab = open_march()
   choose_backup(tab, old_backup)
-  other = open_tab("/", browser: "phone")
-  store_book(other, stored_book(tab))
-  other.reload()
-  act(other, meanwhile)
-  store_book(tab, stored_book(other), is_heard: each(true, false))
+  behind_its_back(tab, each(true, false), other => carry_out(other, meanwhile))
+  as_left = stored_book(tab)
   tab.click("Restore")
-  if meanwhile is not :practice | :nothing {
-    expect tab.is_visible(not_restored) and stored_book(tab) == stored_book(other)
+  if meanwhile is not :changes_books | :nothing {
+    expect tab.is_visible(not_restored) and stored_book(tab) == as_left
     choose_backup(tab, old_backup)
     tab.click("Restore")
   }
 
   expect tab.is_visible("The backup is restored.")
-  if meanwhile == :practice { tab.click("Leave practice") }
+  if meanwhile == :changes_books { tab.click("Leave practice") }
   expect archived_wordings(tab) == old_wordings
 }
 

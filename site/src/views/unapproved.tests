@@ -1,4 +1,4 @@
-import test_tabs { BrowserTab, css, open_tab, wait }
+import test_tabs { BrowserTab, css, wait }
 import ../testing/keypad { adjourn, move }
 import ../testing/minutes {
   approve, approved_march, april, awaiting, copied_minutes, correct, march, mended_note, objections,
@@ -6,7 +6,8 @@ import ../testing/minutes {
 }
 import ../testing/old_books { five_meetings }
 import ../testing/opening { meet_in, open_march, open_saved }
-import ../testing/saving { store_book, stored_book }
+import ../testing/other_tab { behind_its_back }
+import ../testing/saving { stored_book }
 
 with test_tabs
 
@@ -94,14 +95,6 @@ test "minutes that one meeting passed over are approved at a later one" {
   tab.type("Which meeting", april)
   correct(tab, "the chair", "Ana Ruiz")
   expect tab.is_visible("The meeting was called to order at 9:00 AM, with Ana Ruiz in the chair.")
-}
-
-// Has a second tab do something that the first may not hear of.
-fn behind_its_back(tab: BrowserTab, is_heard: Bool, act: fn(BrowserTab)) {
-  other = open_tab("/", browser: "other")
-  store_book(other, stored_book(tab))
-  act(other)
-  store_book(tab, stored_book(other), is_heard: is_heard)
 }
 
 test "a form that was open while another tab approved saves nothing, and says why" {
