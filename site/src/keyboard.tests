@@ -18,7 +18,7 @@ test "a motion goes from moved to carried without the pointer" {
   expect stack(tab).is_empty()
 }
 
-test "the letters do nothing in a form, or on another screen" {
+test "a letter doesn't press its key while a form is open, or on another screen" {
   tab = open_meeting()
   move(tab, "Buy six mugs.")
   for key in ["s", "x", "escape"] { tab.press(key) }
@@ -67,7 +67,7 @@ test "stray typing takes no vote, withdraws nothing and doesn't adjourn" {
 }
 
 // Opens a key's form, with the meeting at a stage that allows it.
-fn open_form(key: PadKey, is_clicked: Bool) -> BrowserTab {
+fn with_form_open(key: PadKey, is_clicked: Bool) -> BrowserTab {
   tab = open_with_shed()
   if key != :seconded { second(tab) }
   if key == :moved { decide(tab, "Carried") }
@@ -102,13 +102,13 @@ fn expect_only_typing(tab: BrowserTab) {
 test "in any form, letters, digits and spaces record nothing, and fill its first field" {
   set_time_limit(120s)
   with_forms = PadKey.all.filter(key => key is not :no_second | :resumed)
-  tab = open_form(with_forms[each(0..with_forms.size)], each(false, true))
+  tab = with_form_open(with_forms[each(0..with_forms.size)], each(false, true))
   expect_only_typing(tab)
 }
 
 test "typing is as safe in a form that another opened, or after a look elsewhere" {
   set_time_limit(120s)
-  tab = open_form(each(PadKey.recess, PadKey.adjourn), false)
+  tab = with_form_open(each(PadKey.recess, PadKey.adjourn), false)
   for key in ["tab", "space"] { tab.press(key) }
   expect tab.is_visible("Record the motion")
   match each(0..4) {
@@ -125,7 +125,7 @@ test "typing is as safe in a form that another opened, or after a look elsewhere
 test "Space presses a button that she has moved to, even the one that had the focus at first" {
   (keys, verdict) =
     each(("tab", "Defeated"), ("tab shift+tab", "Carried"), ("space tab", "Defeated"))
-  tab = open_form(:voted, false)
+  tab = with_form_open(:voted, false)
   for key in keys.split(' ') { tab.press(key) }
   tab.press("space")
   expect so_far(tab).last() == "Motion 1: {verdict} by voice vote."

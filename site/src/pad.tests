@@ -1,5 +1,7 @@
 import test_tabs { BrowserTab, css, open_tab }
-import ./testing/keypad { adjourn, amend, decide, move, second, stack, tap_word }
+import ./testing/keypad {
+  adjourn, amend, decide, fill_in_amendment, move, second, stack, tap_piece,
+}
 import ./testing/opening { open_meeting, open_practice }
 
 with test_tabs
@@ -15,9 +17,7 @@ test "an amendment that's undone and mended still strikes the same words, and ha
 
 test "an amendment that a point of order interrupts still strikes the same words" {
   tab = open_practice()
-  tab.click("Amended")
-  tap_word(tab, "$650")
-  tab.type("New words", "$700")
+  fill_in_amendment(tab, ["$650"], "$700")
   for key in ["escape", "o"] { tab.press(key) }
   tab.type("The point", "Speak up.")
   for key in ["enter", "o", "enter", "a", "enter"] { tab.press(key) }
@@ -59,7 +59,7 @@ const forms: List<List<Text>> = [
   ["Recess", "A member moves it"],
 ]
 
-fn open(tab: BrowserTab, form: [Text]) {
+fn reach_form(tab: BrowserTab, form: [Text]) {
   for label in form { tab.click(label) }
 }
 
@@ -68,9 +68,9 @@ fn filled_in(form: [Text]) -> BrowserTab {
   tab = open_practice()
   decide(tab, "Defeated")
   if form == ["Moved"] { decide(tab, "Defeated") }
-  open(tab, form)
+  reach_form(tab, form)
   if form == ["Amended"] {
-    for word in ["tool", "shed"] { tap_word(tab, word) }
+    for piece in ["tool", "shed"] { tap_piece(tab, piece) }
     tab.click(each("Replace", "Insert before", "Insert after"))
   }
 
@@ -111,15 +111,8 @@ test "a form comes back just as it was filled in" {
   tab = filled_in(form)
   before = contents(tab)
   leave(tab, Exit.all[each(0..Exit.all.size)])
-  open(tab, form)
+  reach_form(tab, form)
   expect contents(tab) == before
-}
-
-fn begin_amending(tab: BrowserTab, struck: Str, words: Str) {
-  tab.click("Amended")
-  tap_word(tab, struck)
-  tab.type("New words", words)
-  tab.click("Back to the keys")
 }
 
 // The words that the amendment's form opens with tapped, and those that it has typed.
@@ -138,7 +131,8 @@ test "a half-typed amendment isn't offered for the motion that takes its motion'
   tab = open_meeting()
   move(tab, "That we buy a red shed.")
   second(tab)
-  begin_amending(tab, "red", "blue")
+  fill_in_amendment(tab, ["red"], "blue")
+  tab.click("Back to the keys")
   undo(tab, 2)
   move(tab, "That we sell the old mower.")
   second(tab)
@@ -154,7 +148,7 @@ fn put_up(tab: BrowserTab, rewording: Rewording, color: Str) {
     return second(tab)
   }
 
-  amend(tab, "barn", "{color} shed")
+  amend(tab, ["barn"], "{color} shed")
   if rewording == :amendment_carried { decide(tab, "Carried") }
 }
 
@@ -168,7 +162,8 @@ test "a half-typed amendment is offered for its own wording, and for no other" {
   }
 
   put_up(tab, rewording, "red")
-  begin_amending(tab, "shed", "hut")
+  fill_in_amendment(tab, ["shed"], "hut")
+  tab.click("Back to the keys")
 
   // Another tab makes the changes, so that this one's form isn't used.
   other = open_tab("/")
@@ -208,7 +203,8 @@ test "taps that an earlier version kept are dropped if they might now fall on an
   tab = open_meeting()
   move(tab, `Call it "Spade", please.`)
   second(tab)
-  begin_amending(tab, "please", "now")
+  fill_in_amendment(tab, ["please"], "now")
+  tab.click("Back to the keys")
   subject = (tab.stored(:session, "drafts") else panic("no draft")).cut_text(`{"words"`).0
   taps = `"selection":{"first":` + "{at}" + `,"last":` + "{at}" + `},"placement":"instead"`
   tab.store(:session, "drafts", subject + `{"words":"now","name":"",` + taps + `}]]}`)
@@ -216,7 +212,8 @@ test "taps that an earlier version kept are dropped if they might now fall on an
   (tapped, words) = offered_amendment(tab)
   expect tapped.join(" ") == offered and words == "now"
 
-  begin_amending(tab, ",", "now")
+  fill_in_amendment(tab, [","], "now")
+  tab.click("Back to the keys")
   tab.reload()
   expect offered_amendment(tab).0.last() == ","
 }

@@ -1,5 +1,8 @@
 import test_tabs { BrowserTab, css }
-import ../testing/keypad { amend, decide, display, lit_keys, move, second, so_far, stack, tap_word }
+import ../testing/keypad {
+  amend, decide, display, fill_in_amendment, lit_keys, move, record_amendment, second, so_far,
+  stack, tap_piece,
+}
 import ../testing/opening { open_meeting, open_practice, open_saved, open_with_seconded_shed }
 import ../testing/saving { store_book }
 
@@ -20,8 +23,7 @@ test "two taps pick a run of words, and the new ones go where she says" {
   )
   tab = with_motion()
   tab.click("Amended")
-  tap_word(tab, "red")
-  tap_word(tab, "small")
+  for piece in ["red", "small"] { tap_piece(tab, piece) }
   tab.click(placement)
   expect tab.is_focused("New words")
   tab.type("New words", "new")
@@ -33,8 +35,8 @@ test "two taps pick a run of words, and the new ones go where she says" {
 
 test "an amendment is itself amended, and each is folded into the one beneath" {
   tab = with_motion()
-  amend(tab, "red", "pale blue")
-  amend(tab, "blue", "green")
+  amend(tab, ["red"], "pale blue")
+  amend(tab, ["blue"], "green")
   expect stack(tab) == [
     "To strike “blue” and insert “green”.",
     "To strike “red” and insert “pale blue”.",
@@ -57,20 +59,19 @@ test "an amendment has to change something, and leave something" {
   tab = with_motion()
   tab.click("Amended")
   expect tab.is_disabled("Record the amendment")
-  tap_word(tab, "Buy")
+  tap_piece(tab, "Buy")
   tab.type("New words", "Buy")
   tab.press("enter")
   expect tab.is_visible("That would change nothing.")
   tab.type("New words", "")
-  tap_word(tab, "kettle")
+  tap_piece(tab, "kettle")
   tab.press("enter")
   expect tab.is_visible("That would leave no words to vote on.") and stack(tab).size == 1
 }
 
 test "a half-typed amendment outlasts a recess, but isn't offered for the next motion" {
   tab = with_motion()
-  tab.click("Amended")
-  tab.type("New words", "blue")
+  fill_in_amendment(tab, [], "blue")
   for key in ["escape", "b", "enter", "b", "a"] { tab.press(key) }
   expect tab.value("New words") == "blue"
   tab.press("escape")
@@ -85,10 +86,7 @@ test "the preview is what goes on the card, with the names that were tapped" {
   marked = "That the club spend up to $400 on a tool shed and a rake for the north plots."
   tab = open_practice()
   decide(tab, "Defeated")
-  tab.click("Amended")
-  tap_word(tab, "shed")
-  tab.click("Insert after")
-  tab.type("New words", "and a rake")
+  fill_in_amendment(tab, ["shed"], "and a rake", placement: "Insert after")
   expect tab.texts(css(".preview")) == [marked]
   for label in ["Dev", "Record the amendment", "Seconded", "Grace"] { tab.click(label) }
   expect stack(tab)[0] == "To insert “and a rake” after “tool shed”."
@@ -103,18 +101,6 @@ fn as_adopted(tab: BrowserTab, redline: Str) -> Text {
   marked.replace_first(struck, "")
 }
 
-// Moves and seconds an amendment, and returns the wording that its form showed.
-fn propose(tab: BrowserTab, taps: [Str], typed: Str, placement: Str = "Replace") -> Text {
-  tab.click("Amended")
-  for word in taps { tap_word(tab, word) }
-  if not taps.is_empty() { tab.click(placement) }
-  tab.type("New words", typed)
-  shown = as_adopted(tab, ".preview")
-  tab.click("Record the amendment")
-  second(tab)
-  shown
-}
-
 test "a time is struck and quoted whole" {
   motion = "That the club meet at 7 p.m. on Tuesdays."
   (verdict, expected) = each(
@@ -122,7 +108,7 @@ test "a time is struck and quoted whole" {
     ("Defeated", "That the club meet at 7 p.m. on Tuesdays."),
   )
   tab = with_motion(motion)
-  _ = propose(tab, ["7", "p.m."], "10 a.m.")
+  amend(tab, ["7", "p.m."], "10 a.m.")
   expect stack(tab) == ["To strike “7 p.m.” and insert “10 a.m.”.", motion]
   decide(tab, verdict)
   expect stack(tab) == [expected]
@@ -130,8 +116,10 @@ test "a time is struck and quoted whole" {
 
 test "a time that's amended out of an amendment takes its period along" {
   tab = with_motion("That the club meet at 7 p.m. on Tuesdays.")
-  _ = propose(tab, ["7", "p.m."], "10 a.m.")
-  expect propose(tab, ["10", "a.m."], "noon") == "noon"
+  amend(tab, ["7", "p.m."], "10 a.m.")
+  fill_in_amendment(tab, ["10", "a.m."], "noon")
+  expect as_adopted(tab, ".preview") == "noon"
+  record_amendment(tab)
   decide(tab, "Carried")
   decide(tab, "Carried")
   expect stack(tab) == ["That the club meet at noon on Tuesdays."]
@@ -139,13 +127,15 @@ test "a time that's amended out of an amendment takes its period along" {
 
 test "nothing is inserted into an abbreviation" {
   tab = with_motion("That we open at 9 a.m., rain or shine.")
-  _ = propose(tab, ["a.m."], "sharp", placement: "Insert after")
+  amend(tab, ["a.m."], "sharp", placement: "Insert after")
   decide(tab, "Carried")
   expect stack(tab) == ["That we open at 9 a.m. sharp, rain or shine."]
 }
 
 fn expect_shown_and_adopted(tab: BrowserTab, taps: [Str], typed: Str, expected: Str) {
-  expect propose(tab, taps, typed) == expected
+  fill_in_amendment(tab, taps, typed)
+  expect as_adopted(tab, ".preview") == expected
+  record_amendment(tab)
   expect as_adopted(tab, ".top figure p") == expected
   decide(tab, "Carried")
   expect stack(tab) == [expected]
@@ -167,7 +157,7 @@ test "a typed period isn't doubled" {
 
 test "a time that's added at the end is quoted whole" {
   tab = with_motion("That the club meet on Tuesdays.")
-  _ = propose(tab, [], "at 7 p.m.")
+  amend(tab, [], "at 7 p.m.")
   expect stack(tab)[0] == "To insert “at 7 p.m.” at the end."
   decide(tab, "Carried")
   expect stack(tab) == ["That the club meet on Tuesdays at 7 p.m."]
@@ -179,8 +169,8 @@ test "what's shown for both amendments carrying has the periods that are adopted
     ("Sell in the U.S.", "U.S.", "U.K.", "north", "Sell in the north."),
   )
   tab = with_motion(motion)
-  amend(tab, struck, first)
-  amend(tab, first, last)
+  amend(tab, [struck], first)
+  amend(tab, [first], last)
   expect as_adopted(tab, ".top figure + figure p") == expected
   for _ in 0..2 { decide(tab, "Carried") }
   expect stack(tab) == [expected]
@@ -192,21 +182,17 @@ test "a postponement's amended time gets no period of its own" {
   tab.type("Postpone until", "9 p.m.")
   tab.click("Record the motion")
   second(tab)
-  expect propose(tab, ["9", "p.m."], "dusk") == "dusk"
+  fill_in_amendment(tab, ["9", "p.m."], "dusk")
+  expect as_adopted(tab, ".preview") == "dusk"
+  record_amendment(tab)
   for _ in 0..2 { decide(tab, "Carried") }
   expect tab.is_visible("Motion 1 · Postponed until dusk")
 }
 
-// Carries an amendment in a meeting of its own, and returns how it and the motion then read. Pieces
-// are tapped by their positions, since two of them may look alike.
-fn carry(motion: Str, first: Int, last: Int, typed: Str, placement: Str = "Replace") -> List<Text> {
+// How an amendment and its motion read once it has carried, in a meeting of their own.
+fn once_carried(motion: Str, taps: [Str], typed: Str, placement: Str = "Replace") -> List<Text> {
   tab = with_motion(motion)
-  tab.click("Amended")
-  for at in Set.of([first, last]) { tab.click(css(".words button:nth-child({at})")) }
-  tab.click(placement)
-  tab.type("New words", typed)
-  tab.press("enter")
-  second(tab)
+  amend(tab, taps, typed, placement: placement)
   amendment = stack(tab)[0]
   decide(tab, "Carried")
   tab.reload()
@@ -217,21 +203,25 @@ fn carry(motion: Str, first: Int, last: Int, typed: Str, placement: Str = "Repla
 }
 
 test "the mark that follows a bracket, a quote or a period is kept" {
-  expect carry("That we paint the shed (in red).", 6, 9, "")
+  expect once_carried("That we paint the shed (in red).", ["(", ")"], "")
     == ["To strike “(in red)”.", "That we paint the shed."]
-  expect carry("That we rename the sale “Spring Fair”.", 6, 9, "“May Fair”")[1]
+  expect once_carried("That we rename the sale “Spring Fair”.", ["“", "”"], "“May Fair”")[1]
     == "That we rename the sale “May Fair”."
-  expect carry("That we hire Acme Inc., and pay them.", 4, 6, "Bolt")[1]
+  expect once_carried("That we hire Acme Inc., and pay them.", ["Acme", "."], "Bolt")[1]
     == "That we hire Bolt, and pay them."
 }
 
 test "straight quotes are kept, with no space inside them" {
   named = `That we call it "The Trowel".`
-  expect carry(named, 7, 7, "Spade")[1] == `That we call it "The Spade".`
-  expect carry(named, 6, 6, "Our")[1] == `That we call it "Our Trowel".`
-  expect carry(named, 6, 6, "")[1] == `That we call it "Trowel".`
-  expect carry("That we hold the sale in May.", 5, 5, `"May Fair"`, placement: "Insert after")[1]
-    == `That we hold the sale "May Fair" in May.`
+  expect once_carried(named, ["Trowel"], "Spade")[1] == `That we call it "The Spade".`
+  expect once_carried(named, ["The"], "Our")[1] == `That we call it "Our Trowel".`
+  expect once_carried(named, ["The"], "")[1] == `That we call it "Trowel".`
+  expect once_carried(
+    "That we hold the sale in May.",
+    ["sale"],
+    `"May Fair"`,
+    placement: "Insert after",
+  )[1] == `That we hold the sale "May Fair" in May.`
 }
 
 test "each mark is a piece to tap, but not an abbreviation's period or an apostrophe" {
@@ -269,8 +259,8 @@ fn refusal_of(tab: BrowserTab, letter: Str) -> Text {
 
 test "there's no third amendment, and nothing amends or outranks a motion to table" {
   tab = open_with_seconded_shed()
-  amend(tab, "red", "pale blue")
-  amend(tab, "blue", "green")
+  amend(tab, ["red"], "pale blue")
+  amend(tab, ["blue"], "green")
   expect refusal_of(tab, "a") == "Amended: An amendment to an amendment can’t be amended."
   for label in ["Tabled", "Record the motion"] { tab.click(label) }
   second(tab)

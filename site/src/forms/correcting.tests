@@ -1,6 +1,8 @@
 import test_tabs { BrowserTab, css, open_tab, role, wait }
 import ../testing/keypad { adjourn, decide, move }
-import ../testing/minutes { april, copied_minutes, correct, march, mended_note, objections, pick, respell }
+import ../testing/minutes {
+  april, copied_minutes, correct, march, mended_note, objections, pick, respell,
+}
 import ../testing/opening { meet_in, open_march, open_with_seconded_shed }
 import ../testing/saving { stored_book }
 

@@ -32,7 +32,7 @@ test "a recess is moved, amended and taken, and the stack is as it was afterward
   tab.type("Recess for", "ten minutes")
   tab.press("enter")
   second(tab)
-  amend(tab, "ten", "five")
+  amend(tab, ["ten"], "five")
   decide(tab, "Carried")
   expect stack(tab)[0] == "To recess for five minutes."
   decide(tab, "Carried")

@@ -17,15 +17,29 @@ pub fn decide(tab: BrowserTab, outcome: Str) {
   tab.click(outcome)
 }
 
-pub fn tap_word(tab: BrowserTab, word: Str) { tab.click(css(".words button", text: word)) }
+// Of pieces that look alike, this taps the first.
+pub fn tap_piece(tab: BrowserTab, piece: Str) {
+  at = tab.texts(css(".words button")).find(piece) else panic("there's no piece {piece}")
+  tab.click(css(".words button:nth-child({at + 1})"))
+}
 
-// Moves and seconds an amendment that replaces one word.
-pub fn amend(tab: BrowserTab, struck: Str, words: Str) {
+pub fn fill_in_amendment(tab: BrowserTab, taps: [Str], typed: Str, placement: Str = "Replace") {
   tab.click("Amended")
-  tap_word(tab, struck)
-  tab.type("New words", words)
+  for piece in taps { tap_piece(tab, piece) }
+  if not taps.is_empty() { tab.click(placement) }
+  tab.type("New words", typed)
+}
+
+// Moves and seconds the amendment that's filled in.
+pub fn record_amendment(tab: BrowserTab) {
   tab.click("Record the amendment")
   second(tab)
+}
+
+// Both of those at once.
+pub fn amend(tab: BrowserTab, taps: [Str], typed: Str, placement: Str = "Replace") {
+  fill_in_amendment(tab, taps, typed, placement: placement)
+  record_amendment(tab)
 }
 
 pub fn postpone(tab: BrowserTab, until: Str) {

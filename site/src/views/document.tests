@@ -1,7 +1,9 @@
 import test_tabs { BrowserTab, css, open_blank_tab, open_tab, wait }
 import ../testing/keypad { adjourn, amend, decide, move, postpone, second }
 import ../testing/minutes { approve, approved_march, copied_minutes, march }
-import ../testing/opening { meet_in, open_march, open_meeting, open_practice, open_with_seconded_shed }
+import ../testing/opening {
+  meet_in, open_march, open_meeting, open_practice, open_with_seconded_shed,
+}
 
 with test_tabs
 
@@ -18,12 +20,12 @@ test "adjourning shows the minutes, with each motion once and its outcome" {
   tab.press("enter")
   move(tab, "Buy a red kettle.")
   second(tab)
-  amend(tab, "red", "blue")
+  amend(tab, ["red"], "blue")
   decide(tab, "Carried")
-  amend(tab, "blue", "pink")
+  amend(tab, ["blue"], "pink")
   tab.click("Withdrawn")
   tab.click("Withdraw Amendment 2.2")
-  amend(tab, "kettle", "pot")
+  amend(tab, ["kettle"], "pot")
   wait(45m)
   adjourn(tab)
   expect tab.texts(css("article h2")) == ["Tea Club: Minutes"]
@@ -97,7 +99,7 @@ fn with_old_business() -> BrowserTab {
   tab = open_meeting()
   move(tab, "That we buy a red shed.")
   second(tab)
-  amend(tab, "red", "blue")
+  amend(tab, ["red"], "blue")
   postpone(tab, "the next meeting")
   for (tool, key) in [("hoe", "Referred"), ("hose", "Tabled")] {
     move(tab, "That we buy a {tool}.")
@@ -260,8 +262,8 @@ test "wherever they go, practice minutes say that they're practice, and real one
 
 test "a motion is carried over with both of its open amendments" {
   tab = open_with_seconded_shed()
-  amend(tab, "red", "pale blue")
-  amend(tab, "blue", "green")
+  amend(tab, ["red"], "pale blue")
+  amend(tab, ["blue"], "green")
   adjourn(tab)
   ending = """
     Business carried over:

@@ -2,7 +2,9 @@ import json
 import test_tabs { BrowserTab, css, open_tab }
 import ../testing/books { march_first, spring_book }
 import ../testing/keypad { adjourn }
-import ../testing/minutes { approved_march, april, copied_minutes, march, may, objections, pick, respell }
+import ../testing/minutes {
+  approved_march, april, copied_minutes, march, may, objections, pick, respell,
+}
 import ../testing/opening { open_saved }
 import ../testing/saving { as_stored, restored_on_a_phone, saved_backup, store_book, stored_book }
 
@@ -12,17 +14,17 @@ const five_members: List<Text> = ["Ana Ruiz", "Ben Okafer", "Cy Marsh", "Di Pate
 
 fn open_spring() -> BrowserTab { open_saved(json.encode(spring_book())) }
 
-fn open_form(tab: BrowserTab) {
+fn open_respelling(tab: BrowserTab) {
   for label in ["Archive", "Respell a member"] { tab.click(label) }
 }
 
 fn respell_in_book(tab: BrowserTab, name: Str, typed: Str) {
-  open_form(tab)
+  open_respelling(tab)
   respell(tab, name, typed)
 }
 
 fn to_pick_from(tab: BrowserTab) -> List<Text> {
-  open_form(tab)
+  open_respelling(tab)
   members = tab.texts(css("dialog option"))
   tab.click("Cancel")
   members
@@ -33,7 +35,7 @@ fn all_minutes(tab: BrowserTab) -> List<Text> {
 }
 
 // The names that the next roll offers to tap.
-fn offered(tab: BrowserTab) -> Text {
+fn next_roll(tab: BrowserTab) -> Text {
   tab.click("Meeting")
   tab.texts(css(".roll .names button:not(.ghost)")).join(" ")
 }
@@ -47,7 +49,7 @@ fn with_okafor(minutes: [Text]) -> List<Text> {
   ]
 }
 
-const with_okafor_offered = "+ Ana Ruiz + Ben Okafor + Cy Marsh + Di Patel + Ed Lowe"
+const roll_with_okafor = "+ Ana Ruiz + Ben Okafor + Cy Marsh + Di Patel + Ed Lowe"
 
 test "a member is respelled in both of his meetings, in Archive and on the next roll" {
   tab = open_spring()
@@ -71,7 +73,7 @@ test "a member is respelled in both of his meetings, in Archive and on the next 
   tab.click("Archive")
   expect tab.texts(css("tbody :is(.wording, .brief)")).join(" | ")
     == "That we sing. | Ed Lowe | Unfinished | That Ben Okafer buy a shed. | Ben Okafor | Carried"
-  expect offered(tab) == with_okafor_offered
+  expect next_roll(tab) == roll_with_okafor
 }
 
 test "a spelling that one meeting already has is joined, so Add all counts him once" {
@@ -105,7 +107,7 @@ test "the secretary is respelled in every signature, at the next call to order a
 test "what isn't a name, or joins two who were at one meeting, is refused and changes nothing" {
   tab = open_spring()
   at_first = all_minutes(tab)
-  open_form(tab)
+  open_respelling(tab)
   for (name, typed, reason) in [
     ("Ben Okafer", "", "That can’t be left blank."),
     ("Ben Okafer", "Okafor, Ben", "A name can’t have a comma, since commas separate names."),
@@ -127,7 +129,7 @@ test "business goes forward under the new spelling, and an open meeting stops an
   respell_in_book(tab, "Ed Lowe", "Ed Low")
   expect tab.is_visible("Respelled in 1 meeting.")
     and not tab.is_visible("Adjourn the meeting first.")
-  open_form(tab)
+  open_respelling(tab)
   other = open_tab("/")
   for label in ["Call to order", "Minutes"] { other.click(label) }
   expect other.is_visible(
@@ -172,7 +174,7 @@ test "in practice, just the practice book is respelled" {
 
 test "a book that names nobody has nothing to respell" {
   tab = open_tab("/")
-  open_form(tab)
+  open_respelling(tab)
   expect tab.is_visible("Nothing to respell.") and tab.count(css("dialog")) == 0
 }
 
@@ -186,7 +188,7 @@ test "approved minutes stay word for word, and the next roll still has just the 
     and in_march.contains("Moved by Ben Okafer")
   expect copied_minutes(tab, april) == with_okafor([in_march, in_april, ""])[1]
   expect to_pick_from(tab) == ["Ana Ruiz", "Ben Okafor", "Cy Marsh", "Di Patel", "Ed Lowe"]
-  expect offered(tab) == with_okafor_offered
+  expect next_roll(tab) == roll_with_okafor
   tab.click("Add all")
   expect tab.is_visible("5 present. A quorum is 3.")
 }
@@ -202,21 +204,21 @@ test "a roll that's begun stays as it is" {
 test "two tabs respell at once, and each goes by the book as it is when it saves" {
   tab = open_spring()
   other = open_tab("/")
-  open_form(tab)
+  open_respelling(tab)
   respell_in_book(other, "Cy Marsh", "Cy March")
   respell(tab, "Ed Lowe", "Cy March")
   expect objections(tab) == ["Both names are in the minutes of May 3, 2027."]
   respell(tab, "Ben Okafer", "Ben Okafor")
-  open_form(tab)
+  open_respelling(tab)
   respell_in_book(other, "Ed Lowe", "Ed Low")
   respell(tab, "Ed Lowe", "Ed Loe")
   expect tab.is_visible("Nothing to respell.")
-  expect offered(other) == "+ Ana Ruiz + Ben Okafor + Cy March + Di Patel + Ed Low"
+  expect next_roll(other) == "+ Ana Ruiz + Ben Okafor + Cy March + Di Patel + Ed Low"
 }
 
 test "a tab that hasn't heard of a call to order is refused too" {
   tab = open_spring()
-  open_form(tab)
+  open_respelling(tab)
   var book = spring_book()
   book.call_to_order(march_first() + 24h * 98, "UTC", [])
   saved = as_stored(json.encode(book))
@@ -231,11 +233,11 @@ test "a form never respells the other book, though both have the member" {
   respell_in_book(tab, "Ana Ruiz", "Ada")
   in_practice = each(false, true)
   other = open_tab("/")
-  if not in_practice { open_form(tab) }
+  if not in_practice { open_respelling(tab) }
   other.click("Try a practice meeting")
   adjourn(other)
   if in_practice {
-    open_form(tab)
+    open_respelling(tab)
     other.click("Leave practice")
   }
 
@@ -252,7 +254,7 @@ test "on a phone, a long name with an accent is respelled, and sorts among the o
   long_name = "Álvaro Maximiliano de Montgomery-Featherstonehaugh y Villanueva"
   respell_in_book(tab, "Ed Lowe", long_name)
   expect tab.is_visible("Respelled in 1 meeting.")
-  open_form(tab)
+  open_respelling(tab)
   expect tab.texts(css("dialog option")) == [long_name] + five_members[..4]
   expect not tab.overflows_horizontally(css("html"))
   expect not tab.overflows_horizontally(css("dialog"))
@@ -271,8 +273,8 @@ test "a roll forgets a member after six meetings without him, but he can still b
   tab = open_tab("/")
   hold_a_meeting(tab, "Ana Ruiz, Ed Lowe")
   for _ in 0..5 { hold_a_meeting(tab, "Ana Ruiz") }
-  expect offered(tab) == "+ Ana Ruiz + Ed Lowe"
+  expect next_roll(tab) == "+ Ana Ruiz + Ed Lowe"
   hold_a_meeting(tab, "Ana Ruiz")
-  expect offered(tab) == "+ Ana Ruiz"
+  expect next_roll(tab) == "+ Ana Ruiz"
   expect to_pick_from(tab) == ["Ana Ruiz", "Ed Lowe"]
 }

@@ -18,7 +18,7 @@ fn complaint_about(entry: Str) -> Text {
 }
 
 fn taken(tab: BrowserTab) -> List<Text> { labels(tab, ".chip") }
-fn offered(tab: BrowserTab) -> List<Text> { tab.texts(css(".names button")) }
+fn name_buttons(tab: BrowserTab) -> List<Text> { tab.texts(css(".names button")) }
 
 test "a “Jr.” after a comma doesn't make up a quorum, and nor does a late “iii”" {
   tab = open_with_quorum(3)
@@ -51,7 +51,7 @@ test "a suffix that an earlier meeting recorded isn't offered, or added by Add a
     for label in ["Call to order", "Attendance"] { tab.click(label) }
   }
 
-  expect offered(tab) == members.map(name => "+ {name}") + ["Add all"]
+  expect name_buttons(tab) == members.map(name => "+ {name}") + ["Add all"]
   tab.click("Add all")
   expect taken(tab) == members and complaints(tab).is_empty()
 }
@@ -102,10 +102,10 @@ test "a suffix on a roll that an earlier version left half taken is refused at t
 test "with no roll, a suffix that moved old business isn't offered as a mover" {
   tab = open_saved(false_quorums.replace(`"quorum":3`, `"quorum":0`))
   for label in ["Call to order", "Take up Motion 1", "Seconded"] { tab.click(label) }
-  expect offered(tab).is_empty()
+  expect name_buttons(tab).is_empty()
   tab.type("Seconded by", "Ana")
   for label in ["Record the second", "Tabled"] { tab.click(label) }
-  expect offered(tab) == ["Ana"]
+  expect name_buttons(tab) == ["Ana"]
 }
 
 test "a suffix that's on the open meeting's roll stays until it's removed, but no more are taken" {

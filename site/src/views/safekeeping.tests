@@ -20,7 +20,7 @@ test "a backup moves a meeting to another browser, in the middle of an amendment
   tab = open_meeting()
   move(tab, "Buy a red kettle.")
   second(tab)
-  amend(tab, "red", "blue")
+  amend(tab, ["red"], "blue")
   before = stack(tab)
   phone = restored_on_a_phone(saved_backup(tab))
   phone.click("Meeting")
