@@ -3,7 +3,7 @@ import ../testing/keypad {
   amend, decide, display, fill_in_amendment, lit_keys, move, record_amendment, second, so_far,
   stack, tap_piece,
 }
-import ../testing/opening { open_meeting, open_practice, open_saved, open_with_seconded_shed }
+import ../testing/opening { open_meeting, open_practice, open_with_seconded_shed }
 import ../testing/saving { store_book }
 
 with test_tabs
@@ -229,24 +229,6 @@ test "each mark is a piece to tap, but not an abbreviation's period or an apostr
   tab.click("Amended")
   expect tab.texts(css(".words button")).join("|")
     == "That|the|members'|fund|buy|pots|...|(|at|9|a.m.|)|."
-}
-
-// A backup from a version of the page that tapped ")." as one piece, and put a space before a lone
-// straight quote. It has adopted one such quote, and another has been moved.
-const joined_marks: Str = embed "joined_marks.json"
-
-test "what an earlier version adopted or moved keeps its wording, through Undo and Redo" {
-  tab = open_saved(joined_marks)
-  steps = each(0, 10)
-  for label in ["Undo", "Redo"] {
-    for _ in 0..steps { tab.click(label) }
-  }
-
-  decide(tab, "Carried")
-  tab.reload()
-  tab.click("Archive")
-  expect tab.texts(css("tbody .wording")).sorted()
-    == [`That we hang a "Trowel " sign on a 6 " post.`, "That we paint the shed"]
 }
 
 // Presses a key that's dark, and returns what the display then says.

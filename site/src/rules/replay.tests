@@ -3,14 +3,12 @@
 // earlier_versions.stet.
 import json
 import messages
+import ../testing/old_books { every_event }
 import ./book { Book }
 import ./meeting { Meeting }
 import ./report
 
 with Intl = messages.English {}
-
-// This has every kind of event, motion and vote. Don't save it afresh.
-const backup: Str = embed "every_event.json"
 
 fn decisions(meeting: Meeting) -> List<Text> {
   report.write(meeting).paragraphs.filter_map(paragraph => {
@@ -20,7 +18,7 @@ fn decisions(meeting: Meeting) -> List<Text> {
 }
 
 test "a book that was saved earlier replays to the same decisions" {
-  [first, second] = json.decode<Book>(backup).meetings else panic("there were two meetings")
+  [first, second] = json.decode<Book>(every_event).meetings else panic("there were two meetings")
   expect decisions(first) == [
     "That we meet in the (very small) hall, or the “café”, at 7 p.m. sharp. Carried with 5 for and 0 against (a unanimous vote needed).",
     "To strike “noon” and insert “7 p.m.”. Carried without objection.",
