@@ -1,8 +1,8 @@
 // The state of correcting minutes: which form is open, and why it couldn't be saved.
 import locale
 import widgets/toasts
-import ./desk
-import ./rules/book { BothNamed }
+import ./desk { Volume }
+import ./rules/book { BookChanged, BothNamed }
 import ./rules/corrections { Correction, Objection, Spot }
 import ./rules/meeting { Meeting }
 
@@ -13,7 +13,7 @@ pub type Target = text(Spot) | count(position: Size) | spelling | roll
 pub data Pick { position: Size, meeting: Meeting, target: Target }
 
 // Whom she can respell through the book, and which book that was when she asked.
-pub data Roster { members: List<Text>, in_practice: Bool }
+pub data Roster { members: List<Text>, volume: Volume }
 
 pub var picked: Pick? = none
 pub var roster: Roster? = none
@@ -28,7 +28,7 @@ pub fn open_respelling() {
   var members = desk.book.members()
   if members.is_empty() { return report_respelling(none) }
   locale.sort_by(edit members, name => name)
-  @roster = Roster { members, in_practice: desk.is_practice }
+  @roster = Roster { members, volume: desk.showing }
   @complaint = none
 }
 
@@ -46,10 +46,11 @@ pub fn save(correction: Correction) {
 }
 
 pub fn respell(name: Str, typed: Str) {
-  in_practice = @roster?.in_practice else return
-  changed = desk.respell(name, typed, in_practice) catch refusal {
+  volume = @roster?.volume else return
+  changed = desk.respell(volume, name, typed) catch refusal {
     return refuse(match refusal {
       Objection(objection) => Text(objection.reason)
+      BookChanged(_) => "Another tab has started or left practice. Close this, and try again."
       BothNamed(meeting) => {
         "Both names are in the minutes of {locale.moment_date(meeting.at, :long, meeting.zone)}."
       }

@@ -15,6 +15,9 @@ part respelling
 
 const meetings_remembered = 6
 
+// A yes, or a form, came too late: the book is no longer as it was when she was asked.
+pub data BookChanged {}
+
 pub data Club { name: Text = "", chair: Text = "", secretary: Text = "" }
 
 // The meetings are in the order that they were held, and only the latest one's record ever changes.
@@ -195,52 +198,51 @@ pub fn Book.undo(edit self) -> Entry? {
 
 // Takes back the event that adjourned a meeting, and its corrections, if that meeting is still the
 // latest, and is just as it was when it was asked about.
-pub fn Book.reopen(edit self, position: Int, asked: Meeting) -> Entry? {
+pub fn Book.reopen(edit self, position: Int, asked: Meeting) -> Entry {
   claim never panics
   claim changes_only_the_latest(old self, self)
   claim keeps_approved_minutes(old self, self)
   claim if asked.is_adjourned()
       and old @meetings.get(position) == asked
       and old @meetings.get(position + 1) is none {
-    result is not none
+    succeeds
       and @meetings.last() is some(after)
       and not after.is_adjourned()
       and is_taken_back(asked, after, result)
   } else {
-    result is none and identical(self, old self)
+    fails and identical(self, old self)
   }
 
   is_latest = position == @meetings.size - 1 and @meetings.last() == asked
-  if not (is_latest and asked.is_adjourned()) { return none }
-  @meetings[position].undo()
+  if not (is_latest and asked.is_adjourned()) { fail BookChanged {} }
+  @meetings[position].undo() else panic("no event adjourned the meeting")
 }
 
 // Drops the latest meeting, if it's the one that was asked about and has given just the approvals
-// that were mentioned. Returns whether it did.
-pub fn Book.discard(edit self, opening: Opening, approvals: [Approval]) -> Bool {
+// that were mentioned.
+pub fn Book.discard(edit self, opening: Opening, approvals: [Approval]) {
   claim keeps_approved_minutes(old self, self)
-  claim result
+  claim succeeds
     == (old @meetings.last() is some(latest)
       and latest.opening == opening
       and latest.approvals() == approvals)
   claim identical(self, Book { ..old self, meetings: @meetings, roll_spellings: @roll_spellings })
-  claim @meetings == (old @meetings)[..old @meetings.size - (if result { 1 } else { 0 })]
+  claim @meetings == (old @meetings)[..old @meetings.size - (if succeeds { 1 } else { 0 })]
 
   // Just that meeting's spellings go with it, so the next one doesn't inherit them.
-  claim if not result { identical(self, old self) }
-  claim if result {
+  claim if fails { identical(self, old self) }
+  claim if succeeds {
     every place: (Size, Text) {
       @roll_spellings.get(place)
         == if place.0 == @meetings.size { none } else { (old @roll_spellings).get(place) }
     }
   }
 
-  latest = @meetings.last() else return false
-  if latest.opening != opening or latest.approvals() != approvals { return false }
+  latest = @meetings.last() else fail BookChanged {}
+  if latest.opening != opening or latest.approvals() != approvals { fail BookChanged {} }
   @meetings.pop()
   discarded = @meetings.size
   @roll_spellings.retain((place, _) => place.0 != discarded)
-  true
 }
 
 // Puts a backup in the book's place, if the book is just as it was when it was asked about.
@@ -248,7 +250,7 @@ pub fn Book.restore(edit self, asked: Book, backup: Book) {
   claim succeeds == (old self == asked)
   claim identical(self, if succeeds { backup } else { old self })
 
-  if self != asked { fail Objection.has_changed }
+  if self != asked { fail BookChanged {} }
   self = backup
 }
 

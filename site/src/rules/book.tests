@@ -89,3 +89,14 @@ test "minutes are approved as corrected just if that was since this meeting was 
   _ = book.reopen(1, copy book.meetings[1])
   expect is_as_corrected(book)
 }
+
+test "reopening, discarding and restoring all fail alike if the book has changed" {
+  var book = march_book()
+  (asked, march) = (copy book, copy book.meetings[0])
+  meet(edit book, days_later: 35)
+  before = copy book
+  expect book.reopen(0, march) fails BookChanged {}
+  expect book.discard(march.opening, []) fails BookChanged {}
+  expect book.restore(asked, Book()) fails BookChanged {}
+  expect book == before
+}

@@ -52,5 +52,4 @@ pub table Objection | reason: Str {
   name_is_taken     | "That’s another member’s name."
   came_or_went      | "Someone who arrived or left can’t be added to the roll, or removed from it."
   meeting_is_open   | "Adjourn the meeting first."
-  other_book        | "Another tab has started or left practice. Close this, and try again."
 }

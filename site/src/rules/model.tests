@@ -325,7 +325,7 @@ fn undo_a_few(edit book: Book, edit model: Model, edit history: List<Model>) {
     latest = book.meetings.size - 1
     if model.stage == :over { expect book.undo() is none }
     entry = if model.stage == :over {
-      book.reopen(latest, copy book.meetings[latest])
+      some(book.reopen(latest, copy book.meetings[latest]))
     } else {
       book.undo()
     }

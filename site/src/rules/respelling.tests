@@ -94,7 +94,7 @@ test "approved minutes keep two members apart under the old spelling and the new
 
 fn discard_latest(edit book: Book) {
   latest = copy (book.meetings.last() else panic("there's no meeting"))
-  expect book.discard(latest.opening, latest.approvals())
+  expect book.discard(latest.opening, latest.approvals()) succeeds
 }
 
 test "minutes whose approval is taken back can be respelled, and the roll never goes back" {

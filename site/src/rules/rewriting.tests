@@ -143,9 +143,7 @@ test "corrected minutes read as if the meeting had gone that way, until they're 
   for _ in 0..60 {
     if Sim.below(10) == 0 {
       // A fresh April takes the place of any other, and any approval goes with that.
-      if book.meetings.get(1) is some(april) {
-        _ = book.discard(copy april.opening, april.approvals())
-      }
+      if book.meetings.get(1) is some(april) { book.discard(copy april.opening, april.approvals()) }
 
       book.call_to_order(march_first() + 24h * 35, "UTC", ["Ana", "Cy", "Di"])
       (is_corrected, approval) = (false, "")

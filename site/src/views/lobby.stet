@@ -6,7 +6,7 @@ import storage
 import widgets/dialog
 import widgets/toasts
 import ../desk
-import ../rules/book { Club }
+import ../rules/book { BookChanged, Club }
 import ../rules/meeting { Meeting }
 import ../rules/report { closing_sentence, leftovers }
 import ./roll { Roll, admits }
@@ -105,12 +105,13 @@ fn date_of(meeting: Meeting) -> Text {
 action reopen(latest: Meeting) {
   skip if running
 
-  (position, in_practice) = (desk.book.meetings.size - 1, desk.is_practice)
+  (volume, position) = (desk.showing, desk.book.meetings.size - 1)
   title = "Reopen the meeting of {date_of(latest)}?"
   var detail = "{closing_sentence(latest)} Adjourning again records a new time."
   if latest.has_corrections() { detail.add(" Its corrections will be dropped.") }
-  if await dialog.confirm(title, detail: detail, accept: "Reopen", is_destructive: true)
-      and not desk.reopen(position, latest, in_practice) {
-    toasts.show("That meeting wasn’t reopened, since its book has changed.", kind: :error)
+  if await dialog.confirm(title, detail: detail, accept: "Reopen", is_destructive: true) {
+    desk.reopen(volume, position, latest) catch BookChanged(_) {
+      toasts.show("That meeting wasn’t reopened, since its book has changed.", kind: :error)
+    }
   }
 }

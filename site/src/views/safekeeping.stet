@@ -6,7 +6,7 @@ import uploads
 import widgets/dialog
 import widgets/toasts
 import ../desk
-import ../rules/book { Book }
+import ../rules/book { Book, BookChanged }
 import ../rules/meeting { Meeting }
 
 pub view Safekeeping(book: Book) {
@@ -61,11 +61,11 @@ action restore(file: File) {
     accept: "Restore",
     is_destructive: true,
   ) {
-    if desk.restore(asked, book) {
-      toasts.show("The backup is restored.", kind: :success)
-    } else {
-      toasts.show("The backup wasn’t restored, since the book has changed.", kind: :error)
+    desk.restore(asked, book) catch BookChanged(_) {
+      return toasts.show("The backup wasn’t restored, since the book has changed.", kind: :error)
     }
+
+    toasts.show("The backup is restored.", kind: :success)
   }
 }
 
@@ -80,8 +80,9 @@ action discard(latest: Meeting) {
     detail.add(" Its approval of the minutes of {dates} will be taken back.")
   }
 
-  if await dialog.confirm(title, detail: detail, accept: "Discard", is_destructive: true)
-      and not desk.discard(opening, approvals) {
-    toasts.show("That meeting wasn’t discarded, since its book has changed.", kind: :error)
+  if await dialog.confirm(title, detail: detail, accept: "Discard", is_destructive: true) {
+    desk.discard(opening, approvals) catch BookChanged(_) {
+      toasts.show("That meeting wasn’t discarded, since its book has changed.", kind: :error)
+    }
   }
 }
