@@ -5,6 +5,7 @@ import ./desk { Volume }
 import ./rules/book { BookChanged, BothNamed }
 import ./rules/corrections { Correction, Objection, Spot }
 import ./rules/meeting { Meeting }
+import ./rules/names { BadName }
 
 // What the secretary can pick as being wrong.
 pub type Target = text(Spot) | count(position: Size) | spelling | roll
@@ -38,8 +39,11 @@ pub fn refuse(reason: Str) { @complaint = reason }
 
 pub fn save(correction: Correction) {
   pick = copy (@picked else return)
-  desk.correct(pick.position, pick.meeting, correction) catch objection {
-    return refuse(objection.reason)
+  desk.correct(pick.position, pick.meeting, correction) catch failure {
+    return refuse(match failure {
+      Objection(objection) => Text(objection.reason)
+      BadName(bad_name) => bad_name.reason()
+    })
   }
 
   close_form()
@@ -50,6 +54,7 @@ pub fn respell(name: Str, typed: Str) {
   changed = desk.respell(volume, name, typed) catch refusal {
     return refuse(match refusal {
       Objection(objection) => Text(objection.reason)
+      BadName(bad_name) => bad_name.reason()
       BookChanged(_) => "Another tab has started or left practice. Close this, and try again."
       BothNamed(meeting) => {
         "Both names are in the minutes of {locale.moment_date(meeting.at, :long, meeting.zone)}."

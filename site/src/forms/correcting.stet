@@ -5,7 +5,7 @@ import ../desk
 import ../pencil { Target }
 import ../rules/corrections { Spot }
 import ../rules/meeting { Meeting }
-import ../rules/names { distinct, is_suffix }
+import ../rules/names { distinct, without_suffixes }
 import ../rules/phrases
 import ../rules/vote { Tally }
 import ../views/roll { Roll }
@@ -184,7 +184,7 @@ view SpellingForm(members: List<Text>, hint: Str, on.save: Spelling) {
 
 view RollForm(roll: List<Text>) {
   var present = roll
-  live regulars = distinct(roll + desk.book.regulars()).filter(name => not is_suffix(name))
+  live regulars = without_suffixes(distinct(roll + desk.book.regulars()))
 
   fn submit() {
     added = @present.filter(name => not roll.has(name))

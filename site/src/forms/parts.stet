@@ -6,7 +6,7 @@ import ../drafts { Filling }
 import ../keys { PadKey }
 import ../pad
 import ../rules/meeting { Meeting }
-import ../rules/names { is_suffix }
+import ../rules/names { without_suffixes }
 import ../rules/wording { tidy }
 
 // A form takes the place of the keys, so it never hides the question.
@@ -112,7 +112,7 @@ fn known_names(meeting: Meeting) -> List<Text> {
   var names = Set.of(meeting.present)
   if names.is_empty() {
     named = meeting.floor.questions.flat_map(it => [it.mover, it.seconder else ""])
-    names = Set.of(named.filter(name => not is_suffix(name)))
+    names = Set.of(without_suffixes(named))
   }
 
   names.keys().filter(name => not name.is_empty())

@@ -5,8 +5,8 @@ import ./bylaws { Bylaws }
 import ./corrections { Correction, Objection }
 import ./earlier_versions { Folding }
 import ./event { Approval, Event }
-import ./meeting { Entry, Meeting, Opening, check_name, differs_only_in_names, fits, is_recorded }
-import ./names { distinct, is_suffix, member_key }
+import ./meeting { Entry, Meeting, Opening, differs_only_in_names, fits, is_recorded }
+import ./names { Member, check_name, distinct, without_suffixes }
 import ./procedure { Refusal, Step, step_for }
 import ./wording { tidy }
 
@@ -55,7 +55,7 @@ pub fn Book.regulars(self) -> List<Text> {
     entries.extend(names.map(name => @roll_spelling(position, name)))
   }
 
-  Set.of(entries.filter(entry => not is_suffix(entry))).keys()
+  Set.of(without_suffixes(entries)).keys()
 }
 
 // This does nothing if a meeting is already open.

@@ -40,7 +40,7 @@ pub fn Meeting.correct(edit self, correction: Correction) -> Bool {
   corrections = match correction {
     :text(spot, typed) => @with_text(spot, tidy(typed))
     :count(at, tally) => @with_count(at, tally)
-    :spelling(name, typed) => @with_spelling(member_key(name), tidy(typed))
+    :spelling(name, typed) => @with_spelling(Member(name), tidy(typed))
     :roll(added, removed) => @with_roll(added.map(name => tidy(name)), removed)
   }
 
@@ -78,11 +78,13 @@ fn keeps_result(floor: Floor, at: Size, tally: Tally) -> Bool {
     and tally.meets(threshold) == recorded.meets(threshold)
 }
 
-fn Meeting.with_spelling(self, key: Str, spelling: Str) -> Corrections {
-  keys = @members().map(name => member_key(name))
-  if not keys.has(key) { fail Objection.has_changed }
+fn Meeting.with_spelling(self, member: Member, spelling: Str) -> Corrections {
+  everyone = @members()
+  if not member.is_among(everyone) { fail Objection.has_changed }
   check_name(spelling)
-  if member_key(spelling) != key and keys.has(member_key(spelling)) { fail Objection.name_is_taken }
+  if not member.goes_by(spelling) and Member(spelling).is_among(everyone) {
+    fail Objection.name_is_taken
+  }
 
   var corrections = @corrections
   for spot in @name_spots() {
@@ -92,12 +94,12 @@ fn Meeting.with_spelling(self, key: Str, spelling: Str) -> Corrections {
     }
 
     recorded = @recorded_text(spot) else continue
-    if member_key(@corrections.text(spot, recorded)) == key {
+    if member.goes_by(@corrections.text(spot, recorded)) {
       corrections.retype(spot, recorded, spelling)
     }
   }
 
-  roll = @corrected_roll().map(name => if member_key(name) == key { Text(spelling) } else { name })
+  roll = @corrected_roll().map(name => if member.goes_by(name) { Text(spelling) } else { name })
   corrections.roll = @if_not_as_recorded(roll)
   corrections
 }
@@ -107,19 +109,12 @@ fn Meeting.with_roll(self, added: [Text], removed: [Text]) -> Corrections {
   if not removed.all(name => roll.has(name)) { fail Objection.has_changed }
   for name in added { check_name(name) }
   kept = roll.filter(name => not removed.has(name))
-  kept_keys = Set.of(kept.map(name => member_key(name)))
-  newcomers = distinct(added).filter(name => not kept_keys.has(member_key(name)))
-  fixed = Set.of(@attendees().filter_map(spot => @corrected_text(spot)).map(it => member_key(it)))
-  if (newcomers + removed).any(name => fixed.has(member_key(name))) { fail Objection.came_or_went }
+  newcomers = members_not_in(distinct(added), kept)
+  came_or_went = @attendees().filter_map(spot => @corrected_text(spot))
+  if share_a_member(newcomers + removed, came_or_went) { fail Objection.came_or_went }
   Corrections { ..@corrections, roll: @if_not_as_recorded(kept + newcomers) }
 }
 
 fn Meeting.if_not_as_recorded(self, roll: List<Text>) -> List<Text>? {
   if roll == @opening.present { none } else { roll }
-}
-
-pub fn check_name(name: Str) {
-  if name.is_empty() { fail Objection.blank }
-  if name.has(',') { fail Objection.has_comma }
-  if is_suffix(name) { fail Objection.lone_suffix }
 }

@@ -47,8 +47,6 @@ pub table Objection | reason: Str {
   not_correctable   | "That can’t be corrected."
   blank             | "That can’t be left blank."
   changes_result    | "That would change the result."
-  has_comma         | "A name can’t have a comma, since commas separate names."
-  lone_suffix       | "That isn’t a name by itself. Type it after the name, with no comma."
   name_is_taken     | "That’s another member’s name."
   came_or_went      | "Someone who arrived or left can’t be added to the roll, or removed from it."
   meeting_is_open   | "Adjourn the meeting first."

@@ -3,6 +3,7 @@ import messages
 import ../testing/books { march_book, march_first }
 import ./book { Book, Club }
 import ./event { Event, Point }
+import ./names { BadName }
 import ./phrases
 import ./question { Proposal }
 import ./report
@@ -140,7 +141,7 @@ test "a latecomer's name is taken, and stays off the roll under its new spelling
   expect correct(edit book, :roll(["gus"], [])) fails Objection.came_or_went
   expect new_lines(edit book, :spelling("Gus", "Guy")) == ["Guy arrived. (9:00 AM)"]
   expect correct(edit book, :roll(["Guy"], [])) fails Objection.came_or_went
-  expect correct(edit book, :roll(["III"], [])) fails Objection.lone_suffix
+  expect correct(edit book, :roll(["III"], [])) fails BadName.lone_suffix
   expect correct(edit book, :roll([], ["Flo Tan"])) fails Objection.has_changed
   expect new_lines(edit book, :roll(["Gus", "gus", "ED LOWE"], ["Ana Ruiz"]))
     == ["Present (5): Ben Okafer, Cy Marsh, Di Patel, Ed Lowe, Gus."]

@@ -7,7 +7,7 @@ import ./corrections { Correction, Corrections, Objection, Spot }
 import ./earlier_versions { Folding }
 import ./event { Approval, Event, Point }
 import ./floor { Floor, OutOfOrder, has_decided }
-import ./names { distinct, is_suffix, member_key }
+import ./names { Member, check_name, distinct, members_not_in, share_a_member }
 import ./question { Question, Status }
 import ./vote { Tally, Vote }
 import ./wording { tidy }

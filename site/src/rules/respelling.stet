@@ -48,16 +48,16 @@ pub fn Book.respell(edit self, name: Str, typed: Str) -> Size? {
   }
 
   if @open_meeting() is not none { fail Objection.meeting_is_open }
-  (key, spelling) = (member_key(name), tidy(typed))
+  (member, spelling) = (Member(name), tidy(typed))
   check_name(spelling)
   for position, meeting in @meetings {
-    if @names_both(position, key, member_key(spelling)) {
+    if @names_both(position, member, Member(spelling)) {
       fail BothNamed { at: meeting.opening.at, zone: meeting.opening.zone }
     }
   }
 
   // This works on a copy, so that a meeting which objects leaves the others as they were.
-  var book = Book { ..self, roll_spellings: @with_roll_spelling(key, spelling) }
+  var book = Book { ..self, roll_spellings: @with_roll_spelling(member, spelling) }
   approved = @approved()
   for position, meeting in @meetings {
     invariant every at in position..@meetings.size { identical(book.meetings[at], @meetings[at]) }
@@ -66,12 +66,12 @@ pub fn Book.respell(edit self, name: Str, typed: Str) -> Size? {
         == if book.meetings.get(at) == @meetings.get(at) { 0 } else { 1 }
     }
 
-    if approved.has(position) or not meeting.members().any(it => member_key(it) == key) { continue }
+    if approved.has(position) or not member.is_among(meeting.members()) { continue }
     if book.meetings[position].correct(:spelling(name, spelling)) { book.corrected.push(position) }
   }
 
-  book.club.chair = respelled(@club.chair, key, spelling)
-  book.club.secretary = respelled(@club.secretary, key, spelling)
+  book.club.chair = respelled(@club.chair, member, spelling)
+  book.club.secretary = respelled(@club.secretary, member, spelling)
   if book == self { return none }
   changed = book.corrected.size - @corrected.size
   self = book
@@ -79,21 +79,21 @@ pub fn Book.respell(edit self, name: Str, typed: Str) -> Size? {
 }
 
 // A member is known by the spelling in the minutes, and by the one on the roll.
-fn Book.names_both(self, position: Size, key: Str, other_key: Str) -> Bool {
+fn Book.names_both(self, position: Size, key: Member, other_key: Member) -> Bool {
   if key == other_key { return false }
   members = @meetings[position].members()
-    .map(name => [member_key(name), member_key(@roll_spelling(position, name))])
+    .map(name => [Member(name), Member(@roll_spelling(position, name))])
   members.any(one => one.has(key) and members.any(other => other != one and other.has(other_key)))
 }
 
 // The roll's spellings once a member is respelled. Minutes that will have the new one need none.
-fn Book.with_roll_spelling(self, key: Str, spelling: Str) -> Map<(Size, Text), Text> {
+fn Book.with_roll_spelling(self, member: Member, spelling: Str) -> Map<(Size, Text), Text> {
   approved = @approved()
   var spellings = @roll_spellings
   for position, meeting in @meetings {
     for name in Set.of(meeting.members() + meeting.corrected_roll() + meeting.corrected_present()) {
-      is_mended = not approved.has(position) and member_key(name) == key
-      if not is_mended and member_key(@roll_spelling(position, name)) != key { continue }
+      is_mended = not approved.has(position) and member.goes_by(name)
+      if not is_mended and not member.goes_by(@roll_spelling(position, name)) { continue }
       if is_mended or name == spelling {
         _ = spellings.swap_remove((position, name))
       } else {
@@ -106,6 +106,6 @@ fn Book.with_roll_spelling(self, key: Str, spelling: Str) -> Map<(Size, Text), T
 }
 
 // An officer's name is kept as it was typed, so spaces alone don't make it another spelling.
-fn respelled(officer: Str, key: Str, spelling: Str) -> Text {
-  if member_key(officer) == key and tidy(officer) != spelling { spelling } else { officer }
+fn respelled(officer: Str, member: Member, spelling: Str) -> Text {
+  if member.goes_by(officer) and tidy(officer) != spelling { spelling } else { officer }
 }

@@ -5,15 +5,16 @@ import messages
 import sim
 import ../testing/books { march_book, march_first, spring_book }
 import ./book { Book, BothNamed }
-import ./corrections { Correction, Objection }
+import ./corrections { Correction }
 import ./event { Event, Point }
 import ./meeting { Meeting, Opening }
+import ./names { BadName }
 import ./report
 import ./vote { Tally }
 
 with Intl = messages.English {}
 
-const names: List<Text> = [
+const typed_names: List<Text> = [
   "Ana Ruiz", "ana ruiz", "Ben Okafer", "Ben Okafor", "Ed Lowe", "Gus", "GUS", "Flo", "", "Jr.",
   "Tan, Flo",
 ]
@@ -61,7 +62,7 @@ fn Model.knows(self, wanted: Str) -> Bool {
 
 // Each of these makes a correction in the model, and returns it with whether it's allowed.
 fn respell(edit model: Model) -> (Correction, Bool) {
-  (name, typed) = (sim.one_of(names), sim.one_of(names))
+  (name, typed) = (sim.one_of(typed_names), sim.one_of(typed_names))
   is_free = is_same(name, typed) or not model.knows(typed)
   is_allowed = model.knows(name) and is_a_name(typed) and is_free
   model.rename(it => if is_same(it, name) { typed } else { it })
@@ -69,7 +70,7 @@ fn respell(edit model: Model) -> (Correction, Bool) {
 }
 
 fn change_the_roll(edit model: Model) -> (Correction, Bool) {
-  name = sim.one_of(names)
+  name = sim.one_of(typed_names)
   came_or_went = model.events.any(event => {
     event is :attendance(came, went) and (came + went).any(it => is_same(it, name))
   })
@@ -85,7 +86,7 @@ fn change_the_roll(edit model: Model) -> (Correction, Bool) {
 }
 
 fn change_an_event(edit model: Model) -> (Correction, Bool) {
-  (step, typed) = (Sim.below(model.events.size), sim.one_of(names))
+  (step, typed) = (Sim.below(model.events.size), sim.one_of(typed_names))
   moved_before = model.events[..step].count(event => event is :moved(_, _))
   match copy model.events[step] {
     :moved(proposal, _) => {
@@ -122,7 +123,7 @@ fn change_something(edit model: Model) -> (Correction, Bool) {
     0..=1 => respell(edit model)
     2 => change_the_roll(edit model)
     3 => {
-      model.opening.chair = sim.one_of(names)
+      model.opening.chair = sim.one_of(typed_names)
       (:text(:chair, model.opening.chair), true)
     }
     4 => {
@@ -201,10 +202,10 @@ test "a respelling rewrites each meeting that isn't approved, and every roll" (_
   }
 
   for _ in 0..12 {
-    (name, typed) = (sim.one_of(book.members()), sim.one_of(names))
+    (name, typed) = (sim.one_of(book.members()), sim.one_of(typed_names))
     before = copy book
     if not is_a_name(typed) {
-      expect book.respell(name, typed) fails Objection(_)
+      expect book.respell(name, typed) fails BadName(_)
       expect book == before
       continue
     }

@@ -9,7 +9,7 @@ import ../desk
 import ../rules/book { BookChanged, Club }
 import ../rules/meeting { Meeting }
 import ../rules/report { closing_sentence, leftovers }
-import ./roll { Roll, admits }
+import ./roll { Roll, admit_or_complain }
 import ./shelf { BusinessSummary }
 import ./welcome { Welcome }
 
@@ -41,7 +41,7 @@ view CallToOrder(club: Club) {
 
   fn open_meeting() {
     // An earlier version of the page may have begun this roll.
-    desk.call_to_order(@present.filter(entry => admits(entry)))
+    desk.call_to_order(@present.filter(entry => admit_or_complain(entry)))
     @roll.set(RollCall {})
   }
 

@@ -1,7 +1,7 @@
 // Who is present. Names are typed once, and after that they're a tap away.
 import widgets/combobox { MultiSelect, Option }
 import widgets/toasts
-import ../rules/names { distinct, is_suffix, member_key }
+import ../rules/names { Member, complaint_about_entry, distinct, is_suffix }
 import ../rules/wording { tidy }
 
 // A `recorded` name can be removed but not edited, since that would read as coming and going.
@@ -25,7 +25,7 @@ pub view Roll(
     dropped = @chosen.first_where(option => not options.has(option)) else return false
     is_being_typed = Window.find(".roll .chip", "").size < @chosen.size and not @entered.is_blank()
     (is_being_typed or options.any(option => not @chosen.has(option)))
-      and recorded.any(name => member_key(name) == member_key(dropped.label))
+      and Member(dropped.label).is_among(recorded)
   }
 
   fn choose(options: [Option]) {
@@ -33,7 +33,8 @@ pub view Roll(
       return complain("Spelling is corrected under Minutes, after the meeting.")
     }
 
-    admitted = options.filter(option => @chosen.has(option) or admits(tidy(option.label)))
+    admitted =
+      options.filter(option => @chosen.has(option) or admit_or_complain(tidy(option.label)))
     on.change(distinct(admitted.map(option => tidy(option.label))))
   }
 
@@ -69,10 +70,9 @@ fn option_for(name: Str) -> Option {
   Option { value: if is_suffix(name) { "recorded {name}" } else { name }, label: name }
 }
 
-// Whether a new entry can go on the roll. If not, she's told why.
-pub fn admits(entry: Str) -> Bool {
-  if not is_suffix(entry) { return true }
-  complain("“{entry}” isn’t a name by itself. Type it after the name, with no comma.")
+// Returns whether a new entry can go on the roll.
+pub fn admit_or_complain(entry: Str) -> Bool {
+  complain(complaint_about_entry(entry) else return true)
   false
 }
 
