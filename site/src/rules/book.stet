@@ -11,9 +11,8 @@ import ./procedure { Refusal, Step, step_for }
 import ./wording { tidy }
 
 part approving
+part regulars
 part respelling
-
-const meetings_remembered = 6
 
 // A yes, or a form, came too late: the book is no longer as it was when she was asked.
 pub data BookChanged {}
@@ -28,8 +27,8 @@ pub data Book {
   // The position of the meeting that each correction was made to, in order. This tells which came
   // after a call to order, whatever the clock said.
   corrected: List<Size> = [],
-  // Approved minutes can't be respelled. So this has what a roll offers in place of a name in them,
-  // by the meeting's position and that name.
+  // What a roll offers in place of a name in some minutes, by the meeting's position and that name.
+  // regulars.stet says why.
   roll_spellings: Map<(Size, Text), Text> = Map(),
 }
 
@@ -45,17 +44,6 @@ pub fn Book.open_meeting(self) -> read Meeting? {
 
 pub fn Book.carried_over(self) -> List<Business> {
   carried_over((@meetings.last() else return []).renamed_floor())
-}
-
-// Those who were at any recent meeting, so there's no list of members to keep up.
-pub fn Book.regulars(self) -> List<Text> {
-  var entries = List<Text>()
-  for position in max(0, @meetings.size - meetings_remembered)..@meetings.size {
-    names = @meetings[position].corrected_roll() + @meetings[position].corrected_present()
-    entries.extend(names.map(name => @roll_spelling(position, name)))
-  }
-
-  Set.of(without_suffixes(entries)).keys()
 }
 
 // This does nothing if a meeting is already open.

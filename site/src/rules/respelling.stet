@@ -4,11 +4,6 @@ part of book
 // Two members can't be joined, since the meeting that was called to order then names both.
 pub data BothNamed { at: Moment, zone: Text }
 
-// How a roll spells someone whom a meeting's minutes name.
-fn Book.roll_spelling(self, position: Size, name: Text) -> Text {
-  @roll_spellings.get((position, name)) else name
-}
-
 // Everyone whom the book names, once each. A spelling that only approved minutes have kept can't be
 // mended any further, so its member goes by the new one.
 pub fn Book.members(self) -> List<Text> {
@@ -51,13 +46,13 @@ pub fn Book.respell(edit self, name: Str, typed: Str) -> Size? {
   (member, spelling) = (Member(name), tidy(typed))
   check_name(spelling)
   for position, meeting in @meetings {
-    if @names_both(position, member, Member(spelling)) {
+    if @tells_apart(position, member, Member(spelling)) {
       fail BothNamed { at: meeting.opening.at, zone: meeting.opening.zone }
     }
   }
 
   // This works on a copy, so that a meeting which objects leaves the others as they were.
-  var book = Book { ..self, roll_spellings: @with_roll_spelling(member, spelling) }
+  var book = Book { ..self, roll_spellings: @roll_spellings_after(member, spelling) }
   approved = @approved()
   for position, meeting in @meetings {
     invariant every at in position..@meetings.size { identical(book.meetings[at], @meetings[at]) }
@@ -78,31 +73,22 @@ pub fn Book.respell(edit self, name: Str, typed: Str) -> Size? {
   changed
 }
 
-// A member is known by the spelling in the minutes, and by the one on the roll.
-fn Book.names_both(self, position: Size, key: Member, other_key: Member) -> Bool {
-  if key == other_key { return false }
-  members = @meetings[position].members()
-    .map(name => [Member(name), Member(@roll_spelling(position, name))])
-  members.any(one => one.has(key) and members.any(other => other != one and other.has(other_key)))
-}
+// Someone whom a meeting names. The two differ if its minutes were approved before a respelling.
+data Named { in_minutes: Member, on_roll: Member }
 
-// The roll's spellings once a member is respelled. Minutes that will have the new one need none.
-fn Book.with_roll_spelling(self, member: Member, spelling: Str) -> Map<(Size, Text), Text> {
-  approved = @approved()
-  var spellings = @roll_spellings
-  for position, meeting in @meetings {
-    for name in Set.of(meeting.members() + meeting.corrected_roll() + meeting.corrected_present()) {
-      is_mended = not approved.has(position) and member.goes_by(name)
-      if not is_mended and not member.goes_by(@roll_spelling(position, name)) { continue }
-      if is_mended or name == spelling {
-        _ = spellings.swap_remove((position, name))
-      } else {
-        spellings[(position, name)] = spelling
-      }
-    }
-  }
+fn Named.is_known_as(self, member: Member) -> Bool { member == @in_minutes or member == @on_roll }
 
-  spellings
+// Whether a meeting names these as two different people, so that a respelling mustn't join them.
+fn Book.tells_apart(self, position: Size, one: Member, other: Member) -> Bool {
+  if one == other { return false }
+  everyone = @meetings[position].members().map(name => Named {
+    in_minutes: Member(name),
+    on_roll: Member(@roll_spelling(position, name)),
+  })
+
+  everyone.any(first => {
+    first.is_known_as(one) and everyone.any(second => second != first and second.is_known_as(other))
+  })
 }
 
 // An officer's name is kept as it was typed, so spaces alone don't make it another spelling.
