@@ -3,6 +3,7 @@ import widgets/combobox { MultiSelect, Option }
 import widgets/toasts
 import ../rules/names { Member, complaint_about_entry, distinct, is_suffix }
 import ../rules/wording { tidy }
+import ./chip_edits { chip_edits }
 
 // A `recorded` name can be removed but not edited, since that would read as coming and going.
 pub view Roll(
@@ -14,22 +15,10 @@ pub view Roll(
 ) {
   live absent = regulars.filter(name => not present.has(name))
   live chosen = present.map(name => option_for(name))
-
-  // The field is emptied just before it reports an entry, so `entered` keeps its previous text.
-  var typed = ""
-  var entered = ""
-
-  // The field doesn't say that a change is an edit. One takes a name's chip away while it's typed,
-  // and then swaps that name for another, which may be on the roll already.
-  fn edits_a_recorded_name(options: [Option]) -> Bool {
-    dropped = @chosen.first_where(option => not options.has(option)) else return false
-    is_being_typed = Window.find(".roll .chip", "").size < @chosen.size and not @entered.is_blank()
-    (is_being_typed or options.any(option => not @chosen.has(option)))
-      and Member(dropped.label).is_among(recorded)
-  }
+  live edits = chip_edits(@chosen, ".roll .chip")
 
   fn choose(options: [Option]) {
-    if edits_a_recorded_name(options) {
+    if @edits.edited_by(options) is some(option) and Member(option.label).is_among(recorded) {
       return complain("Spelling is corrected under Minutes, after the meeting.")
     }
 
@@ -46,7 +35,7 @@ pub view Roll(
       allows_custom={true}
       options={[]}
       chosen={@chosen}
-      on.search={(@entered, @typed) = (@typed, value)}
+      on.search={@edits.hear_typing(value)}
       on.change={choose(value)}
     />
     if not @absent.is_empty() {
