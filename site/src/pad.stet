@@ -47,7 +47,7 @@ pub fn take_up(root: Size) {
 }
 
 pub fn approve(position: Size) {
-  approval = desk.book.approval_for(position) else return
+  approval = desk.book.approval_to_record(position) else return
   @open_form = none
   record(:approved(approval))
 }

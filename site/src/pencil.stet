@@ -20,7 +20,7 @@ pub var picked: Pick? = none
 pub var roster: Roster? = none
 pub var complaint: Text? = none
 
-pub fn open_form(position: Size, target: Target) {
+pub fn pick_target(position: Size, target: Target) {
   @picked = Pick { position, meeting: desk.book.meetings[position], target }
   @complaint = none
 }

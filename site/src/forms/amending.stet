@@ -8,7 +8,7 @@ import ../rules/preview { mark_up }
 import ../rules/question { Kind, Proposal }
 import ../rules/taps { Placement, Selection, after_tap }
 import ../views/redline { Redline }
-import ./parts { Form, NamePicker, WordsField, name_for, words_for }
+import ./parts { PadForm, NamePicker, WordsField, name_for, words_for }
 
 pub view AmendForm(meeting: Meeting) {
   live filling = drafts.get(:amended)
@@ -28,7 +28,7 @@ pub view AmendForm(meeting: Meeting) {
     pad.record(:moved(proposal, name_for(:amended)))
   }
 
-  <Form title="Amendment" on.submit={submit()}>
+  <PadForm title="Amendment" on.submit={submit()}>
     <WordPicker
       text={@wording}
       selection={@selection}
@@ -63,7 +63,7 @@ pub view AmendForm(meeting: Meeting) {
     <button class="primary" disabled={objection(@change) is not none}>
       "Record the amendment"
     </button>
-  </Form>
+  </PadForm>
 }
 
 // A press on a word leaves the focus in the field, so that she can tap and go on typing.

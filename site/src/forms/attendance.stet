@@ -4,7 +4,7 @@ import ../pad
 import ../rules/meeting { Meeting }
 import ../rules/names { members_not_in }
 import ../views/roll { Roll }
-import ./parts { Form }
+import ./parts { PadForm }
 
 pub view AttendanceForm(meeting: Meeting) {
   var present = meeting.present
@@ -16,7 +16,7 @@ pub view AttendanceForm(meeting: Meeting) {
     pad.record(:attendance(arrived, left))
   }
 
-  <Form title="Arrivals and departures" on.submit={submit()}>
+  <PadForm title="Arrivals and departures" on.submit={submit()}>
     <Roll
       present={@present}
       recorded={meeting.present}
@@ -24,5 +24,5 @@ pub view AttendanceForm(meeting: Meeting) {
       on.change={@present = value}
     />
     <button class="primary" autofocus>"Record who’s here"</button>
-  </Form>
+  </PadForm>
 }

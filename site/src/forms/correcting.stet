@@ -21,7 +21,7 @@ pub view Picks(position: Size, meeting: Meeting, targets: List<Target>) {
       <button
         class="small"
         aria-label={title(meeting, target)}
-        on.click={pencil.open_form(position, target)}
+        on.click={pencil.pick_target(position, target)}
       >
         <Icon name={icons.pencil}/>{label(meeting, target)}
       </button>
@@ -96,7 +96,7 @@ pub view RespellingDialog() {
   </dialog.Dialog>
 }
 
-view Form(on.submit, children: view()) {
+view DialogForm(on.submit, children: view()) {
   <form on.submit={on.submit()}>
     children()
     if pencil.complaint is some(reason) { <p class="alert danger" role="alert">{reason}</p> }
@@ -112,7 +112,7 @@ view TextForm(meeting: Meeting, spot: Spot) {
 
   fn submit() { pencil.save(:text(spot, @typed)) }
 
-  <Form on.submit={submit()}>
+  <DialogForm on.submit={submit()}>
     <label>
       {label(meeting, :text(spot))}
       if spot is :wording(_) | :words(_) {
@@ -126,7 +126,7 @@ view TextForm(meeting: Meeting, spot: Spot) {
         <input autofocus value={edit @typed}/>
       }
     </label>
-  </Form>
+  </DialogForm>
 }
 
 view CountForm(meeting: Meeting, at: Size) {
@@ -141,7 +141,7 @@ view CountForm(meeting: Meeting, at: Size) {
     pencil.save(:count(at, tally))
   }
 
-  <Form on.submit={submit()}>
+  <DialogForm on.submit={submit()}>
     <div class="counts">
       <label>"For" <input autofocus inputmode="numeric" value={edit @ayes}/></label>
       <label>"Against" <input inputmode="numeric" value={edit @noes}/></label>
@@ -149,7 +149,7 @@ view CountForm(meeting: Meeting, at: Size) {
         "Abstaining" <input inputmode="numeric" placeholder="0" value={edit @abstentions}/>
       </label>
     </div>
-  </Form>
+  </DialogForm>
 }
 
 fn read_tally(ayes: Str, noes: Str, abstentions: Str) -> Tally? {
@@ -170,7 +170,7 @@ view SpellingForm(members: List<Text>, hint: Str, on.save: Spelling) {
 
   fn choose(index: Int) { (@chosen, @typed) = (index, members[index]) }
 
-  <Form on.submit={on.save(Spelling { name: members[@chosen], typed: @typed })}>
+  <DialogForm on.submit={on.save(Spelling { name: members[@chosen], typed: @typed })}>
     <label>
       "Member"
       <select autofocus value={@chosen} on.change={choose(value)}>
@@ -179,7 +179,7 @@ view SpellingForm(members: List<Text>, hint: Str, on.save: Spelling) {
     </label>
     <label>"Spelling" <input value={edit @typed}/></label>
     <small class="muted">{hint}</small>
-  </Form>
+  </DialogForm>
 }
 
 view RollForm(roll: List<Text>) {
@@ -191,7 +191,7 @@ view RollForm(roll: List<Text>) {
     pencil.save(:roll(added, roll.filter(name => not @present.has(name))))
   }
 
-  <Form on.submit={submit()}>
+  <DialogForm on.submit={submit()}>
     <Roll id="corrected-roll" present={@present} regulars={@regulars} on.change={@present = value}/>
-  </Form>
+  </DialogForm>
 }

@@ -9,7 +9,7 @@ import ../rules/meeting { Meeting }
 import ../rules/phrases
 import ../rules/question { Kind }
 import ./motion { MotionForm }
-import ./parts { Form, NamePicker, WordsField, name_for, words_for }
+import ./parts { PadForm, NamePicker, WordsField, name_for, words_for }
 
 pub view PointForm(meeting: Meeting) {
   live words = words_for(:point)
@@ -19,7 +19,7 @@ pub view PointForm(meeting: Meeting) {
     pad.record(:point_raised(Point { raised_by: name_for(:point), words: @words }))
   }
 
-  <Form title="Point of order" on.submit={submit()}>
+  <PadForm title="Point of order" on.submit={submit()}>
     <WordsField
       pressed={:point}
       label="The point"
@@ -28,11 +28,11 @@ pub view PointForm(meeting: Meeting) {
     />
     <NamePicker pressed={:point} label="Raised by" meeting={meeting}/>
     <button class="primary" disabled={@words.is_empty()}>"Record the point"</button>
-  </Form>
+  </PadForm>
 }
 
 pub view RulingForm(floor: Floor) {
-  <Form title="The chair’s ruling">
+  <PadForm title="The chair’s ruling">
     <button type="button" autofocus on.click={pad.record(:ruled(:well_taken))}>"Well taken"</button>
     <button type="button" on.click={pad.record(:ruled(:not_well_taken))}>"Not well taken"</button>
     if floor.top() is some(top) {
@@ -40,7 +40,7 @@ pub view RulingForm(floor: Floor) {
         "{phrases.name(floor, top)} is out of order"
       </button>
     }
-  </Form>
+  </PadForm>
 }
 
 pub view NoteForm() {
@@ -50,7 +50,7 @@ pub view NoteForm() {
     if not @words.is_empty() { pad.record(:noted(@words)) }
   }
 
-  <Form title="Note" on.submit={submit()}>
+  <PadForm title="Note" on.submit={submit()}>
     <WordsField
       pressed={:note}
       label="For the minutes"
@@ -58,7 +58,7 @@ pub view NoteForm() {
       on.enter={submit()}
     />
     <button class="primary" disabled={@words.is_empty()}>"Record the note"</button>
-  </Form>
+  </PadForm>
 }
 
 pub view RecessForm(meeting: Meeting) {
@@ -91,11 +91,11 @@ view DeclareOrMove(
   if @is_moved {
     <MotionForm pressed={pressed} kind={kind} meeting={meeting}/>
   } else {
-    <Form title={pressed.label} on.submit={pad.record(declared)}>
+    <PadForm title={pressed.label} on.submit={pad.record(declared)}>
       children()
       if desk.book.refusal(:propose(kind)) is none {
         <button type="button" on.click={@is_moved = true}>"A member moves it"</button>
       }
-    </Form>
+    </PadForm>
   }
 }

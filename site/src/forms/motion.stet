@@ -5,7 +5,7 @@ import ../rules/floor { Floor }
 import ../rules/meeting { Meeting }
 import ../rules/phrases
 import ../rules/question { Kind, Proposal }
-import ./parts { Form, NamePicker, WordsField, name_for, words_for }
+import ./parts { PadForm, NamePicker, WordsField, name_for, words_for }
 
 table label_and_example(kind: Kind) -> (Str, Str) {
   :postpone => ("Postpone until", "the next meeting")
@@ -24,7 +24,7 @@ pub view MotionForm(pressed: PadKey, kind: Kind, meeting: Meeting) {
     }
   }
 
-  <Form title={kind.title} on.submit={submit()}>
+  <PadForm title={kind.title} on.submit={submit()}>
     if kind.has_words {
       (label, example) = label_and_example(kind)
       <WordsField pressed={pressed} label={label} example={example} on.enter={submit()}/>
@@ -33,25 +33,25 @@ pub view MotionForm(pressed: PadKey, kind: Kind, meeting: Meeting) {
     <button class="primary" autofocus={not kind.has_words} disabled={not @is_ready}>
       "Record the motion"
     </button>
-  </Form>
+  </PadForm>
 }
 
 // Tapping a name is enough to record a second.
 pub view SecondForm(meeting: Meeting) {
   fn submit() { pad.record(:seconded(name_for(:seconded))) }
 
-  <Form title="Second" on.submit={submit()}>
+  <PadForm title="Second" on.submit={submit()}>
     <NamePicker pressed={:seconded} label="Seconded by" meeting={meeting} on.pick={submit()}/>
     <button class="primary" autofocus>"Record the second"</button>
-  </Form>
+  </PadForm>
 }
 
 // This asks first, since a double tap on the key would otherwise withdraw two questions.
 pub view WithdrawForm(floor: Floor) {
   top = floor.top() else return
 
-  <Form title="Withdrawal" on.submit={pad.record(:dropped(:withdrawn))}>
+  <PadForm title="Withdrawal" on.submit={pad.record(:dropped(:withdrawn))}>
     <p class="wording">{phrases.statement(floor.questions[top])}</p>
     <button class="primary" autofocus>"Withdraw {phrases.name(floor, top)}"</button>
-  </Form>
+  </PadForm>
 }

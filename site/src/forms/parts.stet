@@ -10,7 +10,7 @@ import ../rules/names { without_suffixes }
 import ../rules/wording { tidy }
 
 // A form takes the place of the keys, so it never hides the question.
-pub view Form(title: Str, on.submit, children: view()) {
+pub view PadForm(title: Str, on.submit, children: view()) {
   // Until she moves the focus from where the form put it, a space is just stray typing.
   var has_moved = false
 

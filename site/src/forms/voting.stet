@@ -5,7 +5,7 @@ import ../rules/bylaws { Bylaws }
 import ../rules/meeting { Meeting }
 import ../rules/phrases
 import ../rules/vote { Tally, Threshold }
-import ./parts { Form }
+import ./parts { PadForm }
 
 pub view VoteForm(meeting: Meeting, bylaws: Bylaws) {
   var ayes: u32? = none
@@ -16,7 +16,7 @@ pub view VoteForm(meeting: Meeting, bylaws: Bylaws) {
   top = meeting.floor.top() else return
   threshold = bylaws.rule(meeting.floor.questions[top].kind()).threshold
 
-  <Form
+  <PadForm
     title="Vote on {phrases.name(meeting.floor, top)}"
     on.submit={if @tally is some(tally) { pad.record(:voted(:counted(tally, threshold))) }}
   >
@@ -33,7 +33,7 @@ pub view VoteForm(meeting: Meeting, bylaws: Bylaws) {
       <Verdict tally={tally} threshold={threshold} present={meeting.present.size}/>
     }
     <button class="primary" disabled={@tally is none}>"Record the count"</button>
-  </Form>
+  </PadForm>
 }
 
 fn tally_of(ayes: u32?, noes: u32?, abstentions: u32?) -> Tally? {

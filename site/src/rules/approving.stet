@@ -2,12 +2,13 @@
 // nowhere else, so it goes when that event is undone or that meeting is discarded.
 part of book
 
-// When the approving meeting was called to order, and what it approved.
-pub data Approved { at: Moment, zone: Text, is_corrected: Bool }
+// What approved minutes say at their foot: when the approving meeting was called to order, and
+// whether it approved them as corrected. It's worked out from that meeting's `Approval`.
+pub data Stamp { at: Moment, zone: Text, is_corrected: Bool }
 
-pub fn Book.approval_of(self, position: Size) -> Approved? {
+pub fn Book.stamp_on(self, position: Size) -> Stamp? {
   for later in position + 1..@meetings.size {
-    if given_by(@meetings[later], position) is some(approved) { return approved }
+    if stamp_from(@meetings[later], position) is some(stamp) { return stamp }
   }
 
   none
@@ -17,18 +18,14 @@ spec fn approves(meeting: Meeting, position: Size) -> Bool {
   any entry in meeting.entries { entry.event is :approved(it) and it.position == position }
 }
 
-fn given_by(meeting: Meeting, position: Size) -> Approved? {
+fn stamp_from(meeting: Meeting, position: Size) -> Stamp? {
   approval = try meeting.approvals().first_where(it => it.position == position)
-  Approved {
-    at: meeting.opening.at,
-    zone: meeting.opening.zone,
-    is_corrected: approval.is_corrected,
-  }
+  Stamp { at: meeting.opening.at, zone: meeting.opening.zone, is_corrected: approval.is_corrected }
 }
 
 // The positions of all the approved minutes, found in one pass.
-pub fn Book.approved(self) -> Set<Size> {
-  claim every position: Size { result.has(position) == (@approval_of(position) is not none) }
+pub fn Book.approved_positions(self) -> Set<Size> {
+  claim every position: Size { result.has(position) == (@stamp_on(position) is not none) }
 
   // Minutes are approved just while a later meeting's record says so.
   claim every position: Size {
@@ -62,10 +59,10 @@ pub fn Book.approved(self) -> Set<Size> {
 // The positions of the earlier minutes that aren't approved, newest first.
 pub fn Book.awaiting_approval(self) -> List<Size> {
   claim every position: Size {
-    result.has(position) == (@approval_for(position) is not none)
+    result.has(position) == (@approval_to_record(position) is not none)
   }
 
-  approved = @approved()
+  approved = @approved_positions()
   var awaiting = List<Size>()
   for position in reverse 0..@meetings.size - 1 {
     if not approved.has(position) { awaiting.push(position) }
@@ -75,8 +72,8 @@ pub fn Book.awaiting_approval(self) -> List<Size> {
 }
 
 // What the latest meeting would record by approving these minutes, if they await approval.
-pub fn Book.approval_for(self, position: Size) -> Approval? {
-  if position >= @meetings.size - 1 or @approval_of(position) is not none { return none }
+pub fn Book.approval_to_record(self, position: Size) -> Approval? {
+  if position >= @meetings.size - 1 or @stamp_on(position) is not none { return none }
   opening = @meetings[position].opening
   is_corrected = @corrected.find_last_where(it => it == position) is some(latest)
     and latest >= @meetings[@meetings.size - 1].opening.corrections_before
@@ -85,14 +82,14 @@ pub fn Book.approval_for(self, position: Size) -> Approval? {
 
 // An approval that Redo or another tab has been holding may no longer be the one to give.
 fn Book.is_outdated(self, event: Event) -> Bool {
-  event is :approved(approval) and @approval_for(approval.position) != approval
+  event is :approved(approval) and @approval_to_record(approval.position) != approval
 }
 
 // Approved minutes stay the same for as long as their approval stands. They're written from just
 // their meeting and that approval.
 spec fn keeps_approved_minutes(before: Book, after: Book) -> Bool {
   every position, meeting in before.meetings {
-    if before.approval_of(position) is some(was) and after.approval_of(position) is some(now) {
+    if before.stamp_on(position) is some(was) and after.stamp_on(position) is some(now) {
       now == was and identical(after.meetings[position], meeting)
     }
   }

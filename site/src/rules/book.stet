@@ -136,9 +136,9 @@ pub fn Book.record(edit self, at: Moment, event: Event, folding: Folding = :one_
   // Minutes are approved once, by a later meeting, and under that meeting's date.
   claim if succeeds and event is :approved(approval) {
     opening = @meetings[@meetings.size - 1].opening
-    old @approval_of(approval.position) is none
-      and @approval_of(approval.position)
-        == Approved { at: opening.at, zone: opening.zone, is_corrected: approval.is_corrected }
+    old @stamp_on(approval.position) is none
+      and @stamp_on(approval.position)
+        == Stamp { at: opening.at, zone: opening.zone, is_corrected: approval.is_corrected }
   }
 
   // It's the club's own rules that are asked, and about this very event.
@@ -246,7 +246,7 @@ pub fn Book.restore(edit self, asked: Book, backup: Book) {
 // Returns false if they already read that way.
 pub fn Book.correct(edit self, position: Size, seen: Meeting, correction: Correction) -> Bool {
   claim if fails or not result { identical(self, old self) }
-  claim if old @approval_of(position) is not none { fails }
+  claim if old @stamp_on(position) is not none { fails }
   claim keeps_approved_minutes(old self, self)
 
   // No meeting's record changes, and no other meeting's minutes do.
@@ -260,13 +260,13 @@ pub fn Book.correct(edit self, position: Size, seen: Meeting, correction: Correc
     }
   }
 
-  claim every at in 0..@meetings.size { @approval_of(at) == (old self).approval_of(at) }
+  claim every at in 0..@meetings.size { @stamp_on(at) == (old self).stamp_on(at) }
 
   // Until the minutes are approved, a count is taken just when it gives the same result.
   claim if correction is :count(at, tally)
       and old @meetings.get(position) == seen
       and seen.is_adjourned()
-      and old @approval_of(position) is none
+      and old @stamp_on(position) is none
       and seen.floor.questions.get(at)?.status is some(:voted(:counted(recorded, threshold))) {
     succeeds == (tally.meets(threshold) == recorded.meets(threshold))
       and (fails or @meetings[position].corrected_count(at) == tally)
@@ -276,7 +276,7 @@ pub fn Book.correct(edit self, position: Size, seen: Meeting, correction: Correc
     fail Objection.has_changed
   }
 
-  if @approval_of(position) is not none { fail Objection.approved }
+  if @stamp_on(position) is not none { fail Objection.approved }
   if not @meetings[position].correct(correction) { return false }
   @corrected.push(position)
   true

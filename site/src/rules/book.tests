@@ -36,7 +36,7 @@ fn meet(edit book: Book, days_later: Int = 0, zone: Str = "UTC") {
 }
 
 fn approval_of_march(book: Book) -> Event {
-  :approved(book.approval_for(0) else panic("March doesn't await approval"))
+  :approved(book.approval_to_record(0) else panic("March doesn't await approval"))
 }
 
 fn correct_march(edit book: Book, club: Str) {
@@ -47,8 +47,8 @@ test "both meetings' minutes record an approval, each date in its own meeting's 
   var book = march_book()
   meet(edit book, days_later: 35, zone: "Pacific/Honolulu")
   book.record(march_first() + 24h * 37, approval_of_march(book))
-  expect book.approval_of(0)
-    == Approved { at: march_first() + 24h * 35, zone: "Pacific/Honolulu", is_corrected: false }
+  expect book.stamp_on(0)
+    == Stamp { at: march_first() + 24h * 35, zone: "Pacific/Honolulu", is_corrected: false }
   expect book.meetings[1].approvals()
     == [Approval { position: 0, held_at: march_first(), zone: "UTC", is_corrected: false }]
   expect json.decode<Book>(json.encode(book)) == book
@@ -56,7 +56,7 @@ test "both meetings' minutes record an approval, each date in its own meeting's 
 
 test "minutes are approved once, and can't be corrected until that's undone" {
   var book = march_book()
-  expect book.approval_for(0) is none
+  expect book.approval_to_record(0) is none
   meet(edit book)
   approval = approval_of_march(book)
   book.record(now, approval)
@@ -69,7 +69,7 @@ test "minutes are approved once, and can't be corrected until that's undone" {
   expect book.record(now, approval) fails Refusal.not_awaiting
 }
 
-fn is_as_corrected(book: Book) -> Bool { book.approval_for(0)?.is_corrected == true }
+fn is_as_corrected(book: Book) -> Bool { book.approval_to_record(0)?.is_corrected == true }
 
 // The clock stands still throughout.
 test "minutes are approved as corrected just if that was since this meeting was called to order" {

@@ -12,8 +12,8 @@ import ./question { Question, Status }
 import ./vote { Tally, Vote }
 import ./wording { tidy }
 
-part corrected
-part correcting
+part overlay
+part correction_rules
 part effects
 part replay
 

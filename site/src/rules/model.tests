@@ -233,8 +233,8 @@ fn try_taking_up(edit book: Book, edit model: Model) {
 fn try_approving(edit book: Book, edit model: Model) {
   if model.approved.is_empty() { return }
   position = Sim.below(model.approved.size)
-  expect (book.approval_for(position) is none) == model.approved[position]
-  if accepts(edit book, model, :approve, :approved(book.approval_for(position) else return)) {
+  expect (book.approval_to_record(position) is none) == model.approved[position]
+  if accepts(edit book, model, :approve, :approved(book.approval_to_record(position) else return)) {
     model.approved[position] = true
   }
 }
@@ -361,7 +361,7 @@ fn expect_the_same_floor(book: Book, model: Model) {
   steps = Kind.all.map(kind => Step.propose(kind)) + other_steps
   expect steps.filter(step => book.refusal(step) is none)
     == steps.filter(step => model.allows(step))
-  approved = book.approved()
+  approved = book.approved_positions()
   expect List.filled_by(book.meetings.size, at => approved.has(at)) == model.approved + [false]
 }
 

@@ -27,7 +27,7 @@ fn Book.roll_spelling(self, position: Size, name: Text) -> Text {
 
 // What `roll_spellings` has to be for every roll to offer a member under a new spelling.
 fn Book.roll_spellings_after(self, member: Member, spelling: Str) -> Map<(Size, Text), Text> {
-  approved = @approved()
+  approved = @approved_positions()
   var notes = @roll_spellings
   for position, meeting in @meetings {
     // Notes go by exact spelling, and one meeting may have a member in two sets of capitals.

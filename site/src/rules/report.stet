@@ -1,6 +1,6 @@
 // The minutes in words. The page and the plain text are both made from one Report.
 import locale
-import ./book { Approved }
+import ./book { Stamp }
 import ./business { Business, business_for, carried_over, is_carried_over }
 import ./floor { has_decided }
 import ./meeting { Meeting, Opening }
@@ -36,7 +36,7 @@ pub data Account {
 // Business that's carried over, and why.
 pub data Leftover { business: Business, reason: Text }
 
-pub fn write(meeting: Meeting, approved: Approved? = none) -> Report {
+pub fn write(meeting: Meeting, stamp: Stamp? = none) -> Report {
   // Every motion has one paragraph, which gives its wording and its result, and none is made up.
   claim every at in 0..meeting.floor.questions.size {
     result.paragraphs.count(it => tells_of(it, at)) == 1
@@ -65,7 +65,7 @@ pub fn write(meeting: Meeting, approved: Approved? = none) -> Report {
     paragraphs,
     closing: closing_sentence(meeting),
     carried_over: leftovers(meeting),
-    approval: approved.map(approval_sentence),
+    approval: stamp.map(approval_sentence),
     signature: if opening.secretary.is_empty() { none } else { "{opening.secretary}, Secretary" },
   }
 }
@@ -140,9 +140,9 @@ pub fn closing_sentence(meeting: Meeting) -> Text {
   "The meeting has not yet adjourned."
 }
 
-fn approval_sentence(approved: Approved) -> Text {
-  date = locale.moment_date(approved.at, :long, approved.zone)
-  "Approved {phrases.approval_text(approved.is_corrected)} on {date}."
+fn approval_sentence(stamp: Stamp) -> Text {
+  date = locale.moment_date(stamp.at, :long, stamp.zone)
+  "Approved {phrases.approval_text(stamp.is_corrected)} on {date}."
 }
 
 fn paragraph(meeting: Meeting, item: minutes.Item) -> Paragraph {

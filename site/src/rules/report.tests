@@ -106,10 +106,13 @@ test "an approval is a timed remark in one meeting's minutes, and comes last in 
   var book = march_book()
   april = march_first() + 24h * 35
   book.call_to_order(april, "UTC", ["Ana", "Cy", "Di"])
-  book.record(april + 25h, :approved(book.approval_for(0) else panic("March awaits approval")))
+  book.record(
+    april + 25h,
+    :approved(book.approval_to_record(0) else panic("March awaits approval")),
+  )
   expect write(book.meetings[1]).plain_text().split_text("\n\n")[3]
     == "The minutes of March 1, 2027 were approved as read. (10:00 AM on April 6, 2027)"
-  expect write(book.meetings[0], approved: book.approval_of(0)).plain_text()
+  expect write(book.meetings[0], stamp: book.stamp_on(0)).plain_text()
     == write(book.meetings[0])
       .plain_text()
       .replace("Di Patel, Secretary", "Approved as read on April 5, 2027.\n\nDi Patel, Secretary")

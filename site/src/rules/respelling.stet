@@ -7,7 +7,7 @@ pub data BothNamed { at: Moment, zone: Text }
 // Everyone whom the book names, once each. A spelling that only approved minutes have kept can't be
 // mended any further, so its member goes by the new one.
 pub fn Book.members(self) -> List<Text> {
-  approved = @approved()
+  approved = @approved_positions()
   var names = List<Text>()
   for position, meeting in @meetings {
     for name in meeting.members() {
@@ -29,7 +29,7 @@ pub fn Book.respell(edit self, name: Str, typed: Str) -> Size? {
 
   claim @bylaws == old @bylaws and @club.name == old @club.name
   claim keeps_approved_minutes(old self, self)
-  claim every at in 0..@meetings.size { @approval_of(at) == (old self).approval_of(at) }
+  claim every at in 0..@meetings.size { @stamp_on(at) == (old self).stamp_on(at) }
 
   // It's a correction of each meeting that it changes and of no other, and those are what it
   // counts.
@@ -53,7 +53,7 @@ pub fn Book.respell(edit self, name: Str, typed: Str) -> Size? {
 
   // This works on a copy, so that a meeting which objects leaves the others as they were.
   var book = Book { ..self, roll_spellings: @roll_spellings_after(member, spelling) }
-  approved = @approved()
+  approved = @approved_positions()
   for position, meeting in @meetings {
     invariant every at in position..@meetings.size { identical(book.meetings[at], @meetings[at]) }
     invariant every at: Size {

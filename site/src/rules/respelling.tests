@@ -5,7 +5,7 @@ import ./report
 with Intl = messages.English {}
 
 fn minutes(book: Book, position: Size) -> Text {
-  report.write(book.meetings[position], approved: book.approval_of(position)).plain_text()
+  report.write(book.meetings[position], stamp: book.stamp_on(position)).plain_text()
 }
 
 fn correct_spelling(edit book: Book, position: Size, name: Str, typed: Str) {
@@ -63,7 +63,7 @@ test "a meeting that's reopened approves just the respelled minutes as corrected
   book.record(march_first() + 24h * 98, :adjourned)
   expect book.respell("Ben Okafer", "Ben Okafor") == 1
   _ = book.reopen(3, copy book.meetings[3])
-  expect [0, 1, 2].map(at => book.approval_for(at)?.is_corrected) == [false, true, false]
+  expect [0, 1, 2].map(at => book.approval_to_record(at)?.is_corrected) == [false, true, false]
 }
 
 fn spellings_of_ben(names: [Text]) -> List<Text> {

@@ -150,7 +150,7 @@ test "corrected minutes read as if the meeting had gone that way, until they're 
       (is_corrected, approval) = (false, "")
       :seconded(seconder) = model.events[8] else panic("the plant sale was seconded")
       expect book.meetings[1].floor.questions[0].seconder == seconder
-    } else if Sim.below(10) == 0 and book.approval_for(0) is some(offered) {
+    } else if Sim.below(10) == 0 and book.approval_to_record(0) is some(offered) {
       book.record(march_first(), :approved(offered))
       approval =
         "Approved as {if is_corrected { "corrected" } else { "read" }} on April 5, 2027.\n\n"
@@ -169,7 +169,7 @@ test "corrected minutes read as if the meeting had gone that way, until they're 
 
     signature = "{model.opening.secretary}, Secretary"
     book = json.decode<Book>(json.encode(book))
-    expect report.write(book.meetings[0], approved: book.approval_of(0)).plain_text()
+    expect report.write(book.meetings[0], stamp: book.stamp_on(0)).plain_text()
       == model.minutes().replace(signature, "{approval}{signature}")
   }
 }

@@ -32,9 +32,9 @@ pub view MinutesScreen(book: Book) {
   }
 
   shown = min(screens.chosen_meeting else meetings.size, meetings.size - 1)
-  written = write(meetings[shown], approved: book.approval_of(shown))
+  written = write(meetings[shown], stamp: book.stamp_on(shown))
   report = if desk.is_practice { written.as_practice() } else { written }
-  approved = book.approved()
+  approved = book.approved_positions()
   can_correct = meetings[shown].is_adjourned() and not approved.has(shown)
   is_correcting = can_correct and @correcting == shown
 
