@@ -56,8 +56,8 @@ pub fn respell(name: Str, typed: Str) {
       Objection(objection) => Text(objection.reason)
       BadName(bad_name) => bad_name.reason()
       BookChanged(_) => "Another tab has started or left practice. Close this, and try again."
-      BothNamed(meeting) => {
-        "Both names are in the minutes of {locale.moment_date(meeting.at, :long, meeting.zone)}."
+      BothNamed(both) => {
+        "Both names are in the minutes of {both.day.long_date()}."
       }
     })
   }

@@ -4,7 +4,7 @@ part of book
 
 // What approved minutes say at their foot: when the approving meeting was called to order, and
 // whether it approved them as corrected. It's worked out from that meeting's `Approval`.
-pub data Stamp { at: Moment, zone: Text, is_corrected: Bool }
+pub data Stamp { day: Day, is_corrected: Bool }
 
 pub fn Book.stamp_on(self, position: Size) -> Stamp? {
   for later in position + 1..@meetings.size {
@@ -20,7 +20,7 @@ spec fn approves(meeting: Meeting, position: Size) -> Bool {
 
 fn stamp_from(meeting: Meeting, position: Size) -> Stamp? {
   approval = try meeting.approvals().first_where(it => it.position == position)
-  Stamp { at: meeting.opening.at, zone: meeting.opening.zone, is_corrected: approval.is_corrected }
+  Stamp { day: meeting.opening.day(), is_corrected: approval.is_corrected }
 }
 
 // The positions of all the approved minutes, found in one pass.

@@ -3,6 +3,7 @@ import json { Json }
 import ./business { Business, carried_over, holds_just }
 import ./bylaws { Bylaws }
 import ./corrections { Correction, Objection }
+import ./day { Day }
 import ./earlier_versions { Folding }
 import ./event { Approval, Event }
 import ./meeting { Entry, Meeting, Opening, differs_only_in_names, fits, is_recorded }
@@ -137,8 +138,10 @@ pub fn Book.record(edit self, at: Moment, event: Event, folding: Folding = :one_
   claim if succeeds and event is :approved(approval) {
     opening = @meetings[@meetings.size - 1].opening
     old @stamp_on(approval.position) is none
-      and @stamp_on(approval.position)
-        == Stamp { at: opening.at, zone: opening.zone, is_corrected: approval.is_corrected }
+      and @stamp_on(approval.position) == Stamp {
+        day: Day { at: opening.at, zone: opening.zone },
+        is_corrected: approval.is_corrected,
+      }
   }
 
   // It's the club's own rules that are asked, and about this very event.

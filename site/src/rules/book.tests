@@ -47,8 +47,11 @@ test "both meetings' minutes record an approval, each date in its own meeting's 
   var book = march_book()
   meet(edit book, days_later: 35, zone: "Pacific/Honolulu")
   book.record(march_first() + 24h * 37, approval_of_march(book))
-  expect book.stamp_on(0)
-    == Stamp { at: march_first() + 24h * 35, zone: "Pacific/Honolulu", is_corrected: false }
+  expect book.stamp_on(0) == Stamp {
+    day: Day { at: march_first() + 24h * 35, zone: "Pacific/Honolulu" },
+    is_corrected: false,
+  }
+
   expect book.meetings[1].approvals()
     == [Approval { position: 0, held_at: march_first(), zone: "UTC", is_corrected: false }]
   expect json.decode<Book>(json.encode(book)) == book

@@ -1,5 +1,6 @@
 // The things that a secretary records.
 import json { Json }
+import ./day { Day }
 import ./question { Ending, Proposal }
 import ./vote { Vote }
 
@@ -11,6 +12,8 @@ pub type Ruling = well_taken | not_well_taken | out_of_order
 // The minutes are known by their meeting's position in the book. Its date is kept too, so that
 // the approving meeting's own minutes need nothing from outside it.
 pub data Approval { position: Size, held_at: Moment, zone: Text, is_corrected: Bool }
+
+pub fn Approval.held_on(self) -> Day { Day { at: @held_at, zone: @zone } }
 
 // A name is empty if the secretary didn't take it down.
 pub type Event =

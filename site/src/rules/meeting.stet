@@ -4,6 +4,7 @@
 import json { Json }
 import ./business { Business, bring_forward }
 import ./corrections { Correction, Corrections, Objection, Spot }
+import ./day { Day }
 import ./earlier_versions { Folding }
 import ./event { Approval, Event, Point }
 import ./floor { Floor, OutOfOrder, has_decided }
@@ -31,6 +32,8 @@ pub data Opening {
 }
 
 Opening is Json
+
+pub fn Opening.day(self) -> Day { Day { at: @at, zone: @zone } }
 
 pub type Phase = in_session | point_of_order(Point) | in_recess | adjourned
 

@@ -1,5 +1,4 @@
 // What a meeting's minutes hold, and in what order.
-import locale
 import ./event { Ruling }
 import ./meeting { Entry, Meeting }
 import ./phrases { sentence }
@@ -126,7 +125,7 @@ pub fn remark_for(meeting: Meeting, entry: Entry) -> Text? {
       (arrived.map(name => "{name} arrived.") + left.map(name => "{name} left.")).join(" ")
     }
     :approved(approval) => {
-      date = locale.moment_date(approval.held_at, :long, approval.zone)
+      date = approval.held_on().long_date()
       "The minutes of {date} were approved {phrases.approval_text(approval.is_corrected)}."
     }
     :moved(_, _) | :seconded(_) | :voted(_) | :dropped(_) | :adjourned => none

@@ -2,6 +2,7 @@
 import locale
 import ./book { Stamp }
 import ./business { Business, business_for, carried_over, is_carried_over }
+import ./day { Day }
 import ./floor { has_decided }
 import ./meeting { Meeting, Opening }
 import ./minutes { Outcome, is_brought_forward, items }
@@ -121,8 +122,8 @@ spec fn is_sentence_of(written: [u8], words: [u8]) -> Bool {
 // The minutes are dated by the call to order, so a time on any other day says which.
 fn time_of(opening: Opening, at: Moment) -> Text {
   time = locale.moment_time(at, zone: opening.zone)
-  day = locale.moment_date(at, :long, opening.zone)
-  if day == locale.moment_date(opening.at, :long, opening.zone) { time } else { "{time} on {day}" }
+  day = Day { at, zone: opening.zone }.long_date()
+  if day == opening.day().long_date() { time } else { "{time} on {day}" }
 }
 
 fn opening_sentences(opening: Opening) -> List<Text> {
@@ -141,8 +142,7 @@ pub fn closing_sentence(meeting: Meeting) -> Text {
 }
 
 fn approval_sentence(stamp: Stamp) -> Text {
-  date = locale.moment_date(stamp.at, :long, stamp.zone)
-  "Approved {phrases.approval_text(stamp.is_corrected)} on {date}."
+  "Approved {phrases.approval_text(stamp.is_corrected)} on {stamp.day.long_date()}."
 }
 
 fn paragraph(meeting: Meeting, item: minutes.Item) -> Paragraph {

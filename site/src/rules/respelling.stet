@@ -2,7 +2,7 @@
 part of book
 
 // Two members can't be joined, since the meeting that was called to order then names both.
-pub data BothNamed { at: Moment, zone: Text }
+pub data BothNamed { day: Day }
 
 // Everyone whom the book names, once each. A spelling that only approved minutes have kept can't be
 // mended any further, so its member goes by the new one.
@@ -47,7 +47,7 @@ pub fn Book.respell(edit self, name: Str, typed: Str) -> Size? {
   check_name(spelling)
   for position, meeting in @meetings {
     if @tells_apart(position, member, Member(spelling)) {
-      fail BothNamed { at: meeting.opening.at, zone: meeting.opening.zone }
+      fail BothNamed { day: meeting.opening.day() }
     }
   }
 

@@ -40,8 +40,7 @@ test "the next officers follow, even if no meeting names them" {
 test "a join that only a later meeting rules out leaves the earlier ones alone" {
   var book = spring_book()
   expect book.respell("Di Patel", "ed lowe") fails BothNamed {
-    at: march_first() + 24h * 63,
-    zone: "UTC",
+    day: Day { at: march_first() + 24h * 63, zone: "UTC" },
   }
 
   expect book == spring_book()
@@ -50,7 +49,10 @@ test "a join that only a later meeting rules out leaves the earlier ones alone" 
 test "approved minutes are passed over, though they still keep two members apart" {
   var book = spring_book(approving: [0])
   march = minutes(book, 0)
-  expect book.respell("Ben Okafer", "Cy Marsh") fails BothNamed { at: march_first(), zone: "UTC" }
+  expect book.respell("Ben Okafer", "Cy Marsh") fails BothNamed {
+    day: Day { at: march_first(), zone: "UTC" },
+  }
+
   expect book.respell("Ben Okafer", "Ben Okafor") == 1 and book.corrected == [1]
   expect minutes(book, 0) == march and minutes(book, 1).contains("Ben Okafor arrived.")
 }
@@ -89,7 +91,7 @@ test "approved minutes keep two members apart under the old spelling and the new
   _ = book.respell("Ben Okafer", "Ben Okafor")
   (name, typed) =
     each(("Ben Okafor", "Cy Marsh"), ("Cy Marsh", "Ben Okafor"), ("Cy Marsh", "Ben Okafer"))
-  expect book.respell(name, typed) fails BothNamed { at: march_first(), zone: "UTC" }
+  expect book.respell(name, typed) fails BothNamed { day: Day { at: march_first(), zone: "UTC" } }
 }
 
 fn discard_latest(edit book: Book) {

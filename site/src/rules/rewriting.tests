@@ -6,6 +6,7 @@ import sim
 import ../testing/books { march_book, march_first, spring_book }
 import ./book { Book, BothNamed }
 import ./corrections { Correction }
+import ./day { Day }
 import ./event { Event, Point }
 import ./meeting { Meeting, Opening }
 import ./names { BadName }
@@ -211,7 +212,10 @@ test "a respelling rewrites each meeting that isn't approved, and every roll" (_
     }
 
     if held.first_where(it => it.names_both(name, typed)) is some(both) {
-      expect book.respell(name, typed) fails BothNamed { at: both.written.opening.at, zone: "UTC" }
+      expect book.respell(name, typed) fails BothNamed {
+        day: Day { at: both.written.opening.at, zone: "UTC" },
+      }
+
       expect book == before
       continue
     }

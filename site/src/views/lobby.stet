@@ -1,7 +1,6 @@
 // What shows between meetings.
 import icons { Icon }
 import json { Json }
-import locale
 import storage
 import widgets/dialog
 import widgets/toasts
@@ -82,7 +81,7 @@ view SinceLastTime(last: Meeting) {
   waiting = leftovers(last)
 
   <section class="stack">
-    <h2>"Carried over from {date_of(last)}"</h2>
+    <h2>"Carried over from {last.opening.day().long_date()}"</h2>
     if waiting.is_empty() {
       <p class="paper muted">"Nothing. The next meeting starts with a clean slate."</p>
     }
@@ -98,15 +97,11 @@ view SinceLastTime(last: Meeting) {
   </section>
 }
 
-fn date_of(meeting: Meeting) -> Text {
-  locale.moment_date(meeting.opening.at, :long, meeting.opening.zone)
-}
-
 action reopen(latest: Meeting) {
   skip if running
 
   (volume, position) = (desk.showing, desk.book.meetings.size - 1)
-  title = "Reopen the meeting of {date_of(latest)}?"
+  title = "Reopen the meeting of {latest.opening.day().long_date()}?"
   var detail = "{closing_sentence(latest)} Adjourning again records a new time."
   if latest.has_corrections() { detail.add(" Its corrections will be dropped.") }
   if await dialog.confirm(title, detail: detail, accept: "Reopen", is_destructive: true) {

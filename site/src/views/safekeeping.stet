@@ -76,7 +76,7 @@ action discard(latest: Meeting) {
   title = "Discard the meeting of {locale.date_time(opening.at, zone: opening.zone)}?"
   var detail = "Its motions and minutes will be gone for good. Business that was brought forward to it will wait for the next."
   if not approvals.is_empty() {
-    dates = approvals.map(it => locale.moment_date(it.held_at, :long, it.zone)).join(" and ")
+    dates = approvals.map(it => it.held_on().long_date()).join(" and ")
     detail.add(" Its approval of the minutes of {dates} will be taken back.")
   }
 

@@ -1,7 +1,7 @@
 // The earlier minutes that await approval, newest first.
-import locale
 import ../desk
 import ../pad
+import ../rules/day { Day }
 import ../screens
 
 const max_unfolded = 3
@@ -22,8 +22,8 @@ pub view Unapproved() {
     </header>
     <ul>
       for position in @awaiting[..shown] key position {
-        opening = desk.book.meetings[position].opening
-        <Row position={position} at={opening.at} zone={opening.zone} is_dark={refusal is not none}/>
+        day = desk.book.meetings[position].opening.day()
+        <Row position={position} day={day} is_dark={refusal is not none}/>
       }
     </ul>
     if @awaiting.size > max_unfolded {
@@ -38,8 +38,8 @@ pub view Unapproved() {
   </section>
 }
 
-view Row(position: Size, at: Moment, zone: Str, is_dark: Bool) {
-  date = locale.moment_date(at, :long, zone)
+view Row(position: Size, day: Day, is_dark: Bool) {
+  date = day.long_date()
 
   <li class="paper">
     <button class="link" on.click={screens.show_minutes(position)}>"Minutes of {date}"</button>
