@@ -4,7 +4,8 @@ import widgets/dialog
 import widgets/tabs
 import widgets/toasts
 import ./desk
-import ./forms/correcting { CorrectionDialog, RespellingDialog }
+import ./forms/correcting { CorrectionDialog }
+import ./forms/respelling { RespellingDialog }
 import ./keyboard
 import ./pad
 import ./rules/meeting { Meeting }

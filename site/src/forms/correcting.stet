@@ -1,6 +1,5 @@
 // The buttons that pick what's wrong in the minutes, and the forms that they open.
 import icons { Icon }
-import widgets/dialog
 import ../desk
 import ../pencil { Target }
 import ../rules/corrections { Spot }
@@ -9,6 +8,7 @@ import ../rules/names { distinct, without_suffixes }
 import ../rules/phrases
 import ../rules/vote { Tally }
 import ../views/roll { Roll }
+import ./dialogs { DialogForm, SpellingForm, TitledDialog }
 
 // A button for each of these targets that the meeting has, and that can be corrected.
 pub view Picks(position: Size, meeting: Meeting, targets: List<Target>) {
@@ -68,43 +68,30 @@ fn title(meeting: Meeting, target: Target) -> Text {
 pub view CorrectionDialog() {
   pick = pencil.picked else return
 
-  <dialog.Dialog aria-labelledby="correcting" on.close={pencil.close_form()}>
-    <h2 id="correcting">{title(pick.meeting, pick.target)}</h2>
+  <TitledDialog
+    title={title(pick.meeting, pick.target)}
+    title_id="correcting"
+    on.close={pencil.close_form()}
+  >
     match pick.target {
       :text(spot) => <TextForm meeting={pick.meeting} spot={spot}/>
       :count(at) => <CountForm meeting={pick.meeting} at={at}/>
       :spelling => <SpellingForm
         members={pick.meeting.members()}
         hint="This doesn’t change the name inside a wording, a note or a point."
+        complaint={pencil.complaint}
         on.save={pencil.save(:spelling(value.name, value.typed))}
+        on.cancel={pencil.close_form()}
       />
       :roll => <RollForm roll={pick.meeting.corrected_roll()}/>
     }
-  </dialog.Dialog>
+  </TitledDialog>
 }
 
-pub view RespellingDialog() {
-  roster = pencil.roster else return
-
-  <dialog.Dialog aria-labelledby="respelling" on.close={pencil.close_form()}>
-    <h2 id="respelling">"Respell a member"</h2>
-    <SpellingForm
-      members={roster.members}
-      hint="This doesn’t change approved minutes, or the name inside a wording, a note or a point."
-      on.save={pencil.respell(value.name, value.typed)}
-    />
-  </dialog.Dialog>
-}
-
-view DialogForm(on.submit, children: view()) {
-  <form on.submit={on.submit()}>
+view CorrectionForm(on.submit, children: view()) {
+  <DialogForm complaint={pencil.complaint} on.submit={on.submit()} on.cancel={pencil.close_form()}>
     children()
-    if pencil.complaint is some(reason) { <p class="alert danger" role="alert">{reason}</p> }
-    <footer>
-      <button type="button" on.click={pencil.close_form()}>"Cancel"</button>
-      <button class="primary">"Save"</button>
-    </footer>
-  </form>
+  </DialogForm>
 }
 
 view TextForm(meeting: Meeting, spot: Spot) {
@@ -112,7 +99,7 @@ view TextForm(meeting: Meeting, spot: Spot) {
 
   fn submit() { pencil.save(:text(spot, @typed)) }
 
-  <DialogForm on.submit={submit()}>
+  <CorrectionForm on.submit={submit()}>
     <label>
       {label(meeting, :text(spot))}
       if spot is :wording(_) | :words(_) {
@@ -126,7 +113,7 @@ view TextForm(meeting: Meeting, spot: Spot) {
         <input autofocus value={edit @typed}/>
       }
     </label>
-  </DialogForm>
+  </CorrectionForm>
 }
 
 view CountForm(meeting: Meeting, at: Size) {
@@ -141,7 +128,7 @@ view CountForm(meeting: Meeting, at: Size) {
     pencil.save(:count(at, tally))
   }
 
-  <DialogForm on.submit={submit()}>
+  <CorrectionForm on.submit={submit()}>
     <div class="counts">
       <label>"For" <input autofocus inputmode="numeric" value={edit @ayes}/></label>
       <label>"Against" <input inputmode="numeric" value={edit @noes}/></label>
@@ -149,7 +136,7 @@ view CountForm(meeting: Meeting, at: Size) {
         "Abstaining" <input inputmode="numeric" placeholder="0" value={edit @abstentions}/>
       </label>
     </div>
-  </DialogForm>
+  </CorrectionForm>
 }
 
 fn read_tally(ayes: Str, noes: Str, abstentions: Str) -> Tally? {
@@ -162,26 +149,6 @@ fn read_tally(ayes: Str, noes: Str, abstentions: Str) -> Tally? {
 
 fn read_count(typed: Str) -> u32? { u32.of(try typed.trim().to_int()) }
 
-data Spelling { name: Text, typed: Text }
-
-view SpellingForm(members: List<Text>, hint: Str, on.save: Spelling) {
-  var chosen = 0
-  var typed = members[0]
-
-  fn choose(index: Int) { (@chosen, @typed) = (index, members[index]) }
-
-  <DialogForm on.submit={on.save(Spelling { name: members[@chosen], typed: @typed })}>
-    <label>
-      "Member"
-      <select autofocus value={@chosen} on.change={choose(value)}>
-        for index, name in members key index { <option value={index}>{name}</option> }
-      </select>
-    </label>
-    <label>"Spelling" <input value={edit @typed}/></label>
-    <small class="muted">{hint}</small>
-  </DialogForm>
-}
-
 view RollForm(roll: List<Text>) {
   var present = roll
   live regulars = without_suffixes(distinct(roll + desk.book.regulars()))
@@ -191,7 +158,7 @@ view RollForm(roll: List<Text>) {
     pencil.save(:roll(added, roll.filter(name => not @present.has(name))))
   }
 
-  <DialogForm on.submit={submit()}>
+  <CorrectionForm on.submit={submit()}>
     <Roll id="corrected-roll" present={@present} regulars={@regulars} on.change={@present = value}/>
-  </DialogForm>
+  </CorrectionForm>
 }

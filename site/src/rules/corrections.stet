@@ -41,6 +41,7 @@ pub type Correction =
   | spelling(name: Text, typed: Text)
   | roll(added: List<Text>, removed: List<Text>)
 
+// Why a meeting's minutes can't take a correction.
 pub table Objection | reason: Str {
   approved          | "These minutes have been approved, so they can’t be corrected."
   has_changed       | "These minutes have changed in another tab. Close this, and look at them again."
@@ -49,5 +50,4 @@ pub table Objection | reason: Str {
   changes_result    | "That would change the result."
   name_is_taken     | "That’s another member’s name."
   came_or_went      | "Someone who arrived or left can’t be added to the roll, or removed from it."
-  meeting_is_open   | "Adjourn the meeting first."
 }

@@ -1,8 +1,15 @@
 // Respelling a member through the whole book.
 part of book
 
-// Two members can't be joined, since the meeting that was called to order then names both.
-pub data BothNamed { day: Day }
+// Why the book can't take a respelling. Two members can't be joined if one meeting names both.
+pub type RespellingRefusal = meeting_is_open | both_named(Day)
+
+pub fn RespellingRefusal.reason(self) -> Text {
+  match self {
+    :meeting_is_open => "Adjourn the meeting first."
+    :both_named(day) => "Both names are in the minutes of {day.long_date()}."
+  }
+}
 
 // Everyone whom the book names, once each. A spelling that only approved minutes have kept can't be
 // mended any further, so its member goes by the new one.
@@ -42,12 +49,12 @@ pub fn Book.respell(edit self, name: Str, typed: Str) -> Size? {
       }
   }
 
-  if @open_meeting() is not none { fail Objection.meeting_is_open }
+  if @open_meeting() is not none { fail RespellingRefusal.meeting_is_open }
   (member, spelling) = (Member(name), tidy(typed))
   check_name(spelling)
   for position, meeting in @meetings {
     if @tells_apart(position, member, Member(spelling)) {
-      fail BothNamed { day: meeting.opening.day() }
+      fail RespellingRefusal.both_named(meeting.opening.day())
     }
   }
 

@@ -39,9 +39,10 @@ test "the next officers follow, even if no meeting names them" {
 
 test "a join that only a later meeting rules out leaves the earlier ones alone" {
   var book = spring_book()
-  expect book.respell("Di Patel", "ed lowe") fails BothNamed {
-    day: Day { at: march_first() + 24h * 63, zone: "UTC" },
-  }
+  expect book.respell("Di Patel", "ed lowe") fails RespellingRefusal.both_named(Day {
+    at: march_first() + 24h * 63,
+    zone: "UTC",
+  })
 
   expect book == spring_book()
 }
@@ -49,9 +50,10 @@ test "a join that only a later meeting rules out leaves the earlier ones alone" 
 test "approved minutes are passed over, though they still keep two members apart" {
   var book = spring_book(approving: [0])
   march = minutes(book, 0)
-  expect book.respell("Ben Okafer", "Cy Marsh") fails BothNamed {
-    day: Day { at: march_first(), zone: "UTC" },
-  }
+  expect book.respell("Ben Okafer", "Cy Marsh") fails RespellingRefusal.both_named(Day {
+    at: march_first(),
+    zone: "UTC",
+  })
 
   expect book.respell("Ben Okafer", "Ben Okafor") == 1 and book.corrected == [1]
   expect minutes(book, 0) == march and minutes(book, 1).contains("Ben Okafor arrived.")
@@ -61,7 +63,7 @@ test "a meeting that's reopened approves just the respelled minutes as corrected
   var book = spring_book()
   correct_spelling(edit book, 0, "Ben Okafer", "Ben Okafor")
   book.call_to_order(march_first() + 24h * 98, "UTC", [])
-  expect book.respell("Ben Okafer", "Ben Okafor") fails Objection.meeting_is_open
+  expect book.respell("Ben Okafer", "Ben Okafor") fails RespellingRefusal.meeting_is_open
   book.record(march_first() + 24h * 98, :adjourned)
   expect book.respell("Ben Okafer", "Ben Okafor") == 1
   _ = book.reopen(3, copy book.meetings[3])
@@ -91,7 +93,10 @@ test "approved minutes keep two members apart under the old spelling and the new
   _ = book.respell("Ben Okafer", "Ben Okafor")
   (name, typed) =
     each(("Ben Okafor", "Cy Marsh"), ("Cy Marsh", "Ben Okafor"), ("Cy Marsh", "Ben Okafer"))
-  expect book.respell(name, typed) fails BothNamed { day: Day { at: march_first(), zone: "UTC" } }
+  expect book.respell(name, typed) fails RespellingRefusal.both_named(Day {
+    at: march_first(),
+    zone: "UTC",
+  })
 }
 
 fn discard_latest(edit book: Book) {

@@ -4,7 +4,7 @@ import json
 import messages
 import sim
 import ../testing/books { march_book, march_first, spring_book }
-import ./book { Book, BothNamed }
+import ./book { Book, RespellingRefusal }
 import ./corrections { Correction }
 import ./day { Day }
 import ./event { Event, Point }
@@ -212,9 +212,10 @@ test "a respelling rewrites each meeting that isn't approved, and every roll" (_
     }
 
     if held.first_where(it => it.names_both(name, typed)) is some(both) {
-      expect book.respell(name, typed) fails BothNamed {
-        day: Day { at: both.written.opening.at, zone: "UTC" },
-      }
+      expect book.respell(name, typed) fails RespellingRefusal.both_named(Day {
+        at: both.written.opening.at,
+        zone: "UTC",
+      })
 
       expect book == before
       continue

@@ -1,6 +1,6 @@
-// MultiSelect reports that its options have changed, but not that one of them was edited. This works
-// that out from its chips: an edit takes a chip away while it's typed, and then swaps that option
-// for another, which may be chosen already.
+// MultiSelect reports that its options have changed, but not that one of them was edited. This
+// works that out from its chips: an edit takes a chip away while it's typed, and then swaps that
+// option for another, which may be chosen already.
 import widgets/combobox { Option }
 
 // `chips` is a selector for the field's chips.

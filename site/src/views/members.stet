@@ -1,6 +1,6 @@
 // Where a member is respelled through the whole book.
-import ../pencil
-import ../rules/corrections { Objection }
+import ../roster
+import ../rules/book { RespellingRefusal }
 
 pub view Members(is_dark: Bool) {
   <section class="paper stack">
@@ -9,9 +9,9 @@ pub view Members(is_dark: Bool) {
       "Mend a misspelled name on the next roll, and in all the minutes that aren’t yet approved."
     </p>
     <div class="row">
-      <button disabled={is_dark} on.click={pencil.open_respelling()}>"Respell a member"</button>
+      <button disabled={is_dark} on.click={roster.open()}>"Respell a member"</button>
       if is_dark {
-        <small class="muted">{Objection.meeting_is_open.reason}</small>
+        <small class="muted">{RespellingRefusal.meeting_is_open.reason()}</small>
       }
     </div>
   </section>
