@@ -2,9 +2,6 @@
 
 textarea { font-size: 1.15rem }
 
-.counts { display: grid; grid-template-columns: repeat(3, minmax(0, 1fr)); gap: 0.5rem }
-.counts input { text-align: center }
-
 @media print {
   .picks { display: none }
 }

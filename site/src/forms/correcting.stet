@@ -6,8 +6,8 @@ import ../rules/corrections { Spot }
 import ../rules/meeting { Meeting }
 import ../rules/names { distinct, without_suffixes }
 import ../rules/phrases
-import ../rules/vote { Tally }
 import ../views/roll { Roll }
+import ./counts { CountFields, tally_of }
 import ./dialogs { DialogForm, SpellingForm, TitledDialog }
 
 // A button for each of these targets that the meeting has, and that can be corrected.
@@ -118,36 +118,39 @@ view TextForm(meeting: Meeting, spot: Spot) {
 
 view CountForm(meeting: Meeting, at: Size) {
   live shown = meeting.corrected_count(at) else panic("that count isn't offered")
-  var ayes = "{@shown.ayes}"
-  var noes = "{@shown.noes}"
-  var abstentions = "{@shown.abstentions}"
+  var typed: List<Text> = ["{@shown.ayes}", "{@shown.noes}", "{@shown.abstentions}"]
 
   fn submit() {
-    tally = read_tally(@ayes, @noes, @abstentions)
-      else return pencil.refuse("Type each count as a whole number.")
-    pencil.save(:count(at, tally))
+    if read_counts(@typed) is some(counts) and tally_of(counts) is some(tally) {
+      pencil.save(:count(at, tally))
+    } else {
+      pencil.refuse("Type each count as a whole number.")
+    }
   }
 
   <CorrectionForm on.submit={submit()}>
-    <div class="counts">
-      <label>"For" <input autofocus inputmode="numeric" value={edit @ayes}/></label>
-      <label>"Against" <input inputmode="numeric" value={edit @noes}/></label>
-      <label>
-        "Abstaining" <input inputmode="numeric" placeholder="0" value={edit @abstentions}/>
-      </label>
-    </div>
+    <CountFields>
+      view input(count) {
+        <input
+          autofocus={count == :ayes}
+          inputmode="numeric"
+          placeholder={count.placeholder}
+          value={edit @typed[Int(count)]}
+        />
+      }
+    </CountFields>
   </CorrectionForm>
 }
 
-fn read_tally(ayes: Str, noes: Str, abstentions: Str) -> Tally? {
-  Tally {
-    ayes: try read_count(ayes),
-    noes: try read_count(noes),
-    abstentions: if abstentions.is_blank() { 0 } else { try read_count(abstentions) },
+// This is none unless each is blank or a whole number.
+fn read_counts(typed: [Text]) -> List<u32?>? {
+  var counts = List<u32?>()
+  for text in typed {
+    counts.push(if text.is_blank() { none } else { some(try u32.of(try text.trim().to_int())) })
   }
-}
 
-fn read_count(typed: Str) -> u32? { u32.of(try typed.trim().to_int()) }
+  counts
+}
 
 view RollForm(roll: List<Text>) {
   var present = roll

@@ -13,5 +13,5 @@
 .aye { color: var(--green-ink) }
 .no { color: var(--red-ink) }
 
-.counts { display: grid; grid-template-columns: repeat(3, minmax(0, 1fr)); gap: 0.5rem; margin-top: -0.4rem }
-.counts input { font-size: 1.2rem; text-align: center }
+.tally { margin-top: -0.4rem }
+.tally input { font-size: 1.2rem }

@@ -5,13 +5,12 @@ import ../rules/bylaws { Bylaws }
 import ../rules/meeting { Meeting }
 import ../rules/phrases
 import ../rules/vote { Tally, Threshold }
+import ./counts { CountFields, tally_of }
 import ./parts { PadForm }
 
 pub view VoteForm(meeting: Meeting, bylaws: Bylaws) {
-  var ayes: u32? = none
-  var noes: u32? = none
-  var abstentions: u32? = none
-  live tally = tally_of(@ayes, @noes, @abstentions)
+  var counts: List<u32?> = [none, none, none]
+  live tally = tally_of(@counts)
 
   top = meeting.floor.top() else return
   threshold = bylaws.rule(meeting.floor.questions[top].kind()).threshold
@@ -20,24 +19,22 @@ pub view VoteForm(meeting: Meeting, bylaws: Bylaws) {
     title="Vote on {phrases.name(meeting.floor, top)}"
     on.submit={if @tally is some(tally) { pad.record(:voted(:counted(tally, threshold))) }}
   >
-    <VoiceButtons is_counting={@ayes is not none or @noes is not none or @abstentions is not none}/>
+    <VoiceButtons is_counting={@counts.any(count => count is not none)}/>
     <p class="eyebrow">"Or count the votes"</p>
-    <div class="counts">
-      <label>"For" <input inputmode="numeric" value={edit @ayes}/></label>
-      <label>"Against" <input inputmode="numeric" value={edit @noes}/></label>
-      <label>
-        "Abstaining" <input inputmode="numeric" placeholder="0" value={edit @abstentions}/>
-      </label>
-    </div>
+    <CountFields class="tally">
+      view input(count) {
+        <input
+          inputmode="numeric"
+          placeholder={count.placeholder}
+          value={edit @counts[Int(count)]}
+        />
+      }
+    </CountFields>
     if @tally is some(tally) {
       <Verdict tally={tally} threshold={threshold} present={meeting.present.size}/>
     }
     <button class="primary" disabled={@tally is none}>"Record the count"</button>
   </PadForm>
-}
-
-fn tally_of(ayes: u32?, noes: u32?, abstentions: u32?) -> Tally? {
-  Tally { ayes: try ayes, noes: try noes, abstentions: abstentions else 0 }
 }
 
 // These are off once a count has been started, since they could contradict it.
