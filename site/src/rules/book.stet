@@ -100,9 +100,7 @@ spec fn changes_only_the_latest(before: Book, after: Book) -> Bool {
 
 // Records an event in the open meeting, if the club's rules allow it.
 pub fn Book.record(edit self, at: Moment, event: Event, folding: Folding = :one_period) {
-  claim if (old self).refusal(step_for(event)) is not none { fails and identical(self, old self) }
-
-  // An event that's allowed, and that fits the floor, is always recorded.
+  // An event is recorded just when it's allowed and fits the floor. A refused one changes nothing.
   claim succeeds
     == (old @refusal(step_for(event)) is none
       and old @meetings.last() is some(latest)

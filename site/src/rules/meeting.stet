@@ -186,8 +186,6 @@ pub fn Meeting.record(edit self, at: Moment, event: Event, folding: Folding = :o
 
   claim if succeeds { @phase == phase_after(old self, event) }
 
-  claim if (old self).is_adjourned() { fails and identical(self, old self) }
-
   if @is_adjourned() or not @can_fold(folding) { fail OutOfOrder {} }
   entry = Entry { at, event, folding, top: @floor.top(), question_count: @floor.questions.size }
   apply(edit @floor, edit @present, edit @phase, event, folding)
