@@ -79,10 +79,10 @@ fn keeps_result(floor: Floor, at: Size, tally: Tally) -> Bool {
 }
 
 fn Meeting.with_spelling(self, member: Member, spelling: Str) -> Corrections {
-  everyone = @members()
-  if not member.is_among(everyone) { fail Objection.has_changed }
+  everyone = @members().map(name => Member(name))
+  if not everyone.has(member) { fail Objection.has_changed }
   check_name(spelling)
-  if not member.goes_by(spelling) and Member(spelling).is_among(everyone) {
+  if not member.goes_by(spelling) and everyone.has(Member(spelling)) {
     fail Objection.name_is_taken
   }
 

@@ -107,10 +107,12 @@ fn insertion(text: Str, at: Int, edges: Edges) -> (Int, Int) {
 // that would be left just after a final mark.
 fn removal(text: Str, from: Int, to: Int) -> (Int, Int) {
   (start, end) = (skip_space_before(text, from), skip_space_after(text, to))
+  (left, right) = (end_of(text[..start]), start_of(text[end..]))
 
   // A straight quote only faces the struck words if it touches them.
-  touches_a_quote = [end_of(text[..from]), start_of(text[to..])].has(:straight_quote)
-  if needs_space(end_of(text[..start]), start_of(text[end..]), touches_a_quote) {
+  touches_a_quote =
+    (left == :straight_quote and start == from) or (right == :straight_quote and end == to)
+  if needs_space(left, right, touches_a_quote) {
     return (if end > to { start } else { from }, to)
   }
 
